@@ -1,0 +1,17 @@
+// The states and events.
+import calls
+import unicode
+import server/backend { User }
+import ../share/terms { Description, Glossary, Kind, Name }
+import ./state { colleague, State }
+
+export query list(user: User, db: State) -> Glossary { db.glossary(colleague(user)) }
+
+export mutation add(user: User, edit db: State, kind: Kind, name: Name, description: Description) {
+  engineer = colleague(user).as_engineer()
+
+  // Names that differ only in their spacing would look the same on a page.
+  tidy_name =
+    Name.of(unicode.words(name).join(" ")) else fail calls.invalid("Enter a name.", field: "name")
+  db.add_term(engineer, kind, tidy_name, description)
+}
