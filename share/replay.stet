@@ -1,0 +1,80 @@
+// Walks a case through the rules. The server and the page both use this, so a case that's still
+// being typed is walked just as it will be once it's saved.
+import ./rulebook { Rule, Rulebook, Trigger }
+
+pub const max_events = 40
+
+pub type Events = List<Text> where 1 <= it.size <= max_events, "Give the case from 1 to 40 events."
+
+// What happens in a case, and the state that customers are told to expect at the end.
+pub data Script { start: Text, events: Events, expected: Text }
+
+// A walk reaches a state after its last event, or else stops at a trigger that has no rule.
+pub type Ending = reached(Text) | stopped(Trigger)
+
+// `steps` has the rule that was followed for each event, until the walk ended.
+pub data Path { steps: List<Rule>, ending: Ending }
+
+pub type Verdict = agrees | disagrees | stops
+
+// Where a subscription is after the first `count` of these steps.
+spec fn state_after(start: Text, steps: [Rule], count: Int) -> Text {
+  if 0 < count <= steps.size { steps[count - 1].outcome.next } else { start }
+}
+
+// Each step is the recorded rule for the next event, in the state that the step before it left.
+spec fn follows(book: Rulebook, start: Text, events: [Text], steps: [Rule]) -> Bool {
+  steps.size <= events.size and every i in 0..steps.size {
+    steps[i].trigger == Trigger { state: state_after(start, steps, i), event: events[i] }
+      and book.get(steps[i].trigger) == steps[i].outcome
+  }
+}
+
+pub fn walk(book: Rulebook, start: Text, events: [Text]) -> Path {
+  claim follows(book, start, events, result.steps)
+
+  // It goes on to the last event unless the very next rule is missing, and then names that rule.
+  claim match result.ending {
+    :reached(state) => result.steps.size == events.size
+      and state == state_after(start, result.steps, result.steps.size)
+    :stopped(gap) => result.steps.size < events.size
+      and not book.has(gap)
+      and gap.state == state_after(start, result.steps, result.steps.size)
+      and gap.event == events[result.steps.size]
+  }
+
+  var steps = List<Rule>(), state = start
+  for done, event in events {
+    invariant steps.size == done and state == state_after(start, steps, done)
+    invariant follows(book, start, events, steps)
+
+    trigger = Trigger { state, event }
+    outcome = book.get(trigger) else return Path { steps, ending: :stopped(trigger) }
+    steps.push(Rule { trigger, outcome })
+    state = outcome.next
+  }
+
+  Path { steps, ending: :reached(state) }
+}
+
+pub fn Script.path(self, book: Rulebook) -> Path { walk(book, @start, @events) }
+
+pub fn Ending.verdict(self, expected: Str) -> Verdict {
+  claim (result is :agrees) == (self is :reached(state) and state == expected)
+  claim (result is :stops) == (self is :stopped(_))
+
+  match self {
+    :reached(state) => if state == expected { :agrees } else { :disagrees }
+    :stopped(_) => :stops
+  }
+}
+
+// The harm would be for support to be told that the rules back a promise when they don't.
+pub proof fn agreement_is_backed_by_rules(book: Rulebook, script: Script) {
+  spec path = script.path(book)
+  claim if path.ending.verdict(script.expected) is :agrees {
+    path.steps.size == script.events.size
+      and path.steps.all(step => book.get(step.trigger) == step.outcome)
+      and path.steps[path.steps.size - 1].outcome.next == script.expected
+  }
+}
