@@ -15,3 +15,39 @@ pub data Rule { trigger: Trigger, outcome: Outcome }
 pub type Rulebook = Map<Trigger, Outcome>
 
 pub fn of(rules: [Rule]) -> Rulebook { Map.of(rules, rule => (rule.trigger, rule.outcome)) }
+
+// The outcomes that some triggers are to have. None means that the rule is to be removed.
+pub type Edits = Map<Trigger, Outcome?>
+
+pub fn edited(book: Rulebook, edits: Edits) -> Rulebook {
+  claim every trigger: Trigger {
+    result.get(trigger) == if edits.has(trigger) { edits[trigger] } else { book.get(trigger) }
+  }
+
+  var changed = copy book
+  for trigger, wanted in edits {
+    invariant every other: Trigger {
+      changed.get(other)
+        == if edits.has(other) and not _rest.has(other) { edits[other] } else { book.get(other) }
+    }
+
+    if wanted is some(outcome) {
+      changed[trigger] = outcome
+    } else {
+      _ = changed.swap_remove(trigger)
+    }
+  }
+
+  changed
+}
+
+// How one rule differs between two rulebooks. None means that there's no rule.
+pub data RuleChange { key trigger: Trigger, before: Outcome?, after: Outcome? }
+
+// Lists the rules that differ, in the order of their triggers.
+pub fn changes(before: Rulebook, after: Rulebook) -> List<RuleChange> {
+  triggers = before.keys() + after.keys().filter(trigger => not before.has(trigger))
+  triggers.sorted()
+    .map(trigger => RuleChange { trigger, before: before.get(trigger), after: after.get(trigger) })
+    .filter(change => change.before != change.after)
+}

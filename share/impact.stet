@@ -1,0 +1,73 @@
+// What a change to the rules does to the saved cases.
+import ./replay { Ending, Script }
+import ./rulebook { RuleChange, Rulebook }
+
+pub data Case { key id: Text, title: Text, author: Text, script: Script }
+
+// Where a case goes, without the rules' notes. `states` has the state after each event.
+pub data Trail { states: List<Text>, ending: Ending }
+
+// A `shifted` case ends differently, and agrees neither before nor after. A `rerouted` one ends as
+// it did, by another path.
+pub type Effect = broken | repaired | shifted | rerouted
+
+pub data Difference { case: Case, before: Trail, after: Trail, effect: Effect }
+
+// `replayed` counts every case, and `differences` has those that the change affects.
+pub data Impact { changes: List<RuleChange>, replayed: Int, differences: List<Difference> }
+
+pub fn trail(book: Rulebook, script: Script) -> Trail {
+  path = replay.walk(book, script.start, script.events)
+  Trail { states: path.steps.map(step => step.outcome.next), ending: path.ending }
+}
+
+fn effect_on(expected: Str, before: Ending, after: Ending) -> Effect {
+  agreed = before.verdict(expected) is :agrees
+  agrees = after.verdict(expected) is :agrees
+  if before == after { return :rerouted }
+  if agreed { :broken } else if agrees { :repaired } else { :shifted }
+}
+
+fn compare(old_book: Rulebook, new_book: Rulebook, case: Case) -> Difference {
+  (before, after) = (trail(old_book, case.script), trail(new_book, case.script))
+  Difference {
+    case,
+    before,
+    after,
+    effect: effect_on(case.script.expected, before.ending, after.ending),
+  }
+}
+
+spec fn ending(book: Rulebook, case: Case) -> Ending {
+  replay.walk(book, case.script.start, case.script.events).ending
+}
+
+spec fn agrees(book: Rulebook, case: Case) -> Bool {
+  ending(book, case) is :reached(state) and state == case.script.expected
+}
+
+pub fn of(before: Rulebook, after: Rulebook, cases: [Case]) -> Impact {
+  // No case ends differently unannounced.
+  claim every case in cases {
+    if ending(before, case) != ending(after, case) {
+      any listed in result.differences { listed.case == case }
+    }
+  }
+
+  // Whatever is listed is a real case, with its true endings and the right label.
+  claim every listed in result.differences {
+    cases.has(listed.case)
+      and listed.before.ending == ending(before, listed.case)
+      and listed.after.ending == ending(after, listed.case)
+      and (listed.effect is :broken)
+        == (agrees(before, listed.case) and not agrees(after, listed.case))
+      and (listed.effect is :repaired)
+        == (agrees(after, listed.case) and not agrees(before, listed.case))
+      and (listed.effect is :rerouted) == (listed.before.ending == listed.after.ending)
+  }
+
+  differences = cases.map(case => compare(before, after, case)).filter(it => it.before != it.after)
+  Impact { changes: rulebook.changes(before, after), replayed: cases.size, differences }
+}
+
+pub fn Impact.count(self, effect: Effect) -> Int { @differences.count(it => it.effect == effect) }
