@@ -53,3 +53,44 @@ pub fn State.add_term(edit self, _: Engineer, kind: Kind, name: Name, descriptio
   last = @terms.all().values().map(term => term.position).max() else 0
   @terms.insert(name, SavedTerm { kind, description, position: last + 1 })
 }
+
+// ## Cases
+// Every colleague may read every case, but only its author may change it.
+
+const unknown_term = "One of those states or events is no longer in the glossary."
+
+// The oldest comes first.
+pub fn State.all_cases(self, _: Colleague) -> List<(Text, SavedCase)> { @cases.all().to_list() }
+
+pub fn State.case(self, _: Colleague, id: Str) -> SavedCase {
+  @cases.get(id) else fail calls.not_found("That case has been deleted.")
+}
+
+pub fn Colleague.may_edit(self, case: SavedCase) -> Bool { case.author_id == @id }
+
+pub fn State.own_case(self, caller: Colleague, id: Str) -> SavedCase {
+  claim succeeds == (@cases.row(id)?.author_id == caller.id)
+
+  case = @case(caller, id)
+  if not caller.may_edit(case) {
+    fail calls.forbidden("Only {@name_of(case.author_id)} can change this case.")
+  }
+
+  case
+}
+
+pub fn State.add_case(edit self, caller: Colleague, id: Str, details: CaseDetails) {
+  if not @has_terms_of(details.script) { fail calls.invalid(unknown_term) }
+  @cases.insert(id, SavedCase { author_id: caller.id, details })
+}
+
+pub fn State.rewrite_case(edit self, caller: Colleague, id: Str, details: CaseDetails) {
+  case = @own_case(caller, id)
+  if not @has_terms_of(details.script) { fail calls.invalid(unknown_term) }
+  @cases.put(id, SavedCase { ..case, details })
+}
+
+pub fn State.delete_case(edit self, caller: Colleague, id: Str) {
+  _ = @own_case(caller, id)
+  @cases.remove(id)
+}

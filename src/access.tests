@@ -42,7 +42,7 @@ fn set_up_users(name: Str) -> Customer {
   Customer {
     people: [user],
     staff: [copy admin, copy eve, copy sam],  // They may see the whole reference.
-    staff_only: ["/_calls/account/me", "/_calls/people/*", "/_calls/glossary/*"],
+    staff_only: ["/_calls/account/me", "/_calls/cases/*", "/_calls/people/*", "/_calls/glossary/*"],
     refused: [
       (signed_out, "/_calls/account/my_name"),
       (sam, not_for_support),

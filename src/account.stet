@@ -8,9 +8,7 @@ import ./state { colleague, database, State }
 
 pub type UserName = state.UserName
 
-pub fn name_of(db: State, user_id: Str) -> Text { db.names.get(user_id) else "" }
-
-export query my_name(user: User, db: State) -> Text { name_of(db, user.id) }
+export query my_name(user: User, db: State) -> Text { db.name_of(user.id) }
 
 // What the page needs to decide which buttons to offer.
 pub data Me { name: Text, role: Role, is_engineer: Bool, is_admin: Bool }
@@ -18,7 +16,7 @@ pub data Me { name: Text, role: Role, is_engineer: Bool, is_admin: Bool }
 export query me(user: User, db: State) -> Me {
   caller = colleague(user)
   Me {
-    name: name_of(db, user.id),
+    name: db.name_of(user.id),
     role: roles.with_rank(user.role),
     is_engineer: caller.is_engineer(),
     is_admin: caller.is_admin(),

@@ -1,10 +1,21 @@
 import test_tabs { css }
-import server/scenarios { anonymous }
+import server/scenarios { TestClient, anonymous }
 import ./account { joined }
 import ./main { play }
 import ./people { engineer, support }
 
 with scenarios
+
+// Adds the states and events that most scenes use.
+pub fn add_terms(author: TestClient) {
+  for name in ["Trial", "Active", "Past due", "Canceled"] {
+    author.send(Server.glossary.add(:state, name, Description {}))
+  }
+
+  for name in ["Pays", "Fails", "Cancels"] {
+    author.send(Server.glossary.add(:event, name, Description {}))
+  }
+}
 
 test "an engineer adds states and events, which support can read" with test_tabs {
   play(() => {

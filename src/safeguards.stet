@@ -9,7 +9,7 @@ pub State is saved_state.Stored {
 
   fn rules(before: State, after: State, edit tx: saved_state.Tx) {
     // A new table won't compile until it's listed here.
-    State { names, terms } = after
+    State { names, terms, cases } = after
 
     only_own_name = names.all_changes(before.names, (member_id, _, _) => member_id == tx.user_id)
     tx.guard_rule(
@@ -23,5 +23,28 @@ pub State is saved_state.Stored {
       terms.all_changes(before.terms, (_, _, _) => is_engineer),
     )
     proved require kept_engineers
+
+    is_colleague = tx.role >= Role.support.rank()
+    only_own_cases = cases.all_changes(before.cases, (_, old_case, new_case) => {
+      is_colleague
+        and (old_case?.author_id else tx.user_id) == tx.user_id
+        and (new_case?.author_id else tx.user_id) == tx.user_id
+    })
+
+    kept_cases = tx.keeps_rule("only its author writes or deletes a case", only_own_cases)
+    proved require kept_cases
+  }
+
+  // These are also tested on the rows that a release starts with.
+  fn invariants(before: State, after: State, edit checks: saved_state.Checks) {
+    State { cases, .. } = after
+
+    cases_have_terms = cases.all_new_values(
+      before.cases,
+      case => case.details.script,
+      script => after.has_terms_of(script),
+    )
+    kept_case_terms = checks.keeps_rule("a case's states and events exist", cases_have_terms)
+    proved require kept_case_terms
   }
 }

@@ -10,7 +10,8 @@ import server/backend { User }
 import server/members
 import server/saved_state
 import server/store
-import ../share/terms { Description, Glossary, Kind, Name, Term }
+import ../share/replay { Script }
+import ../share/terms { Description, Glossary, Kind, Name, Note, Term }
 import ./roles { Role }
 
 pub type UserName = Text
@@ -27,11 +28,20 @@ pub TermIndexes is store.Indexes<Text, SavedTerm> {
   }
 }
 
+pub type Title = Text
+  where not it.is_blank() and it.char_count() <= 120, "Enter a title of up to 120 characters."
+
+// The parts of a case that its author writes.
+pub data CaseDetails { title: Title, story: Note = "", script: Script }
+
+pub data SavedCase { author_id: Text, details: CaseDetails }
+
 // The reference's tables are private, so other modules can only reach them through access.stet.
 pub type State {
   // By user id. Show these to others, and not email addresses.
   pub names: store.Table<Text, UserName> = store.Table(),
   terms: store.Table<Text, SavedTerm, store.InMemory, TermIndexes> = store.Table(),  // by name
+  cases: store.Table<Text, SavedCase> = store.Table(),                               // by id
 }
 
 pub State is store.Tables
@@ -45,4 +55,14 @@ pub const store_options: saved_state.Options = saved_state.Options {
     names: :confirmed_emails,
     top_role: Role.admin.rank(),  // so that an admin who leaves can be removed by another
   },
+}
+
+pub fn State.name_of(self, user_id: Str) -> Text { @names.get(user_id) else "" }
+
+fn State.has_term(self, kind: Kind, name: Str) -> Bool { @terms.get(name)?.kind == kind }
+
+fn State.has_terms_of(self, script: Script) -> Bool {
+  @has_term(:state, script.start)
+    and @has_term(:state, script.expected)
+    and script.events.all(event => @has_term(:event, event))
 }

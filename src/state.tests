@@ -3,10 +3,17 @@
 
 fn term(kind: Kind) -> SavedTerm { SavedTerm { kind, description: Description {}, position: 1 } }
 
+fn case_by(author_id: Str, expected: Str = "Active", event: Str = "Pays") -> SavedCase {
+  script = Script { start: "Trial", events: [event], expected }
+  SavedCase { author_id, details: CaseDetails { title: "Converts", script } }
+}
+
+// Sam has the only case.
 fn sample_state() -> State {
   var sample = State {}
   for name in ["Trial", "Active"] { sample.terms.insert(name, term(:state)) }
   sample.terms.insert("Pays", term(:event))
+  sample.cases.insert("1", case_by("sam"))
   sample
 }
 
@@ -30,4 +37,24 @@ test "only engineers change the states and events" {
   expect broken_rule("eve", :engineer, db => db.terms.put("Paused", term(:state))) == ""
   expect broken_rule("sam", :support, db => db.terms.put("Paused", term(:state)))
     == "only engineers change the states and events"
+}
+
+test "only its author writes or deletes a case" {
+  rule = "only its author writes or deletes a case"
+  expect broken_rule("sam", :support, db => db.cases.put("1", case_by("sam", "Trial"))) == ""
+  expect broken_rule("sam", :support, db => db.cases.remove("1")) == ""
+  expect broken_rule("sam", :waiting, db => db.cases.remove("1")) == rule
+
+  role = each(Role.support, Role.engineer, Role.admin)
+  expect broken_rule("bo", role, db => db.cases.put("2", case_by("bo"))) == ""
+  expect broken_rule("bo", role, db => db.cases.put("2", case_by("sam"))) == rule
+  expect broken_rule("bo", role, db => db.cases.put("1", case_by("sam", "Trial"))) == rule
+  expect broken_rule("bo", role, db => db.cases.put("1", case_by("bo", "Trial"))) == rule
+  expect broken_rule("bo", role, db => db.cases.remove("1")) == rule
+}
+
+test "a case's states and events exist" {
+  case = each(case_by("sam", "Paused"), case_by("sam", "Pays"), case_by("sam", event: "Trial"))
+  expect broken_rule("sam", :support, db => db.cases.put("2", case))
+    == "a case's states and events exist"
 }

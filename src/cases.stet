@@ -1,0 +1,47 @@
+// The cases that people have saved.
+import calls { Edit, Seen }
+import server/backend { Tx, User }
+import ./state { colleague, Colleague, SavedCase, State }
+
+pub type Details = state.CaseDetails
+
+pub data ShownCase { key id: Text, details: Details, author: Text, is_mine: Bool }
+
+fn shown(db: State, caller: Colleague, id: Str, saved: SavedCase) -> ShownCase {
+  ShownCase {
+    id,
+    details: saved.details,
+    author: db.name_of(saved.author_id),
+    is_mine: caller.may_edit(saved),
+  }
+}
+
+export query list(user: User, db: State) -> List<ShownCase> {
+  caller = colleague(user)
+  db.all_cases(caller).map(((id, saved)) => shown(db, caller, id, saved))
+}
+
+export query one(user: User, db: State, id: Text) -> ShownCase {
+  caller = colleague(user)
+  shown(db, caller, id, db.case(caller, id))
+}
+
+// Returns the new case's id.
+export mutation add(user: User, edit db: State, edit tx: Tx, details: Details) -> Text {
+  id = tx.new_id()
+  db.add_case(colleague(user), id, details)
+  id
+}
+
+export mutation update(user: User, edit db: State, id: Text, change: Edit<Details>) -> Details {
+  caller = colleague(user)
+  details = change.over(db.own_case(caller, id).details)
+  db.rewrite_case(caller, id, details)
+  details
+}
+
+export mutation delete(user: User, edit db: State, id: Text, seen: Seen<Details>) {
+  caller = colleague(user)
+  seen.check_unchanged(db.own_case(caller, id).details)
+  db.delete_case(caller, id)
+}

@@ -1,0 +1,93 @@
+import server/scenarios { TestClient }
+import ../share/replay { Script }
+import ./account { joined }
+import ./glossary { add_terms }
+import ./main { play }
+import ./people { engineer, invited, support }
+import ./roles { Role }
+
+with scenarios
+
+pub fn case_of(title: Str, start: Str, events: List<Text>, expected: Str) -> Details {
+  Details { title, script: Script { start, events, expected } }
+}
+
+fn converts() -> Details { case_of("Converts", "Trial", ["Pays"], "Active") }
+
+pub fn details_of(reader: TestClient, id: Str) -> Details {
+  reader.send(Server.cases.one(id)).details
+}
+
+// An edit that changes only the expected ending.
+pub fn expecting(details: Details, expected: Str) -> Edit<Details> {
+  Edit.of(details, Details { ..details, script: Script { ..details.script, expected } })
+}
+
+test "its author saves, edits and deletes a case, which colleagues can read" {
+  play(() => {
+    (sam, eve) = (support("sam"), engineer("eve"))
+    add_terms(eve)
+    id = sam.send(Server.cases.add(converts()))
+    edited = sam.send(Server.cases.update(id, expecting(converts(), "Canceled")))
+    listed = eve.send(Server.cases.list())
+    expect listed.map(it => (it.author, it.is_mine, it.details.script.expected))
+      == [("sam", false, "Canceled")]
+
+    sam.send(Server.cases.delete(id, Seen.of(edited)))
+    expect eve.send(Server.cases.one(id)) fails e and e.message == "That case has been deleted."
+  })
+}
+
+test "nobody changes or deletes someone else's case, whatever their role" {
+  play(() => {
+    sam = support("sam")
+    add_terms(engineer("eve"))
+    id = sam.send(Server.cases.add(converts()))
+    (other, _) = invited("bo", each(Role.support, Role.engineer, Role.admin))
+    expect other.send(Server.cases.update(id, expecting(converts(), "Canceled"))) fails e
+      and e.message == "Only sam can change this case."
+    expect other.send(Server.cases.delete(id, Seen.of(converts()))) fails e and e.kind is :forbidden
+    expect details_of(sam, id) == converts()
+  })
+}
+
+test "a screen that's out of date can't overwrite or delete a case" {
+  play(() => {
+    sam = support("sam")
+    add_terms(engineer("eve"))
+    id = sam.send(Server.cases.add(converts()))
+    _ = sam.send(Server.cases.update(id, expecting(converts(), "Canceled")))
+    expect sam.send(Server.cases.update(id, expecting(converts(), "Trial"))) fails e
+      and e.code == "changed_elsewhere"
+    expect sam.send(Server.cases.delete(id, Seen.of(converts()))) fails e
+      and e.code == "changed_elsewhere"
+  })
+}
+
+test "a case can only name states and events from the glossary, each in its place" {
+  play(() => {
+    eve = engineer("eve")
+    add_terms(eve)
+    id = eve.send(Server.cases.add(converts()))
+    for wrong in [
+      case_of("Unknown start", "Frozen", ["Pays"], "Active"),
+      case_of("A state as an event", "Trial", ["Pays", "Active"], "Active"),
+      case_of("An event as an ending", "Trial", ["Pays"], "Pays"),
+    ] {
+      expect eve.send(Server.cases.add(wrong)) fails e and e.message.contains("in the glossary")
+      expect eve.send(Server.cases.update(id, Edit.of(converts(), wrong))) fails e
+        and e.message.contains("in the glossary")
+    }
+  })
+}
+
+test "someone who hasn't been let in can't read or add cases" {
+  play(() => {
+    (eve, mal) = (engineer("eve"), joined("mal"))
+    add_terms(eve)
+    id = eve.send(Server.cases.add(converts()))
+    expect mal.send(Server.cases.list()) fails e and e.kind is :forbidden
+    expect mal.send(Server.cases.one(id)) fails e and e.kind is :forbidden
+    expect mal.send(Server.cases.add(converts())) fails e and e.kind is :forbidden
+  })
+}
