@@ -70,4 +70,16 @@ pub fn of(before: Rulebook, after: Rulebook, cases: [Case]) -> Impact {
   Impact { changes: rulebook.changes(before, after), replayed: cases.size, differences }
 }
 
-pub fn Impact.count(self, effect: Effect) -> Int { @differences.count(it => it.effect == effect) }
+fn Impact.count(self, effect: Effect) -> Int { @differences.count(it => it.effect == effect) }
+
+// How many cases a change affects in each way.
+pub data Tally { broken: Int, repaired: Int, shifted: Int, rerouted: Int }
+
+pub fn Impact.tally(self) -> Tally {
+  Tally {
+    broken: @count(:broken),
+    repaired: @count(:repaired),
+    shifted: @count(:shifted),
+    rerouted: @count(:rerouted),
+  }
+}

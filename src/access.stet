@@ -2,6 +2,8 @@
 // these functions, and don't test the caller themselves.
 part of state
 
+const unknown_term = "One of those states or events is no longer in the glossary."
+
 // ## Callers
 
 // Someone who has been let in, and so may read the whole reference. Only this module can make a
@@ -57,8 +59,6 @@ pub fn State.add_term(edit self, _: Engineer, kind: Kind, name: Name, descriptio
 // ## Cases
 // Every colleague may read every case, but only its author may change it.
 
-const unknown_term = "One of those states or events is no longer in the glossary."
-
 // The oldest comes first.
 pub fn State.all_cases(self, _: Colleague) -> List<(Text, SavedCase)> { @cases.all().to_list() }
 
@@ -93,4 +93,73 @@ pub fn State.rewrite_case(edit self, caller: Colleague, id: Str, details: CaseDe
 pub fn State.delete_case(edit self, caller: Colleague, id: Str) {
   _ = @own_case(caller, id)
   @cases.remove(id)
+}
+
+// ## Rules and proposals
+// Every colleague may read a proposal and replay the cases, but only its author may change it.
+
+pub fn State.rulebook(self, _: Colleague) -> Rulebook { @book() }
+
+// Replays every case with and without these edits.
+pub fn State.impact_of(self, _: Colleague, edits: Edits) -> Impact { @replay(edits) }
+
+fn State.replay(self, edits: Edits) -> Impact {
+  book = @book()
+  impact.of(book, rulebook.edited(book, edits), @cases_to_replay())
+}
+
+pub fn State.all_proposals(self, _: Colleague) -> List<(Text, Proposal)> {
+  @proposals.all().to_list()
+}
+
+pub fn State.proposal(self, _: Colleague, id: Str) -> Proposal { @find_proposal(id) }
+
+fn State.find_proposal(self, id: Str) -> Proposal {
+  @proposals.get(id) else fail calls.not_found("That proposal is no longer open.")
+}
+
+pub fn Colleague.may_decide(self, proposal: Proposal) -> Bool {
+  @is_engineer() and proposal.author_id == @id
+}
+
+pub fn State.own_proposal(self, engineer: Engineer, id: Str) -> Proposal {
+  proposal = @find_proposal(id)
+  if proposal.author_id != engineer.id {
+    fail calls.forbidden("Only {@name_of(proposal.author_id)} can change or save this proposal.")
+  }
+
+  proposal
+}
+
+pub fn State.open_proposal(edit self, engineer: Engineer, id: Str, summary: Summary, now: Moment) {
+  @proposals.insert(id, Proposal { author_id: engineer.id, summary, opened_at: now })
+}
+
+pub fn State.reword_proposal(edit self, engineer: Engineer, id: Str, summary: Summary) {
+  @proposals.put(id, Proposal { ..@own_proposal(engineer, id), summary })
+}
+
+// Proposing a rule as it already is takes back any earlier edit to it.
+pub fn State.propose(edit self, engineer: Engineer, id: Str, trigger: Trigger, outcome: Outcome?) {
+  var proposal = @own_proposal(engineer, id)
+  if not @has_terms_of_rule(trigger, outcome) { fail calls.invalid(unknown_term) }
+
+  if outcome != @outcomes.get((trigger.state, trigger.event))?.outcome {
+    proposal.edits[trigger] = outcome
+  } else if proposal.edits.swap_remove(trigger) is none {
+    fail calls.invalid("That's how the rule is already.")
+  }
+
+  @proposals.put(id, proposal)
+}
+
+pub fn State.take_back(edit self, engineer: Engineer, id: Str, trigger: Trigger) {
+  var proposal = @own_proposal(engineer, id)
+  _ = proposal.edits.swap_remove(trigger)
+  @proposals.put(id, proposal)
+}
+
+pub fn State.withdraw_proposal(edit self, engineer: Engineer, id: Str) {
+  _ = @own_proposal(engineer, id)
+  @proposals.remove(id)
 }

@@ -31,7 +31,10 @@ test "only an admin can tell what a member's email address is" with scenarios {
 }
 
 // What a role may use is listed after `except`, so that a route that's added later is refused too.
-const not_for_support = "/_calls/people/* /_calls/glossary/* except /_calls/glossary/list"
+const not_for_support = """
+  /_calls/people/* /_calls/glossary/* /_calls/proposals/* except /_calls/glossary/list
+  /_calls/proposals/list /_calls/proposals/review /_calls/proposals/try_out
+  """
 
 // This is called for each of two users, on one server.
 fn set_up_users(name: Str) -> Customer {
@@ -42,7 +45,10 @@ fn set_up_users(name: Str) -> Customer {
   Customer {
     people: [user],
     staff: [copy admin, copy eve, copy sam],  // They may see the whole reference.
-    staff_only: ["/_calls/account/me", "/_calls/cases/*", "/_calls/people/*", "/_calls/glossary/*"],
+    staff_only: [
+      "/_calls/account/me", "/_calls/cases/*", "/_calls/people/*", "/_calls/glossary/*",
+      "/_calls/proposals/*",
+    ],
     refused: [
       (signed_out, "/_calls/account/my_name"),
       (sam, not_for_support),

@@ -9,7 +9,7 @@ pub State is saved_state.Stored {
 
   fn rules(before: State, after: State, edit tx: saved_state.Tx) {
     // A new table won't compile until it's listed here.
-    State { names, terms, cases } = after
+    State { names, terms, outcomes, cases, proposals } = after
 
     only_own_name = names.all_changes(before.names, (member_id, _, _) => member_id == tx.user_id)
     tx.guard_rule(
@@ -19,8 +19,9 @@ pub State is saved_state.Stored {
 
     is_engineer = tx.role >= Role.engineer.rank()
     kept_engineers = tx.keeps_rule(
-      "only engineers change the states and events",
-      terms.all_changes(before.terms, (_, _, _) => is_engineer),
+      "only engineers change the states, events and rules",
+      terms.all_changes(before.terms, (_, _, _) => is_engineer)
+        and outcomes.all_changes(before.outcomes, (_, _, _) => is_engineer),
     )
     proved require kept_engineers
 
@@ -33,6 +34,16 @@ pub State is saved_state.Stored {
 
     kept_cases = tx.keeps_rule("only its author writes or deletes a case", only_own_cases)
     proved require kept_cases
+
+    only_own_proposals = proposals.all_changes(before.proposals, (_, old_row, new_row) => {
+      is_engineer
+        and (old_row?.author_id else tx.user_id) == tx.user_id
+        and (new_row?.author_id else tx.user_id) == tx.user_id
+    })
+
+    kept_proposals =
+      tx.keeps_rule("a proposal belongs to the engineer who made it", only_own_proposals)
+    proved require kept_proposals
   }
 
   // These are also tested on the rows that a release starts with.

@@ -10,7 +10,9 @@ import server/backend { User }
 import server/members
 import server/saved_state
 import server/store
+import ../share/impact { Case, Impact }
 import ../share/replay { Script }
+import ../share/rulebook { Edits, Outcome, Rulebook, Trigger }
 import ../share/terms { Description, Glossary, Kind, Name, Note, Term }
 import ./roles { Role }
 
@@ -28,6 +30,8 @@ pub TermIndexes is store.Indexes<Text, SavedTerm> {
   }
 }
 
+pub data SavedRule { outcome: Outcome }
+
 pub type Title = Text
   where not it.is_blank() and it.char_count() <= 120, "Enter a title of up to 120 characters."
 
@@ -36,12 +40,20 @@ pub data CaseDetails { title: Title, story: Note = "", script: Script }
 
 pub data SavedCase { author_id: Text, details: CaseDetails }
 
+// What a change to the rules is, and why it's wanted.
+pub data Summary { title: Title, reason: Note = "" }
+
+// Edits to the rules that haven't been saved yet.
+pub data Proposal { author_id: Text, summary: Summary, edits: Edits = Map(), opened_at: Moment }
+
 // The reference's tables are private, so other modules can only reach them through access.stet.
 pub type State {
   // By user id. Show these to others, and not email addresses.
   pub names: store.Table<Text, UserName> = store.Table(),
   terms: store.Table<Text, SavedTerm, store.InMemory, TermIndexes> = store.Table(),  // by name
-  cases: store.Table<Text, SavedCase> = store.Table(),                               // by id
+  outcomes: store.Table<(Text, Text), SavedRule> = store.Table(),  // by state and event
+  cases: store.Table<Text, SavedCase> = store.Table(),  // by id
+  proposals: store.Table<Text, Proposal> = store.Table(),  // by id
 }
 
 pub State is store.Tables
@@ -65,4 +77,25 @@ fn State.has_terms_of(self, script: Script) -> Bool {
   @has_term(:state, script.start)
     and @has_term(:state, script.expected)
     and script.events.all(event => @has_term(:event, event))
+}
+
+fn State.has_terms_of_rule(self, trigger: Trigger, outcome: Outcome?) -> Bool {
+  has_next = if outcome is some(known) { @has_term(:state, known.next) } else { true }
+  @has_term(:state, trigger.state) and @has_term(:event, trigger.event) and has_next
+}
+
+fn State.book(self) -> Rulebook {
+  Map.of(
+    @outcomes.all().to_list(),
+    (((state, event), rule)) => (Trigger { state, event }, rule.outcome),
+  )
+}
+
+fn State.cases_to_replay(self) -> List<Case> {
+  @cases.all().to_list().map(((id, case)) => Case {
+    id,
+    title: case.details.title,
+    author: @name_of(case.author_id),
+    script: case.details.script,
+  })
 }

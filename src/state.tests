@@ -8,12 +8,17 @@ fn case_by(author_id: Str, expected: Str = "Active", event: Str = "Pays") -> Sav
   SavedCase { author_id, details: CaseDetails { title: "Converts", script } }
 }
 
-// Sam has the only case.
+fn proposal_by(author_id: Str) -> Proposal {
+  Proposal { author_id, summary: Summary { title: "Start charging" }, opened_at: Moment.epoch() }
+}
+
+// Sam has the only case, and Eve has the only proposal.
 fn sample_state() -> State {
   var sample = State {}
   for name in ["Trial", "Active"] { sample.terms.insert(name, term(:state)) }
   sample.terms.insert("Pays", term(:event))
   sample.cases.insert("1", case_by("sam"))
+  sample.proposals.insert("1", proposal_by("eve"))
   sample
 }
 
@@ -33,10 +38,10 @@ test "only an admin sets someone else's name" {
     == "only an admin sets someone else's name"
 }
 
-test "only engineers change the states and events" {
+test "only engineers change the states, events and rules" {
   expect broken_rule("eve", :engineer, db => db.terms.put("Paused", term(:state))) == ""
   expect broken_rule("sam", :support, db => db.terms.put("Paused", term(:state)))
-    == "only engineers change the states and events"
+    == "only engineers change the states, events and rules"
 }
 
 test "only its author writes or deletes a case" {
@@ -57,4 +62,13 @@ test "a case's states and events exist" {
   case = each(case_by("sam", "Paused"), case_by("sam", "Pays"), case_by("sam", event: "Trial"))
   expect broken_rule("sam", :support, db => db.cases.put("2", case))
     == "a case's states and events exist"
+}
+
+test "a proposal belongs to the engineer who made it" {
+  rule = "a proposal belongs to the engineer who made it"
+  expect broken_rule("eve", :engineer, db => db.proposals.remove("1")) == ""
+  expect broken_rule("sam", :support, db => db.proposals.put("2", proposal_by("sam"))) == rule
+  expect broken_rule("ada", :admin, db => db.proposals.put("2", proposal_by("eve"))) == rule
+  expect broken_rule("ada", :admin, db => db.proposals.put("1", proposal_by("ada"))) == rule
+  expect broken_rule("ada", :admin, db => db.proposals.remove("1")) == rule
 }

@@ -1,0 +1,91 @@
+import server/scenarios { TestClient }
+import ../share/impact { Effect }
+import ./cases { case_of }
+import ./glossary { add_terms }
+import ./main { play }
+import ./people { engineer, invited, support }
+import ./roles { Role }
+
+with scenarios
+
+pub fn when(state: Str, event: Str) -> Trigger { Trigger { state, event } }
+
+// Opens a proposal for one rule, and returns its id.
+pub fn propose(author: TestClient, state: Str, event: Str, next: Str) -> Text {
+  summary = Summary { title: "{state}, {event}: {next}" }
+  author.send(Server.proposals.open(when(state, event), Outcome { next }, summary))
+}
+
+pub fn effects(reader: TestClient, id: Str) -> List<(Text, Effect)> {
+  reader.send(Server.proposals.review(id)).impact.differences.map(it => (it.case.title, it.effect))
+}
+
+test "a proposal's edits are replayed together, against the cases as they are now" {
+  play(() => {
+    (sam, eve) = (support("sam"), engineer("eve"))
+    add_terms(eve)
+    id = propose(eve, "Trial", "Pays", "Active")
+    expect effects(sam, id) == []
+
+    _ = sam.send(Server.cases.add(case_of("Lapses", "Trial", ["Pays", "Fails"], "Past due")))
+    expect effects(sam, id) == [("Lapses", :shifted)]
+
+    (failing, lapse) = (when("Active", "Fails"), Outcome { next: "Past due" })
+    expect eve.send(Server.proposals.try_out(none, failing, lapse)).differences.is_empty()
+    expect eve.send(Server.proposals.try_out(id, failing, lapse)).tally().repaired == 1
+    expect effects(sam, id) == [("Lapses", :shifted)]
+
+    eve.send(Server.proposals.extend(id, failing, lapse))
+    expect effects(sam, id) == [("Lapses", :repaired)]
+    eve.send(Server.proposals.take_back(id, when("Trial", "Pays")))
+    expect effects(sam, id) == []
+  })
+}
+
+test "a second outcome for the same state and event replaces the first" {
+  play(() => {
+    eve = engineer("eve")
+    add_terms(eve)
+    id = propose(eve, "Active", "Fails", "Past due")
+    eve.send(Server.proposals.extend(id, when("Active", "Fails"), Outcome { next: "Canceled" }))
+    changes = eve.send(Server.proposals.review(id)).impact.changes
+    expect changes.map(it => it.after?.next) == [some("Canceled")]
+  })
+}
+
+test "a proposal has to change something, in the glossary's words" {
+  play(() => {
+    eve = engineer("eve")
+    add_terms(eve)
+    removing = Server.proposals.open(when("Trial", "Pays"), none, Summary { title: "Remove" })
+    expect eve.send(removing) fails e and e.message == "That's how the rule is already."
+    expect propose(eve, "Trial", "Pays", "Frozen") fails e and e.message.contains("glossary")
+    expect propose(eve, "Pays", "Trial", "Active") fails e and e.message.contains("glossary")
+    expect eve.send(Server.proposals.list()).is_empty()
+  })
+}
+
+test "only its author changes or withdraws a proposal, and support can't make one" {
+  play(() => {
+    eve = engineer("eve")
+    add_terms(eve)
+    id = propose(eve, "Trial", "Pays", "Active")
+    summary = eve.send(Server.proposals.review(id)).summary
+    (other, _) = invited("bo", each(Role.support, Role.engineer, Role.admin))
+    expect not other.send(Server.proposals.review(id)).is_mine
+    for call in [
+      Server.proposals.extend(id, when("Active", "Pays"), Outcome { next: "Active" }),
+      Server.proposals.take_back(id, when("Trial", "Pays")),
+      Server.proposals.withdraw(id),
+    ] {
+      expect other.send(call) fails e and e.kind is :forbidden
+    }
+
+    rewording = Server.proposals.reword(id, Edit.of(summary, Summary { title: "Mine" }))
+    expect other.send(rewording) fails e and e.kind is :forbidden
+    expect propose(support("sam"), "Trial", "Pays", "Active") fails e and e.kind is :forbidden
+
+    eve.send(Server.proposals.withdraw(id))
+    expect other.send(Server.proposals.list()).is_empty()
+  })
+}
