@@ -83,3 +83,19 @@ pub fn Impact.tally(self) -> Tally {
     rerouted: @count(:rerouted),
   }
 }
+
+// The part of an impact that an engineer's decision to save depends on. It leaves out what can
+// change harmlessly meanwhile, such as a case's title or a new case that isn't affected.
+pub data Stakes { changes: List<RuleChange>, cases: List<CaseAtStake> }
+pub data CaseAtStake { id: Text, expected: Text, before: Ending, after: Ending }
+
+pub fn Impact.stakes(self) -> Stakes {
+  cases = @differences.map(it => CaseAtStake {
+    id: it.case.id,
+    expected: it.case.script.expected,
+    before: it.before.ending,
+    after: it.after.ending,
+  })
+
+  Stakes { changes: @changes, cases }
+}

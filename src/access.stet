@@ -34,7 +34,14 @@ pub fn Colleague.as_engineer(self) -> Engineer {
   Engineer { id: @id }
 }
 
+pub fn Colleague.as_admin(self) -> Engineer {
+  if not @is_admin() { fail calls.forbidden("Only an admin can do that.") }
+  Engineer { id: @id }
+}
+
 // ## States and events
+
+pub fn State.is_blank(self, _: Colleague) -> Bool { @terms.size() == 0 and @history.size() == 0 }
 
 pub fn State.glossary(self, _: Colleague) -> Glossary {
   Glossary { states: @terms_of(:state), events: @terms_of(:event) }
@@ -163,3 +170,50 @@ pub fn State.withdraw_proposal(edit self, engineer: Engineer, id: Str) {
   _ = @own_proposal(engineer, id)
   @proposals.remove(id)
 }
+
+// ## Saving a change
+
+// This is the only function that changes the rules. `seen` is what the engineer was shown.
+pub fn State.save_proposal(
+  edit self,
+  engineer: Engineer,
+  id: Str,
+  seen: Seen<Stakes>,
+  now: Moment,
+) {
+  proposal = @own_proposal(engineer, id)
+  found = @replay(proposal.edits)
+  seen.check_unchanged(
+    found.stakes(),
+    message: "The rules or the cases have changed since you looked. Read the replay again before you save.",
+  )
+  if found.changes.is_empty() { fail calls.invalid("This proposal doesn't change any rule.") }
+
+  for change in found.changes { @set_rule(change.trigger, change.after) }
+  @proposals.remove(id)
+  @history.insert(id, SavedChange {
+    number: @history.size() + 1,
+    author_id: engineer.id,
+    summary: proposal.summary,
+    saved_at: now,
+    impact: found,
+  })
+}
+
+fn State.set_rule(edit self, trigger: Trigger, wanted: Outcome?) {
+  if not @has_terms_of_rule(trigger, wanted) { fail calls.invalid(unknown_term) }
+
+  key = (trigger.state, trigger.event)
+  if wanted is some(outcome) {
+    @outcomes.put(key, SavedRule { outcome })
+  } else {
+    @outcomes.remove(key)
+  }
+}
+
+// The newest comes first.
+pub fn State.saved_changes(self, _: Colleague) -> List<(Text, SavedChange)> {
+  @history.all().to_list().sorted_by(((_, change)) => -change.number)
+}
+
+pub fn State.saved_change(self, _: Colleague, id: Str) -> SavedChange? { @history.get(id) }

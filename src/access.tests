@@ -31,9 +31,14 @@ test "only an admin can tell what a member's email address is" with scenarios {
 }
 
 // What a role may use is listed after `except`, so that a route that's added later is refused too.
+const not_for_newcomers = """
+  /_calls/* except /_calls/sign_out /_calls/reset/* /_calls/account/join /_calls/account/sign_in
+  /_calls/session /_calls/account/my_name /_calls/account/change_password
+  """
+
 const not_for_support = """
-  /_calls/people/* /_calls/glossary/* /_calls/proposals/* except /_calls/glossary/list
-  /_calls/proposals/list /_calls/proposals/review /_calls/proposals/try_out
+  /_calls/people/* /_calls/example/* /_calls/glossary/* /_calls/proposals/* except /_calls/glossary/list
+  /_calls/proposals/list /_calls/proposals/try_out
   """
 
 // This is called for each of two users, on one server.
@@ -45,14 +50,11 @@ fn set_up_users(name: Str) -> Customer {
   Customer {
     people: [user],
     staff: [copy admin, copy eve, copy sam],  // They may see the whole reference.
-    staff_only: [
-      "/_calls/account/me", "/_calls/cases/*", "/_calls/people/*", "/_calls/glossary/*",
-      "/_calls/proposals/*",
-    ],
+    staff_only: [not_for_newcomers],
     refused: [
       (signed_out, "/_calls/account/my_name"),
       (sam, not_for_support),
-      (eve, "/_calls/people/*"),
+      (eve, "/_calls/people/* /_calls/example/*"),
     ],
     leavers: [(leaver, admin.new_call(Server.people.set_disabled(leaver_id, true)))],
   }

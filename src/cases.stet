@@ -1,29 +1,45 @@
 // The cases that people have saved.
 import calls { Edit, Seen }
 import server/backend { Tx, User }
+import ../share/impact { Trail }
+import ../share/replay { Verdict }
+import ../share/rulebook { Rulebook }
 import ./state { colleague, Colleague, SavedCase, State }
 
 pub type Details = state.CaseDetails
 
-pub data ShownCase { key id: Text, details: Details, author: Text, is_mine: Bool }
+// A case, and where today's rules take it. That's never stored, so it can't be out of date, and
+// there's nothing for anyone to dismiss.
+pub data ShownCase {
+  key id: Text,
+  details: Details,
+  author: Text,
+  is_mine: Bool,
+  trail: Trail,
+  verdict: Verdict,
+}
 
-fn shown(db: State, caller: Colleague, id: Str, saved: SavedCase) -> ShownCase {
+fn shown(db: State, caller: Colleague, book: Rulebook, id: Str, saved: SavedCase) -> ShownCase {
+  trail = impact.trail(book, saved.details.script)
   ShownCase {
     id,
     details: saved.details,
     author: db.name_of(saved.author_id),
     is_mine: caller.may_edit(saved),
+    verdict: trail.ending.verdict(saved.details.script.expected),
+    trail,
   }
 }
 
 export query list(user: User, db: State) -> List<ShownCase> {
   caller = colleague(user)
-  db.all_cases(caller).map(((id, saved)) => shown(db, caller, id, saved))
+  book = db.rulebook(caller)
+  db.all_cases(caller).map(((id, saved)) => shown(db, caller, book, id, saved))
 }
 
 export query one(user: User, db: State, id: Text) -> ShownCase {
   caller = colleague(user)
-  shown(db, caller, id, db.case(caller, id))
+  shown(db, caller, db.rulebook(caller), id, db.case(caller, id))
 }
 
 // Returns the new case's id.

@@ -1,8 +1,8 @@
 // Changes to the rules that haven't been saved yet. Whenever one is read, every case is replayed,
 // so what it shows is true of the rules and cases as they are now.
-import calls { Edit }
+import calls { Edit, Seen }
 import server/backend { Tx, User }
-import ../share/impact { Impact, Tally }
+import ../share/impact { Impact, Stakes, Tally }
 import ../share/rulebook { Edits, Outcome, Trigger }
 import ./state { colleague, State }
 
@@ -30,33 +30,6 @@ export query list(user: User, db: State) -> List<ListedProposal> {
     tally: db.impact_of(caller, proposal.edits).tally(),
     is_mine: caller.may_decide(proposal),
   })
-}
-
-// `overtaken` has the edits that would do nothing, because another change has made them since.
-pub data Review {
-  id: Text,
-  summary: Summary,
-  author: Text,
-  opened_at: Moment,
-  impact: Impact,
-  overtaken: List<Trigger>,
-  is_mine: Bool,
-}
-
-export query review(user: User, db: State, id: Text) -> Review {
-  caller = colleague(user)
-  proposal = db.proposal(caller, id)
-  found = db.impact_of(caller, proposal.edits)
-  Review {
-    id,
-    summary: proposal.summary,
-    author: db.name_of(proposal.author_id),
-    opened_at: proposal.opened_at,
-    overtaken: proposal.edits.keys()
-      .filter(trigger => found.changes.all(it => it.trigger != trigger)),
-    impact: found,
-    is_mine: caller.may_decide(proposal),
-  }
 }
 
 // What would happen if a rule had this outcome, along with a proposal's other edits if one is
@@ -106,4 +79,8 @@ export mutation reword(user: User, edit db: State, id: Text, change: Edit<Summar
 
 export mutation withdraw(user: User, edit db: State, id: Text) {
   db.withdraw_proposal(colleague(user).as_engineer(), id)
+}
+
+export mutation save(user: User, edit db: State, edit tx: Tx, id: Text, seen: Seen<Stakes>) {
+  db.save_proposal(colleague(user).as_engineer(), id, seen, tx.now)
 }

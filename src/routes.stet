@@ -4,10 +4,13 @@ import server/http
 import ./account
 import ./account_mail
 import ./cases
+import ./changes
+import ./example
 import ./glossary
 import ./people
 import ./proposals
 import ./reset
+import ./rules
 import ./state { database }
 
 // To keep one user from filling the server, add `calls_per_tenant` (`stet doc OVERLOAD`).
@@ -21,10 +24,13 @@ pub fn config() -> http.Config {
 pub fn add(edit router: backend.Router) {
   account.add_routes(edit router)
   cases.add_routes(edit router)
+  changes.add_routes(edit router)
+  example.add_routes(edit router)
   glossary.add_routes(edit router)
   people.add_routes(edit router)
   proposals.add_routes(edit router)
   reset.add_routes(edit router)
+  rules.add_routes(edit router)
   backend.add_sign_out(edit router, database)
   router.background(() => account_mail.send_codes(database))
   router.background(() => account_mail.send_links(database))

@@ -9,7 +9,7 @@ pub State is saved_state.Stored {
 
   fn rules(before: State, after: State, edit tx: saved_state.Tx) {
     // A new table won't compile until it's listed here.
-    State { names, terms, outcomes, cases, proposals } = after
+    State { names, terms, outcomes, cases, proposals, history } = after
 
     only_own_name = names.all_changes(before.names, (member_id, _, _) => member_id == tx.user_id)
     tx.guard_rule(
@@ -44,11 +44,33 @@ pub State is saved_state.Stored {
     kept_proposals =
       tx.keeps_rule("a proposal belongs to the engineer who made it", only_own_proposals)
     proved require kept_proposals
+
+    history_only_grows = history.all_changes(before.history, (_, old_row, new_row) => {
+      old_row is none and new_row?.author_id == tx.user_id
+    })
+
+    kept_history = tx.keeps_rule("the history is never rewritten or forged", history_only_grows)
+    proved require kept_history
+
+    is_recorded = history.size() > before.history.size()
+    kept_record = tx.keeps_rule(
+      "every change to the rules is in the history",
+      outcomes.all_changes(before.outcomes, (_, _, _) => is_recorded),
+    )
+    proved require kept_record
+
+    // This isn't proved. It's checked at each save, by replaying the cases once more.
+    tx.guard_rule(
+      "the history says just what a change did to the rules and the cases",
+      history.all_changes(before.history, (_, _, new_row) => {
+        new_row?.impact == impact.of(before.book(), after.book(), after.cases_to_replay())
+      }),
+    )
   }
 
   // These are also tested on the rows that a release starts with.
   fn invariants(before: State, after: State, edit checks: saved_state.Checks) {
-    State { cases, .. } = after
+    State { outcomes, cases, .. } = after
 
     cases_have_terms = cases.all_new_values(
       before.cases,
@@ -57,5 +79,12 @@ pub State is saved_state.Stored {
     )
     kept_case_terms = checks.keeps_rule("a case's states and events exist", cases_have_terms)
     proved require kept_case_terms
+
+    rules_have_terms = outcomes.all_changes(before.outcomes, ((state, event), _, rule) => {
+      after.has_terms_of_rule(Trigger { state, event }, rule?.outcome)
+    })
+
+    kept_rule_terms = checks.keeps_rule("a rule's states and event exist", rules_have_terms)
+    proved require kept_rule_terms
   }
 }

@@ -4,13 +4,13 @@
 part access
 part safeguards
 
-import calls
+import calls { Seen }
 import unicode
 import server/backend { User }
 import server/members
 import server/saved_state
 import server/store
-import ../share/impact { Case, Impact }
+import ../share/impact { Case, Impact, Stakes }
 import ../share/replay { Script }
 import ../share/rulebook { Edits, Outcome, Rulebook, Trigger }
 import ../share/terms { Description, Glossary, Kind, Name, Note, Term }
@@ -46,6 +46,15 @@ pub data Summary { title: Title, reason: Note = "" }
 // Edits to the rules that haven't been saved yet.
 pub data Proposal { author_id: Text, summary: Summary, edits: Edits = Map(), opened_at: Moment }
 
+// A proposal that has been saved, with what it did to the cases as they were then.
+pub data SavedChange {
+  number: Int,
+  author_id: Text,
+  summary: Summary,
+  saved_at: Moment,
+  impact: Impact,
+}
+
 // The reference's tables are private, so other modules can only reach them through access.stet.
 pub type State {
   // By user id. Show these to others, and not email addresses.
@@ -54,6 +63,7 @@ pub type State {
   outcomes: store.Table<(Text, Text), SavedRule> = store.Table(),  // by state and event
   cases: store.Table<Text, SavedCase> = store.Table(),  // by id
   proposals: store.Table<Text, Proposal> = store.Table(),  // by id
+  history: store.Table<Text, SavedChange> = store.Table(),  // by the proposal's id
 }
 
 pub State is store.Tables

@@ -12,13 +12,19 @@ fn proposal_by(author_id: Str) -> Proposal {
   Proposal { author_id, summary: Summary { title: "Start charging" }, opened_at: Moment.epoch() }
 }
 
-// Sam has the only case, and Eve has the only proposal.
+fn change_by(author_id: Str, found: Impact) -> SavedChange {
+  summary = Summary { title: "Start charging" }
+  SavedChange { number: 1, author_id, summary, saved_at: Moment.epoch(), impact: found }
+}
+
+// Sam has the only case, and Eve has the only proposal and the only saved change.
 fn sample_state() -> State {
   var sample = State {}
   for name in ["Trial", "Active"] { sample.terms.insert(name, term(:state)) }
   sample.terms.insert("Pays", term(:event))
   sample.cases.insert("1", case_by("sam"))
   sample.proposals.insert("1", proposal_by("eve"))
+  sample.history.insert("0", change_by("eve", impact.of(Map(), Map(), [])))
   sample
 }
 
@@ -71,4 +77,36 @@ test "a proposal belongs to the engineer who made it" {
   expect broken_rule("ada", :admin, db => db.proposals.put("2", proposal_by("eve"))) == rule
   expect broken_rule("ada", :admin, db => db.proposals.put("1", proposal_by("ada"))) == rule
   expect broken_rule("ada", :admin, db => db.proposals.remove("1")) == rule
+}
+
+// Saves the rule that Sam's case needs, with a true record of that.
+fn start_charging(edit db: State, author_id: Str, next: Str = "Active") {
+  before = db.book()
+  db.outcomes.put(("Trial", "Pays"), SavedRule { outcome: Outcome { next } })
+  db.history.put("2", change_by(author_id, impact.of(before, db.book(), db.cases_to_replay())))
+}
+
+test "no rule changes without an engineer, and a true record of what it did" {
+  expect broken_rule("eve", :engineer, db => start_charging(edit db, "eve")) == ""
+  expect broken_rule("sam", :support, db => start_charging(edit db, "sam"))
+    == "only engineers change the states, events and rules"
+  expect broken_rule("eve", :engineer, db => start_charging(edit db, "eve", "Paused"))
+    == "a rule's states and event exist"
+  expect broken_rule("eve", :engineer, db => {
+    start_charging(edit db, "eve")
+    db.history.remove("2")
+  }) == "every change to the rules is in the history"
+
+  expect broken_rule("eve", :engineer, db => {
+    start_charging(edit db, "eve")
+    _ = db.history.update("2", change => change.impact.differences.clear())
+  }) == "the history says just what a change did to the rules and the cases"
+}
+
+test "the history is never rewritten or forged" {
+  rule = "the history is never rewritten or forged"
+  expect broken_rule("eve", :engineer, db => db.history.remove("0")) == rule
+  expect broken_rule("eve", :engineer, db => _ = db.history.update("0", it => { it.number = 7 }))
+    == rule
+  expect broken_rule("eve", :engineer, db => start_charging(edit db, "ada")) == rule
 }

@@ -1,0 +1,68 @@
+// Reading changes to the rules. A change keeps its proposal's id when it's saved, so a link to one
+// goes on working.
+import server/backend { User }
+import ../share/impact { Impact, Tally }
+import ../share/rulebook { Trigger }
+import ./proposals { Summary }
+import ./state { colleague, Colleague, SavedChange, State }
+
+pub data ListedChange {
+  key id: Text,
+  number: Int,
+  title: Text,
+  author: Text,
+  saved_at: Moment,
+  tally: Tally,
+}
+
+fn listed(db: State, id: Str, change: SavedChange) -> ListedChange {
+  ListedChange {
+    id,
+    number: change.number,
+    title: change.summary.title,
+    author: db.name_of(change.author_id),
+    saved_at: change.saved_at,
+    tally: change.impact.tally(),
+  }
+}
+
+// The newest comes first.
+export query history(user: User, db: State) -> List<ListedChange> {
+  db.saved_changes(colleague(user)).map(((id, change)) => listed(db, id, change))
+}
+
+// `number` is none until the change is saved, and `at` is when it was proposed or else saved.
+// `overtaken` has the edits that would do nothing, because another change has made them since.
+pub data Review {
+  id: Text,
+  number: Int?,
+  summary: Summary,
+  author: Text,
+  at: Moment,
+  impact: Impact,
+  overtaken: List<Trigger> = [],
+  is_mine: Bool = false,
+}
+
+export query review(user: User, db: State, id: Text) -> Review {
+  caller = colleague(user)
+  SavedChange { number, author_id, summary, saved_at, impact: found } =
+    db.saved_change(caller, id) else return review_proposal(db, caller, id)
+  Review { id, number, summary, author: db.name_of(author_id), at: saved_at, impact: found }
+}
+
+fn review_proposal(db: State, caller: Colleague, id: Str) -> Review {
+  proposal = db.proposal(caller, id)
+  found = db.impact_of(caller, proposal.edits)
+  changed = Set.of(found.changes.map(change => change.trigger))
+  Review {
+    id,
+    number: none,
+    summary: proposal.summary,
+    author: db.name_of(proposal.author_id),
+    at: proposal.opened_at,
+    impact: found,
+    overtaken: proposal.edits.keys().filter(trigger => not changed.has(trigger)),
+    is_mine: caller.may_decide(proposal),
+  }
+}

@@ -1,0 +1,144 @@
+import calls { ExportCall, Seen }
+import tasks
+import server/scenarios { TestClient, kill, start }
+import ../share/replay { Verdict }
+import ./cases { case_of, details_of, expecting }
+import ./glossary { add_terms }
+import ./main { play }
+import ./people { engineer, support }
+import ./proposals { effects, propose, when }
+import ./rules
+
+with scenarios
+
+// The call that saves a proposal, from a screen that's drawn now.
+pub fn saving(reader: TestClient, id: Str) -> ExportCall<()> {
+  Server.proposals.save(id, Seen.of(reader.send(Server.changes.review(id)).impact.stakes()))
+}
+
+pub fn set_rule(author: TestClient, state: Str, event: Str, next: Str) {
+  author.send(saving(author, propose(author, state, event, next)))
+}
+
+// A failed payment makes an active subscription past due, and Sam has a case that says so. This
+// returns Sam, Eve the engineer and the case's id.
+pub fn one_rule_and_case() -> (TestClient, TestClient, Text) {
+  (sam, eve) = (support("sam"), engineer("eve"))
+  add_terms(eve)
+  set_rule(eve, "Active", "Fails", "Past due")
+  id = sam.send(Server.cases.add(case_of("Lapses", "Active", ["Fails"], "Past due")))
+  (sam, eve, id)
+}
+
+fn verdicts(reader: TestClient) -> List<Verdict> {
+  reader.send(Server.cases.list()).map(case => case.verdict)
+}
+
+test "a proposal changes nothing until it's saved, and then what it broke stays broken" {
+  play(() => {
+    (sam, eve, case_id) = one_rule_and_case()
+    id = propose(eve, "Active", "Fails", "Canceled")
+    expect effects(eve, id) == [("Lapses", :broken)] and verdicts(sam) == [:agrees]
+
+    eve.send(saving(eve, id))
+    kill()
+    start([])
+    expect verdicts(sam) == [:disagrees] and eve.send(Server.proposals.list()).is_empty()
+    expect eve.send(Server.rules.list()).map(rule => rule.outcome.next) == ["Canceled"]
+
+    // The history goes on saying what happened at the time.
+    _ = sam.send(Server.cases.update(case_id, expecting(details_of(sam, case_id), "Canceled")))
+    expect verdicts(sam) == [:agrees] and effects(sam, id) == [("Lapses", :broken)]
+    expect sam.send(Server.changes.history()).map(it => (it.number, it.author, it.tally.broken))
+      == [(2, "eve", 1), (1, "eve", 0)]
+  })
+}
+
+test "a removed rule stops its cases" {
+  play(() => {
+    (sam, eve, _) = one_rule_and_case()
+    id = eve.send(Server.proposals.open(when("Active", "Fails"), none, Summary {
+      title: "Undecided",
+    }))
+
+    eve.send(saving(eve, id))
+    expect verdicts(sam) == [:stops] and eve.send(Server.rules.list()).is_empty()
+  })
+}
+
+type Meanwhile = case_added | ending_edited | rule_changed | proposal_extended
+
+test "a change isn't saved if its replay is out of date" {
+  play(() => {
+    (sam, eve, case_id) = one_rule_and_case()
+    id = propose(eve, "Active", "Fails", "Canceled")
+    late = saving(eve, id)
+    match each(Meanwhile.case_added, :ending_edited, :rule_changed, :proposal_extended) {
+      :case_added => _ = sam.send(Server.cases.add(case_of("Too", "Active", ["Fails"], "Past due")))
+      :ending_edited =>
+        _ = sam.send(Server.cases.update(case_id, expecting(details_of(sam, case_id), "Trial")))
+      :rule_changed => set_rule(engineer("ian"), "Active", "Fails", "Active")
+      :proposal_extended => eve.send(
+        Server.proposals.extend(id, when("Trial", "Pays"), rulebook.Outcome { next: "Active" })
+      )
+    }
+
+    expect eve.send(late) fails e and e.message.contains("Read the replay again")
+    expect eve.send(Server.rules.list()).all(rule => rule.outcome.next != "Canceled")
+    eve.send(saving(eve, id))
+  })
+}
+
+test "a case or a rule that has nothing to do with a change doesn't hold it up" {
+  play(() => {
+    (sam, eve, _) = one_rule_and_case()
+    late = saving(eve, propose(eve, "Active", "Fails", "Canceled"))
+    _ = sam.send(Server.cases.add(case_of("Converts", "Trial", ["Pays"], "Active")))
+    set_rule(engineer("ian"), "Trial", "Pays", "Active")
+    eve.send(late)
+  })
+}
+
+test "nobody saves someone else's proposal, or one that no longer changes anything" {
+  play(() => {
+    ((sam, eve, _), ian) = (one_rule_and_case(), engineer("ian"))
+    id = propose(eve, "Active", "Fails", "Canceled")
+    expect sam.send(saving(sam, id)) fails e and e.kind is :forbidden
+    expect ian.send(saving(ian, id)) fails e and e.kind is :forbidden
+
+    set_rule(ian, "Active", "Fails", "Canceled")
+    expect eve.send(Server.changes.review(id)).overtaken == [when("Active", "Fails")]
+    expect eve.send(saving(eve, id)) fails e and e.message.contains("doesn't change any rule")
+  })
+}
+
+test "of three engineers who save an outcome for one rule at once, exactly one succeeds" {
+  play(() => {
+    simulate(only: [], () => {
+      (sam, eve, _) = one_rule_and_case()
+      (authors, outcomes) =
+        ([eve, engineer("ian"), engineer("jo")], ["Trial", "Active", "Canceled"])
+      saves = [0, 1, 2].map(i => saving(sam, propose(authors[i], "Active", "Fails", outcomes[i])))
+      statuses = tasks.map_index(3, i => authors[i].post_call(saves[i]).status())
+      expect statuses.count(status => status == 200) == 1
+      winner = statuses.find(200) else never
+      expect sam.send(Server.rules.list()).map(rule => rule.outcome.next) == [outcomes[winner]]
+    })
+  })
+}
+
+test "a change is saved whole and once, even if the server crashes or its disk fails" {
+  play(() => {
+    (sam, eve, _) = one_rule_and_case()
+    id = propose(eve, "Active", "Fails", "Canceled")
+    eve.send(Server.proposals.extend(id, when("Trial", "Pays"), rulebook.Outcome {
+      next: "Active",
+    }))
+
+    (same_call, save) = (eve.with_header("idempotency-key", "k1"), saving(eve, id))
+    _ = simulate(() => same_call.post_call(save))
+    same_call.send(save)
+    expect sam.send(Server.rules.list()).map(rule => rule.outcome.next) == ["Canceled", "Active"]
+    expect sam.send(Server.changes.history()).size == 2
+  })
+}
