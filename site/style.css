@@ -23,7 +23,7 @@ h1, h2, p, a { overflow-wrap: anywhere }
 
 .state {
   display: inline-flex; align-items: center; gap: .4em; padding: .1em .65em .1em .55em;
-  border-radius: 1em; font-size: .875rem; font-weight: 500; color: var(--foreground);
+  border-radius: 1em; line-height: 1.4; font-size: .875rem; font-weight: 500; color: var(--foreground);
   background: color-mix(in oklab, var(--state) 15%, var(--background));
 }
 .state::before { content: ""; flex: none; width: .55em; height: .55em; border-radius: 50%; background: var(--state) }
@@ -35,3 +35,17 @@ h1, h2, p, a { overflow-wrap: anywhere }
 .sign-in-again > .row { order: -1 }
 .sign-in-again::backdrop { background: var(--background) }
 fieldset[name=code] { display: contents }
+
+/* A missing rule. */
+:root { --missing: light-dark(#9a5b00, #f0b451) }
+.gap { padding: .05em .55em; border: 1.5px dashed var(--missing); border-radius: .4rem; color: var(--missing); font-size: .875rem; font-weight: 500; box-decoration-break: clone }
+
+.lead { max-width: 46rem; font-size: 1.05rem }
+.titled > a { font-weight: 500 }
+.titled > small { display: block; color: var(--muted-foreground) }
+.move { color: var(--muted-foreground); font-size: .875rem }
+.finding { display: flex; flex-wrap: wrap; align-items: center; gap: .5rem .75rem }
+.finding > p { flex: 1 1 18rem; line-height: 1.8 }
+
+.steps { counter-reset: step }
+.steps > li::before { counter-increment: step; content: counter(step); flex: none; width: 1.25rem; color: var(--muted-foreground); font-variant-numeric: tabular-nums }

@@ -3,6 +3,8 @@ import calls { CallError }
 import site
 import ./layout { Lobby }
 import ./account_screen
+import ./case_screen
+import ./cases_screen
 import ./glossary_screen
 import ./people_screen
 import ./reset_screens

@@ -1,0 +1,50 @@
+// Small pieces that mean the same on every screen.
+import icons { Icon }
+import ../../share/replay { Ending, Verdict }
+import ../../share/rulebook { Trigger }
+import ../../share/terms { Color, Glossary }
+import ../../src/glossary
+
+// A state in the history may have left the glossary since.
+pub fn color_of(words: Glossary?, name: Str) -> Color {
+  known = words else return :gray
+  known.states.first_where(term => term.name == name)?.description.color else :gray
+}
+
+pub view StateChip(name: Str) {
+  live words = Server.glossary.list()  // The chips on a screen share one request.
+
+  <span class="state color-{color_of(@words, name).name}">{name}</span>
+}
+
+pub view EndingChip(ending: Ending) {
+  match ending {
+    :reached(name) => <StateChip name={name}/>
+    :stopped(gap) => <span class="gap">"No rule for {describe(gap)}"</span>
+  }
+}
+
+pub fn describe(trigger: Trigger) -> Text { "“{trigger.event}” in {trigger.state}" }
+
+pub table verdict_label(verdict: Verdict) -> Str {
+  :agrees    => "Agrees"
+  :disagrees => "Disagrees"
+  :stops     => "Stops early"
+}
+
+pub table verdict_tone(verdict: Verdict) -> Literal {
+  :agrees    => "success"
+  :disagrees => "danger"
+  :stops     => "warning"
+}
+
+pub view VerdictBadge(verdict: Verdict) {
+  <span class="badge {verdict_tone(verdict)}">
+    match verdict {
+      :agrees => <Icon name={icons.check}/>
+      :disagrees => <Icon name={icons.x}/>
+      :stops => <Icon name={icons.octagon_alert}/>
+    }
+    {verdict_label(verdict)}
+  </span>
+}
