@@ -49,3 +49,9 @@ fieldset[name=code] { display: contents }
 
 .steps { counter-reset: step }
 .steps > li::before { counter-increment: step; content: counter(step); flex: none; width: 1.25rem; color: var(--muted-foreground); font-variant-numeric: tabular-nums }
+
+.case-form { max-width: none }
+.case-form > footer { justify-content: start }
+.events-field { display: grid; gap: .6rem; align-content: start }
+.events-field > .row { --gap: .4rem }
+.entry { flex: 1 }

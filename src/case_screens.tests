@@ -2,7 +2,8 @@ import test_tabs { BrowserTab, css }
 import server/scenarios
 import ./example { with_example }
 import ./main { play }
-import ./people { support }
+import ./people { engineer, support }
+import ./cases
 
 with scenarios, test_tabs
 
@@ -67,5 +68,80 @@ test "a case that stops is drawn up to the missing rule, and no further" {
     expect tab.texts(css(".unreached")) == ["Period ends"]
     expect tab.count(css(".steps li")) == 3
       and tab.has_text(css(".steps li:last-child"), "Not reached")
+  })
+}
+
+fn write_case(tab: BrowserTab, title: Str, start: Str, events: [Str], expected: Str) {
+  tab.type("Title", title)
+  tab.type("Starts in", start)
+  for event in events { tab.click("Add {event}") }
+  tab.type("We tell them it ends in", expected)
+}
+
+fn route(tab: BrowserTab) -> Text { tab.attribute(css(".chart"), "aria-label") else "" }
+
+test "support sees a case's path while writing it, and can save one that disagrees" {
+  play(() => {
+    _ = with_example()
+    tab = support("sam").open_tab("/cases")
+    tab.click("New case")
+    write_case(
+      tab,
+      "Second thoughts",
+      "Active",
+      ["Period ends", "Payment fails", "Customer cancels"],
+      "Leaving",
+    )
+    expect route(tab) == "Active → Active → Past due → Canceled" and tab.is_visible("Disagrees")
+    tab.click("Remove event 2")
+    expect route(tab) == "Active → Active → Leaving" and tab.is_visible("Agrees")
+
+    tab.focus(css(".events-field li:last-child button:not(.ghost)"))
+    for key in ["space", "up", "space"] { tab.press(key) }
+    expect tab.texts(css(".entry")) == ["1. Customer cancels", "2. Period ends"]
+    tab.click("Save case")
+    expect tab.texts(css("h1")) == ["Second thoughts"] and tab.is_visible("A case by sam")
+    expect route(tab) == "Active → Leaving → Canceled" and tab.is_visible("Disagrees")
+  })
+}
+
+test "a case with no events is refused, and what was typed stays" {
+  play(() => {
+    tab = with_example().open_tab("/cases/new")
+    write_case(tab, "Nothing happens", "Active", [], "Active")
+    tab.click("Save case")
+    expect tab.has_text(css("form"), "Give the case from 1 to 40 events.")
+    expect tab.value("Title") == "Nothing happens"
+  })
+}
+
+test "a case is saved once, whatever the network does" {
+  play(() => {
+    admin = with_example()
+    tab = admin.open_tab("/cases/new")
+    write_case(tab, "Renews", "Active", ["Period ends"], "Active")
+    tab.set_network(each(:lost_request(1), :lost_reply(1), :repeat(5s)))
+    tab.click("Save case")
+    scenarios.wait(45s)
+    expect admin.send(Server.cases.list()).count(case => case.details.title == "Renews") == 1
+  })
+}
+
+test "only its author is offered Edit and Delete for a case" {
+  play(() => {
+    tab = with_example().open_tab("/cases")
+    tab.click("Pays after being canceled")
+    other = engineer("eve").open_tab(tab.address())
+    expect not other.is_visible("Edit") and not other.is_visible("Delete")
+    other.visit("{tab.address()}/edit")
+    expect other.is_visible("Only Admin can change this case.")
+
+    tab.click("Edit")
+    tab.type("We tell them it ends in", "Canceled")
+    tab.click("Save case")
+    expect tab.is_visible("Agrees")
+    tab.click("Delete")
+    tab.click("Delete case")
+    expect tab.address() == "/cases" and tab.count(css("tbody a")) == 5
   })
 }

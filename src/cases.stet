@@ -42,6 +42,10 @@ export query one(user: User, db: State, id: Text) -> ShownCase {
   shown(db, caller, db.rulebook(caller), id, db.case(caller, id))
 }
 
+export query to_edit(user: User, db: State, id: Text) -> Details {
+  db.own_case(colleague(user), id).details
+}
+
 // Returns the new case's id.
 export mutation add(user: User, edit db: State, edit tx: Tx, details: Details) -> Text {
   id = tx.new_id()

@@ -36,7 +36,7 @@ const states: List<(Text, Color, Text)> = [
   ("Active", :green, "Paid up, and renews by itself."),
   ("Past due", :amber, "A payment has failed. The customer keeps access while we retry."),
   ("Paused", :violet, "No access and no charges, until the customer resumes."),
-  ("Ending", :orange, "Canceled, but paid up until the end of the period."),
+  ("Leaving", :orange, "Canceled, but paid up until the end of the period."),
   ("Canceled", :gray, "No access. We keep the customer's data for 90 days."),
 ]
 
@@ -59,7 +59,7 @@ const rules: List<(Text, Text, Text, Text)> = [
   ("Active", "Payment succeeds", "Active", "We send a receipt."),
   ("Active", "Payment fails", "Past due", "We retry after 1, 3, 7 and 14 days."),
   ("Active", "Customer pauses", "Paused", "Unused days are kept as credit."),
-  ("Active", "Customer cancels", "Ending", "Access lasts until the period ends."),
+  ("Active", "Customer cancels", "Leaving", "Access lasts until the period ends."),
   ("Active", "Period ends", "Active", "We charge for the next month."),
   ("Past due", "Payment succeeds", "Active", "The billing date doesn't move."),
   ("Past due", "Payment fails", "Past due", "We email the customer each time."),
@@ -68,8 +68,8 @@ const rules: List<(Text, Text, Text, Text)> = [
   ("Paused", "Customer resumes", "Active", "Their credit is used first."),
   ("Paused", "Customer cancels", "Canceled", ""),
   ("Paused", "Period ends", "Paused", "Nothing is charged."),
-  ("Ending", "Customer resumes", "Active", "It renews on its usual date."),
-  ("Ending", "Period ends", "Canceled", ""),
+  ("Leaving", "Customer resumes", "Active", "It renews on its usual date."),
+  ("Leaving", "Period ends", "Canceled", ""),
   ("Canceled", "Payment succeeds", "Canceled", "The payment is refunded."),
 ]
 

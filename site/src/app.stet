@@ -3,6 +3,7 @@ import calls { CallError }
 import site
 import ./layout { Lobby }
 import ./account_screen
+import ./case_editor
 import ./case_screen
 import ./cases_screen
 import ./glossary_screen

@@ -1,10 +1,15 @@
 // One case: its path, how that compares with what customers are told, and each rule on the way.
+import calls
+import icons { Icon }
+import router
+import widgets/dialog
 import ../../share/replay { Path, Script }
 import ../../share/rulebook { Rule }
-import ../../src/cases { ShownCase }
+import ../../src/cases { Details }
 import ../../src/rules
+import ./finding { Finding }
 import ./layout { Shell }
-import ./marks { describe, StateChip, verdict_tone, VerdictBadge }
+import ./marks { StateChip }
 import ./path_chart { PathChart }
 
 view CaseScreen(id: Text) at "/cases/{id}" in Shell {
@@ -15,10 +20,11 @@ view CaseScreen(id: Text) at "/cases/{id}" in Shell {
   <title>{@details.title}</title>
   <header>
     <hgroup><h1>{@details.title}</h1><p>"A case by {@case.author}"</p></hgroup>
+    if @case.is_mine { <AuthorButtons id={id} details={@details}/> }
   </header>
   if not @details.story.is_blank() { <p class="typed lead">{@details.story}</p> }
   <div class="card stack">
-    <Finding case={@case}/>
+    <Finding expected={@details.script.expected} ending={@case.trail.ending}/>
     <PathChart script={@details.script} trail={@case.trail}/>
   </div>
   <div class="columns">
@@ -29,18 +35,26 @@ view CaseScreen(id: Text) at "/cases/{id}" in Shell {
   </div>
 }
 
-view Finding(case: ShownCase) {
-  <div class="finding">
-    <VerdictBadge verdict={case.verdict}/>
-    <p>
-      "Customers are told " <StateChip name={case.details.script.expected}/>
-      match case.trail.ending {
-        :reached(_) if case.verdict is :agrees => ", and that's where the rules end."
-        :reached(name) => { ", but the rules end in " <StateChip name={name}/> "." }
-        :stopped(gap) => ", but there's no rule for {describe(gap)}."
+view AuthorButtons(id: Text, details: Details) {
+  live decision = calls.deciding_on(details)
+
+  <a class="button" href="/cases/{id}/edit"><Icon name={icons.pencil}/>"Edit"</a>
+  <button
+    class="ghost"
+    on.click={
+      if await dialog.confirm(
+        "Delete “{details.title}”?",
+        detail: "Changes to the rules will no longer be checked against it.",
+        accept: "Delete case",
+        is_destructive: true,
+      ) {
+        await Server.cases.delete(id, @decision.seen)
+        router.replace("/cases")
       }
-    </p>
-  </div>
+    }
+  >
+    "Delete"
+  </button>
 }
 
 view Steps(script: Script, path: Path) {

@@ -1,5 +1,6 @@
 // Every saved case, with the unsettled ones first.
 import fields
+import icons { Icon }
 import extra/data_table { DataTable, FilterOption, Query }
 import ../../share/replay { Verdict }
 import ../../src/cases { ShownCase }
@@ -74,6 +75,7 @@ view CasesScreen(
       <h1>"Cases"</h1>
       <p>"Invented customers, and the endings that support tells people like them to expect."</p>
     </hgroup>
+    <a class="button primary" href="/cases/new"><Icon name={icons.plus}/>"New case"</a>
   </header>
   <DataTable table={@table} label="Cases" empty="Nobody has saved a case yet.">
     view cell(row, field) {

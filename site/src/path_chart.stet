@@ -12,7 +12,7 @@ fn lanes_for(order: [Text], script: Script, trails: [Trail]) -> List<Text> {
   visited = [script.start, script.expected] + trails.flat_map(trail => trail.states)
   var lanes = List<Text>()
   for name in visited {
-    if not lanes.has(name) { lanes.push(name) }
+    if not name.is_empty() and not lanes.has(name) { lanes.push(name) }
   }
 
   lanes.sorted_by(name => order.find(name) else order.size)
@@ -37,7 +37,8 @@ fn line_of(lanes: [Text], start: Str, trail: Trail) -> Text {
   line
 }
 
-// `earlier` is the path before a change, which is drawn dashed behind the other.
+// `earlier` is the path before a change, which is drawn dashed behind the other. The expected
+// ending is blank while a case is being written.
 pub view PathChart(script: Script, trail: Trail, earlier: Trail? = none) {
   live words = Server.glossary.list()
   live order: List<Text> = if @words is some(known) {
@@ -69,9 +70,11 @@ pub view PathChart(script: Script, trail: Trail, earlier: Trail? = none) {
           }
           <path class="current" d={line_of(@lanes, script.start, trail)}/>
         </svg>
-        <span class="target" style.left="100%" style.top="{middle_of(@lanes, script.expected)}px">
-          <small>"Expected"</small>
-        </span>
+        if not script.expected.is_empty() {
+          <span class="target" style.left="100%" style.top="{middle_of(@lanes, script.expected)}px">
+            <small>"Expected"</small>
+          </span>
+        }
         if earlier is some(old_trail) {
           <div class="earlier"><Dots lanes={@lanes} script={script} trail={old_trail}/></div>
         }

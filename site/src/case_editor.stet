@@ -1,0 +1,189 @@
+// Writing a case. Its path is drawn as it's put together, before anything is saved.
+import drafts
+import editing { Draft }
+import icons { Icon }
+import router
+import extra/sortable { Sortable }
+import ../../share/replay { Events, max_events, Script }
+import ../../share/terms { Term }
+import ../../src/cases { Details }
+import ../../src/glossary
+import ../../src/rules
+import ./finding { Finding }
+import ./layout { Field, LongField, Shell }
+import ./path_chart { PathChart }
+import ../../share/impact
+import ../../share/rulebook
+
+view NewCase() at "/cases/new" in Shell {
+  var draft = Draft<Details>.blank()
+
+  <title>"New case"</title>
+  <h1>"New case"</h1>
+  <form
+    class="case-form"
+    edits={edit @draft}
+    key={1}
+    on.submit={
+      id = await Server.cases.add(form)
+      form.reset()
+      router.push("/cases/{id}")
+    }
+  >
+    <CaseFields draft={edit @draft}/>
+    <drafts.Autosave name="new case"/>
+    <footer>
+      <button class="primary">"Save case"</button>
+      <button
+        type="button"
+        on.click={
+          form.reset()
+          router.push("/cases")
+        }
+      >
+        "Cancel"
+      </button>
+    </footer>
+  </form>
+}
+
+view EditCase(id: Text) at "/cases/{id}/edit" in Shell {
+  live details = await Server.cases.to_edit(id)
+  var draft = Draft.of(@details)
+
+  <title>"Edit your case"</title>
+  <h1>"Edit your case"</h1>
+  <form
+    class="case-form"
+    edits={edit @draft}
+    key={id}
+    on.submit={
+      await Server.cases.update(id, form)
+      router.push("/cases/{id}")
+    }
+  >
+    <CaseFields draft={edit @draft}/>
+    <footer>
+      <button class="primary">"Save case"</button>
+      <button type="button" on.click={router.push("/cases/{id}")}>"Cancel"</button>
+    </footer>
+  </form>
+}
+
+view CaseFields(edit draft: Draft<Details>) {
+  live words = Server.glossary.list()
+  live events = @draft.script.events.map(part => Text(part.text()))
+
+  known = @words else return
+
+  if known.states.is_empty() or known.events.is_empty() {
+    <p class="alert warning">"An engineer has to add states and events to the glossary first."</p>
+  }
+  <div class="columns">
+    <div class="stack">
+      <Field label="Title" value={edit @draft.title} required autocomplete="off"/>
+      <LongField
+        label="The customer's story"
+        value={edit @draft.story}
+        placeholder="Invent it. Leave out real customers' details."
+      />
+      <StateField label="Starts in" states={known.states} value={edit @draft.script.start}/>
+      <StateField
+        label="We tell them it ends in"
+        states={known.states}
+        value={edit @draft.script.expected}
+      />
+    </div>
+    <EventsField choices={known.events} draft={edit @draft.script}/>
+  </div>
+  <Preview
+    start={@draft.script.start.text()}
+    events={@events}
+    expected={@draft.script.expected.text()}
+  />
+}
+
+view StateField(label: Str, states: [Term], ...select) {
+  <div>
+    <label>
+      {label}
+      <select required ...>
+        <option value="">"Choose a state"</option>
+        for term in states { <option value={term.name}>{term.name}</option> }
+      </select>
+    </label>
+  </div>
+}
+
+// An event can come more than once, so its `id` also says which time this is.
+data Entry { id: Text, name: Text, position: Int }
+
+fn entries_of(names: [Text]) -> List<Entry> {
+  var entries = List<Entry>()
+  for position, name in names {
+    entries.push(Entry { id: "{names[..position].count(it => it == name)} {name}", name, position })
+  }
+
+  entries
+}
+
+view EventsField(choices: [Term], edit draft: Draft<Script>) {
+  live entries = entries_of(@draft.events.map(part => Text(part.text())))
+
+  fn move(from: Int, to: Int) { @draft.events.insert(to, @draft.events.remove(from)) }
+
+  <fieldset class="events-field" tabindex="-1" form-part={edit @draft.events}>
+    <legend>"What happens, in order"</legend>
+    // These come first, so that they stay under the pointer as the list grows.
+    <div class="row">
+      for term in choices {
+        <button
+          type="button"
+          class="small"
+          aria-label="Add {term.name}"
+          title={term.description.meaning}
+          disabled={@entries.size >= max_events}
+          on.click={@draft.events.push(Draft.of(term.name))}
+        >
+          <Icon name={icons.plus}/>
+          {term.name}
+        </button>
+      }
+    </div>
+    if @entries.is_empty() { <p class="empty">"Press the events above to add them."</p> }
+    <Sortable
+      items={@entries}
+      id={entry => entry.id}
+      name={entry => entry.name}
+      label="Events"
+      on.move={move(value.from.index, value.to.index)}
+    >
+      view row(entry) {
+        <span class="entry">"{entry.position + 1}. {entry.name}"</span>
+        <button
+          type="button"
+          class="ghost icon small"
+          aria-label="Remove event {entry.position + 1}"
+          on.click={_ = @draft.events.remove(entry.position)}
+        >
+          <Icon name={icons.x}/>
+        </button>
+      }
+    </Sortable>
+  </fieldset>
+}
+
+view Preview(start: Str, events: List<Text>, expected: Str) {
+  live recorded = Server.rules.list()
+
+  if @recorded is some(known) and Events.of(events) is some(chosen) and not start.is_empty() {
+    script = Script { start, events: chosen, expected }
+    trail = impact.trail(rulebook.of(known), script)
+    <div class="card stack">
+      if not expected.is_empty() { <Finding expected={expected} ending={trail.ending}/> }
+      <PathChart script={script} trail={trail}/>
+    </div>
+  } else {
+    <p class="empty">"Choose a starting state and an event, and the path is drawn here."</p>
+  }
+}
