@@ -1,6 +1,6 @@
 // What a change to the rules does to the saved cases.
 import ./replay { Ending, Script }
-import ./rulebook { RuleChange, Rulebook }
+import ./rulebook { RuleChange, Rulebook, Trigger }
 
 pub data Case { key id: Text, title: Text, author: Text, script: Script }
 
@@ -19,6 +19,16 @@ pub data Impact { changes: List<RuleChange>, replayed: Int, differences: List<Di
 pub fn trail(book: Rulebook, script: Script) -> Trail {
   path = replay.walk(book, script.start, script.events)
   Trail { states: path.steps.map(step => step.outcome.next), ending: path.ending }
+}
+
+// The triggers that a case comes to, including the one that it stops at. Each is there once.
+pub fn Trail.triggers(self, script: Script) -> Set<Trigger> {
+  var found = Set<Trigger>()
+  for i, state in [script.start] + @states {
+    if script.events.get(i) is some(event) { _ = found.add(Trigger { state, event }) }
+  }
+
+  found
 }
 
 fn effect_on(expected: Str, before: Ending, after: Ending) -> Effect {

@@ -65,3 +65,16 @@ test "the changes that are listed turn one rulebook into the other, and each is 
   expect listed.all(change => change.before == before.get(change.trigger))
   expect listed.all(change => change.before != change.after)
 }
+
+test "a trigger that a case comes to twice counts once, and one after its stop doesn't count" {
+  script = Script {
+    start: "Active",
+    events: ["Pays", "Pays", "Pauses", "Fails"],
+    expected: "Active",
+  }
+
+  expect trail(billing(), script).triggers(script) == Set.of([
+    Trigger { state: "Active", event: "Pays" },
+    Trigger { state: "Active", event: "Pauses" },
+  ])
+}

@@ -55,3 +55,11 @@ fieldset[name=code] { display: contents }
 .events-field { display: grid; gap: .6rem; align-content: start }
 .events-field > .row { --gap: .4rem }
 .entry { flex: 1 }
+
+.rule-grid { max-height: 78vh }
+.rule-cell { display: grid; justify-items: start; align-content: center; gap: .1rem; min-height: 3.1rem; margin-inline: -.4rem; padding: .2rem .4rem; border-radius: var(--radius); color: inherit; text-decoration: none }
+.rule-cell:hover { background: var(--accent) }
+.rule-cell > small { color: var(--muted-foreground); font-size: .75rem }
+.rule-cell > .muted { font-size: .8125rem; font-style: italic }
+.stays { display: inline-flex; align-items: center; gap: .35em; padding: .05em .6em .05em .45em; border: 1px solid var(--border); border-radius: 1em; background: var(--card); font-weight: 500; line-height: 1.4 }
+.stays svg { width: .85em; height: .85em }

@@ -107,6 +107,11 @@ pub fn State.delete_case(edit self, caller: Colleague, id: Str) {
 
 pub fn State.rulebook(self, _: Colleague) -> Rulebook { @book() }
 
+pub fn State.outcome(self, _: Colleague, trigger: Trigger) -> Outcome? {
+  if not @has_terms_of_rule(trigger, none) { fail calls.not_found(unknown_term) }
+  @outcomes.get((trigger.state, trigger.event))?.outcome
+}
+
 // Replays every case with and without these edits.
 pub fn State.impact_of(self, _: Colleague, edits: Edits) -> Impact { @replay(edits) }
 

@@ -9,6 +9,8 @@ import ./cases_screen
 import ./glossary_screen
 import ./people_screen
 import ./reset_screens
+import ./rule_screen
+import ./rules_screen
 import ./sign_in { SignInForm }
 
 const config = site.Config {}

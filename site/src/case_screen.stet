@@ -9,7 +9,7 @@ import ../../src/cases { Details }
 import ../../src/rules
 import ./finding { Finding }
 import ./layout { Shell }
-import ./marks { StateChip }
+import ./marks { rule_address, StateChip }
 import ./path_chart { PathChart }
 
 view CaseScreen(id: Text) at "/cases/{id}" in Shell {
@@ -62,7 +62,11 @@ view Steps(script: Script, path: Path) {
     for i, step in path.steps key i { <FollowedStep step={step}/> }
     if path.ending is :stopped(gap) {
       <li>
-        <div>{gap.event} <small>"Nobody has recorded what this does in {gap.state}."</small></div>
+        <div>
+          <a href={rule_address(gap)}>{gap.event}</a> <small>
+            "Nobody has recorded what this does in {gap.state}."
+          </small>
+        </div>
         <span class="gap">"No rule"</span>
       </li>
       for i, name in script.events[path.steps.size + 1..] key i {
@@ -74,7 +78,11 @@ view Steps(script: Script, path: Path) {
 
 view FollowedStep(step: Rule) {
   <li>
-    <div>{step.trigger.event} <small class="typed">{step.outcome.note}</small></div>
+    <div>
+      <a href={rule_address(step.trigger)}>{step.trigger.event}</a> <small class="typed">
+        {step.outcome.note}
+      </small>
+    </div>
     <span class="move">
       if step.outcome.next == step.trigger.state {
         "stays "

@@ -43,6 +43,7 @@ pub view Shell(children: view()) in Layout {
     <header>
       <a class="brand" href="/"><Icon name={icons.route}/>"What Happens"</a>
       <nav>
+        <NavLink section="rules"><Icon name={icons.table}/>"Rules"</NavLink>
         <NavLink section="cases"><Icon name={icons.messages_square}/>"Cases"</NavLink>
         <NavLink section=""><Icon name={icons.book_open}/>"Glossary"</NavLink>
         if @me.is_admin {

@@ -1,7 +1,7 @@
 // Small pieces that mean the same on every screen.
 import icons { Icon }
 import ../../share/replay { Ending, Verdict }
-import ../../share/rulebook { Trigger }
+import ../../share/rulebook { Outcome, Trigger }
 import ../../share/terms { Color, Glossary }
 import ../../src/glossary
 
@@ -22,6 +22,18 @@ pub view EndingChip(ending: Ending) {
     :reached(name) => <StateChip name={name}/>
     :stopped(gap) => <span class="gap">"No rule for {describe(gap)}"</span>
   }
+}
+
+pub view OutcomeChip(outcome: Outcome?) {
+  if outcome is some(known) {
+    <StateChip name={known.next}/>
+  } else {
+    <span class="gap">"No rule"</span>
+  }
+}
+
+pub fn rule_address(trigger: Trigger) -> Href {
+  "/rules/one?state={trigger.state}&event={trigger.event}"
 }
 
 pub fn describe(trigger: Trigger) -> Text { "“{trigger.event}” in {trigger.state}" }

@@ -1,0 +1,58 @@
+import test_tabs { BrowserTab, css }
+import server/scenarios
+import ./changes { set_rule }
+import ./example { with_example }
+import ./main { play }
+import ./people { engineer, support }
+
+with scenarios, test_tabs
+
+// What the grid says for one event, in each state from left to right.
+fn outcomes_in(tab: BrowserTab, row: Int) -> List<Text> {
+  tab.texts(css("tbody tr[aria-rowindex='{row + 1}'] .rule-cell > span:nth-child(2)"))
+}
+
+fn counts_in(tab: BrowserTab, row: Int) -> List<Text> {
+  tab.texts(css("tbody tr[aria-rowindex='{row + 1}'] .rule-cell > small"))
+}
+
+test "the grid has each outcome, and how many cases come to it" {
+  play(() => {
+    _ = with_example()
+    tab = support("sam").open_tab("/rules")
+    expect tab.texts(css("th"))[1..4] == ["In Trial", "In Active", "In Past due"]
+    expect outcomes_in(tab, 2) == ["Stays", "Past due", "Stays", "No rule", "No rule", "No rule"]
+    expect counts_in(tab, 2) == ["4 cases", "1 case"]
+    expect outcomes_in(tab, 4) == ["No rule", "Paused", "No rule", "No rule", "No rule", "No rule"]
+    expect counts_in(tab, 4) == ["1 case", "stops 1 case"]
+
+    // The case that stops never comes to its last event.
+    expect counts_in(tab, 7) == ["1 case", "1 case"]
+  })
+}
+
+test "a rule's screen has its note, its cases and its own history" {
+  play(() => {
+    (_, eve) = (with_example(), engineer("eve"))
+    tab = support("sam").open_tab("/rules/one?state=Past%20due&event=Retries%20run%20out")
+    expect tab.texts(css("#today p"))
+      == ["Past due + Retries run out → Canceled", "The open invoice is written off."]
+    expect tab.texts(css("#visitors a"))
+      == ["Never updates their card", "Pays after being canceled"]
+
+    set_rule(eve, "Past due", "Retries run out", "Paused")
+    set_rule(eve, "Trial", "Period ends", "Paused")
+    tab.reload()
+    expect tab.texts(css("#past .state")) == ["Paused", "Canceled"]
+
+    tab.visit("/rules/one?state=Frozen&event=Period%20ends")
+    expect tab.has_text(css("h1"), "in the glossary")
+  })
+}
+
+test "with an empty glossary, the grid says what's needed" {
+  play(() => {
+    tab = support("sam").open_tab("/rules")
+    expect tab.is_visible("There are no rules until the glossary has states and events.")
+  })
+}
