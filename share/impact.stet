@@ -109,3 +109,12 @@ pub fn Impact.stakes(self) -> Stakes {
 
   Stakes { changes: @changes, cases }
 }
+
+pub fn Tally.of(self, effect: Effect) -> Int {
+  match effect {
+    :broken => @broken
+    :repaired => @repaired
+    :shifted => @shifted
+    :rerouted => @rerouted
+  }
+}

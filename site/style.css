@@ -63,3 +63,15 @@ fieldset[name=code] { display: contents }
 .rule-cell > .muted { font-size: .8125rem; font-style: italic }
 .stays { display: inline-flex; align-items: center; gap: .35em; padding: .05em .6em .05em .45em; border: 1px solid var(--border); border-radius: 1em; background: var(--card); font-weight: 500; line-height: 1.4 }
 .stays svg { width: .85em; height: .85em }
+
+.tally { --gap: .35rem }
+.difference { --gap: .6rem }
+.difference h3 { margin: 0; font-size: 1rem }
+.endings, .endings > div { display: flex; flex-wrap: wrap; align-items: center; gap: .4rem }
+.endings { column-gap: 1.5rem; margin: 0 }
+.endings dt { color: var(--muted-foreground) }
+.endings dd { margin: 0 }
+
+/* These are also the key to the chart's two lines. */
+.endings :is(.before, .after)::before { content: ""; display: inline-block; width: 1.4rem; margin-inline-end: .4rem; vertical-align: middle; border-top: 2px dashed var(--muted-foreground) }
+.endings .after::before { border-top: 3px solid var(--primary-text) }

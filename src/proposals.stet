@@ -3,7 +3,7 @@
 import calls { Edit, Seen }
 import server/backend { Tx, User }
 import ../share/impact { Impact, Stakes, Tally }
-import ../share/rulebook { Edits, Outcome, Trigger }
+import ../share/rulebook { Edits, Outcome, RuleChange, Trigger }
 import ./state { colleague, State }
 
 pub type Summary = state.Summary
@@ -13,7 +13,7 @@ pub data ListedProposal {
   title: Text,
   author: Text,
   opened_at: Moment,
-  triggers: List<Trigger>,
+  changes: List<RuleChange>,
   tally: Tally,
   is_mine: Bool,
 }
@@ -21,14 +21,17 @@ pub data ListedProposal {
 // The newest comes first.
 export query list(user: User, db: State) -> List<ListedProposal> {
   caller = colleague(user)
-  db.all_proposals(caller).reversed().map(((id, proposal)) => ListedProposal {
-    id,
-    title: proposal.summary.title,
-    author: db.name_of(proposal.author_id),
-    opened_at: proposal.opened_at,
-    triggers: proposal.edits.keys(),
-    tally: db.impact_of(caller, proposal.edits).tally(),
-    is_mine: caller.may_decide(proposal),
+  db.all_proposals(caller).reversed().map(((id, proposal)) => {
+    found = db.impact_of(caller, proposal.edits)
+    ListedProposal {
+      id,
+      title: proposal.summary.title,
+      author: db.name_of(proposal.author_id),
+      opened_at: proposal.opened_at,
+      changes: found.changes,
+      tally: found.tally(),
+      is_mine: caller.may_decide(proposal),
+    }
   })
 }
 

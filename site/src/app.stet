@@ -6,6 +6,8 @@ import ./account_screen
 import ./case_editor
 import ./case_screen
 import ./cases_screen
+import ./change_screen
+import ./changes_screen
 import ./glossary_screen
 import ./people_screen
 import ./reset_screens

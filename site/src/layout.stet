@@ -45,6 +45,7 @@ pub view Shell(children: view()) in Layout {
       <nav>
         <NavLink section="rules"><Icon name={icons.table}/>"Rules"</NavLink>
         <NavLink section="cases"><Icon name={icons.messages_square}/>"Cases"</NavLink>
+        <NavLink section="changes"><Icon name={icons.git_pull_request}/>"Changes"</NavLink>
         <NavLink section=""><Icon name={icons.book_open}/>"Glossary"</NavLink>
         if @me.is_admin {
           <NavLink section="people"><Icon name={icons.users}/>"People"</NavLink>

@@ -72,7 +72,9 @@ view Cell(trigger: Trigger, outcome: Outcome?, visits: Int) {
   <a class="rule-cell" href={rule_address(trigger)}>
     <span class="sr-only">"{describe(trigger)}: "</span>
     match outcome {
-      some(known) if known.next == trigger.state => <span class="stays"><Icon name={icons.rotate_ccw}/>"Stays"</span>
+      some(known) if known.next == trigger.state => <span class="stays">
+        <Icon name={icons.rotate_ccw}/>"Stays"
+      </span>
       some(known) => <StateChip name={known.next}/>
       none => <span class={if visits > 0 { "gap" } else { "muted" }}>
         "No rule"

@@ -1,0 +1,175 @@
+// A change to the rules, with its replay of the cases. It's either a proposal, which its author can
+// save from here, or a part of the history.
+import calls
+import editing { Draft }
+import icons { Icon }
+import router
+import widgets/dialog
+import widgets/relative_time { RelativeTime }
+import widgets/toasts
+import ../../share/rulebook { RuleChange, Trigger }
+import ../../src/changes { Review }
+import ../../src/proposals
+import ./impact_view { ImpactView }
+import ./layout { Field, LongField, Shell }
+import ./marks { describe, OutcomeChip, rule_address }
+
+view ChangeScreen(id: Text) at "/changes/{id}" in Shell {
+  live review = await Server.changes.review(id)
+
+  <title>{@review.summary.title}</title>
+  <header>
+    <hgroup>
+      <h1>{@review.summary.title}</h1>
+      <p>
+        if @review.number is some(number) {
+          <span class="badge">"Change {number}"</span> " Saved by {@review.author}, "
+        } else {
+          <span class="badge primary">"Proposal"</span> " Not saved yet. By {@review.author}, "
+        }
+        <RelativeTime at={@review.at} is_past={true}/>
+      </p>
+    </hgroup>
+    if @review.is_mine { <AuthorButtons review={@review}/> }
+  </header>
+  if not @review.summary.reason.is_blank() { <p class="typed lead">{@review.summary.reason}</p> }
+  <EditedRules review={@review}/>
+  <section>
+    <h2>
+      if @review.number is none {
+        "If it's saved now"
+      } else {
+        "What it did to the cases at the time"
+      }
+    </h2>
+    <ImpactView found={@review.impact}/>
+    if @review.is_mine and not @review.impact.changes.is_empty() { <SaveButton review={@review}/> }
+  </section>
+}
+
+// This comes after the replay, so that nobody saves without passing it.
+view SaveButton(review: Review) {
+  live decision = calls.deciding_on(review.impact.stakes())
+  live broken = review.impact.tally().broken
+
+  fn is_sure() -> Bool {
+    if @broken == 0 { return true }
+    await dialog.confirm(
+      "Break {@broken.with_noun("case", "cases")}?",
+      detail: "Support will be telling customers something that's no longer true. That stays on the overview until it's settled.",
+      accept: "Save anyway",
+      is_destructive: true,
+    )
+  }
+
+  <div class="row">
+    <button
+      class="primary"
+      on.click={
+        if await is_sure() {
+          await Server.proposals.save(review.id, @decision.seen)
+          toasts.show("The rules have been changed.", kind: :success)
+        }
+      }
+    >
+      "Save this change"
+    </button>
+  </div>
+}
+
+view EditedRules(review: Review) {
+  <section id="edited-rules">
+    <h2>"Rules"</h2>
+    if review.impact.changes.is_empty() { <p class="empty">"This doesn't change any rule."</p> }
+    <ul class="list">
+      for change in review.impact.changes {
+        <li>
+          <ChangedRule change={change}/>
+          if review.is_mine {
+            <TakeBackButton id={review.id} trigger={change.trigger}/>
+          }
+        </li>
+      }
+      for trigger in review.overtaken key trigger {
+        <li>
+          <div>{describe(trigger)} <small>"Another change has already done this."</small></div>
+          if review.is_mine { <TakeBackButton id={review.id} trigger={trigger}/> }
+        </li>
+      }
+    </ul>
+  </section>
+}
+
+view ChangedRule(change: RuleChange) {
+  live old_note = change.before?.note else ""
+  live new_note = change.after?.note else ""
+
+  <div>
+    <a href={rule_address(change.trigger)}>{describe(change.trigger)}</a>
+    if @old_note != @new_note and not @old_note.is_empty() {
+      <small class="typed"><del>{@old_note}</del></small>
+    }
+    <small class="typed">{@new_note}</small>
+  </div>
+  <span class="move">
+    "was " <OutcomeChip outcome={change.before}/> " becomes " <OutcomeChip outcome={change.after}/>
+  </span>
+}
+
+view TakeBackButton(id: Text, trigger: Trigger) {
+  <button
+    class="ghost icon small"
+    aria-label="Take back {describe(trigger)}"
+    title="Take this out of the proposal"
+    on.click={await Server.proposals.take_back(id, trigger)}
+  >
+    <Icon name={icons.x}/>
+  </button>
+}
+
+view AuthorButtons(review: Review) {
+  var is_rewording = false
+
+  <button on.click={@is_rewording = true}><Icon name={icons.pencil}/>"Reword"</button>
+  <button
+    class="ghost"
+    on.click={
+      if await dialog.confirm(
+        "Withdraw this proposal?",
+        accept: "Withdraw it",
+        is_destructive: true,
+      ) {
+        await Server.proposals.withdraw(review.id)
+        router.replace("/changes")
+      }
+    }
+  >
+    "Withdraw"
+  </button>
+  if @is_rewording {
+    <RewordDialog review={review} on.close={@is_rewording = false}/>
+  }
+}
+
+view RewordDialog(review: Review, on.close) {
+  var draft = Draft.of(review.summary)
+
+  <dialog.Dialog aria-label="Reword this proposal" on.close={on.close()}>
+    <form
+      edits={edit @draft}
+      key={review.id}
+      on.submit={
+        await Server.proposals.reword(review.id, form)
+        on.close()
+      }
+    >
+      <h2>"Reword this proposal"</h2>
+      <Field label="Title" value={edit @draft.title} required/>
+      <LongField label="Why" value={edit @draft.reason}/>
+      <footer>
+        <button type="button" on.click={on.close()}>"Cancel"</button>
+        <button class="primary">"Done"</button>
+      </footer>
+    </form>
+  </dialog.Dialog>
+}
