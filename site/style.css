@@ -57,7 +57,7 @@ fieldset[name=code] { display: contents }
 .entry { flex: 1 }
 
 .rule-grid { max-height: 78vh }
-.rule-cell { display: grid; justify-items: start; align-content: center; gap: .1rem; min-height: 3.1rem; margin-inline: -.4rem; padding: .2rem .4rem; border-radius: var(--radius); color: inherit; text-decoration: none }
+.rule-cell { display: grid; justify-items: start; align-content: center; gap: .1rem; min-height: 3.1rem; margin-inline: -.4rem 0; padding: .2rem .4rem; border-radius: var(--radius); color: inherit; text-decoration: none }
 .rule-cell:hover { background: var(--accent) }
 .rule-cell > small { color: var(--muted-foreground); font-size: .75rem }
 .rule-cell > .muted { font-size: .8125rem; font-style: italic }
@@ -75,3 +75,17 @@ fieldset[name=code] { display: contents }
 /* These are also the key to the chart's two lines. */
 .endings :is(.before, .after)::before { content: ""; display: inline-block; width: 1.4rem; margin-inline-end: .4rem; vertical-align: middle; border-top: 2px dashed var(--muted-foreground) }
 .endings .after::before { border-top: 3px solid var(--primary-text) }
+
+.workbench { display: grid; gap: 1.5rem; align-items: start; grid-template-columns: minmax(0, 1fr) }
+@media (width >= 60rem) { .workbench { grid-template-columns: 21rem minmax(0, 1fr) } }
+.choices { display: grid; grid-template-columns: repeat(auto-fill, minmax(8rem, 1fr)); gap: .5rem }
+.choices > label { margin: 0; align-items: center; justify-items: start; cursor: pointer }
+.rule-cell.edited { background: color-mix(in oklab, var(--primary) 10%, transparent); box-shadow: inset 0 0 0 1.5px var(--primary) }
+.rule-cell > .proposed { color: var(--primary-text); font-weight: 600 }
+
+/* On a phone, the grid's rows are cards. */
+@media (width < 40rem) {
+  .rule-grid { max-height: none }
+  .rule-cell { display: flex; flex-wrap: wrap; align-items: baseline; gap: .5rem; min-height: 0 }
+}
+.today { --gap: .4rem; font-size: 1.05rem }

@@ -1,5 +1,6 @@
 import test_tabs { BrowserTab, css }
 import server/scenarios
+import ./change_screens { counts }
 import ./changes { set_rule }
 import ./example { with_example }
 import ./main { play }
@@ -54,5 +55,46 @@ test "with an empty glossary, the grid says what's needed" {
   play(() => {
     tab = support("sam").open_tab("/rules")
     expect tab.is_visible("There are no rules until the glossary has states and events.")
+  })
+}
+
+test "support can see what another outcome would do, but isn't offered a proposal" {
+  play(() => {
+    _ = with_example()
+    tab = support("sam").open_tab("/rules/one?state=Active&event=Payment%20fails")
+    expect tab.is_checked("Past due") and counts(tab) == []
+    tab.click("No rule")
+    expect counts(tab) == ["2", "0", "2", "0"]
+    tab.click("Trial")
+    expect counts(tab) == ["1", "0", "2", "1"]
+    expect not tab.is_visible("Propose this")
+  })
+}
+
+test "an engineer fills the gap that stops a case, adds a second rule, and saves both" {
+  play(() => {
+    _ = with_example()
+    (tab, watching) = (engineer("eve").open_tab("/cases"), support("sam").open_tab("/cases"))
+    tab.click("Asks for a break while behind")
+    tab.click("Customer pauses")
+    expect tab.is_disabled("Propose this")
+    tab.click("Paused")
+    expect counts(tab) == ["0", "1", "0", "0"]
+    tab.type("What else happens", "The debt waits.")
+    tab.click("Propose this")
+    expect tab.texts(css("h1")) == ["“Customer pauses” in Past due → Paused"]
+    expect tab.is_visible("The debt waits.")
+
+    tab.click("Change another rule")
+    expect tab.has_text(css(".edited"), "“Customer pauses” in Past due")
+      and tab.count(css(".proposed")) == 1
+    tab.click(css("tbody tr[aria-rowindex='2'] td:last-child a"))
+    tab.click("Active")
+    expect counts(tab) == ["0", "2", "0", "0"]
+    tab.click("Add to the proposal")
+    expect watching.count(css("tbody .badge.success")) == 4
+
+    tab.click("Save this change")
+    expect scenarios.becomes_true(15s, () => watching.count(css("tbody .badge.success")) == 6)
   })
 }

@@ -79,12 +79,19 @@ view SaveButton(review: Review) {
 
 view EditedRules(review: Review) {
   <section id="edited-rules">
-    <h2>"Rules"</h2>
+    <header>
+      <h2>"Rules"</h2>
+      if review.is_mine {
+        <a class="button" href="/rules?proposal={review.id}">
+          <Icon name={icons.plus}/>"Change another rule"
+        </a>
+      }
+    </header>
     if review.impact.changes.is_empty() { <p class="empty">"This doesn't change any rule."</p> }
     <ul class="list">
       for change in review.impact.changes {
         <li>
-          <ChangedRule change={change}/>
+          <ChangedRule change={change} proposal_id={if review.is_mine { review.id } else { "" }}/>
           if review.is_mine {
             <TakeBackButton id={review.id} trigger={change.trigger}/>
           }
@@ -100,12 +107,12 @@ view EditedRules(review: Review) {
   </section>
 }
 
-view ChangedRule(change: RuleChange) {
+view ChangedRule(change: RuleChange, proposal_id: Str) {
   live old_note = change.before?.note else ""
   live new_note = change.after?.note else ""
 
   <div>
-    <a href={rule_address(change.trigger)}>{describe(change.trigger)}</a>
+    <a href={rule_address(change.trigger, proposal_id)}>{describe(change.trigger)}</a>
     if @old_note != @new_note and not @old_note.is_empty() {
       <small class="typed"><del>{@old_note}</del></small>
     }

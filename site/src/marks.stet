@@ -32,7 +32,12 @@ pub view OutcomeChip(outcome: Outcome?) {
   }
 }
 
-pub fn rule_address(trigger: Trigger) -> Href {
+// With a proposal's id, the rule's screen offers to add to that proposal.
+pub fn rule_address(trigger: Trigger, proposal_id: Str = "") -> Href {
+  if not proposal_id.is_empty() {
+    return "/rules/one?state={trigger.state}&event={trigger.event}&proposal={proposal_id}"
+  }
+
   "/rules/one?state={trigger.state}&event={trigger.event}"
 }
 

@@ -2,21 +2,28 @@
 import widgets/relative_time { RelativeTime }
 import ../../share/impact
 import ../../share/rulebook { Outcome, Trigger }
+import ../../src/account
 import ../../src/cases
+import ../../src/glossary
+import ../../src/proposals
 import ../../src/rules { PastOutcome }
 import ./layout { Shell }
 import ./marks { describe, OutcomeChip, StateChip, VerdictBadge }
+import ./try_out { TryOut }
 
 // The names are in the query string, because one such as ".." can't be part of a path.
-view RuleScreen(state: Text = "", event: Text = "") at "/rules/one" in Shell {
+view RuleScreen(state: Text = "", event: Text = "", proposal: Text = "") at "/rules/one" in Shell {
   live rule = await Server.rules.one(Trigger { state, event })
   live saved = await Server.cases.list()
+  live me = await Server.account.me()
+  live words = await Server.glossary.list()
+  live open = await Server.proposals.list()
   live trigger = Trigger { state, event }
   live visitors = @saved.filter(case => case.trail.triggers(case.details.script).has(@trigger))
 
   <title>{describe(@trigger)}</title>
   <header><h1>{describe(@trigger)}</h1></header>
-  <div class="card stack" id="today">
+  <div class="stack today" id="today">
     <p>
       <StateChip name={state}/> " + {event} → " <OutcomeChip outcome={@rule.outcome}/>
     </p>
@@ -24,6 +31,25 @@ view RuleScreen(state: Text = "", event: Text = "") at "/rules/one" in Shell {
       {@rule.outcome?.note else "Nobody has recorded this yet, so any case that comes here stops."}
     </p>
   </div>
+  for other in @open if other.id != proposal {
+    if other.changes.first_where(it => it.trigger == @trigger) is some(change) {
+      <p class="alert">
+        <span>
+          "{other.author} proposes " <OutcomeChip outcome={change.after}/> " here, in "
+          <a href="/changes/{other.id}">{other.title}</a> "."
+        </span>
+      </p>
+    }
+  }
+  <TryOut
+    key={(state, event, proposal)}
+    trigger={@trigger}
+    today={@rule.outcome}
+    states={@words.states}
+    may_propose={@me.is_engineer}
+    mine={@open.filter(it => it.is_mine)}
+    first_choice={@open.first_where(it => it.is_mine and it.id == proposal)?.id else ""}
+  />
   <div class="columns">
     <section id="visitors">
       <h2>"Cases that come here"</h2>

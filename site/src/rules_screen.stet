@@ -7,6 +7,7 @@ import ../../share/rulebook { Outcome, Trigger }
 import ../../share/terms { Term }
 import ../../src/cases { ShownCase }
 import ../../src/glossary
+import ../../src/proposals
 import ../../src/rules
 import ./layout { Shell }
 import ./marks { describe, rule_address, StateChip }
@@ -33,10 +34,13 @@ fn count_visits(saved: [ShownCase]) -> Map<Trigger, Int> {
   counts
 }
 
-view RulesScreen() at "/rules" in Shell {
+// With a proposal's id, the grid marks that proposal's edits, and leads to adding more.
+view RulesScreen(proposal: Text = "") at "/rules" in Shell {
   live words = await Server.glossary.list()
   live recorded = await Server.rules.list()
   live saved = await Server.cases.list()
+  live open = await Server.proposals.list()
+  live working_on = @open.first_where(it => it.id == proposal and it.is_mine)
   live book = rulebook.of(@recorded)
   live visits = count_visits(@saved)
   live rows = @words.events.map(term => Row { event: term.name })
@@ -51,6 +55,11 @@ view RulesScreen() at "/rules" in Shell {
       </p>
     </hgroup>
   </header>
+  if @working_on is some(chosen) {
+    <p class="alert primary">
+      <span>"Choose a rule to add to " <a href="/changes/{chosen.id}">{chosen.title}</a> "."</span>
+    </p>
+  }
   <data_table.Table
     table={@table}
     label="Rules"
@@ -60,7 +69,15 @@ view RulesScreen() at "/rules" in Shell {
     view cell(row, field) {
       if field.strip_prefix("in ") is some(state) {
         trigger = Trigger { state, event: row.event }
-        <Cell trigger={trigger} outcome={@book.get(trigger)} visits={@visits.get(trigger) else 0}/>
+        <Cell
+          trigger={trigger}
+          outcome={@book.get(trigger)}
+          visits={@visits.get(trigger) else 0}
+          proposed_in={@open
+            .filter(it => it.changes.any(change => change.trigger == trigger))
+            .map(it => it.id)}
+          proposal_id={@working_on?.id else ""}
+        />
       } else {
         <strong>{row.event}</strong>
       }
@@ -68,8 +85,18 @@ view RulesScreen() at "/rules" in Shell {
   </data_table.Table>
 }
 
-view Cell(trigger: Trigger, outcome: Outcome?, visits: Int) {
-  <a class="rule-cell" href={rule_address(trigger)}>
+view Cell(
+  trigger: Trigger,
+  outcome: Outcome?,
+  visits: Int,
+  proposed_in: [Text],
+  proposal_id: Text,
+) {
+  <a
+    class="rule-cell"
+    class.edited={proposed_in.has(proposal_id)}
+    href={rule_address(trigger, proposal_id)}
+  >
     <span class="sr-only">"{describe(trigger)}: "</span>
     match outcome {
       some(known) if known.next == trigger.state => <span class="stays">
@@ -86,5 +113,6 @@ view Cell(trigger: Trigger, outcome: Outcome?, visits: Int) {
         {visits.with_noun("case", "cases")}
       </small>
     }
+    if not proposed_in.is_empty() { <small class="proposed">"Change proposed"</small> }
   </a>
 }

@@ -1,0 +1,132 @@
+// Trying another outcome for a rule. Anyone can see what it would do to the cases, and an engineer
+// can go on to propose it.
+import calls
+import router
+import ../../share/rulebook { Outcome, Trigger }
+import ../../share/terms { Note, Term }
+import ../../src/proposals { ListedProposal }
+import ./impact_view { ImpactView }
+import ./layout { Field, LongField }
+import ./marks { describe, StateChip }
+
+// `mine` has the person's own open proposals, and `first_choice` is the id of the one that they
+// came from, if any.
+pub view TryOut(
+  trigger: Trigger,
+  today: Outcome?,
+  states: [Term],
+  may_propose: Bool,
+  mine: [ListedProposal],
+  first_choice: Str,
+) {
+  live first_outcome = as_proposed(mine, first_choice, trigger, today)
+
+  // A blank state stands for no rule, and a blank id for a new proposal.
+  var picked: Text? = none
+  var note: Note = @first_outcome?.note else ""
+  var chosen_id: Text = first_choice
+  live next = @picked else @first_outcome?.next else ""
+  live target_id = mine.first_where(proposal => proposal.id == @chosen_id)?.id
+  live outcome = if @next.is_empty() { none } else { some(Outcome { next: @next, note: @note }) }
+
+  fn add_to(id: Str) {
+    await Server.proposals.extend(id, trigger, @outcome)
+    router.push("/changes/{id}")
+  }
+
+  <section id="try-out">
+    <h2>
+      if may_propose { "Change this rule" } else { "What if it were different?" }
+    </h2>
+    <div class="workbench">
+      <form
+        class="card"
+        on.submit={
+          if @target_id is some(id) {
+            await add_to(id)
+          } else {
+            id = await Server.proposals.open(trigger, @outcome, form)
+            router.push("/changes/{id}")
+          }
+        }
+      >
+        <OutcomeChoices states={states} chosen={@next} on.pick={@picked = value}/>
+        if may_propose {
+          if not @next.is_empty() {
+            <LongField label="What else happens" value={edit @note} maxlength="1000"/>
+          }
+          if not mine.is_empty() { <ProposalField mine={mine} value={edit @chosen_id}/> }
+          if @target_id is none {
+            <Field
+              label="Title of the proposal"
+              name="title"
+              value={title_for(trigger, @next)}
+              required
+            />
+            <LongField label="Why" name="reason"/>
+          }
+          <button class="primary" disabled={@outcome == today}>
+            if @target_id is none { "Propose this" } else { "Add to the proposal" }
+          </button>
+        }
+      </form>
+      <div class="stack">
+        if @outcome?.next == today?.next {
+          <p class="empty">
+            "Choose another outcome, and every case is replayed here. Nothing is saved yet."
+          </p>
+        } else {
+          <Replay proposal_id={@target_id} trigger={trigger} next={@next}/>
+        }
+      </div>
+    </div>
+  </section>
+}
+
+view OutcomeChoices(states: [Term], chosen: Str, on.pick: Text) {
+  <fieldset class="choices">
+    <legend>"Afterward, the subscription is"</legend>
+    for name in states.map(term => Text(term.name)) + [""] {
+      <label>
+        <input type="radio" name="next" checked={name == chosen} on.change={on.pick(name)}/>
+        if name.is_empty() { <span class="gap">"No rule"</span> } else { <StateChip name={name}/> }
+      </label>
+    }
+  </fieldset>
+}
+
+fn as_proposed(mine: [ListedProposal], id: Str, trigger: Trigger, today: Outcome?) -> Outcome? {
+  proposal = mine.first_where(it => it.id == id) else return today
+  change = proposal.changes.first_where(it => it.trigger == trigger) else return today
+  change.after
+}
+
+fn title_for(trigger: Trigger, next: Str) -> Text {
+  if next.is_empty() { "No rule for {describe(trigger)}" } else { "{describe(trigger)} → {next}" }
+}
+
+view ProposalField(mine: [ListedProposal], ...select) {
+  <label>
+    "Put it in"
+    <select ...>
+      <option value="">"A new proposal"</option>
+      for proposal in mine { <option value={proposal.id}>{proposal.title}</option> }
+    </select>
+  </label>
+}
+
+// The note is left out, since it makes no difference to any case.
+view Replay(proposal_id: Text?, trigger: Trigger, next: Str) {
+  live outcome = if next.is_empty() { none } else { some(Outcome { next }) }
+  live latest = Server.proposals.try_out(proposal_id, trigger, @outcome)
+  live shown = calls.keep_previous(@latest)
+
+  if @latest.failure is some(error) {
+    <p class="alert danger">{error.message}</p>
+  } else if @shown.value is some(found) {
+    if proposal_id is not none {
+      <p class="muted">"This includes the proposal's other edits."</p>
+    }
+    <div aria-busy={@shown.is_stale}><ImpactView found={found}/></div>
+  }
+}
