@@ -1,8 +1,9 @@
 // What the server saves. Rows are held in memory, and each change is synced to a log on disk before
-// the reply is sent. access.stet says who may see and do what, and safeguards.stet has the rules
-// that every change has to follow.
+// the reply is sent. access.stet says who may see and do what, writes.stet changes the rows, and
+// safeguards.stet has the rules that every change has to follow.
 part access
 part safeguards
+part writes
 
 import calls { Seen }
 import unicode
@@ -55,7 +56,7 @@ pub data SavedChange {
   impact: Impact,
 }
 
-// The reference's tables are private, so other modules can only reach them through access.stet.
+// The reference's tables are private, so other modules need a checked caller to reach them.
 pub type State {
   // By user id. Show these to others, and not email addresses.
   pub names: store.Table<Text, UserName> = store.Table(),

@@ -1,0 +1,106 @@
+// Every write to the reference's tables. Each takes a caller whom access.stet has checked.
+part of state
+
+// ## States and events
+
+pub fn State.add_term(edit self, _: Engineer, kind: Kind, name: Name, description: Description) {
+  if @terms.find(it => it.spelling, unicode.name_key(name)) is some((taken, _)) {
+    fail calls.invalid("“{taken}” is already in the glossary.", field: "name")
+  }
+
+  last = @terms.all().values().map(term => term.position).max() else 0
+  @terms.insert(name, SavedTerm { kind, description, position: last + 1 })
+}
+
+// ## Cases
+
+pub fn State.add_case(edit self, caller: Colleague, id: Str, details: CaseDetails) {
+  if not @has_terms_of(details.script) { fail calls.invalid(unknown_term) }
+  @cases.insert(id, SavedCase { author_id: caller.id, details })
+}
+
+pub fn State.rewrite_case(edit self, caller: Colleague, id: Str, details: CaseDetails) {
+  case = @own_case(caller, id)
+  if not @has_terms_of(details.script) { fail calls.invalid(unknown_term) }
+  @cases.put(id, SavedCase { ..case, details })
+}
+
+pub fn State.delete_case(edit self, caller: Colleague, id: Str) {
+  _ = @own_case(caller, id)
+  @cases.remove(id)
+}
+
+// ## Proposals
+
+pub fn State.open_proposal(edit self, engineer: Engineer, id: Str, summary: Summary, now: Moment) {
+  @proposals.insert(id, Proposal { author_id: engineer.id, summary, opened_at: now })
+}
+
+pub fn State.reword_proposal(edit self, engineer: Engineer, id: Str, summary: Summary) {
+  @proposals.put(id, Proposal { ..@own_proposal(engineer, id), summary })
+}
+
+// Proposing a rule as it already is takes back any earlier edit to it.
+pub fn State.propose(edit self, engineer: Engineer, id: Str, trigger: Trigger, outcome: Outcome?) {
+  var proposal = @own_proposal(engineer, id)
+  if not @has_terms_of_rule(trigger, outcome) { fail calls.invalid(unknown_term) }
+
+  if outcome != @outcomes.get((trigger.state, trigger.event))?.outcome {
+    proposal.edits[trigger] = outcome
+  } else if proposal.edits.swap_remove(trigger) is none {
+    fail calls.invalid("That's how the rule is already.")
+  }
+
+  @proposals.put(id, proposal)
+}
+
+pub fn State.take_back(edit self, engineer: Engineer, id: Str, trigger: Trigger) {
+  var proposal = @own_proposal(engineer, id)
+  _ = proposal.edits.swap_remove(trigger)
+  @proposals.put(id, proposal)
+}
+
+pub fn State.withdraw_proposal(edit self, engineer: Engineer, id: Str) {
+  _ = @own_proposal(engineer, id)
+  @proposals.remove(id)
+}
+
+// ## Saving a change
+
+// This is the only function that changes the rules. `seen` is what the engineer was shown.
+pub fn State.save_proposal(
+  edit self,
+  engineer: Engineer,
+  id: Str,
+  seen: Seen<Stakes>,
+  now: Moment,
+) {
+  proposal = @own_proposal(engineer, id)
+  found = @replay(proposal.edits)
+  seen.check_unchanged(
+    found.stakes(),
+    message: "The rules or the cases have changed since you looked. Read the replay again before you save.",
+  )
+  if found.changes.is_empty() { fail calls.invalid("This proposal doesn't change any rule.") }
+
+  for change in found.changes { @set_rule(change.trigger, change.after) }
+  @proposals.remove(id)
+  @history.insert(id, SavedChange {
+    number: @history.size() + 1,
+    author_id: engineer.id,
+    summary: proposal.summary,
+    saved_at: now,
+    impact: found,
+  })
+}
+
+fn State.set_rule(edit self, trigger: Trigger, wanted: Outcome?) {
+  if not @has_terms_of_rule(trigger, wanted) { fail calls.invalid(unknown_term) }
+
+  key = (trigger.state, trigger.event)
+  if wanted is some(outcome) {
+    @outcomes.put(key, SavedRule { outcome })
+  } else {
+    @outcomes.remove(key)
+  }
+}
