@@ -89,3 +89,6 @@ fieldset[name=code] { display: contents }
   .rule-cell { display: flex; flex-wrap: wrap; align-items: baseline; gap: .5rem; min-height: 0 }
 }
 .today { --gap: .4rem; font-size: 1.05rem }
+
+.thread > li { align-items: start }
+.thread + form { margin-top: .75rem }

@@ -124,3 +124,10 @@ pub fn State.saved_changes(self, _: Colleague) -> List<(Text, SavedChange)> {
 }
 
 pub fn State.saved_change(self, _: Colleague, id: Str) -> SavedChange? { @history.get(id) }
+
+// ## Discussions
+
+// The oldest comes first, with its id.
+pub fn State.remarks_on(self, _: Colleague, subject_id: Str) -> List<(Text, Remark)> {
+  @remarks.all().under(subject_id).to_list().map((((_, id), remark)) => (id, remark))
+}

@@ -2,7 +2,7 @@
 import calls { Edit, Seen }
 import server/backend { Tx, User }
 import ../share/impact { Trail }
-import ../share/replay { Verdict }
+import ../share/replay { Ending, Script, Verdict }
 import ../share/rulebook { Rulebook }
 import ./state { colleague, Colleague, SavedCase, State }
 
@@ -53,11 +53,38 @@ export mutation add(user: User, edit db: State, edit tx: Tx, details: Details) -
   id
 }
 
-export mutation update(user: User, edit db: State, id: Text, change: Edit<Details>) -> Details {
+export mutation update(
+  user: User,
+  edit db: State,
+  edit tx: Tx,
+  id: Text,
+  change: Edit<Details>,
+) -> Details {
   caller = colleague(user)
   details = change.over(db.own_case(caller, id).details)
-  db.rewrite_case(caller, id, details)
+  db.rewrite_case(caller, edit tx, id, details)
   details
+}
+
+// A case, and the ending that its author was shown for it.
+pub data Standing { script: Script, ending: Ending }
+
+// Settles a disagreement in favor of the rules.
+export mutation accept_ending(
+  user: User,
+  edit db: State,
+  edit tx: Tx,
+  id: Text,
+  seen: Seen<Standing>,
+) {
+  caller = colleague(user)
+  var details = db.own_case(caller, id).details
+  ending = details.script.path(db.rulebook(caller)).ending
+  seen.check_unchanged(Standing { script: details.script, ending })
+  :reached(name) = ending
+    else fail calls.invalid("This case stops at a missing rule, so it has no ending to accept.")
+  details.script.expected = name
+  db.rewrite_case(caller, edit tx, id, details)
 }
 
 export mutation delete(user: User, edit db: State, id: Text, seen: Seen<Details>) {

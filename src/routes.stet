@@ -5,6 +5,7 @@ import ./account
 import ./account_mail
 import ./cases
 import ./changes
+import ./discussions
 import ./example
 import ./glossary
 import ./people
@@ -25,6 +26,7 @@ pub fn add(edit router: backend.Router) {
   account.add_routes(edit router)
   cases.add_routes(edit router)
   changes.add_routes(edit router)
+  discussions.add_routes(edit router)
   example.add_routes(edit router)
   glossary.add_routes(edit router)
   people.add_routes(edit router)

@@ -9,7 +9,7 @@ pub State is saved_state.Stored {
 
   fn rules(before: State, after: State, edit tx: saved_state.Tx) {
     // A new table won't compile until it's listed here.
-    State { names, terms, outcomes, cases, proposals, history } = after
+    State { names, terms, outcomes, cases, proposals, history, remarks } = after
 
     only_own_name = names.all_changes(before.names, (member_id, _, _) => member_id == tx.user_id)
     tx.guard_rule(
@@ -34,6 +34,32 @@ pub State is saved_state.Stored {
 
     kept_cases = tx.keeps_rule("only its author writes or deletes a case", only_own_cases)
     proved require kept_cases
+
+    edits_are_noted = cases.all_changes(before.cases, (id, old_case, new_case) => {
+      old_case is none
+        or new_case is none
+        or old_case?.details.script == new_case?.details.script
+        or remarks.count_under(id) > before.remarks.count_under(id)
+    })
+
+    kept_notes =
+      tx.keeps_rule("an edit to a case's script is noted in its discussion", edits_are_noted)
+    proved require kept_notes
+
+    only_own_remarks = remarks.all_new_values(
+      before.remarks,
+      remark => remark.author_id,
+      id => is_colleague and id == tx.user_id,
+    )
+    kept_remarks = tx.keeps_rule("nobody comments in someone else's name", only_own_remarks)
+    proved require kept_remarks
+
+    tx.guard_rule(
+      "a remark stays as it is for as long as its subject does",
+      remarks.all_changes(before.remarks, ((subject_id, _), old_remark, new_remark) => {
+        old_remark is none or (new_remark is none and not after.has_subject(subject_id))
+      }),
+    )
 
     only_own_proposals = proposals.all_changes(before.proposals, (_, old_row, new_row) => {
       is_engineer

@@ -56,6 +56,14 @@ pub data SavedChange {
   impact: Impact,
 }
 
+pub type Comment = Text
+  where not it.is_blank() and it.char_count() <= 2_000, "Write a comment of up to 2,000 characters."
+
+pub type RemarkContent = comment(Comment) | rewrite(before: Script, after: Script)
+
+// An entry in the discussion of a case or a change.
+pub data Remark { author_id: Text, at: Moment, content: RemarkContent }
+
 // The reference's tables are private, so other modules need a checked caller to reach them.
 pub type State {
   // By user id. Show these to others, and not email addresses.
@@ -65,6 +73,7 @@ pub type State {
   cases: store.Table<Text, SavedCase> = store.Table(),  // by id
   proposals: store.Table<Text, Proposal> = store.Table(),  // by id
   history: store.Table<Text, SavedChange> = store.Table(),  // by the proposal's id
+  remarks: store.Table<(Text, Text), Remark> = store.Table(),  // by subject and id
 }
 
 pub State is store.Tables
@@ -109,4 +118,8 @@ fn State.cases_to_replay(self) -> List<Case> {
     author: @name_of(case.author_id),
     script: case.details.script,
   })
+}
+
+fn State.has_subject(self, id: Str) -> Bool {
+  @cases.has(id) or @proposals.has(id) or @history.has(id)
 }

@@ -17,7 +17,11 @@ fn change_by(author_id: Str, found: Impact) -> SavedChange {
   SavedChange { number: 1, author_id, summary, saved_at: Moment.epoch(), impact: found }
 }
 
-// Sam has the only case, and Eve has the only proposal and the only saved change.
+fn remark_by(author_id: Str, text: Comment = "Why?") -> Remark {
+  Remark { author_id, at: Moment.epoch(), content: :comment(text) }
+}
+
+// Sam has the only case and remark, and Eve has the only proposal and the only saved change.
 fn sample_state() -> State {
   var sample = State {}
   for name in ["Trial", "Active"] { sample.terms.insert(name, term(:state)) }
@@ -25,6 +29,7 @@ fn sample_state() -> State {
   sample.cases.insert("1", case_by("sam"))
   sample.proposals.insert("1", proposal_by("eve"))
   sample.history.insert("0", change_by("eve", impact.of(Map(), Map(), [])))
+  sample.remarks.insert(("1", "a"), remark_by("sam"))
   sample
 }
 
@@ -52,7 +57,11 @@ test "only engineers change the states, events and rules" {
 
 test "only its author writes or deletes a case" {
   rule = "only its author writes or deletes a case"
-  expect broken_rule("sam", :support, db => db.cases.put("1", case_by("sam", "Trial"))) == ""
+  expect broken_rule("sam", :support, db => {
+    db.cases.put("1", case_by("sam", "Trial"))
+    db.remarks.put(("1", "b"), remark_by("sam"))
+  }) == ""
+
   expect broken_rule("sam", :support, db => db.cases.remove("1")) == ""
   expect broken_rule("sam", :waiting, db => db.cases.remove("1")) == rule
 
@@ -109,4 +118,17 @@ test "the history is never rewritten or forged" {
   expect broken_rule("eve", :engineer, db => _ = db.history.update("0", it => { it.number = 7 }))
     == rule
   expect broken_rule("eve", :engineer, db => start_charging(edit db, "ada")) == rule
+}
+
+test "a discussion is a true record" {
+  expect broken_rule("eve", :engineer, db => db.remarks.put(("1", "b"), remark_by("eve"))) == ""
+  expect broken_rule("eve", :engineer, db => db.remarks.put(("1", "b"), remark_by("sam")))
+    == "nobody comments in someone else's name"
+  expect broken_rule("sam", :support, db => db.cases.put("1", case_by("sam", "Trial")))
+    == "an edit to a case's script is noted in its discussion"
+
+  rule = "a remark stays as it is for as long as its subject does"
+  expect broken_rule("eve", :engineer, db => db.remarks.remove(("1", "a"))) == rule
+  expect broken_rule("sam", :support, db => db.remarks.put(("1", "a"), remark_by("sam", "Yes")))
+    == rule
 }

@@ -19,15 +19,25 @@ pub fn State.add_case(edit self, caller: Colleague, id: Str, details: CaseDetail
   @cases.insert(id, SavedCase { author_id: caller.id, details })
 }
 
-pub fn State.rewrite_case(edit self, caller: Colleague, id: Str, details: CaseDetails) {
+pub fn State.rewrite_case(
+  edit self,
+  caller: Colleague,
+  edit tx: saved_state.Tx,
+  id: Str,
+  details: CaseDetails,
+) {
   case = @own_case(caller, id)
   if not @has_terms_of(details.script) { fail calls.invalid(unknown_term) }
   @cases.put(id, SavedCase { ..case, details })
+  if details.script != case.details.script {
+    @add_remark(caller, edit tx, id, :rewrite(case.details.script, details.script))
+  }
 }
 
 pub fn State.delete_case(edit self, caller: Colleague, id: Str) {
   _ = @own_case(caller, id)
   @cases.remove(id)
+  @remove_remarks(id)
 }
 
 // ## Proposals
@@ -63,6 +73,7 @@ pub fn State.take_back(edit self, engineer: Engineer, id: Str, trigger: Trigger)
 pub fn State.withdraw_proposal(edit self, engineer: Engineer, id: Str) {
   _ = @own_proposal(engineer, id)
   @proposals.remove(id)
+  @remove_remarks(id)
 }
 
 // ## Saving a change
@@ -103,4 +114,31 @@ fn State.set_rule(edit self, trigger: Trigger, wanted: Outcome?) {
   } else {
     @outcomes.remove(key)
   }
+}
+
+// ## Discussions
+
+pub fn State.add_comment(
+  edit self,
+  caller: Colleague,
+  edit tx: saved_state.Tx,
+  subject_id: Str,
+  text: Comment,
+) {
+  if not @has_subject(subject_id) { fail calls.not_found("That has been deleted or withdrawn.") }
+  @add_remark(caller, edit tx, subject_id, :comment(text))
+}
+
+fn State.add_remark(
+  edit self,
+  caller: Colleague,
+  edit tx: saved_state.Tx,
+  subject_id: Str,
+  content: RemarkContent,
+) {
+  @remarks.insert((subject_id, tx.new_id()), Remark { author_id: caller.id, at: tx.now, content })
+}
+
+fn State.remove_remarks(edit self, subject_id: Str) {
+  _ = @remarks.remove_range(:under(subject_id))
 }

@@ -5,8 +5,10 @@ import router
 import widgets/dialog
 import ../../share/replay { Path, Script }
 import ../../share/rulebook { Rule }
-import ../../src/cases { Details }
+import ../../src/cases { Details, Standing }
+import ../../src/discussions
 import ../../src/rules
+import ./discussion { Discussion }
 import ./finding { Finding }
 import ./layout { Shell }
 import ./marks { rule_address, StateChip }
@@ -15,6 +17,7 @@ import ./path_chart { PathChart }
 view CaseScreen(id: Text) at "/cases/{id}" in Shell {
   live case = await Server.cases.one(id)
   live recorded = await Server.rules.list()
+  live entries = await Server.discussions.thread(id)
   live details = @case.details
 
   <title>{@details.title}</title>
@@ -24,7 +27,14 @@ view CaseScreen(id: Text) at "/cases/{id}" in Shell {
   </header>
   if not @details.story.is_blank() { <p class="typed lead">{@details.story}</p> }
   <div class="card stack">
-    <Finding expected={@details.script.expected} ending={@case.trail.ending}/>
+    <Finding expected={@details.script.expected} ending={@case.trail.ending}>
+      if @case.is_mine {
+        <AcceptButton
+          id={id}
+          standing={Standing { script: @details.script, ending: @case.trail.ending }}
+        />
+      }
+    </Finding>
     <PathChart script={@details.script} trail={@case.trail}/>
   </div>
   <div class="columns">
@@ -32,6 +42,7 @@ view CaseScreen(id: Text) at "/cases/{id}" in Shell {
       <h2>"Step by step"</h2>
       <Steps script={@details.script} path={@details.script.path(rulebook.of(@recorded))}/>
     </section>
+    <Discussion subject_id={id} entries={@entries}/>
   </div>
 }
 
@@ -55,6 +66,16 @@ view AuthorButtons(id: Text, details: Details) {
   >
     "Delete"
   </button>
+}
+
+view AcceptButton(id: Text, standing: Standing) {
+  live decision = calls.deciding_on(standing)
+
+  if standing.ending is :reached(name) and name != standing.script.expected {
+    <button on.click={await Server.cases.accept_ending(id, @decision.seen)}>
+      "Expect {name} instead"
+    </button>
+  }
 }
 
 view Steps(script: Script, path: Path) {

@@ -9,13 +9,16 @@ import widgets/relative_time { RelativeTime }
 import widgets/toasts
 import ../../share/rulebook { RuleChange, Trigger }
 import ../../src/changes { Review }
+import ../../src/discussions
 import ../../src/proposals
+import ./discussion { Discussion }
 import ./impact_view { ImpactView }
 import ./layout { Field, LongField, Shell }
 import ./marks { describe, OutcomeChip, rule_address }
 
 view ChangeScreen(id: Text) at "/changes/{id}" in Shell {
   live review = await Server.changes.review(id)
+  live entries = await Server.discussions.thread(id)
 
   <title>{@review.summary.title}</title>
   <header>
@@ -45,6 +48,7 @@ view ChangeScreen(id: Text) at "/changes/{id}" in Shell {
     <ImpactView found={@review.impact}/>
     if @review.is_mine and not @review.impact.changes.is_empty() { <SaveButton review={@review}/> }
   </section>
+  <Discussion subject_id={id} entries={@entries}/>
 }
 
 // This comes after the replay, so that nobody saves without passing it.

@@ -80,7 +80,7 @@ view DifferenceCard(difference: Difference, starts_open: Bool) {
       <div><dt>"Customers are told"</dt><dd><StateChip name={@case.script.expected}/></dd></div>
     </dl>
     if @is_open {
-      <PathChart script={@case.script} trail={difference.after} earlier={difference.before}/>
+      <PathChart script={@case.script} trail={difference.after} earlier={copy difference.before}/>
     }
   </article>
 }

@@ -45,6 +45,7 @@ pub view TryOut(
           if @target_id is some(id) {
             await add_to(id)
           } else {
+            // allow(unchecked-edit): The title is only a suggestion, for a proposal that's new.
             id = await Server.proposals.open(trigger, @outcome, form)
             router.push("/changes/{id}")
           }
