@@ -20,10 +20,10 @@ Who may do what:
 - A state and an event have at most one outcome.
 - A case follows the rules exactly, and stops at the first one that's missing. Nothing is guessed.
 - A case that stops early never counts as agreeing, even if it stops in the state that it expects.
-- Nobody changes or deletes someone else's case, so no engineer can change the ending that it expects.
+- Nobody changes or deletes someone else's case, so no engineer can change the ending that it expects. Taking a case over changes only its author.
 - A disagreement is listed until the rules or the case change. Nobody can dismiss it.
 - No rule changes unless every saved case has been replayed, and the engineer was shown the result. If that result is out of date, nothing is saved.
-- Only its author edits, saves or withdraws a proposal.
+- Only its author edits or saves a proposal. An admin can also withdraw it.
 - Every change to the rules is in the history, with who saved it, why, and what it did to the cases. The history is never rewritten.
 - Every state and event that a rule, a case or a proposal names exists.
 - Nobody writes in someone else's name.

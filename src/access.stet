@@ -77,6 +77,21 @@ pub fn State.own_case(self, caller: Colleague, id: Str) -> SavedCase {
   case
 }
 
+fn has_left(accounts: members.Members, id: Str) -> Bool {
+  claim if accounts.get(id) is some(account) {
+    result == (account.disabled or account.role < Role.support.rank())
+  }
+
+  account = accounts.get(id) else return true
+  account.disabled or account.role < Role.support.rank()
+}
+
+// Otherwise the case of someone who has left could never be settled. It goes to support and not to
+// an engineer or an admin, who could then make it agree with their own change.
+pub fn Colleague.may_take_over(self, accounts: members.Members, case: SavedCase) -> Bool {
+  @rank == Role.support.rank() and has_left(accounts, case.author_id)
+}
+
 // ## Rules and proposals
 // Every colleague may read a proposal and replay the cases, but only its author may change it.
 
@@ -107,6 +122,11 @@ fn State.find_proposal(self, id: Str) -> Proposal {
 
 pub fn Colleague.may_decide(self, proposal: Proposal) -> Bool {
   @is_engineer() and proposal.author_id == @id
+}
+
+// An admin can clear away a proposal that has been abandoned.
+pub fn Colleague.may_withdraw(self, proposal: Proposal) -> Bool {
+  @may_decide(proposal) or @is_admin()
 }
 
 pub fn State.own_proposal(self, engineer: Engineer, id: Str) -> Proposal {

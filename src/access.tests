@@ -1,9 +1,15 @@
 import server/access_test { Customer }
-import server/scenarios { anonymous }
+import server/scenarios { TestClient, anonymous }
 import server/two_worlds
+import ../share/terms { Description }
 import ./account { joined, signed_in }
+import ./cases { case_of }
 import ./main { play }
 import ./people { engineer, invited, support }
+import ./proposals { propose }
+import ./changes { set_rule }
+import ./example
+import ./glossary
 
 // This fails if someone who has only joined can see or change what's another's, or if anyone can
 // use what isn't for their role. It finds each export by itself.
@@ -30,6 +36,25 @@ test "only an admin can tell what a member's email address is" with scenarios {
   })
 }
 
+test "someone who hasn't been let in can't tell what's in the reference" with scenarios {
+  set_time_limit(5m)
+
+  // Signing in is left out because the test would try it with the admin's own password, and the
+  // new session's cookie is random.
+  two_worlds.run(
+    play,
+    worlds => {
+      (admin, newcomer) = (signed_in("admin"), joined("mal"))
+      _ = worlds.secretly(
+        owner: admin,
+        outsiders: [newcomer, anonymous()],
+        () => admin.post_call(Server.example.load()),
+      )
+    },
+    except: ["POST /_calls/account/sign_in"],
+  )
+}
+
 // What a role may use is listed after `except`, so that a route that's added later is refused too.
 const not_for_newcomers = """
   /_calls/* except /_calls/sign_out /_calls/reset/* /_calls/account/join /_calls/account/sign_in
@@ -47,6 +72,7 @@ fn set_up_users(name: Str) -> Customer {
   expect signed_out.post("/_calls/sign_out", "").status() == 204
   (sam, eve) = (support("sam-{name}"), engineer("eve-{name}"))
   (leaver, leaver_id) = invited("left-{name}", :engineer)
+  use_the_reference(admin, sam, name)
   Customer {
     people: [user],
     staff: [copy admin, copy eve, copy sam],  // They may see the whole reference.
@@ -58,4 +84,18 @@ fn set_up_users(name: Str) -> Customer {
     ],
     leavers: [(leaver, admin.new_call(Server.people.set_disabled(leaver_id, true)))],
   }
+}
+
+// Gives the routes rows to work on, and makes the calls that the test couldn't make up by itself.
+fn use_the_reference(admin: TestClient, sam: TestClient, name: Str) {
+  (state, event) = ("State of {name}", "Event of {name}")
+  admin.send(Server.glossary.add(:state, state, Description {}))
+  admin.send(Server.glossary.add(:event, event, Description {}))
+  _ = propose(admin, state, event, state)
+  set_rule(admin, state, event, state)
+
+  (gone, gone_id) = invited("gone-{name}")
+  orphan = gone.send(Server.cases.add(case_of(name, state, [event], state)))
+  admin.send(Server.people.set_disabled(gone_id, true))
+  sam.send(Server.cases.take_over(orphan))
 }

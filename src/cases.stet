@@ -4,7 +4,7 @@ import server/backend { Tx, User }
 import ../share/impact { Trail }
 import ../share/replay { Ending, Script, Verdict }
 import ../share/rulebook { Rulebook }
-import ./state { colleague, Colleague, SavedCase, State }
+import ./state { colleague, Colleague, database, SavedCase, State }
 
 pub type Details = state.CaseDetails
 
@@ -40,6 +40,12 @@ export query list(user: User, db: State) -> List<ShownCase> {
 export query one(user: User, db: State, id: Text) -> ShownCase {
   caller = colleague(user)
   shown(db, caller, db.rulebook(caller), id, db.case(caller, id))
+}
+
+// This is apart from `one`, because a query that takes `db` can't read the accounts.
+export query may_take_over(user: User, id: Text) -> Bool {
+  caller = colleague(user)
+  caller.may_take_over(database.members(), database.state().case(caller, id))
 }
 
 export query to_edit(user: User, db: State, id: Text) -> Details {
@@ -85,6 +91,10 @@ export mutation accept_ending(
     else fail calls.invalid("This case stops at a missing rule, so it has no ending to accept.")
   details.script.expected = name
   db.rewrite_case(caller, edit tx, id, details)
+}
+
+export mutation take_over(user: User, edit db: State, edit tx: Tx, id: Text) {
+  db.take_over_case(colleague(user), edit tx, id)
 }
 
 export mutation delete(user: User, edit db: State, id: Text, seen: Seen<Details>) {

@@ -1,6 +1,7 @@
+import test_tabs
 import server/scenarios { TestClient }
 import ../share/replay { Script }
-import ./account { joined }
+import ./account { joined, signed_in }
 import ./glossary { add_terms }
 import ./main { play }
 import ./people { engineer, invited, support }
@@ -89,5 +90,30 @@ test "someone who hasn't been let in can't read or add cases" {
     expect mal.send(Server.cases.list()) fails e and e.kind is :forbidden
     expect mal.send(Server.cases.one(id)) fails e and e.kind is :forbidden
     expect mal.send(Server.cases.add(converts())) fails e and e.kind is :forbidden
+  })
+}
+
+test "once its author has left, a case can be taken over by support, but not by an engineer"
+    with test_tabs {
+  play(() => {
+    ((sam, sam_id), bo, eve, admin) =
+      (invited("sam"), support("bo"), engineer("eve"), signed_in("admin"))
+    add_terms(eve)
+    id = sam.send(Server.cases.add(converts()))
+    expect bo.send(Server.cases.take_over(id)) fails e and e.kind is :forbidden
+    expect not bo.open_tab("/cases/{id}").is_visible("Take it over")
+
+    admin.send(
+      each(Server.people.set_disabled(sam_id, true), Server.people.set_role(sam_id, :waiting))
+    )
+    for other in [eve, admin] {
+      expect not other.send(Server.cases.may_take_over(id))
+      expect other.send(Server.cases.take_over(id)) fails e and e.kind is :forbidden
+    }
+
+    tab = bo.open_tab("/cases/{id}")
+    tab.click("Take it over")
+    expect tab.is_visible("Took this case over from sam, who has left.") and tab.is_visible("Edit")
+    expect support("cy").send(Server.cases.take_over(id)) fails e and e.kind is :forbidden
   })
 }

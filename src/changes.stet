@@ -42,6 +42,7 @@ pub data Review {
   impact: Impact,
   overtaken: List<Trigger> = [],
   is_mine: Bool = false,
+  may_withdraw: Bool = false,
 }
 
 export query review(user: User, db: State, id: Text) -> Review {
@@ -64,5 +65,6 @@ fn review_proposal(db: State, caller: Colleague, id: Str) -> Review {
     impact: found,
     overtaken: proposal.edits.keys().filter(trigger => not changed.has(trigger)),
     is_mine: caller.may_decide(proposal),
+    may_withdraw: caller.may_withdraw(proposal),
   }
 }

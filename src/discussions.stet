@@ -9,6 +9,7 @@ pub type Comment = state.Comment
 pub type Happening =
   | commented(Text)
   | rewrote(before: Script, after: Script)
+  | took_over(from_name: Text)
   | changed_rules(change_id: Text, title: Text, effect: Effect)
 
 pub data Entry { key id: Text, author: Text, at: Moment, happening: Happening }
@@ -23,6 +24,7 @@ export query thread(user: User, db: State, subject_id: Text) -> List<Entry> {
     happening: match remark.content {
       :comment(text) => :commented(text)
       :rewrite(before, after) => :rewrote(before, after)
+      :takeover(from_id) => :took_over(db.name_of(from_id))
     },
   })
 

@@ -81,7 +81,7 @@ export mutation reword(user: User, edit db: State, id: Text, change: Edit<Summar
 }
 
 export mutation withdraw(user: User, edit db: State, id: Text) {
-  db.withdraw_proposal(colleague(user).as_engineer(), id)
+  db.withdraw_proposal(colleague(user), id)
 }
 
 export mutation save(user: User, edit db: State, edit tx: Tx, id: Text, seen: Seen<Stakes>) {

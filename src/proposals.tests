@@ -66,7 +66,7 @@ test "a proposal has to change something, in the glossary's words" {
   })
 }
 
-test "only its author changes or withdraws a proposal, and support can't make one" {
+test "only its author changes a proposal, and support can't make one" {
   play(() => {
     eve = engineer("eve")
     add_terms(eve)
@@ -77,7 +77,6 @@ test "only its author changes or withdraws a proposal, and support can't make on
     for call in [
       Server.proposals.extend(id, when("Active", "Pays"), Outcome { next: "Active" }),
       Server.proposals.take_back(id, when("Trial", "Pays")),
-      Server.proposals.withdraw(id),
     ] {
       expect other.send(call) fails e and e.kind is :forbidden
     }
@@ -85,8 +84,19 @@ test "only its author changes or withdraws a proposal, and support can't make on
     rewording = Server.proposals.reword(id, Edit.of(summary, Summary { title: "Mine" }))
     expect other.send(rewording) fails e and e.kind is :forbidden
     expect propose(support("sam"), "Trial", "Pays", "Active") fails e and e.kind is :forbidden
+  })
+}
 
-    eve.send(Server.proposals.withdraw(id))
-    expect other.send(Server.proposals.list()).is_empty()
+test "only its author or an admin withdraws a proposal" {
+  play(() => {
+    eve = engineer("eve")
+    add_terms(eve)
+    withdrawing = Server.proposals.withdraw(propose(eve, "Trial", "Pays", "Active"))
+    for other in [support("sam"), engineer("ian")] {
+      expect other.send(withdrawing) fails e and e.kind is :forbidden
+    }
+
+    (if each(true, false) { copy eve } else { invited("ada", :admin).0 }).send(withdrawing)
+    expect eve.send(Server.proposals.list()).is_empty()
   })
 }

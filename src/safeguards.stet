@@ -27,9 +27,13 @@ pub State is saved_state.Stored {
 
     is_colleague = tx.role >= Role.support.rank()
     only_own_cases = cases.all_changes(before.cases, (_, old_case, new_case) => {
-      is_colleague
-        and (old_case?.author_id else tx.user_id) == tx.user_id
+      is_own = (old_case?.author_id else tx.user_id) == tx.user_id
         and (new_case?.author_id else tx.user_id) == tx.user_id
+      is_taken_over = tx.role == Role.support.rank()
+        and old_case is some(orphan)
+        and has_left(tx.members, orphan.author_id)
+        and new_case == SavedCase { author_id: tx.user_id, details: orphan.details }
+      (is_colleague and is_own) or is_taken_over
     })
 
     kept_cases = tx.keeps_rule("only its author writes or deletes a case", only_own_cases)
@@ -61,10 +65,11 @@ pub State is saved_state.Stored {
       }),
     )
 
-    only_own_proposals = proposals.all_changes(before.proposals, (_, old_row, new_row) => {
-      is_engineer
-        and (old_row?.author_id else tx.user_id) == tx.user_id
+    only_own_proposals = proposals.all_changes(before.proposals, (id, old_row, new_row) => {
+      is_own = (old_row?.author_id else tx.user_id) == tx.user_id
         and (new_row?.author_id else tx.user_id) == tx.user_id
+      is_withdrawn = new_row is none and history.has(id) == before.history.has(id)
+      (is_engineer and is_own) or (tx.role >= Role.admin.rank() and is_withdrawn)
     })
 
     kept_proposals =

@@ -59,7 +59,10 @@ pub data SavedChange {
 pub type Comment = Text
   where not it.is_blank() and it.char_count() <= 2_000, "Write a comment of up to 2,000 characters."
 
-pub type RemarkContent = comment(Comment) | rewrite(before: Script, after: Script)
+pub type RemarkContent =
+  | comment(Comment)
+  | rewrite(before: Script, after: Script)
+  | takeover(from_id: Text)
 
 // An entry in the discussion of a case or a change.
 pub data Remark { author_id: Text, at: Moment, content: RemarkContent }

@@ -85,7 +85,12 @@ test "a proposal belongs to the engineer who made it" {
   expect broken_rule("sam", :support, db => db.proposals.put("2", proposal_by("sam"))) == rule
   expect broken_rule("ada", :admin, db => db.proposals.put("2", proposal_by("eve"))) == rule
   expect broken_rule("ada", :admin, db => db.proposals.put("1", proposal_by("ada"))) == rule
-  expect broken_rule("ada", :admin, db => db.proposals.remove("1")) == rule
+  expect broken_rule("ian", :engineer, db => db.proposals.remove("1")) == rule
+  expect broken_rule("ada", :admin, db => db.proposals.remove("1")) == ""
+  expect broken_rule("ada", :admin, db => {
+    db.proposals.remove("1")
+    db.history.put("1", change_by("ada", impact.of(Map(), Map(), db.cases_to_replay())))
+  }) == rule
 }
 
 // Saves the rule that Sam's case needs, with a true record of that.
@@ -131,4 +136,14 @@ test "a discussion is a true record" {
   expect broken_rule("eve", :engineer, db => db.remarks.remove(("1", "a"))) == rule
   expect broken_rule("sam", :support, db => db.remarks.put(("1", "a"), remark_by("sam", "Yes")))
     == rule
+}
+
+// A fake Tx has no accounts, so here Sam counts as having left. cases.tests has an author who
+// hasn't.
+test "only support takes over a case, and that changes nothing else about it" {
+  rule = "only its author writes or deletes a case"
+  expect broken_rule("bo", :support, db => db.cases.put("1", case_by("bo"))) == ""
+  expect broken_rule("bo", :support, db => db.cases.put("1", case_by("cy"))) == rule
+  role = each(Role.waiting, Role.engineer, Role.admin)
+  expect broken_rule("bo", role, db => db.cases.put("1", case_by("bo"))) == rule
 }

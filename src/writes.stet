@@ -34,6 +34,16 @@ pub fn State.rewrite_case(
   }
 }
 
+pub fn State.take_over_case(edit self, caller: Colleague, edit tx: saved_state.Tx, id: Str) {
+  case = @case(caller, id)
+  if not caller.may_take_over(tx.members, case) {
+    fail calls.forbidden("Only support can take over a case, and only once its author has left.")
+  }
+
+  @cases.put(id, SavedCase { ..case, author_id: caller.id })
+  @add_remark(caller, edit tx, id, :takeover(case.author_id))
+}
+
 pub fn State.delete_case(edit self, caller: Colleague, id: Str) {
   _ = @own_case(caller, id)
   @cases.remove(id)
@@ -70,8 +80,11 @@ pub fn State.take_back(edit self, engineer: Engineer, id: Str, trigger: Trigger)
   @proposals.put(id, proposal)
 }
 
-pub fn State.withdraw_proposal(edit self, engineer: Engineer, id: Str) {
-  _ = @own_proposal(engineer, id)
+pub fn State.withdraw_proposal(edit self, caller: Colleague, id: Str) {
+  if not caller.may_withdraw(@proposal(caller, id)) {
+    fail calls.forbidden("Only its author or an admin can withdraw a proposal.")
+  }
+
   @proposals.remove(id)
   @remove_remarks(id)
 }

@@ -18,6 +18,7 @@ view CaseScreen(id: Text) at "/cases/{id}" in Shell {
   live case = await Server.cases.one(id)
   live recorded = await Server.rules.list()
   live entries = await Server.discussions.thread(id)
+  live may_take_over = await Server.cases.may_take_over(id)
   live details = @case.details
 
   <title>{@details.title}</title>
@@ -25,6 +26,12 @@ view CaseScreen(id: Text) at "/cases/{id}" in Shell {
     <hgroup><h1>{@details.title}</h1><p>"A case by {@case.author}"</p></hgroup>
     if @case.is_mine { <AuthorButtons id={id} details={@details}/> }
   </header>
+  if @may_take_over {
+    <div class="alert row">
+      "{@case.author} has left, so nobody is looking after this case."
+      <button on.click={await Server.cases.take_over(id)}>"Take it over"</button>
+    </div>
+  }
   if not @details.story.is_blank() { <p class="typed lead">{@details.story}</p> }
   <div class="card stack">
     <Finding expected={@details.script.expected} ending={@case.trail.ending}>

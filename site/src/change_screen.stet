@@ -33,7 +33,8 @@ view ChangeScreen(id: Text) at "/changes/{id}" in Shell {
         <RelativeTime at={@review.at} is_past={true}/>
       </p>
     </hgroup>
-    if @review.is_mine { <AuthorButtons review={@review}/> }
+    if @review.is_mine { <RewordButton review={@review}/> }
+    if @review.may_withdraw { <WithdrawButton id={id}/> }
   </header>
   if not @review.summary.reason.is_blank() { <p class="typed lead">{@review.summary.reason}</p> }
   <EditedRules review={@review}/>
@@ -138,27 +139,31 @@ view TakeBackButton(id: Text, trigger: Trigger) {
   </button>
 }
 
-view AuthorButtons(review: Review) {
-  var is_rewording = false
-
-  <button on.click={@is_rewording = true}><Icon name={icons.pencil}/>"Reword"</button>
+view WithdrawButton(id: Text) {
   <button
     class="ghost"
     on.click={
       if await dialog.confirm(
         "Withdraw this proposal?",
+        detail: "Its discussion goes too.",
         accept: "Withdraw it",
         is_destructive: true,
       ) {
-        await Server.proposals.withdraw(review.id)
+        await Server.proposals.withdraw(id)
         router.replace("/changes")
       }
     }
   >
     "Withdraw"
   </button>
-  if @is_rewording {
-    <RewordDialog review={review} on.close={@is_rewording = false}/>
+}
+
+view RewordButton(review: Review) {
+  var is_open = false
+
+  <button on.click={@is_open = true}><Icon name={icons.pencil}/>"Reword"</button>
+  if @is_open {
+    <RewordDialog review={review} on.close={@is_open = false}/>
   }
 }
 

@@ -41,6 +41,7 @@ view EntryRow(entry: Entry) {
         match entry.happening {
           :commented(text) => "{text}"
           :rewrote(before, after) => <Rewrite before={before} after={after}/>
+          :took_over(name) => "Took this case over from {name}, who has left."
           :changed_rules(id, title, effect) => {
             "{what_it_did(effect)}, by saving " <a href="/changes/{id}">{title}</a> "."
           }
