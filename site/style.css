@@ -92,3 +92,6 @@ fieldset[name=code] { display: contents }
 
 .thread > li { align-items: start }
 .thread + form { margin-top: .75rem }
+
+.term { flex: 1; min-width: 0; padding-block: .2rem }
+.term > small { display: block; margin-top: .15rem; color: var(--muted-foreground) }

@@ -47,6 +47,10 @@ pub fn State.glossary(self, _: Colleague) -> Glossary {
   Glossary { states: @terms_of(:state), events: @terms_of(:event) }
 }
 
+pub fn State.term(self, _: Engineer, name: Str) -> SavedTerm {
+  @terms.get(name) else fail calls.not_found("“{name}” is no longer in the glossary.")
+}
+
 fn State.terms_of(self, kind: Kind) -> List<Term> {
   rows = @terms.all().to_list().filter(((_, term)) => term.kind == kind)
   rows

@@ -1,5 +1,5 @@
 // The states and events.
-import calls
+import calls { Edit }
 import unicode
 import server/backend { User }
 import ../share/terms { Description, Glossary, Kind, Name }
@@ -14,4 +14,24 @@ export mutation add(user: User, edit db: State, kind: Kind, name: Name, descript
   tidy_name =
     Name.of(unicode.words(name).join(" ")) else fail calls.invalid("Enter a name.", field: "name")
   db.add_term(engineer, kind, tidy_name, description)
+}
+
+export mutation describe(
+  user: User,
+  edit db: State,
+  name: Text,
+  change: Edit<Description>,
+) -> Description {
+  engineer = colleague(user).as_engineer()
+  description = change.over(db.term(engineer, name).description)
+  db.describe_term(engineer, name, description)
+  description
+}
+
+export mutation move(user: User, edit db: State, name: Text, before: Text?) {
+  db.move_term(colleague(user).as_engineer(), name, before)
+}
+
+export mutation remove(user: User, edit db: State, name: Text) {
+  db.remove_term(colleague(user).as_engineer(), name)
 }

@@ -1,8 +1,11 @@
 import test_tabs { css }
 import server/scenarios { TestClient, anonymous }
 import ./account { joined }
+import ./cases { case_of }
+import ./changes { set_rule }
 import ./main { play }
 import ./people { engineer, support }
+import ./proposals { propose }
 
 with scenarios
 
@@ -47,11 +50,69 @@ test "no two terms share a name, whatever its capitals or spacing" {
   })
 }
 
-test "support can't add a term, and someone who hasn't been let in can't read them" {
+test "support can't change the terms, and someone who hasn't been let in can't read them" {
   play(() => {
-    adding = Server.glossary.add(:state, "Trial", Description {})
-    expect support("sam").send(adding) fails e and e.kind is :forbidden
+    add_terms(engineer("eve"))
+    sam = support("sam")
+    for call in [
+      Server.glossary.add(:state, "Paused", Description {}),
+      Server.glossary.move("Trial", none),
+      Server.glossary.remove("Trial"),
+    ] {
+      expect sam.send(call) fails e and e.kind is :forbidden
+    }
+
+    describing = Edit.of(Description {}, Description { meaning: "Free" })
+    expect sam.send(Server.glossary.describe("Trial", describing)) fails e and e.kind is :forbidden
     expect joined("mal").send(Server.glossary.list()) fails e and e.kind is :forbidden
     expect anonymous().send(Server.glossary.list()) fails e and e.kind is :signed_out
+  })
+}
+
+test "an engineer describes, moves and removes a state" with test_tabs {
+  play(() => {
+    eve = engineer("eve")
+    add_terms(eve)
+    tab = eve.open_tab("/")
+    tab.click("Edit Trial")
+    tab.type("Meaning", "Two free weeks.")
+    tab.type("Color", "teal")
+    tab.click("Save")
+    expect tab.is_visible("Two free weeks.") and tab.texts(css(".color-teal")) == ["Trial"]
+
+    tab.focus("Move Trial")
+    for key in ["space", "down", "down", "space"] { tab.press(key) }
+    tab.click("Edit Active")
+    tab.click("Remove")
+    tab.reload()
+    expect tab.texts(css("#all-states .term-name")) == ["Past due", "Trial", "Canceled"]
+  })
+}
+
+test "a term can't be removed while a case, a rule or a proposal needs it" {
+  play(() => {
+    (sam, eve) = (support("sam"), engineer("eve"))
+    add_terms(eve)
+    needed_by = match each(0..3) {
+      0 => {
+        _ = sam.send(Server.cases.add(case_of("Converts", "Trial", ["Pays"], "Active")))
+        "the case “Converts”"
+      }
+      1 => {
+        set_rule(eve, "Trial", "Pays", "Active")
+        "a rule"
+      }
+      else => {
+        _ = propose(eve, "Trial", "Pays", "Active")
+        "the proposal “Trial, Pays: Active”"
+      }
+    }
+
+    for name in ["Trial", "Pays", "Active"] {
+      expect eve.send(Server.glossary.remove(name)) fails e
+        and e.message == "“{name}” can't be removed, because {needed_by} needs it."
+    }
+
+    eve.send(Server.glossary.remove("Canceled"))
   })
 }

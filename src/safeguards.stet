@@ -101,7 +101,7 @@ pub State is saved_state.Stored {
 
   // These are also tested on the rows that a release starts with.
   fn invariants(before: State, after: State, edit checks: saved_state.Checks) {
-    State { outcomes, cases, .. } = after
+    State { terms, outcomes, cases, proposals, .. } = after
 
     cases_have_terms = cases.all_new_values(
       before.cases,
@@ -117,5 +117,22 @@ pub State is saved_state.Stored {
 
     kept_rule_terms = checks.keeps_rule("a rule's states and event exist", rules_have_terms)
     proved require kept_rule_terms
+
+    checks.guard_rule(
+      "a proposal's states and events exist",
+      proposals.all_new_values(
+        before.proposals,
+        proposal => proposal.edits,
+        edits => edits.all((trigger, outcome) => after.has_terms_of_rule(trigger, outcome)),
+      ),
+    )
+
+    // Without this, an engineer could take away the state that someone else's case expects.
+    checks.guard_rule(
+      "a state or event that's in use stays in the glossary",
+      terms.all_changes(before.terms, (name, old_term, new_term) => {
+        old_term is none or old_term?.kind == new_term?.kind or after.use_of(name) is none
+      }),
+    )
   }
 }

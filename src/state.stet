@@ -107,6 +107,29 @@ fn State.has_terms_of_rule(self, trigger: Trigger, outcome: Outcome?) -> Bool {
   @has_term(:state, trigger.state) and @has_term(:event, trigger.event) and has_next
 }
 
+fn mentions(trigger: Trigger, outcome: Outcome?, name: Str) -> Bool {
+  trigger.state == name or trigger.event == name or outcome?.next == name
+}
+
+// Says what still needs this state or event, if anything does.
+fn State.use_of(self, name: Str) -> Text? {
+  for case in @cases.all().values() {
+    Script { start, events, expected } = case.details.script
+    if start == name or expected == name or events.has(name) {
+      return "the case “{case.details.title}”"
+    }
+  }
+
+  if @book().any((trigger, outcome) => mentions(trigger, outcome, name)) { return "a rule" }
+  for proposal in @proposals.all().values() {
+    if proposal.edits.any((trigger, outcome) => mentions(trigger, outcome, name)) {
+      return "the proposal “{proposal.summary.title}”"
+    }
+  }
+
+  none
+}
+
 fn State.book(self) -> Rulebook {
   Map.of(
     @outcomes.all().to_list(),

@@ -147,3 +147,17 @@ test "only support takes over a case, and that changes nothing else about it" {
   role = each(Role.waiting, Role.engineer, Role.admin)
   expect broken_rule("bo", role, db => db.cases.put("1", case_by("bo"))) == rule
 }
+
+test "a state or event that's in use stays in the glossary" {
+  rule = "a state or event that's in use stays in the glossary"
+  expect broken_rule("eve", :engineer, db => db.terms.remove(each("Trial", "Active", "Pays")))
+    == rule
+  expect broken_rule("eve", :engineer, db => db.terms.put("Active", term(:event))) == rule
+}
+
+test "a proposal's states and events exist" {
+  var proposal = proposal_by("eve")
+  proposal.edits[Trigger { state: "Trial", event: "Pays" }] = Outcome { next: "Paused" }
+  expect broken_rule("eve", :engineer, db => db.proposals.put("1", proposal))
+    == "a proposal's states and events exist"
+}

@@ -12,6 +12,28 @@ pub fn State.add_term(edit self, _: Engineer, kind: Kind, name: Name, descriptio
   @terms.insert(name, SavedTerm { kind, description, position: last + 1 })
 }
 
+pub fn State.describe_term(edit self, engineer: Engineer, name: Str, description: Description) {
+  @terms.put(name, SavedTerm { ..@term(engineer, name), description })
+}
+
+// Puts a term just before another of its kind, or else last.
+pub fn State.move_term(edit self, engineer: Engineer, name: Str, before: Text?) {
+  var order = @terms_of(@term(engineer, name).kind).map(term => Text(term.name))
+  order.retain(other => other != name)
+  order.insert(order.find_where(other => other == before) else order.size, name)
+  for position, key in order {
+    _ = @terms.update(key, term => { term.position = position })
+  }
+}
+
+pub fn State.remove_term(edit self, _: Engineer, name: Str) {
+  if @use_of(name) is some(user) {
+    fail calls.invalid("“{name}” can't be removed, because {user} needs it.")
+  }
+
+  @terms.remove(name)
+}
+
 // ## Cases
 
 pub fn State.add_case(edit self, caller: Colleague, id: Str, details: CaseDetails) {

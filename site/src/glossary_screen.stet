@@ -1,10 +1,11 @@
 // The states and events, and what each of them means.
 import icons { Icon }
-import widgets/dialog
-import ../../share/terms { Color, Kind, Term }
+import extra/sortable { Sortable }
+import ../../share/terms { Kind, Term }
 import ../../src/account
 import ../../src/glossary
-import ./layout { Field, LongField, Shell }
+import ./layout { Shell }
+import ./term_dialogs { EditTermDialog, NewTermDialog }
 
 table with_article(kind: Kind) -> Str {
   :state => "a state"
@@ -41,13 +42,55 @@ view TermList(title: Str, kind: Kind, listed: [Term], may_edit: Bool) {
     if listed.is_empty() {
       <p class="empty">"Nobody has added {with_article(kind)} yet."</p>
     }
-    <ul class="list">
-      for term in listed { <li><TermText kind={kind} term={term}/></li> }
-    </ul>
+    if may_edit {
+      <EditableTerms title={title} kind={kind} listed={listed}/>
+    } else {
+      <ul class="list">
+        for term in listed { <li><TermText kind={kind} term={term}/></li> }
+      </ul>
+    }
     if @is_adding {
       <NewTermDialog kind={kind} on.close={@is_adding = false}/>
     }
   </section>
+}
+
+view EditableTerms(title: Str, kind: Kind, listed: [Term]) {
+  var editing_name: Text? = none
+
+  // A row stays where it was dropped while its move is being saved.
+  live shown = {
+    var order: List<Term> = copy listed
+    for call in Server.glossary.move.pending {
+      from = order.find_where(term => term.name == call.args.name) else continue
+      moved = order.remove(from)
+      order.insert(
+        order.find_where(term => Text(term.name) == call.args.before) else order.size,
+        moved,
+      )
+    }
+
+    order
+  }
+
+  <Sortable
+    items={@shown}
+    id={term => Text(term.name)}
+    name={term => Text(term.name)}
+    label={title}
+    by_handle_only
+    on.move={Server.glossary.move(value.id, value.before)}
+  >
+    view row(term) {
+      <TermText kind={kind} term={term}/>
+      <button class="ghost icon" aria-label="Edit {term.name}" on.click={@editing_name = term.name}>
+        <Icon name={icons.pencil}/>
+      </button>
+    }
+  </Sortable>
+  if listed.first_where(term => Text(term.name) == @editing_name) is some(term) {
+    <EditTermDialog kind={kind} term={term} on.close={@editing_name = none}/>
+  }
 }
 
 view TermText(kind: Kind, term: Term) {
@@ -58,34 +101,4 @@ view TermText(kind: Kind, term: Term) {
     }
     <small class="typed">{term.description.meaning}</small>
   </div>
-}
-
-view NewTermDialog(kind: Kind, on.close) {
-  <dialog.Dialog aria-label="New {kind.name}" on.close={on.close()}>
-    <form
-      on.submit={
-        await Server.glossary.add(kind, form)
-        on.close()
-      }
-    >
-      <h2>"New {kind.name}"</h2>
-      <Field label="Name" name="name" required autocomplete="off" autofocus/>
-      <small class="muted">"Cases will depend on this name, so it can't be changed later."</small>
-      <LongField label="Meaning" name="meaning"/>
-      if kind is :state { <ColorField name="color" value="blue"/> }
-      <footer>
-        <button type="button" on.click={on.close()}>"Cancel"</button>
-        <button class="primary">"Add"</button>
-      </footer>
-    </form>
-  </dialog.Dialog>
-}
-
-view ColorField(...select) {
-  <label>
-    "Color"
-    <select ...>
-      for color in Color.all { <option value={color.name}>{color.name}</option> }
-    </select>
-  </label>
 }
