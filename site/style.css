@@ -65,8 +65,8 @@ fieldset[name=code] { display: contents }
 .stays svg { width: .85em; height: .85em }
 
 .tally { --gap: .35rem }
-.difference { --gap: .6rem }
-.difference h3 { margin: 0; font-size: 1rem }
+.summary { --gap: .6rem }
+.summary h3 { margin: 0; font-size: 1rem }
 .endings, .endings > div { display: flex; flex-wrap: wrap; align-items: center; gap: .4rem }
 .endings { column-gap: 1.5rem; margin: 0 }
 .endings dt { color: var(--muted-foreground) }
@@ -95,3 +95,5 @@ fieldset[name=code] { display: contents }
 
 .term { flex: 1; min-width: 0; padding-block: .2rem }
 .term > small { display: block; margin-top: .15rem; color: var(--muted-foreground) }
+.sidebar { --gap: 2rem }
+.stats dt > a { color: inherit }

@@ -37,6 +37,12 @@ export query list(user: User, db: State) -> List<ShownCase> {
   db.all_cases(caller).map(((id, saved)) => shown(db, caller, book, id, saved))
 }
 
+export query count_unsettled(user: User, db: State) -> Int {
+  caller = colleague(user)
+  book = db.rulebook(caller)
+  db.all_cases(caller).count(((id, saved)) => shown(db, caller, book, id, saved).verdict != :agrees)
+}
+
 export query one(user: User, db: State, id: Text) -> ShownCase {
   caller = colleague(user)
   shown(db, caller, db.rulebook(caller), id, db.case(caller, id))

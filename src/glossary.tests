@@ -22,7 +22,7 @@ pub fn add_terms(author: TestClient) {
 
 test "an engineer adds states and events, which support can read" with test_tabs {
   play(() => {
-    (tab, reader) = (engineer("eve").open_tab("/"), support("sam").open_tab("/"))
+    (tab, reader) = (engineer("eve").open_tab("/glossary"), support("sam").open_tab("/glossary"))
     for name in ["Trial", "Active"] {
       tab.click("Add a state")
       tab.type("Name", name)
@@ -73,7 +73,7 @@ test "an engineer describes, moves and removes a state" with test_tabs {
   play(() => {
     eve = engineer("eve")
     add_terms(eve)
-    tab = eve.open_tab("/")
+    tab = eve.open_tab("/glossary")
     tab.click("Edit Trial")
     tab.type("Meaning", "Two free weeks.")
     tab.type("Color", "teal")

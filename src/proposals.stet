@@ -2,7 +2,7 @@
 // so what it shows is true of the rules and cases as they are now.
 import calls { Edit, Seen }
 import server/backend { Tx, User }
-import ../share/impact { Impact, Stakes, Tally }
+import ../share/impact { Effect, Impact, Stakes, Tally }
 import ../share/rulebook { Edits, Outcome, RuleChange, Trigger }
 import ./state { colleague, State }
 
@@ -15,6 +15,7 @@ pub data ListedProposal {
   opened_at: Moment,
   changes: List<RuleChange>,
   tally: Tally,
+  effects: Map<Text, Effect>,  // by case id
   is_mine: Bool,
 }
 
@@ -30,6 +31,7 @@ export query list(user: User, db: State) -> List<ListedProposal> {
       opened_at: proposal.opened_at,
       changes: found.changes,
       tally: found.tally(),
+      effects: Map.of(found.differences, it => (it.case.id, it.effect)),
       is_mine: caller.may_decide(proposal),
     }
   })

@@ -9,6 +9,7 @@ import ./cases_screen
 import ./change_screen
 import ./changes_screen
 import ./glossary_screen
+import ./overview_screen
 import ./people_screen
 import ./reset_screens
 import ./rule_screen

@@ -3,13 +3,16 @@ import calls
 import icons { Icon }
 import router
 import widgets/dialog
+import ../../share/impact { Effect }
 import ../../share/replay { Path, Script }
 import ../../share/rulebook { Rule }
 import ../../src/cases { Details, Standing }
 import ../../src/discussions
+import ../../src/proposals { ListedProposal }
 import ../../src/rules
 import ./discussion { Discussion }
 import ./finding { Finding }
+import ./impact_view { effect_tone }
 import ./layout { Shell }
 import ./marks { rule_address, StateChip }
 import ./path_chart { PathChart }
@@ -18,6 +21,7 @@ view CaseScreen(id: Text) at "/cases/{id}" in Shell {
   live case = await Server.cases.one(id)
   live recorded = await Server.rules.list()
   live entries = await Server.discussions.thread(id)
+  live open = await Server.proposals.list()
   live may_take_over = await Server.cases.may_take_over(id)
   live details = @case.details
 
@@ -44,6 +48,9 @@ view CaseScreen(id: Text) at "/cases/{id}" in Shell {
     </Finding>
     <PathChart script={@details.script} trail={@case.trail}/>
   </div>
+  for proposal in @open {
+    if proposal.effects.get(id) is some(effect) { <Forecast proposal={proposal} effect={effect}/> }
+  }
   <div class="columns">
     <section>
       <h2>"Step by step"</h2>
@@ -51,6 +58,22 @@ view CaseScreen(id: Text) at "/cases/{id}" in Shell {
     </section>
     <Discussion subject_id={id} entries={@entries}/>
   </div>
+}
+
+table what_it_will_do(effect: Effect) -> Str {
+  :broken   => "break this case"
+  :repaired => "repair this case"
+  :shifted  => "change how this case ends"
+  :rerouted => "change this case's path"
+}
+
+view Forecast(proposal: ListedProposal, effect: Effect) {
+  <p class="alert {effect_tone(effect)}">
+    <span>
+      "If {proposal.author}'s proposal " <a href="/changes/{proposal.id}">{proposal.title}</a>
+      " is saved, it will {what_it_will_do(effect)}."
+    </span>
+  </p>
 }
 
 view AuthorButtons(id: Text, details: Details) {

@@ -12,7 +12,7 @@ table with_article(kind: Kind) -> Str {
   :event => "an event"
 }
 
-view GlossaryScreen() at "/" in Shell {
+view GlossaryScreen() at "/glossary" in Shell {
   live me = await Server.account.me()
   live words = await Server.glossary.list()
 

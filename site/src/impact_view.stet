@@ -10,7 +10,7 @@ table effect_label(effect: Effect) -> Str {
   :rerouted => "New path"
 }
 
-table effect_tone(effect: Effect) -> Literal {
+pub table effect_tone(effect: Effect) -> Literal {
   :broken   => "danger"
   :repaired => "success"
   :shifted  => "warning"
@@ -55,7 +55,7 @@ view DifferenceCard(difference: Difference, starts_open: Bool) {
   var is_open = starts_open
   live case = difference.case
 
-  <article class="card stack difference">
+  <article class="card stack summary difference">
     <div class="row">
       <span class="badge {effect_tone(difference.effect)}">{effect_label(difference.effect)}</span>
       <h3><a href="/cases/{@case.id}">{@case.title}</a></h3>

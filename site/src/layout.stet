@@ -5,6 +5,7 @@ import router
 import widgets/dialog
 import widgets/toasts
 import ../../src/account
+import ../../src/cases
 import ./sign_in { SignInAgain }
 
 // Goes around every screen.
@@ -38,15 +39,25 @@ pub view Lobby(children: view()) in Layout {
 // Goes around the screens for colleagues.
 pub view Shell(children: view()) in Layout {
   live me = await Server.account.me()
+  live unsettled = await Server.cases.count_unsettled()
 
   <div class="shell">
     <header>
       <a class="brand" href="/"><Icon name={icons.route}/>"What Happens"</a>
       <nav>
+        <NavLink section="">
+          <Icon name={icons.scale}/>
+          "Overview"
+          if @unsettled > 0 {
+            <span class="badge danger">
+              "{@unsettled}" <span class="sr-only">" unsettled"</span>
+            </span>
+          }
+        </NavLink>
         <NavLink section="rules"><Icon name={icons.table}/>"Rules"</NavLink>
         <NavLink section="cases"><Icon name={icons.messages_square}/>"Cases"</NavLink>
         <NavLink section="changes"><Icon name={icons.git_pull_request}/>"Changes"</NavLink>
-        <NavLink section=""><Icon name={icons.book_open}/>"Glossary"</NavLink>
+        <NavLink section="glossary"><Icon name={icons.book_open}/>"Glossary"</NavLink>
         if @me.is_admin {
           <NavLink section="people"><Icon name={icons.users}/>"People"</NavLink>
         }
