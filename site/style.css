@@ -2,15 +2,44 @@
 
 @palette { color: #4f46c8; gray: cool }
 
-h1, h2, p, a { overflow-wrap: anywhere }
-.short-form { max-width: 30rem }
+/* Anywhere */
+h1, h2, h3, p, a, small { overflow-wrap: anywhere }
 .typed { white-space: pre-line }
-.lobby { padding-top: 10vh }
-.lobby > hgroup { text-align: center }
+.lead { max-width: 46rem; font-size: 1.05rem }
+.alert { max-width: none }
+.refusal { padding-block: 15vh }
+.refusal h1 { font-size: 1.25rem }
+.short-form { max-width: 30rem }
+.stats dt > a { color: inherit }
+.titled > a { font-weight: 500 }
+.titled > small { display: block; color: var(--muted-foreground) }
+.summary { --gap: .6rem }
+.summary h3 { margin: 0; font-size: 1rem }
+
+/* In a narrow list, a row's badges and buttons go under its text. */
+.wrapping > li { flex-wrap: wrap; row-gap: .35rem }
+.wrapping > li > div { flex: 1 1 13rem }
+
+@media (width >= 48rem) {
+  nav .badge { padding-inline: .45em; border-radius: 1em; background: var(--destructive); color: var(--background) }
+}
+
+/* Signing in */
+.lobby { max-width: 28rem; padding-top: 8vh }
+.lobby > hgroup { justify-items: center; text-align: center }
 .lobby > hgroup svg { width: 2.5rem; height: 2.5rem; color: var(--primary-text) }
 .lobby > hgroup strong { display: block; font-size: 1.4rem }
+.lobby h1 { font-size: 1.25rem }
+.sign-in { width: 100%; max-width: 24rem; margin-inline: auto }
+.signed-out { visibility: hidden }
+.sign-in-again { width: 26rem; border: 0; background: none; box-shadow: none }
+.sign-in-again[open] { display: grid; gap: 1rem }
+.sign-in-again > .row { order: -1 }
+.sign-in-again::backdrop { background: var(--background) }
+fieldset[name=code] { display: contents }
 
-/* A state's color. */
+/* States, and rules that are missing */
+:root { --missing: light-dark(#9a5b00, #f0b451) }
 .color-gray { --state: #7b8494 }
 .color-blue { --state: #2f7de1 }
 .color-teal { --state: #0d9aa5 }
@@ -21,79 +50,84 @@ h1, h2, p, a { overflow-wrap: anywhere }
 .color-pink { --state: #d6469b }
 .color-violet { --state: #8a5ce0 }
 
-.state {
-  display: inline-flex; align-items: center; gap: .4em; padding: .1em .65em .1em .55em;
-  border-radius: 1em; line-height: 1.4; font-size: .875rem; font-weight: 500; color: var(--foreground);
-  background: color-mix(in oklab, var(--state) 15%, var(--background));
+.state, .stays {
+  display: inline-block; padding: .1em .65em .1em .55em; border-radius: 1em;
+  font-size: .875rem; font-weight: 500; line-height: 1.4; color: var(--foreground);
 }
-.state::before { content: ""; flex: none; width: .55em; height: .55em; border-radius: 50%; background: var(--state) }
-
-.sign-in { width: 100%; max-width: 24rem; margin-inline: auto }
-.signed-out { visibility: hidden }
-.sign-in-again { width: 26rem; border: 0; background: none; box-shadow: none }
-.sign-in-again[open] { display: grid; gap: 1rem }
-.sign-in-again > .row { order: -1 }
-.sign-in-again::backdrop { background: var(--background) }
-fieldset[name=code] { display: contents }
-
-/* A missing rule. */
-:root { --missing: light-dark(#9a5b00, #f0b451) }
-.gap { padding: .05em .55em; border: 1.5px dashed var(--missing); border-radius: .4rem; color: var(--missing); font-size: .875rem; font-weight: 500; box-decoration-break: clone }
-
-.lead { max-width: 46rem; font-size: 1.05rem }
-.titled > a { font-weight: 500 }
-.titled > small { display: block; color: var(--muted-foreground) }
+.state { background: color-mix(in oklab, var(--state) 17%, var(--background)) }
+.state::before {
+  content: ""; display: inline-block; width: .55em; height: .55em; margin: 0 .4em .08em 0;
+  border-radius: 50%; background: var(--state);
+}
+.stays { background: var(--card); box-shadow: inset 0 0 0 1px var(--border) }
+.stays svg { display: inline; width: .85em; height: .85em; margin-inline-end: .3em }
+.gap {
+  padding: .05em .55em; border: 1.5px dashed var(--missing); border-radius: .4rem;
+  font-size: .875rem; font-weight: 500; color: var(--missing); box-decoration-break: clone;
+}
 .move { color: var(--muted-foreground); font-size: .875rem }
+
+/* The overview */
+.overview { display: grid; grid-template-columns: minmax(0, 1fr) }
+@media (width >= 60rem) {
+  .overview { grid-template: auto 1fr / minmax(0, 1fr) 21rem }
+  .overview > :first-child { grid-row: span 2 }
+}
+
+/* Cases */
 .finding { display: flex; flex-wrap: wrap; align-items: center; gap: .5rem .75rem }
-.finding > p { flex: 1 1 18rem; line-height: 1.8 }
-
+.finding > p { flex: 1 1 18rem; max-width: none; margin: 0; line-height: 1.8 }
 .steps { counter-reset: step }
-.steps > li::before { counter-increment: step; content: counter(step); flex: none; width: 1.25rem; color: var(--muted-foreground); font-variant-numeric: tabular-nums }
-
+.steps > li::before {
+  counter-increment: step; content: counter(step); flex: none; width: 1.25rem;
+  color: var(--muted-foreground); font-variant-numeric: tabular-nums;
+}
+.steps > li > :last-child:not(div) { margin-inline-start: auto }
 .case-form { max-width: none }
 .case-form > footer { justify-content: start }
 .events-field { display: grid; gap: .6rem; align-content: start }
 .events-field > .row { --gap: .4rem }
 .entry { flex: 1 }
+.thread > li { align-items: start }
+.thread + form { margin-top: .75rem }
 
+/* The grid of rules, whose rows are cards on a phone */
 .rule-grid { max-height: 78vh }
-.rule-cell { display: grid; justify-items: start; align-content: center; gap: .1rem; min-height: 3.1rem; margin-inline: -.4rem 0; padding: .2rem .4rem; border-radius: var(--radius); color: inherit; text-decoration: none }
+.rule-cell {
+  display: grid; justify-items: start; align-content: center; gap: .1rem; min-height: 3.1rem;
+  margin-inline-start: -.4rem; padding: .2rem .4rem; border-radius: var(--radius);
+  color: inherit; text-decoration: none;
+}
 .rule-cell:hover { background: var(--accent) }
-.rule-cell > small { color: var(--muted-foreground); font-size: .75rem }
+.rule-cell.edited { box-shadow: inset 0 0 0 1.5px var(--primary) }
 .rule-cell > .muted { font-size: .8125rem; font-style: italic }
-.stays { display: inline-flex; align-items: center; gap: .35em; padding: .05em .6em .05em .45em; border: 1px solid var(--border); border-radius: 1em; background: var(--card); font-weight: 500; line-height: 1.4 }
-.stays svg { width: .85em; height: .85em }
+.rule-cell > small { color: var(--muted-foreground); font-size: .75rem }
+.rule-cell > .proposed { color: var(--primary-text); font-weight: 600 }
+@media (width < 40rem) {
+  .rule-grid { max-height: none }
+  .rule-cell { display: flex; flex-wrap: wrap; align-items: baseline; gap: .5rem; min-height: 0; padding-block: 0 .3rem }
+}
 
-.tally { --gap: .35rem }
-.summary { --gap: .6rem }
-.summary h3 { margin: 0; font-size: 1rem }
-.endings, .endings > div { display: flex; flex-wrap: wrap; align-items: center; gap: .4rem }
-.endings { column-gap: 1.5rem; margin: 0 }
-.endings dt { color: var(--muted-foreground) }
-.endings dd { margin: 0 }
-
-/* These are also the key to the chart's two lines. */
-.endings :is(.before, .after)::before { content: ""; display: inline-block; width: 1.4rem; margin-inline-end: .4rem; vertical-align: middle; border-top: 2px dashed var(--muted-foreground) }
-.endings .after::before { border-top: 3px solid var(--primary-text) }
-
+/* One rule */
+.today { --gap: .4rem; font-size: 1.05rem }
 .workbench { display: grid; gap: 1.5rem; align-items: start; grid-template-columns: minmax(0, 1fr) }
 @media (width >= 60rem) { .workbench { grid-template-columns: 21rem minmax(0, 1fr) } }
 .choices { display: grid; grid-template-columns: repeat(auto-fill, minmax(8rem, 1fr)); gap: .5rem }
 .choices > label { margin: 0; align-items: center; justify-items: start; cursor: pointer }
-.rule-cell.edited { background: color-mix(in oklab, var(--primary) 10%, transparent); box-shadow: inset 0 0 0 1.5px var(--primary) }
-.rule-cell > .proposed { color: var(--primary-text); font-weight: 600 }
 
-/* On a phone, the grid's rows are cards. */
-@media (width < 40rem) {
-  .rule-grid { max-height: none }
-  .rule-cell { display: flex; flex-wrap: wrap; align-items: baseline; gap: .5rem; min-height: 0 }
+/* What a change does. The words Before and After are also the key to a chart's two lines. */
+.tally { --gap: .35rem }
+.endings, .endings > div { display: flex; flex-wrap: wrap; align-items: center; gap: .4rem }
+.endings { column-gap: 1.5rem; margin: 0 }
+.endings dt { color: var(--muted-foreground) }
+.endings dd { margin: 0 }
+.endings :is(.before, .after)::before {
+  content: ""; display: inline-block; width: 1.4rem; margin-inline-end: .4rem;
+  vertical-align: middle; border-top: 2px dashed var(--muted-foreground);
 }
-.today { --gap: .4rem; font-size: 1.05rem }
+.endings .after::before { border-top: 3px solid var(--primary-text) }
 
-.thread > li { align-items: start }
-.thread + form { margin-top: .75rem }
-
+/* The glossary */
+dialog footer > .ghost.danger { margin-inline-end: auto }
 .term { flex: 1; min-width: 0; padding-block: .2rem }
 .term > small { display: block; margin-top: .15rem; color: var(--muted-foreground) }
-.sidebar { --gap: 2rem }
-.stats dt > a { color: inherit }

@@ -17,7 +17,7 @@ pub fn colleague(user: User) -> Colleague {
   claim succeeds == (user.role >= Role.support.rank())
 
   if user.role < Role.support.rank() {
-    fail calls.forbidden("You've joined. Now ask an admin to let you in.")
+    fail calls.forbidden("You've joined. Now ask an admin to let you in.").with_code("waiting")
   }
 
   Colleague { id: user.id, rank: user.role }

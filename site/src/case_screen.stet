@@ -109,7 +109,7 @@ view AcceptButton(id: Text, standing: Standing) {
 }
 
 view Steps(script: Script, path: Path) {
-  <ol class="list steps">
+  <ol class="list wrapping steps">
     for i, step in path.steps key i { <FollowedStep step={step}/> }
     if path.ending is :stopped(gap) {
       <li>

@@ -93,7 +93,7 @@ view EditedRules(review: Review) {
       }
     </header>
     if review.impact.changes.is_empty() { <p class="empty">"This doesn't change any rule."</p> }
-    <ul class="list">
+    <ul class="list wrapping">
       for change in review.impact.changes {
         <li>
           <ChangedRule change={change} proposal_id={if review.is_mine { review.id } else { "" }}/>

@@ -63,7 +63,7 @@ pub view OpenProposals(listed: [ListedProposal]) {
     if listed.is_empty() {
       <p class="empty">"Nothing is proposed. An engineer can start from any rule."</p>
     }
-    <ul class="list">
+    <ul class="list wrapping">
       for proposal in listed {
         <li>
           <div>

@@ -9,7 +9,7 @@ import ../../src/cases
 import ./sign_in { SignInAgain }
 
 // Goes around every screen.
-view Layout(children: view()) {
+pub view Layout(children: view()) {
   task live { await Server.follow_changes() }
 
   <title>"What Happens to the Subscription"</title>
@@ -24,8 +24,8 @@ view Layout(children: view()) {
   if Server.session_ended { <title>"Sign in again"</title> }
 }
 
-// Goes around the screens for someone who isn't in yet.
-pub view Lobby(children: view()) in Layout {
+// A frame for signing in, and for anything else that's shown without the app's own bar.
+pub view Lobby(children: view()) {
   <main class="flow narrow lobby">
     <hgroup>
       <Icon name={icons.route}/>

@@ -12,6 +12,10 @@ import ./changes_screen { OpenProposals }
 import ./finding { Finding }
 import ./layout { Shell }
 import ./marks { describe, rule_address, verdict_tone }
+import ./path_chart { PathChart }
+
+// Only the first few unsettled cases are drawn, so that a long list can still be skimmed.
+const charts_shown = 3
 
 view Overview() at "/" in Shell {
   live me = await Server.account.me()
@@ -43,12 +47,10 @@ view Overview() at "/" in Shell {
       <dd>"{@recorded.size} of {@words.states.size * @words.events.size}"</dd>
     </div>
   </dl>
-  <div class="columns">
+  <div class="columns overview">
     <Unsettled saved={@saved}/>
-    <div class="stack sidebar">
-      <OpenProposals listed={@open}/>
-      <MissingRules saved={@saved}/>
-    </div>
+    <OpenProposals listed={@open}/>
+    <MissingRules saved={@saved}/>
   </div>
 }
 
@@ -67,7 +69,7 @@ view VerdictCount(label: Str, verdict: Verdict, saved: [ShownCase]) {
 view Unsettled(saved: [ShownCase]) {
   live unsettled = saved.filter(case => case.verdict != :agrees).sorted_by(case => not case.is_mine)
 
-  <section class="wide" id="unsettled">
+  <section id="unsettled">
     <h2>"To settle"</h2>
     if saved.is_empty() {
       <p class="empty">"Save a case, and it's checked against the rules from then on."</p>
@@ -75,7 +77,7 @@ view Unsettled(saved: [ShownCase]) {
       <p class="empty"><Icon name={icons.circle_check}/>"Every case ends as customers are told."</p>
     }
     <div class="stack">
-      for case in @unsettled {
+      for i, case in @unsettled {
         <article class="card stack summary">
           <div class="row">
             <h3><a href="/cases/{case.id}">{case.details.title}</a></h3>
@@ -84,6 +86,9 @@ view Unsettled(saved: [ShownCase]) {
             </small>
           </div>
           <Finding expected={case.details.script.expected} ending={case.trail.ending}/>
+          if i < charts_shown {
+            <PathChart script={case.details.script} trail={case.trail}/>
+          }
         </article>
       }
     </div>
@@ -106,7 +111,7 @@ view MissingRules(saved: [ShownCase]) {
   <section id="missing">
     <h2>"Missing rules"</h2>
     if @gaps.is_empty() { <p class="empty">"No case is waiting for a rule."</p> }
-    <ul class="list">
+    <ul class="list wrapping">
       for (gap, count) in @gaps key gap {
         <li>
           <div><a href={rule_address(gap)}>{describe(gap)}</a></div>

@@ -6,7 +6,7 @@
 
 .plot { flex: 1; box-sizing: content-box; padding: 0 5rem 0 .75rem }
 .events { display: flex; align-items: end; padding-bottom: .35rem }
-.events > span { flex: 1 1 0; min-width: 0; padding-inline: .3rem; text-align: center; font-size: .8125rem; font-weight: 500; line-height: 1.2; overflow-wrap: anywhere }
+.events > span { flex: 1 1 0; min-width: 0; padding-inline: .3rem; text-align: center; font-size: .9em; font-weight: 500; line-height: 1.2; overflow-wrap: anywhere }
 .events > .unreached { color: var(--muted-foreground); font-weight: 400; text-decoration: line-through }
 
 .lines { position: relative; background: linear-gradient(transparent 19px, var(--border) 19px 20px, transparent 20px) 0 0 / 100% 40px }
@@ -22,4 +22,12 @@ path.earlier { stroke: var(--muted-foreground); stroke-width: 2; stroke-dasharra
 .earlier > .dot { width: 12px; height: 12px; background: var(--card); border-color: var(--muted-foreground) }
 .earlier > .stop { border-color: var(--muted-foreground); color: var(--muted-foreground); font-weight: 400 }
 .target { width: 28px; height: 28px; border-radius: 50%; border: 2px solid var(--foreground); background: var(--card) }
-.target > small { position: absolute; left: 31px; top: 50%; translate: 0 -50%; font-size: .75rem; font-weight: 600; color: var(--foreground) }
+.target > small { position: absolute; white-space: nowrap; left: 31px; top: 50%; translate: 0 -50%; font-size: .75rem; font-weight: 600; color: var(--foreground) }
+
+@media (width < 40rem) {
+  .plot { padding-right: 1.6rem; font-size: .65rem }
+  .stop { padding-inline: .15rem; font-size: .6rem }
+  .events > span { padding-inline: .1rem; font-size: 1.05em }
+  .target > small { left: 50%; top: 25px; translate: -50% 0; font-size: .65rem }
+  .chart { padding-bottom: .75rem }
+}

@@ -56,7 +56,7 @@ pub view PathChart(script: Script, trail: Trail, earlier: Trail? = none) {
     <div class="lanes">
       for name in @lanes { <div><StateChip name={name}/></div> }
     </div>
-    <div class="plot" style.min-width="{@columns * 6}rem">
+    <div class="plot" style.min-width="{@columns * 6}em">
       <div class="events">
         for i, name in script.events key i {
           <span class.unreached={i > @events_followed}>{name}</span>

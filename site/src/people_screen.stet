@@ -1,5 +1,6 @@
 // The admins' list of accounts. For anyone else the query is refused, and they get the error page.
 import avatar { Avatar }
+import icons { Icon }
 import widgets/menus
 import ../../src/people { Person }
 import ../../src/roles { Role }
@@ -25,7 +26,7 @@ view PeopleScreen() at "/people" in Shell {
   <div class="columns">
     <section class="wide">
       <h2>"Accounts"</h2>
-      <ul class="list">
+      <ul class="list wrapping">
         for person in @everyone.sorted_by(it => it.role != :waiting) {
           <PersonRow person={person}/>
         }
@@ -50,7 +51,7 @@ view InvitationForm() {
         for role in Role.all if role != :waiting { <option value={role}>{title(role)}</option> }
       </select>
     </label>
-    <small class="muted">"An admin can demote or disable any other admin, including you."</small>
+    <p class="muted">"An admin can demote or disable any other admin, including you."</p>
     <button class="primary">"Invite"</button>
   </form>
 }
@@ -74,7 +75,8 @@ view AccountButtons(person: Person) {
 
   <menus.Menu aria-label="Role of {person.email}" class.primary={person.role is :waiting}>
     view label() {
-      if person.role is :waiting { "Let in as…" } else { {title(person.role)} }
+      if person.role is :waiting { "Let in as" } else { "{title(person.role)}" }
+      <Icon name={icons.chevron_down}/>
     }
     for role in Role.all {
       <menus.RadioItem

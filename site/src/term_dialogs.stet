@@ -48,7 +48,7 @@ pub view NewTermDialog(kind: Kind, on.close) {
     >
       <h2>"New {kind.name}"</h2>
       <Field label="Name" name="name" required autocomplete="off" autofocus/>
-      <small class="muted">"Cases will depend on this name, so it can't be changed later."</small>
+      <p class="muted">"Cases will depend on this name, so it can't be changed later."</p>
       <LongField label="Meaning" name="meaning"/>
       if kind is :state { <ColorField name="color" value="blue"/> }
       <footer>
