@@ -49,7 +49,7 @@ export query review(user: User, db: State, id: Text) -> Review {
   caller = colleague(user)
   SavedChange { number, author_id, summary, saved_at, impact: found } =
     db.saved_change(caller, id) else return review_proposal(db, caller, id)
-  Review { id, number, summary, author: db.name_of(author_id), at: saved_at, impact: found }
+  Review { id, number, summary, author: db.name_of(author_id), at: saved_at, impact: found.value }
 }
 
 fn review_proposal(db: State, caller: Colleague, id: Str) -> Review {

@@ -94,7 +94,7 @@ pub State is saved_state.Stored {
     tx.guard_rule(
       "the history says just what a change did to the rules and the cases",
       history.all_changes(before.history, (_, _, new_row) => {
-        new_row?.impact == impact.of(before.book(), after.book(), after.cases_to_replay())
+        new_row?.impact.value == impact.of(before.book(), after.book(), after.cases_to_replay())
       }),
     )
   }

@@ -53,7 +53,7 @@ pub data SavedChange {
   author_id: Text,
   summary: Summary,
   saved_at: Moment,
-  impact: Impact,
+  impact: Frozen<Impact>,  // so that listing the history doesn't copy every path
 }
 
 pub type Comment = Text

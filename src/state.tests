@@ -14,7 +14,7 @@ fn proposal_by(author_id: Str) -> Proposal {
 
 fn change_by(author_id: Str, found: Impact) -> SavedChange {
   summary = Summary { title: "Start charging" }
-  SavedChange { number: 1, author_id, summary, saved_at: Moment.epoch(), impact: found }
+  SavedChange { number: 1, author_id, summary, saved_at: Moment.epoch(), impact: Frozen.of(found) }
 }
 
 fn remark_by(author_id: Str, text: Comment = "Why?") -> Remark {
@@ -113,7 +113,7 @@ test "no rule changes without an engineer, and a true record of what it did" {
 
   expect broken_rule("eve", :engineer, db => {
     start_charging(edit db, "eve")
-    _ = db.history.update("2", change => change.impact.differences.clear())
+    _ = db.history.update("2", change => change.impact.edit_value(it => it.differences.clear()))
   }) == "the history says just what a change did to the rules and the cases"
 }
 

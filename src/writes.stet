@@ -136,7 +136,7 @@ pub fn State.save_proposal(
     author_id: engineer.id,
     summary: proposal.summary,
     saved_at: now,
-    impact: found,
+    impact: Frozen.of(found),
   })
 }
 
