@@ -1,3 +1,4 @@
+import tasks
 import test_tabs { css }
 import server/scenarios { TestClient, anonymous }
 import ./account { joined }
@@ -114,5 +115,24 @@ test "a term can't be removed while a case, a rule or a proposal needs it" {
     }
 
     eve.send(Server.glossary.remove("Canceled"))
+  })
+}
+
+test "if a state is removed just as a case comes to expect it, only one of the two happens" {
+  play(() => {
+    simulate(only: [], () => {
+      (sam, eve) = (support("sam"), engineer("eve"))
+      add_terms(eve)
+      adding = Server.cases.add(case_of("Leaves", "Trial", ["Cancels"], "Canceled"))
+      statuses = tasks.map_index(2, i => {
+        (if i == 0 {
+          sam.post_call(adding)
+        } else {
+          eve.post_call(Server.glossary.remove("Canceled"))
+        }).status()
+      })
+
+      expect statuses.count(status => status == 200) == 1 and not statuses.has(500)
+    })
   })
 }

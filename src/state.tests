@@ -68,6 +68,12 @@ test "only its author writes or deletes a case" {
   role = each(Role.support, Role.engineer, Role.admin)
   expect broken_rule("bo", role, db => db.cases.put("2", case_by("bo"))) == ""
   expect broken_rule("bo", role, db => db.cases.put("2", case_by("sam"))) == rule
+  expect broken_rule("bo", role, db => db.cases.put("1", case_by("sam", event: "Fails"))) == rule
+}
+
+test "someone else's case keeps its expected ending" {
+  (rule, role) =
+    ("someone else's case keeps its expected ending", each(Role.support, Role.engineer, Role.admin))
   expect broken_rule("bo", role, db => db.cases.put("1", case_by("sam", "Trial"))) == rule
   expect broken_rule("bo", role, db => db.cases.put("1", case_by("bo", "Trial"))) == rule
   expect broken_rule("bo", role, db => db.cases.remove("1")) == rule
