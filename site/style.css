@@ -65,7 +65,7 @@ fieldset[name=code] { display: contents }
   padding: .05em .55em; border: 1.5px dashed var(--missing); border-radius: .4rem;
   font-size: .875rem; font-weight: 500; color: var(--missing); box-decoration-break: clone;
 }
-.move { color: var(--muted-foreground); font-size: .875rem }
+.move { color: var(--muted-foreground); font-size: .875rem; line-height: 1.8 }
 
 /* The overview */
 .overview { display: grid; grid-template-columns: minmax(0, 1fr) }
@@ -77,6 +77,7 @@ fieldset[name=code] { display: contents }
 /* Cases */
 .finding { display: flex; flex-wrap: wrap; align-items: center; gap: .5rem .75rem }
 .finding > p { flex: 1 1 18rem; max-width: none; margin: 0; line-height: 1.8 }
+.finding > button { max-width: 100%; height: auto; white-space: normal }
 .steps { counter-reset: step }
 .steps > li::before {
   counter-increment: step; content: counter(step); flex: none; width: 1.25rem;

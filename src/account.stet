@@ -3,7 +3,6 @@ import calls
 import server/backend { Password, Session, User }
 import ../share/joining { anyone_may_join }
 import ./account_mail
-import ./roles { Role }
 import ./state { colleague, database, State }
 
 pub type UserName = state.UserName
@@ -11,16 +10,11 @@ pub type UserName = state.UserName
 export query my_name(user: User, db: State) -> Text { db.name_of(user.id) }
 
 // What the page needs to decide which buttons to offer.
-pub data Me { name: Text, role: Role, is_engineer: Bool, is_admin: Bool }
+pub data Me { name: Text, is_engineer: Bool, is_admin: Bool }
 
 export query me(user: User, db: State) -> Me {
   caller = colleague(user)
-  Me {
-    name: db.name_of(user.id),
-    role: roles.with_rank(user.role),
-    is_engineer: caller.is_engineer(),
-    is_admin: caller.is_admin(),
-  }
+  Me { name: db.name_of(user.id), is_engineer: caller.is_engineer(), is_admin: caller.is_admin() }
 }
 
 // The page calls this twice: the first call mails a code, and the second brings it. Without that, a

@@ -1,10 +1,14 @@
 import test_tabs { BrowserTab, css }
 import server/scenarios
+import ../share/rulebook { Trigger }
+import ../share/terms { Description }
 import ./change_screens { counts }
 import ./changes { set_rule }
 import ./example { with_example }
 import ./main { play }
 import ./people { engineer, support }
+import ./glossary
+import ./rules
 
 with scenarios, test_tabs
 
@@ -96,5 +100,19 @@ test "an engineer fills the gap that stops a case, adds a second rule, and saves
 
     tab.click("Save this change")
     expect scenarios.becomes_true(15s, () => watching.count(css("tbody .badge.success")) == 6)
+  })
+}
+
+test "names that mean something in an address still lead to their own rule" {
+  play(() => {
+    (eve, state, event) = (engineer("eve"), each("50% off & more?", "..", "event"), "a/b #1+2")
+    eve.send(Server.glossary.add(:state, state, Description {}))
+    eve.send(Server.glossary.add(:event, event, Description {}))
+    tab = eve.open_tab("/rules")
+    tab.click(css(".rule-cell"))
+    tab.click(state)
+    tab.click("Propose this")
+    tab.click("Save this change")
+    expect eve.send(Server.rules.list()).map(rule => rule.trigger) == [Trigger { state, event }]
   })
 }

@@ -3,6 +3,7 @@
 /* The lanes' names stay in view while a long path scrolls. */
 .lanes { position: sticky; left: 0; z-index: 2; flex: none; align-self: stretch; display: grid; align-content: end; max-width: 40%; padding-right: .5rem; background: var(--card) }
 .lanes > div { height: 40px; display: flex; align-items: center; justify-content: end; min-width: 0; overflow: hidden; white-space: nowrap }
+.lanes :global(.state) { overflow: hidden; text-overflow: ellipsis }
 
 .plot { flex: 1; box-sizing: content-box; padding: 0 5rem 0 .75rem }
 .events { display: flex; align-items: end; padding-bottom: .35rem }
