@@ -44,6 +44,12 @@ test "a case that disagrees is drawn ending in another lane than the one that it
     expect tab.texts(css(".steps .move"))
       == ["Active → Past due", "Past due → Canceled", "stays Canceled"]
 
+    expect tab.texts(css(".steps small")) == [
+      "We retry after 1, 3, 7 and 14 days.",
+      "The open invoice is written off.",
+      "The payment is refunded.",
+    ]
+
     // The lanes' middles are at 20, 60 and 100.
     expect tab.texts(css(".lanes .state")) == ["Active", "Past due", "Canceled"]
     expect tab.attribute(css("path.current"), "d")
@@ -143,5 +149,21 @@ test "only its author is offered Edit and Delete for a case" {
     tab.click("Delete")
     tab.click("Delete case")
     expect tab.address() == "/cases" and tab.count(css("tbody a")) == 5
+  })
+}
+
+test "an event can be moved past several others" {
+  play(() => {
+    tab = with_example().open_tab("/cases/new")
+    write_case(
+      tab,
+      "Moves",
+      "Active",
+      ["Period ends", "Payment fails", "Customer cancels"],
+      "Active",
+    )
+    tab.focus("Move Period ends")
+    for key in ["space", "down", "down", "space"] { tab.press(key) }
+    expect tab.texts(css(".entry")) == ["1. Payment fails", "2. Customer cancels", "3. Period ends"]
   })
 }

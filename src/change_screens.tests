@@ -30,6 +30,7 @@ test "a proposal shows each case that would end differently, with both of its pa
     expect counts(tab) == ["1", "1", "0", "0"] and tab.is_visible("6 cases replayed, 4 unaffected.")
     expect tab.texts(css("#edited-rules .move"))
       == ["was Canceled becomes Paused", "was No rule becomes Active"]
+    expect tab.texts(css("#edited-rules del")) == ["The open invoice is written off."]
     expect tab.texts(css(".difference h3"))
       == ["Never updates their card", "Pays after being canceled"]
     expect tab.texts(css(".difference .badge")) == ["Broken", "Repaired"]

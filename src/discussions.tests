@@ -87,3 +87,14 @@ test "an objection stays with a proposal that's saved, and goes with one that's 
     expect sam.send(Server.discussions.comment(dropped, "Thanks")) fails e and e.kind is :not_found
   })
 }
+
+test "a deleted case takes its discussion with it, and no other" {
+  play(() => {
+    (sam, eve, id) = one_rule_and_case()
+    other = sam.send(Server.cases.add(case_of("Converts", "Trial", ["Pays"], "Active")))
+    for subject in [copy id, copy other] { eve.send(Server.discussions.comment(subject, "Why?")) }
+    sam.send(Server.cases.delete(id, Seen.of(details_of(sam, id))))
+    expect eve.send(Server.discussions.thread(id)).is_empty()
+    expect eve.send(Server.discussions.thread(other)).size == 1
+  })
+}

@@ -7,6 +7,7 @@ import ./changes { set_rule }
 import ./example { with_example }
 import ./main { play }
 import ./people { engineer, support }
+import ./proposals { propose }
 import ./glossary
 import ./rules
 
@@ -47,8 +48,11 @@ test "a rule's screen has its note, its cases and its own history" {
 
     set_rule(eve, "Past due", "Retries run out", "Paused")
     set_rule(eve, "Trial", "Period ends", "Paused")
+    _ = propose(eve, "Past due", "Retries run out", "Trial")
     tab.reload()
     expect tab.texts(css("#past .state")) == ["Paused", "Canceled"]
+    expect tab.texts(css(".alert"))
+      == ["eve proposes Trial here, in Past due, Retries run out: Trial."]
 
     tab.visit("/rules/one?state=Frozen&event=Period%20ends")
     expect tab.has_text(css("h1"), "in the glossary")
