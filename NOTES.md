@@ -4,7 +4,7 @@
 1. **May support staff change each other's cases?** The spec only forbids it to engineers. For now nobody may, since a case is its author's word about what customers are told.
 2. **What becomes of a case whose author has left?** It could never be settled, so someone in support may take it over. An engineer or an admin may not.
 3. **May a change that breaks a case be saved?** The spec says that disagreements stay visible, and not that they're prevented. So it may, once the engineer has been shown which cases it breaks.
-4. **May a state or an event be renamed?** Swapping the names of Active and Canceled would change what everyone's cases expect. So for now a name never changes.
+4. **May a state or an event be renamed?** Swapping the names of Active and Canceled would change what everyone's cases expect. So for now a name never changes, though an engineer can edit the note on what it means.
 
 ## Rules that must always hold
 Who may do what:
@@ -33,9 +33,12 @@ Who may do what:
 - No two states or events share a name, whatever its capitals or spacing. One can be removed while no rule, case or proposal names it.
 - "Stays as it is" is an outcome that has to be recorded like any other.
 - A case has from 1 to 40 events.
-- A proposal can change several rules, which are saved together. It's always compared with today's rules and cases.
+- A proposal can change several rules, which are saved together. It's always compared with today's rules and cases, and can't be saved if it changes nothing.
+- Any colleague can try another outcome for a rule and see the replay, which saves nothing.
+- A save is stopped if the rules that it changes, or the endings of the cases that it affects, have changed since they were shown. Other changes don't stop it.
 - A change *breaks* a case that agreed and no longer does, and *repairs* one that now agrees. It also lists those that still disagree but end differently, and those that reach the same ending by another path.
 - Each edit to a case's start, events or expected ending is noted in its discussion.
+- The history keeps a case's title and paths as they were, even once the case is edited or deleted.
 - Comments can't be edited. They go when their case is deleted or their proposal is withdrawn.
 - Someone "has left" if their account is disabled, or they've been put back to waiting.
-- The example can only be loaded before anything else has been recorded.
+- The example can only be loaded before anything else has been recorded. Its cases belong to the admin who loads it.
