@@ -96,13 +96,24 @@ pub fn State.name_of(self, user_id: Str) -> Text { @names.get(user_id) else "" }
 
 fn State.has_term(self, kind: Kind, name: Str) -> Bool { @terms.get(name)?.kind == kind }
 
+// The writes and the safeguards both call these two, so only their claims would notice a mistake.
 fn State.has_terms_of(self, script: Script) -> Bool {
+  claim result
+    == (@terms.row(script.start)?.kind == :state
+      and @terms.row(script.expected)?.kind == :state
+      and every event in script.events { @terms.row(event)?.kind == :event })
+
   @has_term(:state, script.start)
     and @has_term(:state, script.expected)
     and script.events.all(event => @has_term(:event, event))
 }
 
 fn State.has_terms_of_rule(self, trigger: Trigger, outcome: Outcome?) -> Bool {
+  claim result
+    == (@terms.row(trigger.state)?.kind == :state
+      and @terms.row(trigger.event)?.kind == :event
+      and (if outcome is some(wanted) { @terms.row(wanted.next)?.kind == :state }))
+
   has_next = if outcome is some(known) { @has_term(:state, known.next) } else { true }
   @has_term(:state, trigger.state) and @has_term(:event, trigger.event) and has_next
 }
