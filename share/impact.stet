@@ -16,7 +16,29 @@ pub data Difference { case: Case, before: Trail, after: Trail, effect: Effect }
 // `replayed` counts every case, and `differences` has those that the change affects.
 pub data Impact { changes: List<RuleChange>, replayed: Int, differences: List<Difference> }
 
+// Where a subscription is when the event at this position comes.
+spec fn state_before(script: Script, drawn: Trail, position: Int) -> Text {
+  if 0 < position <= drawn.states.size { drawn.states[position - 1] } else { script.start }
+}
+
 pub fn trail(book: Rulebook, script: Script) -> Trail {
+  claim result.ending == replay.walk(book, script.start, script.events).ending
+
+  // This is the path that's drawn. Each state is where the rule for the next event leads.
+  claim result.states.size <= script.events.size and every i, state in result.states {
+    book.get(Trigger { state: state_before(script, result, i), event: script.events[i] })?.next
+      == state
+  }
+
+  // It's drawn as far as the rules go, and its ending is where it leaves off.
+  spec last = state_before(script, result, result.states.size)
+  claim match result.ending {
+    :reached(state) => result.states.size == script.events.size and state == last
+    :stopped(gap) => result.states.size < script.events.size
+      and gap == Trigger { state: last, event: script.events[result.states.size] }
+      and not book.has(gap)
+  }
+
   path = replay.walk(book, script.start, script.events)
   Trail { states: path.steps.map(step => step.outcome.next), ending: path.ending }
 }
@@ -76,6 +98,16 @@ pub fn of(before: Rulebook, after: Rulebook, cases: [Case]) -> Impact {
       and (listed.effect is :rerouted) == (listed.before.ending == listed.after.ending)
   }
 
+  // The list is exactly the cases whose path or ending changes, once each and in their order.
+  claim result.differences.map(listed => listed.case)
+    == cases.filter(case => trail(before, case.script) != trail(after, case.script))
+  claim every listed in result.differences {
+    listed.before == trail(before, listed.case.script)
+      and listed.after == trail(after, listed.case.script)
+  }
+
+  claim result.replayed == cases.size and result.changes == rulebook.changes(before, after)
+
   differences = cases.map(case => compare(before, after, case)).filter(it => it.before != it.after)
   Impact { changes: rulebook.changes(before, after), replayed: cases.size, differences }
 }
@@ -86,6 +118,13 @@ fn Impact.count(self, effect: Effect) -> Int { @differences.count(it => it.effec
 pub data Tally { broken: Int, repaired: Int, shifted: Int, rerouted: Int }
 
 pub fn Impact.tally(self) -> Tally {
+  // The page only asks before a save if it counts a broken case.
+  claim every effect: Effect {
+    result.of(effect) == @differences.count(it => it.effect == effect)
+  }
+
+  claim result.broken == @differences.count(it => it.effect is :broken)
+
   Tally {
     broken: @count(:broken),
     repaired: @count(:repaired),

@@ -14,7 +14,12 @@ pub data Rule { trigger: Trigger, outcome: Outcome }
 // This is a Map, so a trigger can't have two outcomes.
 pub type Rulebook = Map<Trigger, Outcome>
 
-pub fn of(rules: [Rule]) -> Rulebook { Map.of(rules, rule => (rule.trigger, rule.outcome)) }
+pub fn of(rules: [Rule]) -> Rulebook {
+  claim every rule in rules { result.has(rule.trigger) }
+  claim every trigger, outcome in result { rules.has(Rule { trigger, outcome }) }
+
+  Map.of(rules, rule => (rule.trigger, rule.outcome))
+}
 
 // The outcomes that some triggers are to have. None means that the rule is to be removed.
 pub type Edits = Map<Trigger, Outcome?>
@@ -46,8 +51,29 @@ pub data RuleChange { key trigger: Trigger, before: Outcome?, after: Outcome? }
 
 // Lists the rules that differ, in the order of their triggers.
 pub fn changes(before: Rulebook, after: Rulebook) -> List<RuleChange> {
+  // A save writes just what's listed here, so a rule that was left out would never be saved.
+  claim every trigger: Trigger {
+    if before.get(trigger) != after.get(trigger) {
+      any change in result { change.trigger == trigger }
+    }
+  }
+
+  claim every change in result {
+    change.before == before.get(change.trigger)
+      and change.after == after.get(change.trigger)
+      and change.before != change.after
+  }
+
+  claim result.all_distinct(change => change.trigger)
+
   triggers = before.keys() + after.keys().filter(trigger => not before.has(trigger))
-  triggers.sorted()
+  prove triggers.all_distinct(trigger => trigger)
+  prove every trigger: Trigger {
+    if before.has(trigger) or after.has(trigger) { triggers.has(trigger) }
+  }
+
+  compared = triggers.sorted()
     .map(trigger => RuleChange { trigger, before: before.get(trigger), after: after.get(trigger) })
-    .filter(change => change.before != change.after)
+  prove compared.all_distinct(change => change.trigger)
+  compared.filter(change => change.before != change.after)
 }
