@@ -139,6 +139,14 @@ pub data Stakes { changes: List<RuleChange>, cases: List<CaseAtStake> }
 pub data CaseAtStake { id: Text, expected: Text, before: Ending, after: Ending }
 
 pub fn Impact.stakes(self) -> Stakes {
+  claim result.changes == @changes and result.cases.size == @differences.size
+  claim every i, listed in @differences {
+    result.cases[i].id == listed.case.id
+      and result.cases[i].expected == listed.case.script.expected
+      and result.cases[i].before == listed.before.ending
+      and result.cases[i].after == listed.after.ending
+  }
+
   cases = @differences.map(it => CaseAtStake {
     id: it.case.id,
     expected: it.case.script.expected,
@@ -147,6 +155,32 @@ pub fn Impact.stakes(self) -> Stakes {
   })
 
   Stakes { changes: @changes, cases }
+}
+
+// The harm would be for a save to break a case that its engineer wasn't warned of, or not to repair
+// one that they were promised. Anything may have happened since they looked.
+pub proof fn same_stakes_bring_no_surprise(
+  old_book: Rulebook,
+  old_proposed: Rulebook,
+  old_cases: [Case],
+  book: Rulebook,
+  proposed: Rulebook,
+  cases: [Case],
+) {
+  spec shown = of(old_book, old_proposed, old_cases)
+  spec is_current = shown.stakes() == of(book, proposed, cases).stakes()
+
+  claim every case in cases {
+    if is_current and agrees(book, case) and not agrees(proposed, case) {
+      any listed in shown.differences { listed.case.id == case.id and listed.effect is :broken }
+    }
+  }
+
+  claim every listed in shown.differences {
+    if is_current and listed.effect is :repaired {
+      any case in cases { case.id == listed.case.id and agrees(proposed, case) }
+    }
+  }
 }
 
 pub fn Tally.of(self, effect: Effect) -> Int {
