@@ -141,7 +141,15 @@ fn State.use_of(self, name: Str) -> Text? {
   none
 }
 
+// The outcome that's stored for a trigger, for claims to compare the code with.
+spec fn State.stored_outcome(self, trigger: Trigger) -> Outcome? {
+  @outcomes.row((trigger.state, trigger.event))?.outcome
+}
+
+// A save and its safeguard both call these two, so only their claims would notice a row left out.
 fn State.book(self) -> Rulebook {
+  claim every trigger: Trigger { result.get(trigger) == @stored_outcome(trigger) }
+
   Map.of(
     @outcomes.all().to_list(),
     (((state, event), rule)) => (Trigger { state, event }, rule.outcome),
@@ -149,6 +157,19 @@ fn State.book(self) -> Rulebook {
 }
 
 fn State.cases_to_replay(self) -> List<Case> {
+  spec stored = @cases.entries()
+  claim result.size == stored.size and every i, case in result {
+    case.id == stored[i].0
+      and case.title == stored[i].1.details.title
+      and case.script == stored[i].1.details.script
+  }
+
+  claim every id: Text {
+    if @cases.row(id) is some(saved) {
+      any case in result { case.id == id and case.script == saved.details.script }
+    }
+  }
+
   @cases.all().to_list().map(((id, case)) => Case {
     id,
     title: case.details.title,
