@@ -113,7 +113,8 @@ pub fn State.withdraw_proposal(edit self, caller: Colleague, id: Str) {
 
 // ## Saving a change
 
-// This is the only function that changes the rules. `seen` is what the engineer was shown.
+// This is the only function that changes the rules, as main.stet claims. `seen` is what the
+// engineer was shown.
 pub fn State.save_proposal(
   edit self,
   engineer: Engineer,
@@ -121,6 +122,36 @@ pub fn State.save_proposal(
   seen: Seen<Stakes>,
   now: Moment,
 ) {
+  spec was = old self
+
+  // Only its author saves a proposal, and only if what they were shown is still true.
+  spec is_approved = was.proposals.row(id) is some(open)
+    and open.author_id == engineer.id
+    and seen.value == was.replay(open.edits).stakes()
+  claim if succeeds { is_approved }
+
+  // It's only refused otherwise if it changes nothing, or names what isn't in the glossary.
+  spec is_sound = not seen.value.changes.is_empty()
+    and every change in seen.value.changes { was.has_terms_of_rule(change.trigger, change.after) }
+  claim if is_approved and is_sound { succeeds }
+
+  // The rules become what was proposed, and no other rule changes.
+  claim if succeeds and was.proposals.row(id) is some(Proposal { edits, .. }) {
+    every trigger: Trigger {
+      @stored_outcome(trigger)
+        == if edits.has(trigger) { edits[trigger] } else { was.stored_outcome(trigger) }
+    }
+  }
+
+  // The proposal moves to the history, with its own words and that same replay.
+  claim if succeeds and was.proposals.row(id) is some(open) {
+    @proposals.row(id) is none
+      and @history.row(id) is some(record)
+      and record.number == was.history.size() + 1
+      and record.summary == open.summary
+      and record.impact.value == was.replay(open.edits)
+  }
+
   proposal = @own_proposal(engineer, id)
   found = @replay(proposal.edits)
   seen.check_unchanged(
@@ -129,7 +160,19 @@ pub fn State.save_proposal(
   )
   if found.changes.is_empty() { fail calls.invalid("This proposal doesn't change any rule.") }
 
-  for change in found.changes { @set_rule(change.trigger, change.after) }
+  for done, change in found.changes {
+    invariant every i in 0..done {
+      @stored_outcome(found.changes[i].trigger) == found.changes[i].after
+    }
+
+    invariant every trigger: Trigger {
+      @stored_outcome(trigger) == was.stored_outcome(trigger)
+        or any listed in found.changes { listed.trigger == trigger }
+    }
+
+    @set_rule(change.trigger, change.after)
+  }
+
   @proposals.remove(id)
   @history.insert(id, SavedChange {
     number: @history.size() + 1,
