@@ -43,6 +43,24 @@ pub fn trail(book: Rulebook, script: Script) -> Trail {
   Trail { states: path.steps.map(step => step.outcome.next), ending: path.ending }
 }
 
+// A trail depends only on the outcomes, and not on the order that a rulebook keeps them in.
+pub proof fn same_rules_give_same_trail(a: Rulebook, b: Rulebook, script: Script) {
+  require every trigger: Trigger { a.get(trigger) == b.get(trigger) }
+
+  claim trail(a, script) == trail(b, script)
+
+  trails_start_alike(a, b, script, min(trail(a, script).states.size, trail(b, script).states.size))
+}
+
+proof fn trails_start_alike(a: Rulebook, b: Rulebook, script: Script, count: Int) {
+  require every trigger: Trigger { a.get(trigger) == b.get(trigger) }
+  require 0 <= count <= min(trail(a, script).states.size, trail(b, script).states.size)
+
+  claim every i in 0..count { trail(a, script).states[i] == trail(b, script).states[i] }
+
+  if count > 0 { trails_start_alike(a, b, script, count - 1) }
+}
+
 // The triggers that a case comes to, including the one that it stops at. Each is there once.
 pub fn Trail.triggers(self, script: Script) -> Set<Trigger> {
   var found = Set<Trigger>()

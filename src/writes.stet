@@ -143,6 +143,16 @@ pub fn State.save_proposal(
     }
   }
 
+  // The harm would be a stored case that the stored rules now end differently, without the engineer
+  // having been shown that ending.
+  claim if succeeds and @book() returns book {
+    every case in was.cases_to_replay() {
+      ending = impact.trail(book, case.script).ending
+      ending == impact.trail(was.book(), case.script).ending
+        or any shown in seen.value.cases { shown.id == case.id and shown.after == ending }
+    }
+  }
+
   // The proposal moves to the history, with its own words and that same replay.
   claim if succeeds and was.proposals.row(id) is some(open) {
     @proposals.row(id) is none
@@ -154,6 +164,7 @@ pub fn State.save_proposal(
 
   proposal = @own_proposal(engineer, id)
   found = @replay(proposal.edits)
+  spec edits = proposal.edits
   seen.check_unchanged(
     found.stakes(),
     message: "The rules or the cases have changed since you looked. Read the replay again before you save.",
@@ -181,6 +192,15 @@ pub fn State.save_proposal(
     saved_at: now,
     impact: Frozen.of(found),
   })
+
+  spec proposed = rulebook.edited(was.book(), edits)
+  proof if @book() returns book {
+    prove every case in was.cases_to_replay() {
+      impact.trail(book, case.script) == impact.trail(proposed, case.script)
+    } by {
+      impact.same_rules_give_same_trail(book, proposed, case.script)
+    }
+  }
 }
 
 fn State.set_rule(edit self, trigger: Trigger, wanted: Outcome?) {
