@@ -4,6 +4,7 @@ import server/backend { Tx, User }
 import ../share/impact { Trail }
 import ../share/replay { Ending, Script, Verdict }
 import ../share/rulebook { Rulebook }
+import ./roles { Role }
 import ./state { colleague, Colleague, database, SavedCase, State }
 
 pub type Details = state.CaseDetails
@@ -19,6 +20,19 @@ pub data ShownCase {
   verdict: Verdict,
 }
 
+spec fn is_settled(book: Rulebook, script: Script) -> Bool {
+  replay.walk(book, script.start, script.events).ending == :reached(script.expected)
+}
+
+// It has the case as it's stored, the path that the rules give it, and the verdict on that path.
+spec fn is_true_to(case: ShownCase, book: Rulebook, id: Text, saved: SavedCase) -> Bool {
+  case.id == id
+    and case.details == saved.details
+    and case.trail == impact.trail(book, saved.details.script)
+    and (case.verdict is :agrees) == is_settled(book, saved.details.script)
+    and (case.verdict is :stops) == (case.trail.ending is :stopped(_))
+}
+
 fn shown(db: State, caller: Colleague, book: Rulebook, id: Str, saved: SavedCase) -> ShownCase {
   trail = impact.trail(book, saved.details.script)
   ShownCase {
@@ -32,18 +46,37 @@ fn shown(db: State, caller: Colleague, book: Rulebook, id: Str, saved: SavedCase
 }
 
 export query list(user: User, db: State) -> List<ShownCase> {
+  // Every colleague is sent every case, so a disagreement can't be hidden from anyone.
+  claim succeeds == (user.role >= Role.support.rank())
+  claim if succeeds {
+    result.size == db.stored_cases().size and every i, (id, saved) in db.stored_cases() {
+      is_true_to(result[i], db.stored_rules(), id, saved)
+    }
+  }
+
   caller = colleague(user)
   book = db.rulebook(caller)
   db.all_cases(caller).map(((id, saved)) => shown(db, caller, book, id, saved))
 }
 
 export query count_unsettled(user: User, db: State) -> Int {
+  claim succeeds == (user.role >= Role.support.rank())
+  claim if succeeds {
+    result == db.stored_cases()
+      .count(((_, saved)) => not is_settled(db.stored_rules(), saved.details.script))
+  }
+
   caller = colleague(user)
   book = db.rulebook(caller)
   db.all_cases(caller).count(((id, saved)) => shown(db, caller, book, id, saved).verdict != :agrees)
 }
 
 export query one(user: User, db: State, id: Text) -> ShownCase {
+  claim succeeds == (user.role >= Role.support.rank() and db.stored_case(id) is not none)
+  claim if succeeds and db.stored_case(id) is some(saved) {
+    is_true_to(result, db.stored_rules(), id, saved)
+  }
+
   caller = colleague(user)
   shown(db, caller, db.rulebook(caller), id, db.case(caller, id))
 }

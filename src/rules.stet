@@ -4,6 +4,12 @@ import ../share/rulebook { Outcome, Rule, Trigger }
 import ./state { colleague, State }
 
 export query list(user: User, db: State) -> List<Rule> {
+  // The page walks a case that's being typed through these.
+  claim if succeeds {
+    result.size == db.stored_rules().size
+      and every trigger, outcome in db.stored_rules() { result.has(Rule { trigger, outcome }) }
+  }
+
   db.rulebook(colleague(user)).map((trigger, outcome) => Rule { trigger, outcome })
 }
 

@@ -141,7 +141,11 @@ fn State.use_of(self, name: Str) -> Text? {
   none
 }
 
-// The outcome that's stored for a trigger, for claims to compare the code with.
+// These say what's stored, for claims to compare the code with. No code can call them.
+pub spec fn State.stored_cases(self) -> List<(Text, SavedCase)> { @cases.entries() }
+pub spec fn State.stored_case(self, id: Text) -> SavedCase? { @cases.row(id) }
+pub spec fn State.stored_rules(self) -> Rulebook { @book() }
+
 spec fn State.stored_outcome(self, trigger: Trigger) -> Outcome? {
   @outcomes.row((trigger.state, trigger.event))?.outcome
 }
