@@ -33,10 +33,20 @@ pub State is saved_state.Stored {
       edits_are_noted(before, after),
     )
     proved require kept_notes
+    kept_takeovers = tx.keeps_rule(
+      "a takeover is noted in the case's discussion",
+      takeovers_are_noted(before, after),
+    )
+    proved require kept_takeovers
 
     kept_remarks =
       tx.keeps_rule("nobody comments in someone else's name", only_own_remarks(before, after, tx))
     proved require kept_remarks
+    kept_truth = tx.keeps_rule(
+      "a remark is about something that exists, and only notes what happened",
+      new_remarks_are_true(before, after),
+    )
+    proved require kept_truth
     tx.guard_rule(
       "a remark stays as it is for as long as its subject does",
       remarks_stay(before, after),
@@ -134,12 +144,46 @@ fn only_own_remarks(before: State, after: State, tx: saved_state.Tx) -> Bool {
 
 // ## What's kept on record
 
+// Whether this change added an entry that says just this to the subject's discussion.
+fn was_noted(before: State, after: State, subject_id: Text, content: RemarkContent) -> Bool {
+  claim result == any key: (Text, Text) {
+    key.0 == subject_id
+      and before.remarks.row(key) is none
+      and after.remarks.row(key)?.content == content
+  }
+
+  after.remarks.keys_in(:under(subject_id)).any(key => {
+    not before.remarks.has(key) and after.remarks.get(key)?.content == content
+  })
+}
+
 inline fn edits_are_noted(before: State, after: State) -> Bool {
   after.cases.all_changes(before.cases, (id, old_case, new_case) => {
-    old_case is none
-      or new_case is none
-      or old_case?.details.script == new_case?.details.script
-      or after.remarks.count_under(id) > before.remarks.count_under(id)
+    was = old_case?.details.script else return true
+    now = new_case?.details.script else return true
+    was == now or was_noted(before, after, id, :rewrite(was, now))
+  })
+}
+
+inline fn takeovers_are_noted(before: State, after: State) -> Bool {
+  after.cases.all_changes(before.cases, (id, old_case, new_case) => {
+    was = old_case?.author_id else return true
+    now = new_case?.author_id else return true
+    was == now or was_noted(before, after, id, :takeover(was))
+  })
+}
+
+fn new_remarks_are_true(before: State, after: State) -> Bool {
+  after.remarks.all_changes(before.remarks, ((id, _), old_remark, new_remark) => {
+    if old_remark is not none { return true }
+    remark = new_remark else return true
+    (old_case, new_case) = (before.cases.get(id), after.cases.get(id))
+    match remark.content {
+      :comment(_) => after.has_subject(id)
+      :rewrite(was, now) => old_case?.details.script == was and new_case?.details.script == now
+      :takeover(from_id) =>
+        old_case?.author_id == from_id and new_case?.author_id == remark.author_id
+    }
   })
 }
 

@@ -21,6 +21,15 @@ fn remark_by(author_id: Str, text: Comment = "Why?") -> Remark {
   Remark { author_id, at: Moment.epoch(), content: :comment(text) }
 }
 
+fn note(edit db: State, author_id: Str, content: RemarkContent, subject_id: Str = "1") {
+  db.remarks.put((subject_id, "b"), Remark { author_id, at: Moment.epoch(), content })
+}
+
+// What's noted when Sam's case goes from expecting one ending to expecting another.
+fn rewrite(was: Str, now: Str) -> RemarkContent {
+  :rewrite(case_by("sam", was).details.script, case_by("sam", now).details.script)
+}
+
 // Sam has the only case and remark, and Eve has the only proposal and the only saved change.
 fn sample_state() -> State {
   var sample = State {}
@@ -59,7 +68,7 @@ test "only its author writes or deletes a case" {
   rule = "only its author writes or deletes a case"
   expect broken_rule("sam", :support, db => {
     db.cases.put("1", case_by("sam", "Trial"))
-    db.remarks.put(("1", "b"), remark_by("sam"))
+    note(edit db, "sam", rewrite("Active", "Trial"))
   }) == ""
 
   expect broken_rule("sam", :support, db => db.cases.remove("1")) == ""
@@ -144,11 +153,44 @@ test "a discussion is a true record" {
     == rule
 }
 
+test "an edit to a case needs a new note on that case, which says what the edit was" {
+  (subject_id, content) = each(
+    ("1", RemarkContent.comment("I changed it.")),
+    ("1", rewrite("Trial", "Active")),
+    ("1", rewrite("Trial", "Trial")),
+    ("0", rewrite("Active", "Trial")),
+  )
+
+  expect broken_rule("sam", :support, db => {
+    db.cases.put("1", case_by("sam", "Trial"))
+    note(edit db, "sam", content, subject_id: subject_id)
+  }) == "an edit to a case's script is noted in its discussion"
+}
+
+test "a remark is about something that exists, and only notes what happened" {
+  rule = "a remark is about something that exists, and only notes what happened"
+  expect broken_rule("sam", :support, db => note(edit db, "sam", :comment("Hi"), subject_id: "9"))
+    == rule
+  content = each(
+    rewrite("Active", "Trial"),
+    rewrite("Trial", "Active"),
+    RemarkContent.takeover("sam"),
+    RemarkContent.takeover("cy"),
+  )
+  expect broken_rule("bo", :support, db => note(edit db, "bo", content)) == rule
+}
+
 // A fake Tx has no accounts, so here Sam counts as having left. cases.tests has an author who
 // hasn't.
 test "only support takes over a case, and that changes nothing else about it" {
   rule = "only its author writes or deletes a case"
-  expect broken_rule("bo", :support, db => db.cases.put("1", case_by("bo"))) == ""
+  expect broken_rule("bo", :support, db => {
+    db.cases.put("1", case_by("bo"))
+    note(edit db, "bo", :takeover("sam"))
+  }) == ""
+
+  expect broken_rule("bo", :support, db => db.cases.put("1", case_by("bo")))
+    == "a takeover is noted in the case's discussion"
   expect broken_rule("bo", :support, db => db.cases.put("1", case_by("cy"))) == rule
   role = each(Role.waiting, Role.engineer, Role.admin)
   expect broken_rule("bo", role, db => db.cases.put("1", case_by("bo"))) == rule
