@@ -84,6 +84,8 @@ pub fn State.own_case(self, caller: Colleague, id: Str) -> SavedCase {
 fn has_left(accounts: members.Members, id: Str) -> Bool {
   claim if accounts.get(id) is some(account) {
     result == (account.disabled or account.role < Role.support.rank())
+  } else {
+    result
   }
 
   account = accounts.get(id) else return true

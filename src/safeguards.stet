@@ -13,7 +13,9 @@ pub State is saved_state.Stored {
     State { names: _, terms: _, outcomes: _, cases: _, proposals: _, history: _, remarks: _ } =
       after
 
-    tx.guard_rule("only an admin sets someone else's name", only_own_name(before, after, tx))
+    kept_names =
+      tx.keeps_rule("only an admin sets someone else's name", only_own_name(before, after, tx))
+    proved require kept_names
     kept_engineers = tx.keeps_rule(
       "only engineers change the states, events and rules",
       only_engineers(before, after, tx),
@@ -47,10 +49,11 @@ pub State is saved_state.Stored {
       new_remarks_are_true(before, after),
     )
     proved require kept_truth
-    tx.guard_rule(
+    kept_discussions = tx.keeps_rule(
       "a remark stays as it is for as long as its subject does",
       remarks_stay(before, after),
     )
+    proved require kept_discussions
 
     kept_proposals = tx.keeps_rule(
       "a proposal belongs to the engineer who made it",
@@ -81,11 +84,17 @@ pub State is saved_state.Stored {
     kept_rule_terms =
       checks.keeps_rule("a rule's states and event exist", rules_have_terms(before, after))
     proved require kept_rule_terms
-    checks.guard_rule("a proposal's states and events exist", proposals_have_terms(before, after))
-    checks.guard_rule(
+    kept_proposal_terms =
+      checks.keeps_rule("a proposal's states and events exist", proposals_have_terms(before, after))
+    proved require kept_proposal_terms
+    kept_used_terms = checks.keeps_rule(
       "a state or event that's in use stays in the glossary",
       used_terms_stay(before, after),
     )
+    proved require kept_used_terms
+
+    // Each of those four only looks at what changed. Together, they keep every row's names known.
+    proved require if before.has_every_term() and checks.have_passed() { after.has_every_term() }
   }
 }
 
@@ -214,8 +223,25 @@ fn history_is_true(before: State, after: State) -> Bool {
 }
 
 // ## The glossary has every name that's used
+// The checks are `inline`, so that the prover can tell what they show of the rows at a start.
 
-fn cases_have_terms(before: State, after: State) -> Bool {
+spec fn State.has_every_term(self) -> Bool {
+  (every id: Text {
+    if @cases.row(id) is some(case) { @has_terms_of(case.details.script) }
+  })
+    and (every trigger: Trigger {
+      if @stored_outcome(trigger) is some(outcome) { @has_terms_of_rule(trigger, outcome) }
+    })
+    and every id: Text {
+      if @proposals.row(id) is some(proposal) {
+        every trigger, outcome in proposal.edits { @has_terms_of_rule(trigger, outcome) }
+      }
+    }
+}
+
+pub proof fn new_state_has_every_term() { claim State {}.has_every_term() }
+
+inline fn cases_have_terms(before: State, after: State) -> Bool {
   after.cases.all_new_values(
     before.cases,
     case => case.details.script,
@@ -223,18 +249,20 @@ fn cases_have_terms(before: State, after: State) -> Bool {
   )
 }
 
-fn rules_have_terms(before: State, after: State) -> Bool {
+inline fn rules_have_terms(before: State, after: State) -> Bool {
   after.outcomes.all_changes(before.outcomes, ((state, event), _, rule) => {
     after.has_terms_of_rule(Trigger { state, event }, rule?.outcome)
   })
 }
 
-fn proposals_have_terms(before: State, after: State) -> Bool {
-  after.proposals.all_new_values(
-    before.proposals,
-    proposal => proposal.edits,
-    edits => edits.all((trigger, outcome) => after.has_terms_of_rule(trigger, outcome)),
-  )
+inline fn proposals_have_terms(before: State, after: State) -> Bool {
+  after.proposals.all_changes(before.proposals, (_, old_row, new_row) => {
+    proposal = new_row else return true
+    proposal.edits.all((trigger, outcome) => {
+      is_unchanged = old_row is some(earlier) and earlier.edits.get(trigger) == some(outcome)
+      is_unchanged or after.has_terms_of_rule(trigger, outcome)
+    })
+  })
 }
 
 // Without this, an engineer could take away the state that someone else's case expects.

@@ -122,8 +122,40 @@ fn mentions(trigger: Trigger, outcome: Outcome?, name: Str) -> Bool {
   trigger.state == name or trigger.event == name or outcome?.next == name
 }
 
-// Says what still needs this state or event, if anything does.
+spec fn State.is_named_by_case(self, name: Str) -> Bool {
+  any id: Text {
+    @cases.row(id)?.details.script is some(script)
+      and (script.start == name
+        or script.expected == name
+        or any event in script.events { event == name })
+  }
+}
+
+spec fn is_named_in(edits: Edits, name: Str) -> Bool {
+  any trigger, outcome in edits {
+    trigger.state == name or trigger.event == name or outcome?.next == name
+  }
+}
+
+spec fn State.is_named_by_rule(self, name: Str) -> Bool {
+  any trigger: Trigger {
+    @stored_outcome(trigger) is some(outcome)
+      and (trigger.state == name or trigger.event == name or outcome.next == name)
+  }
+}
+
+spec fn State.is_named_by_proposal(self, name: Str) -> Bool {
+  any id: Text {
+    @proposals.row(id) is some(proposal) and is_named_in(proposal.edits, name)
+  }
+}
+
+// Says what still needs this state or event, if anything does. A removal and its safeguard both
+// call this, so only the claim would notice a use that it missed.
 fn State.use_of(self, name: Str) -> Text? {
+  claim (result is not none)
+    == (@is_named_by_case(name) or @is_named_by_rule(name) or @is_named_by_proposal(name))
+
   for case in @cases.all().values() {
     Script { start, events, expected } = case.details.script
     if start == name or expected == name or events.has(name) {
@@ -183,5 +215,10 @@ fn State.cases_to_replay(self) -> List<Case> {
 }
 
 fn State.has_subject(self, id: Str) -> Bool {
+  claim result
+    == (@cases.row(id) is not none
+      or @proposals.row(id) is not none
+      or @history.row(id) is not none)
+
   @cases.has(id) or @proposals.has(id) or @history.has(id)
 }

@@ -238,5 +238,6 @@ fn State.add_remark(
 }
 
 fn State.remove_remarks(edit self, subject_id: Str) {
-  _ = @remarks.remove_range(:under(subject_id))
+  // No two subjects share an id, but a proof doesn't know that.
+  if not @has_subject(subject_id) { _ = @remarks.remove_range(:under(subject_id)) }
 }
