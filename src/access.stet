@@ -15,6 +15,7 @@ pub check Engineer { pub readonly id: Text }
 
 pub fn colleague(user: User) -> Colleague {
   claim succeeds == (user.role >= Role.support.rank())
+  claim if succeeds { result.id == user.id and result.rank == user.role }
 
   if user.role < Role.support.rank() {
     fail calls.forbidden("You've joined. Now ask an admin to let you in.").with_code("waiting")
@@ -27,6 +28,8 @@ pub fn Colleague.is_engineer(self) -> Bool { @rank >= Role.engineer.rank() }
 pub fn Colleague.is_admin(self) -> Bool { @rank >= Role.admin.rank() }
 
 pub fn Colleague.as_engineer(self) -> Engineer {
+  claim succeeds == (@rank >= Role.engineer.rank())
+
   if not @is_engineer() {
     fail calls.forbidden("Only engineers can change the reference.")
   }

@@ -1,8 +1,8 @@
 import server/access_test { Customer }
-import server/scenarios { TestClient, anonymous }
+import server/scenarios { TestClient, anonymous, checkpoint }
 import server/two_worlds
 import ../share/terms { Description }
-import ./account { joined, signed_in }
+import ./account { joined, mailed_code, signed_in }
 import ./cases { case_of }
 import ./main { play }
 import ./people { engineer, invited, support }
@@ -10,6 +10,7 @@ import ./proposals { propose }
 import ./changes { set_rule }
 import ./example
 import ./glossary
+import ./reset
 
 // This fails if someone who has only joined can see or change what's another's, or if anyone can
 // use what isn't for their role. It finds each export by itself.
@@ -27,12 +28,17 @@ test "only an admin can tell what a member's email address is" with scenarios {
   set_time_limit(5m)
   two_worlds.run(play, worlds => {
     (admin, (bo, _)) = (signed_in("admin"), invited("bo", :engineer))
+    admin.send(Server.example.load())
     _ = worlds.secretly_either(
       owner: admin,
-      outsiders: [bo, anonymous()],
+      outsiders: [copy bo, anonymous()],
       () => admin.post_call(Server.people.invite("Ann", "ann@example.com", :support)),
       () => admin.post_call(Server.people.invite("Ann", "amy@example.com", :support)),
     )
+
+    // The test can't make up arguments for these two.
+    _ = bo.send(Server.cases.add(case_of("ann@example.com", "Trial", ["Period ends"], "Active")))
+    _ = propose(bo, "Trial", "Period ends", "Active")
   })
 }
 
@@ -47,9 +53,17 @@ test "someone who hasn't been let in can't tell what's in the reference" with sc
       (admin, newcomer) = (signed_in("admin"), joined("mal"))
       _ = worlds.secretly(
         owner: admin,
-        outsiders: [newcomer, anonymous()],
+        outsiders: [copy newcomer, anonymous()],
         () => admin.post_call(Server.example.load()),
       )
+
+      // The test can't make up arguments for this.
+      for (name, outsider) in [("cy", newcomer), ("di", anonymous())] {
+        _ = joined(name)
+        since = checkpoint()
+        outsider.send(Server.reset.send_link("{name}@example.com"))
+        outsider.send(Server.reset.set_password(mailed_code(name, since), "another-password"))
+      }
     },
     except: ["POST /_calls/account/sign_in"],
   )

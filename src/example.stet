@@ -4,9 +4,15 @@ import server/backend { Tx, User }
 import ../share/replay { Script }
 import ../share/rulebook { Outcome, Trigger }
 import ../share/terms { Color, Description }
+import ./roles { Role }
 import ./state { CaseDetails, colleague, State, Summary }
 
 export mutation load(user: User, edit db: State, edit tx: Tx) {
+  // This saves rules without anyone seeing their replay, so it must never meet someone else's work.
+  claim if succeeds {
+    user.role >= Role.admin.rank() and (old db).stores_no_terms_or_history()
+  }
+
   caller = colleague(user)
   admin = caller.as_admin()
   if not db.is_blank(caller) {

@@ -15,6 +15,7 @@ import server/saved_state
 import server/store
 import ./example
 import ./people
+import ./privacy
 import ./routes
 import ./state { database, SavedChange, SavedRule, State }
 

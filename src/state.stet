@@ -178,6 +178,10 @@ pub spec fn State.stored_cases(self) -> List<(Text, SavedCase)> { @cases.entries
 pub spec fn State.stored_case(self, id: Text) -> SavedCase? { @cases.row(id) }
 pub spec fn State.stored_rules(self) -> Rulebook { @book() }
 
+pub spec fn State.stores_no_terms_or_history(self) -> Bool {
+  @terms.size() == 0 and @history.size() == 0
+}
+
 spec fn State.stored_outcome(self, trigger: Trigger) -> Outcome? {
   @outcomes.row((trigger.state, trigger.event))?.outcome
 }
