@@ -1,0 +1,272 @@
+// Runs generated actions on the server and on a plain model of the spec, and compares what they
+// show. The model calls nothing in share/, so a mistake there can't be in both.
+import calls { ExportCall, Seen }
+import server/scenarios { TestClient, kill, start }
+import ../share/impact { Effect }
+import ../share/replay { Verdict }
+import ../share/rulebook { Outcome }
+import ./cases { case_of, details_of, expecting }
+import ./changes { saving }
+import ./glossary { add_terms }
+import ./main { play }
+import ./people { engineer, support }
+import ./proposals { Summary, when }
+import ./rules
+
+with scenarios
+
+// With so few states and events, most changes affect some case.
+const states: List<Text> = ["Trial", "Active", "Canceled"]
+const events: List<Text> = ["Pays", "Fails"]
+
+type Stage = Int where 0 <= it < 3
+type Event = Int where 0 <= it < 2
+type Story = List<Event> where 1 <= it.size <= 3
+type Person = sam | eve | ian
+type Engineer = eve | ian
+
+// An engineer reads the replay whenever they propose an edit, and again if a save is refused.
+type Action =
+  | add_case(Person, Stage, Story, Stage)
+  | expect_instead(Person, Stage)
+  | delete_case(Person)
+  | propose(Engineer, Stage, Event, Stage?)
+  | save(Engineer)
+  | crash
+
+type Actions = List<Action> where it.size <= 24
+
+// ## The model
+
+type Rules = Map<(Int, Int), Int>
+
+data PlainCase { id: Text, author: Person, start: Int, story: List<Int>, expected: Int }
+
+// The start, and then the state after each event that has a rule.
+fn visited(known: Rules, case: PlainCase) -> List<Int> {
+  var path: List<Int> = [case.start]
+  for event in case.story {
+    next = known.get((path[path.size - 1], event)) else return path
+    path.push(next)
+  }
+
+  path
+}
+
+// The last state, and the event that has no rule there if the case stops.
+type End = (Int, Int?)
+
+fn end(known: Rules, case: PlainCase) -> End {
+  path = visited(known, case)
+  (path[path.size - 1], case.story.get(path.size - 1))
+}
+
+fn verdict(known: Rules, case: PlainCase) -> Verdict {
+  (state, missing) = end(known, case)
+  if missing is not none { :stops } else if state == case.expected { :agrees } else { :disagrees }
+}
+
+data Affected { id: Text, expected: Int, before: End, after: End, effect: Effect }
+data Replay { changes: List<(Int, Int, Int?, Int?)>, affected: List<Affected> }
+
+fn replay_of(before: Rules, after: Rules, saved: [PlainCase]) -> Replay {
+  var found = Replay { changes: [], affected: [] }
+  for state in 0..3 {
+    for event in 0..2 {
+      (was, now) = (before.get((state, event)), after.get((state, event)))
+      if was != now { found.changes.push((state, event, was, now)) }
+    }
+  }
+
+  for case in saved {
+    if visited(before, case) == visited(after, case) { continue }
+    (was, now) = (end(before, case), end(after, case))
+    effect: Effect = match (verdict(before, case), verdict(after, case)) {
+      _ if was == now => :rerouted
+      (:agrees, _) => :broken
+      (_, :agrees) => :repaired
+      _ => :shifted
+    }
+
+    found.affected.push(Affected {
+      id: case.id,
+      expected: case.expected,
+      before: was,
+      after: now,
+      effect,
+    })
+  }
+
+  found
+}
+
+// `shown` is the replay that its author last read, and `call` is what their Save button would send.
+data Draft { id: Text, edits: Map<(Int, Int), Int?>, shown: Replay, call: ExportCall<()> }
+
+data Model {
+  known: Rules = Map(),
+  saved: List<PlainCase> = [],
+  drafts: Map<Engineer, Draft> = Map(),
+  history: List<(Text, Replay)> = [],
+}
+
+fn Model.with_edits(self, edits: Map<(Int, Int), Int?>) -> Rules {
+  var known = copy @known
+  for trigger, wanted in edits {
+    if wanted is some(next) { known[trigger] = next } else { _ = known.swap_remove(trigger) }
+  }
+
+  known
+}
+
+fn Model.replay(self, edits: Map<(Int, Int), Int?>) -> Replay {
+  replay_of(@known, @with_edits(edits), @saved)
+}
+
+// ## Taking each action in both
+
+fn Model.read_replay(
+  edit self,
+  who: Engineer,
+  client: TestClient,
+  id: Text,
+  edits: Map<(Int, Int), Int?>,
+) {
+  @drafts[who] = Draft { id, edits, shown: @replay(edits), call: saving(client, id) }
+}
+
+fn Model.propose(edit self, who: Engineer, client: TestClient, state: Int, event: Int, next: Int?) {
+  var edits = copy @drafts.get(who)?.edits else Map()
+  is_news = next != @known.get((state, event))
+  if not is_news and not edits.has((state, event)) { return }
+  if is_news { edits[(state, event)] = next } else { _ = edits.swap_remove((state, event)) }
+
+  (trigger, outcome) =
+    (when(states[state], events[event]), next.map(it => Outcome { next: states[it] }))
+  id = if @drafts.get(who) is some(draft) {
+    client.send(Server.proposals.extend(draft.id, trigger, outcome))
+    copy draft.id
+  } else {
+    client.send(Server.proposals.open(trigger, outcome, Summary { title: "A change" }))
+  }
+
+  @read_replay(who, client, id, edits)
+}
+
+fn Model.save(edit self, who: Engineer, client: TestClient) {
+  draft = copy @drafts.get(who) else return
+  found = @replay(draft.edits)
+  if found != draft.shown {
+    expect client.send(draft.call) fails e and e.code == "changed_elsewhere"
+    @read_replay(who, client, draft.id, draft.edits)
+  } else if found.changes.is_empty() {
+    expect client.send(draft.call) fails e and e.message.contains("doesn't change any rule")
+  } else {
+    client.send(draft.call)
+    @known = @with_edits(draft.edits)
+    @history.push((draft.id, found))
+    _ = @drafts.swap_remove(who)
+  }
+}
+
+fn Model.act(edit self, clients: [TestClient], action: Action) {
+  match action {
+    :add_case(author, first, story, expected) => {
+      details = case_of("A case", states[first], story.map(it => copy events[it]), states[expected])
+      id = clients[Int(author)].send(Server.cases.add(details))
+      @saved.push(PlainCase { id, author, start: first, story: story.map(it => Int(it)), expected })
+    }
+    :expect_instead(who, expected) => if @saved.size > 0 {
+      edit case = @saved[@saved.size - 1]
+      client = clients[Int(who)]
+      call = Server.cases.update(case.id, expecting(details_of(client, case.id), states[expected]))
+      expect client.post_call(call).status() == if who == case.author { 200 } else { 403 }
+      if who == case.author { case.expected = expected }
+    }
+    :delete_case(who) => if @saved.first() is some(case) {
+      (client, is_author) = (clients[Int(who)], who == case.author)
+      call = Server.cases.delete(case.id, Seen.of(details_of(client, case.id)))
+      expect client.post_call(call).status() == if is_author { 200 } else { 403 }
+      if is_author { _ = @saved.remove(0) }
+    }
+    :propose(who, state, event, next) =>
+      @propose(who, clients[1 + Int(who)], state, event, next.map(it => Int(it)))
+    :save(who) => @save(who, clients[1 + Int(who)])
+    :crash => {
+      kill()
+      start([])
+    }
+  }
+}
+
+// ## Comparing them
+
+fn expect_replay(reader: TestClient, id: Str, wanted: Replay) {
+  found = reader.send(Server.changes.review(id)).impact
+  expect found.differences.map(it => (it.case.id, it.effect))
+    == wanted.affected.map(it => (it.id, it.effect))
+  expect Set.of(found.changes.map(it => (it.trigger, it.after?.next))) == Set.of(
+    wanted.changes.map(
+      ((state, event, _, now)) => (
+        when(states[state], events[event]),
+        now.map(it => copy states[it]),
+      )
+    )
+  )
+}
+
+fn Model.expect_same(self, reader: TestClient) {
+  expect Set.of(reader.send(Server.rules.list()).map(it => (it.trigger, it.outcome.next)))
+    == Set.of(
+      @known.map(((state, event), next) => (when(states[state], events[event]), copy states[next]))
+    )
+  expect reader.send(Server.cases.list()).map(it => (it.id, it.verdict, it.trail.states))
+    == @saved.map(
+      case => (
+        case.id,
+        verdict(@known, case),
+        visited(@known, case)[1..].map(it => copy states[it]),
+      )
+    )
+  expect reader.send(Server.cases.count_unsettled())
+    == @saved.count(case => verdict(@known, case) != :agrees)
+
+  listed = reader.send(Server.proposals.list())
+  expect listed.size == @drafts.size
+  for _, draft in @drafts {
+    wanted = @replay(draft.edits)
+    expect_replay(reader, draft.id, wanted)
+    expect listed.first_where(it => it.id == draft.id)?.effects
+      == Map.of(wanted.affected, it => (it.id, it.effect))
+  }
+
+  expect reader.send(Server.changes.history()).reversed().map(it => it.id)
+    == @history.map(it => it.0)
+  for (id, wanted) in @history { expect_replay(reader, id, wanted) }
+}
+
+// This leaves two cases that agree, and an open proposal of each engineer's that affects both.
+const opening: List<Action> = [
+  :propose(:eve, 0, 0, 1),
+  :propose(:eve, 1, 0, 1),
+  :propose(:eve, 1, 1, 2),
+  :save(:eve),
+  :add_case(:sam, 0, [0, 1], 2),
+  :add_case(:sam, 0, [0, 0, 1], 2),
+  :propose(:eve, 1, 1, 1),
+  :propose(:ian, 0, 0, 0),
+]
+
+test "the server agrees with a plain model of the rules and cases" (actions: Actions) {
+  set_time_limit(5m)
+  play(() => {
+    clients = [support("sam"), engineer("eve"), engineer("ian")]
+    add_terms(clients[1])
+    var model = Model {}
+    for action in opening { model.act(clients, action) }
+    for action in actions + [Action.save(:eve), Action.save(:ian)] {
+      model.act(clients, action)
+      model.expect_same(clients[0])
+    }
+  })
+}
