@@ -1,7 +1,9 @@
+import tasks
 import test_tabs
 import server/scenarios { TestClient }
 import ../share/replay { Script }
 import ./account { joined, signed_in }
+import ./discussions
 import ./glossary { add_terms }
 import ./main { play }
 import ./people { engineer, invited, support }
@@ -115,5 +117,22 @@ test "once its author has left, a case can be taken over by support, but not by 
     tab.click("Take it over")
     expect tab.is_visible("Took this case over from sam, who has left.") and tab.is_visible("Edit")
     expect support("cy").send(Server.cases.take_over(id)) fails e and e.kind is :forbidden
+  })
+}
+
+test "of two people who take over a case at once, exactly one gets it" {
+  play(() => {
+    ((sam, sam_id), takers) = (invited("sam"), [support("bo"), support("cy")])
+    add_terms(engineer("eve"))
+    id = sam.send(Server.cases.add(converts()))
+    signed_in("admin").send(Server.people.set_disabled(sam_id, true))
+    simulate(only: [], () => {
+      statuses = tasks.map_index(2, i => takers[i].post_call(Server.cases.take_over(id)).status())
+      expect statuses.sorted() == [200, 403]
+      expect takers.map(it => it.send(Server.cases.one(id)).is_mine)
+        == statuses.map(it => it == 200)
+      expect takers[0].send(Server.discussions.thread(id)).map(it => it.happening)
+        == [:took_over("sam")]
+    })
   })
 }

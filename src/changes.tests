@@ -127,6 +127,28 @@ test "of three engineers who save an outcome for one rule at once, exactly one s
   })
 }
 
+test "a case that's saved at the same time as a change either stops it, or comes after it" {
+  play(() => {
+    (sam, eve, _) = one_rule_and_case()
+    id = propose(eve, "Active", "Fails", "Canceled")
+    (save, adding) =
+      (saving(eve, id), Server.cases.add(case_of("Too", "Active", ["Fails"], "Past due")))
+    simulate(only: [], () => {
+      replies =
+        tasks.map_index(2, i => if i == 0 { eve.post_call(save) } else { sam.post_call(adding) })
+      expect replies[1].status() == 200
+      if replies[0].status() == 200 {
+        expect effects(sam, id) == [("Lapses", :broken)]
+          and verdicts(sam) == [:disagrees, :disagrees]
+        expect sam.send(Server.changes.review(id)).impact.replayed == 1
+      } else {
+        expect replies[0].text_at("code") == "changed_elsewhere"
+          and verdicts(sam) == [:agrees, :agrees]
+      }
+    })
+  })
+}
+
 test "a change is saved whole and once, even if the server crashes or its disk fails" {
   play(() => {
     (sam, eve, _) = one_rule_and_case()
