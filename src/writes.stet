@@ -37,6 +37,12 @@ pub fn State.remove_term(edit self, _: Engineer, name: Str) {
 // ## Cases
 
 pub fn State.add_case(edit self, caller: Colleague, id: Str, details: CaseDetails) {
+  // A case is accepted whatever the rules make of it, or a disagreement could never be recorded.
+  claim succeeds == (old self).has_terms_of(details.script)
+  claim if succeeds {
+    @cases.row(id) == SavedCase { author_id: caller.id, details }
+  }
+
   if not @has_terms_of(details.script) { fail calls.invalid(unknown_term) }
   @cases.insert(id, SavedCase { author_id: caller.id, details })
 }
@@ -48,6 +54,12 @@ pub fn State.rewrite_case(
   id: Str,
   details: CaseDetails,
 ) {
+  claim succeeds
+    == ((old @cases).row(id)?.author_id == caller.id and (old self).has_terms_of(details.script))
+  claim if succeeds {
+    @cases.row(id) == SavedCase { author_id: caller.id, details }
+  }
+
   case = @own_case(caller, id)
   if not @has_terms_of(details.script) { fail calls.invalid(unknown_term) }
   @cases.put(id, SavedCase { ..case, details })
@@ -82,8 +94,24 @@ pub fn State.reword_proposal(edit self, engineer: Engineer, id: Str, summary: Su
   @proposals.put(id, Proposal { ..@own_proposal(engineer, id), summary })
 }
 
+// The outcome that a trigger would have if this proposal were saved.
+spec fn State.proposed_outcome(self, id: Str, trigger: Trigger) -> Outcome? {
+  if @proposals.row(id) is some(open) and open.edits.has(trigger) {
+    open.edits[trigger]
+  } else {
+    @stored_outcome(trigger)
+  }
+}
+
 // Proposing a rule as it already is takes back any earlier edit to it.
 pub fn State.propose(edit self, engineer: Engineer, id: Str, trigger: Trigger, outcome: Outcome?) {
+  claim if succeeds {
+    every other: Trigger {
+      @proposed_outcome(id, other)
+        == if other == trigger { outcome } else { (old self).proposed_outcome(id, other) }
+    }
+  }
+
   var proposal = @own_proposal(engineer, id)
   if not @has_terms_of_rule(trigger, outcome) { fail calls.invalid(unknown_term) }
 
@@ -97,6 +125,17 @@ pub fn State.propose(edit self, engineer: Engineer, id: Str, trigger: Trigger, o
 }
 
 pub fn State.take_back(edit self, engineer: Engineer, id: Str, trigger: Trigger) {
+  claim if succeeds {
+    every other: Trigger {
+      @proposed_outcome(id, other)
+        == if other == trigger {
+          @stored_outcome(other)
+        } else {
+          (old self).proposed_outcome(id, other)
+        }
+    }
+  }
+
   var proposal = @own_proposal(engineer, id)
   _ = proposal.edits.swap_remove(trigger)
   @proposals.put(id, proposal)
@@ -136,10 +175,9 @@ pub fn State.save_proposal(
   claim if is_approved and is_sound { succeeds }
 
   // The rules become what was proposed, and no other rule changes.
-  claim if succeeds and was.proposals.row(id) is some(Proposal { edits, .. }) {
+  claim if succeeds {
     every trigger: Trigger {
-      @stored_outcome(trigger)
-        == if edits.has(trigger) { edits[trigger] } else { was.stored_outcome(trigger) }
+      @stored_outcome(trigger) == was.proposed_outcome(id, trigger)
     }
   }
 
