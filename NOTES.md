@@ -37,7 +37,7 @@ Who may do what:
 - Any colleague can try another outcome for a rule and see the replay, which saves nothing.
 - A save is stopped if the rules that it changes, or the endings of the cases that it affects, have changed since they were shown. Other changes don't stop it.
 - A change *breaks* a case that agreed and no longer does, and *repairs* one that now agrees. It also lists those that still disagree but end differently, and those that reach the same ending by another path.
-- Each edit to a case's start, events or expected ending is noted in its discussion.
+- Each edit to a case's start, events or expected ending is noted in its discussion, and so is a takeover.
 - The history keeps a case's title and paths as they were, even once the case is edited or deleted.
 - Comments can't be edited. They go when their case is deleted or their proposal is withdrawn.
 - Someone "has left" if their account is disabled, or they've been put back to waiting.

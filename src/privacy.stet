@@ -17,6 +17,7 @@ import ./rules
 import ./state { colleague, State }
 
 // Every export that's handed the reference, with its arguments. Add a case for each new one.
+// `cases.may_take_over` reads the store itself, so it's only tested.
 pub type Call =
   | me
   | list_cases
