@@ -1,10 +1,12 @@
 // The rules as they are today. proposals.stet is the only way to change them.
 import server/backend { User }
 import ../share/rulebook { Outcome, Rule, Trigger }
+import ./roles { Role }
 import ./state { colleague, State }
 
 export query list(user: User, db: State) -> List<Rule> {
   // The page walks a case that's being typed through these.
+  claim succeeds == (user.role >= Role.support.rank())
   claim if succeeds {
     result.size == db.stored_rules().size
       and every trigger, outcome in db.stored_rules() { result.has(Rule { trigger, outcome }) }

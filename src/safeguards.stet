@@ -189,9 +189,11 @@ fn new_remarks_are_true(before: State, after: State) -> Bool {
     (old_case, new_case) = (before.cases.get(id), after.cases.get(id))
     match remark.content {
       :comment(_) => after.has_subject(id)
-      :rewrite(was, now) => old_case?.details.script == was and new_case?.details.script == now
-      :takeover(from_id) =>
-        old_case?.author_id == from_id and new_case?.author_id == remark.author_id
+      :rewrite(was, now) =>
+        was != now and old_case?.details.script == was and new_case?.details.script == now
+      :takeover(from_id) => from_id != remark.author_id
+        and old_case?.author_id == from_id
+        and new_case?.author_id == remark.author_id
     }
   })
 }

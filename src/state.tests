@@ -171,7 +171,9 @@ test "a remark is about something that exists, and only notes what happened" {
   rule = "a remark is about something that exists, and only notes what happened"
   expect broken_rule("sam", :support, db => note(edit db, "sam", :comment("Hi"), subject_id: "9"))
     == rule
+  expect broken_rule("sam", :support, db => note(edit db, "sam", :takeover("sam"))) == rule
   content = each(
+    rewrite("Active", "Active"),
     rewrite("Active", "Trial"),
     rewrite("Trial", "Active"),
     RemarkContent.takeover("sam"),
