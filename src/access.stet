@@ -98,7 +98,7 @@ fn has_left(accounts: members.Members, id: Str) -> Bool {
 // Otherwise the case of someone who has left could never be settled. It goes to support and not to
 // an engineer or an admin, who could then make it agree with their own change.
 pub fn Colleague.may_take_over(self, accounts: members.Members, case: SavedCase) -> Bool {
-  @rank == Role.support.rank() and has_left(accounts, case.author_id)
+  @rank == Role.support.rank() and not @may_edit(case) and has_left(accounts, case.author_id)
 }
 
 // ## Rules and proposals
