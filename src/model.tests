@@ -21,7 +21,7 @@ const events: List<Text> = ["Pays", "Fails"]
 
 type Stage = Int where 0 <= it < 3
 type Event = Int where 0 <= it < 2
-type Story = List<Event> where 1 <= it.size <= 3
+type Story = (Event, Event?, Event?)
 type Person = sam | eve | ian
 type Engineer = eve | ian
 
@@ -171,10 +171,11 @@ fn Model.save(edit self, who: Engineer, client: TestClient) {
 
 fn Model.act(edit self, clients: [TestClient], action: Action) {
   match action {
-    :add_case(author, first, story, expected) => {
+    :add_case(author, first, (one, two, three), expected) => {
+      story = [some(one), two, three].filter_map(it => it.map(event => Int(event)))
       details = case_of("A case", states[first], story.map(it => copy events[it]), states[expected])
       id = clients[Int(author)].send(Server.cases.add(details))
-      @saved.push(PlainCase { id, author, start: first, story: story.map(it => Int(it)), expected })
+      @saved.push(PlainCase { id, author, start: first, story, expected })
     }
     :expect_instead(who, expected) => if @saved.size > 0 {
       edit case = @saved[@saved.size - 1]
@@ -251,8 +252,8 @@ const opening: List<Action> = [
   :propose(:eve, 1, 0, 1),
   :propose(:eve, 1, 1, 2),
   :save(:eve),
-  :add_case(:sam, 0, [0, 1], 2),
-  :add_case(:sam, 0, [0, 0, 1], 2),
+  :add_case(:sam, 0, (0, 1, none), 2),
+  :add_case(:sam, 0, (0, 0, 1), 2),
   :propose(:eve, 1, 1, 1),
   :propose(:ian, 0, 0, 0),
 ]
