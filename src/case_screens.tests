@@ -167,3 +167,33 @@ test "an event can be moved past several others" {
     expect tab.texts(css(".entry")) == ["1. Payment fails", "2. Customer cancels", "3. Period ends"]
   })
 }
+
+test "unsaved edits to a case outlast a look at another screen, and a reload" {
+  play(() => {
+    tab = with_example().open_tab("/cases")
+    tab.click("Never updates their card")
+    tab.click("Edit")
+    tab.click("Remove event 2")
+    tab.click("Add Customer cancels")
+    tab.type("We tell them it ends in", "Leaving")
+    if each(true, false) {
+      tab.click("Glossary")
+      tab.back()
+    } else {
+      tab.reload()
+    }
+
+    expect tab.texts(css(".entry")) == ["1. Payment fails", "2. Customer cancels"]
+    tab.click("Save case")
+    expect tab.texts(css(".finding p"))
+      == ["Customers are told Leaving, but the rules end in Canceled."]
+
+    // Once they're saved or canceled, they don't come back.
+    tab.click("Edit")
+    expect not tab.is_visible("Discard")
+    tab.click("Add Period ends")
+    tab.click("Cancel")
+    tab.click("Edit")
+    expect tab.texts(css(".entry")) == ["1. Payment fails", "2. Customer cancels"]
+  })
+}
