@@ -3,7 +3,7 @@ import server/scenarios
 import ./example { with_example }
 import ./main { play }
 import ./people { engineer, support }
-import ./cases
+import ./cases { details_of, expecting }
 
 with scenarios, test_tabs
 
@@ -195,5 +195,20 @@ test "unsaved edits to a case outlast a look at another screen, and a reload" {
     tab.click("Cancel")
     tab.click("Edit")
     expect tab.texts(css(".entry")) == ["1. Payment fails", "2. Customer cancels"]
+  })
+}
+
+test "a kept edit doesn't undo what was saved from another device meanwhile" {
+  play(() => {
+    admin = with_example()
+    case = copy admin.send(Server.cases.list())[1]
+    tab = admin.open_tab("/cases/{case.id}/edit")
+    tab.click("Add Period ends")
+    tab.click("Glossary")
+    _ = admin.send(Server.cases.update(case.id, expecting(case.details, "Paused")))
+    tab.back()
+    tab.click("Save case")
+    script = details_of(admin, case.id).script
+    expect script.events.size == 3 and script.expected == "Paused"
   })
 }

@@ -63,9 +63,18 @@ view EditCase(id: Text) at "/cases/{id}/edit" in Shell {
     }
   >
     <CaseFields draft={edit @draft}/>
+    <drafts.Autosave name="edited case"/>
     <footer>
       <button class="primary">"Save case"</button>
-      <button type="button" on.click={router.push("/cases/{id}")}>"Cancel"</button>
+      <button
+        type="button"
+        on.click={
+          form.reset()
+          router.push("/cases/{id}")
+        }
+      >
+        "Cancel"
+      </button>
     </footer>
   </form>
 }
