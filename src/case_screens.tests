@@ -212,3 +212,13 @@ test "a kept edit doesn't undo what was saved from another device meanwhile" {
     expect script.events.size == 3 and script.expected == "Paused"
   })
 }
+
+test "a double click on Remove takes one event, even if the next is the same" {
+  play(() => {
+    tab = with_example().open_tab("/cases")
+    tab.click("Card expires, then is replaced")
+    tab.click("Edit")
+    tab.double_click("Remove event 1")
+    expect tab.texts(css(".entry")) == ["1. Payment fails", "2. Payment succeeds"]
+  })
+}
