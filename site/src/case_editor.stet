@@ -169,7 +169,10 @@ view EventsField(choices: [Term], edit draft: Draft<Script>) {
     >
       view row(entry) {
         <span class="entry">"{entry.position + 1}. {entry.name}"</span>
+        // If the next event is the same, it takes over this row. A new button then tells the page
+        // to drop the second half of a double click.
         <button
+          key={@entries.size}
           type="button"
           class="ghost icon small"
           aria-label="Remove event {entry.position + 1}"
