@@ -1,13 +1,13 @@
 import test_tabs { BrowserTab, css }
-import server/scenarios
-import ../share/rulebook { Trigger }
+import server/scenarios { TestClient }
+import ../share/rulebook { Outcome, Trigger }
 import ../share/terms { Description }
 import ./change_screens { counts }
-import ./changes { set_rule }
+import ./changes { saving, set_rule }
 import ./example { with_example }
 import ./main { play }
 import ./people { engineer, support }
-import ./proposals { propose }
+import ./proposals { propose, Summary, when }
 import ./glossary
 import ./rules
 
@@ -118,5 +118,42 @@ test "names that mean something in an address still lead to their own rule" {
     tab.click("Propose this")
     tab.click("Save this change")
     expect eve.send(Server.rules.list()).map(rule => rule.trigger) == [Trigger { state, event }]
+  })
+}
+
+pub const retries_address = "/rules/one?state=Past%20due&event=Retries%20run%20out"
+
+pub fn propose_for_retries(author: TestClient, title: Str, outcome: Outcome?) -> Text {
+  author.send(Server.proposals.open(when("Past due", "Retries run out"), outcome, Summary {
+    title,
+  }))
+}
+
+fn proposed_by(author: TestClient) -> List<Outcome?> {
+  author.send(Server.proposals.list()).flat_map(it => it.changes).map(change => copy change.after)
+}
+
+test "a form that was already open doesn't put back a note that a colleague has replaced" {
+  play(() => {
+    (_, eve, ian) = (with_example(), engineer("eve"), engineer("ian"))
+    tab = eve.open_tab(retries_address)
+    note = "It goes to collections."
+    ian.send(saving(ian, propose_for_retries(ian, "Collect", Outcome { next: "Canceled", note })))
+    scenarios.wait(5s)
+    tab.click("Paused")
+    tab.click("Propose this")
+    expect proposed_by(eve) == [some(Outcome { next: "Paused", note })]
+  })
+}
+
+test "choosing another outcome for a rule that's in a proposal keeps the proposal's note" {
+  play(() => {
+    (_, eve, note) = (with_example(), engineer("eve"), "The debt waits.")
+    _ = propose_for_retries(eve, "Be patient", Outcome { next: "Paused", note })
+    tab = eve.open_tab(retries_address)
+    tab.click("Leaving")
+    tab.type("Put it in", "Be patient")
+    tab.click("Add to the proposal")
+    expect proposed_by(eve) == [some(Outcome { next: "Leaving", note })]
   })
 }
