@@ -157,3 +157,21 @@ test "choosing another outcome for a rule that's in a proposal keeps the proposa
     expect proposed_by(eve) == [some(Outcome { next: "Leaving", note })]
   })
 }
+
+test "a rule's form comes back whole after a look at a case, or a reload" {
+  play(() => {
+    (_, eve) = (with_example(), engineer("eve"))
+    (tab, note) = (eve.open_tab(retries_address), each("The debt waits.", ""))
+    tab.click("Paused")
+    tab.type("What else happens", note)
+    if each(true, false) {
+      tab.click(css(".difference a", text: "Never updates their card"))
+      tab.back()
+    } else {
+      tab.reload()
+    }
+
+    tab.click("Propose this")
+    expect proposed_by(eve) == [some(Outcome { next: "Paused", note })]
+  })
+}

@@ -19,13 +19,15 @@ pub view TryOut(
   mine: [ListedProposal],
   first_choice: Str,
 ) {
-  live first_outcome = as_proposed(mine, first_choice, trigger, today)
-
   // A blank state stands for no rule, and a blank id for a new proposal.
-  var picked: Text? = none
-  var note: Note = @first_outcome?.note else ""
   var chosen_id: Text = first_choice
-  live next = @picked else @first_outcome?.next else ""
+  var picked: Text? = none
+  var typed_note: Note? = none
+
+  // Whatever the person hasn't touched follows the rule, so that it can't undo a later edit.
+  live standing = as_proposed(mine, @chosen_id, trigger, today)
+  live next = @picked else @standing?.next else ""
+  live note: Note = @typed_note else @standing?.note else ""
   live target_id = mine.first_where(proposal => proposal.id == @chosen_id)?.id
   live outcome = if @next.is_empty() { none } else { some(Outcome { next: @next, note: @note }) }
 
@@ -54,7 +56,7 @@ pub view TryOut(
         <OutcomeChoices states={states} chosen={@next} on.pick={@picked = value}/>
         if may_propose {
           if not @next.is_empty() {
-            <LongField label="What else happens" value={edit @note} maxlength="1000"/>
+            <LongField label="What else happens" value={@note} on.input={@typed_note = value} maxlength="1000"/>
           }
           if not mine.is_empty() { <ProposalField mine={mine} value={edit @chosen_id}/> }
           if @target_id is none {
