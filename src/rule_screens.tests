@@ -175,3 +175,12 @@ test "a rule's form comes back whole after a look at a case, or a reload" {
     expect proposed_by(eve) == [some(Outcome { next: "Paused", note })]
   })
 }
+
+test "a colleague who is sent an engineer's link to a rule is told of that engineer's proposal" {
+  play(() => {
+    _ = with_example()
+    id = propose_for_retries(engineer("eve"), "Be patient", Outcome { next: "Paused" })
+    tab = support("sam").open_tab("{retries_address}&proposal={id}")
+    expect tab.texts(css(".alert")) == ["eve proposes Paused here, in Be patient."]
+  })
+}
