@@ -184,3 +184,23 @@ test "a colleague who is sent an engineer's link to a rule is told of that engin
     expect tab.texts(css(".alert")) == ["eve proposes Paused here, in Be patient."]
   })
 }
+
+test "a rule's screen lists just its open proposals, whoever asks and by whichever link" {
+  play(() => {
+    (eve, ian) = (engineer("eve"), engineer("ian"))
+    readers = [with_example(), support("sam"), copy eve, copy ian]
+    ids = [
+      propose_for_retries(eve, "Be patient", Outcome { next: "Paused" }),
+      propose_for_retries(ian, "Drop it", none),
+      propose(eve, "Trial", "Period ends", "Paused"),
+      "",
+    ]
+
+    for reader in readers {
+      for id in ids {
+        expect reader.open_tab("{retries_address}&proposal={id}").texts(css(".alert a"))
+          == ["Drop it", "Be patient"]
+      }
+    }
+  })
+}
