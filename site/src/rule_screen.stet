@@ -31,7 +31,7 @@ view RuleScreen(state: Text = "", event: Text = "", proposal: Text = "") at "/ru
       {@rule.outcome?.note else "Nobody has recorded this yet, so any case that comes here stops."}
     </p>
   </div>
-  for other in @open if other.id != proposal {
+  for other in @open {
     if other.changes.first_where(it => it.trigger == @trigger) is some(change) {
       <p class="alert">
         <span>
