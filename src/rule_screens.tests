@@ -204,3 +204,18 @@ test "a rule's screen lists just its open proposals, whoever asks and by whichev
     }
   })
 }
+
+test "the suggested title is accepted, even if the names are long" {
+  play(() => {
+    eve = engineer("eve")
+    (state, event) =
+      ("Past due, waiting for a new card number", "The customer's bank declines the retry")
+    eve.send(Server.glossary.add(:state, state, Description {}))
+    eve.send(Server.glossary.add(:event, event, Description {}))
+    tab = eve.open_tab("/rules")
+    tab.click(css(".rule-cell"))
+    tab.click(state)
+    tab.click("Propose this")
+    expect eve.send(Server.proposals.list()).size == 1
+  })
+}
