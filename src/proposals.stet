@@ -7,6 +7,7 @@ import ../share/rulebook { Edits, Outcome, RuleChange, Trigger }
 import ./state { colleague, State }
 
 pub type Summary = state.Summary
+pub type Title = state.Title
 
 pub data ListedProposal {
   key id: Text,

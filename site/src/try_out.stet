@@ -4,7 +4,7 @@ import calls
 import router
 import ../../share/rulebook { Outcome, Trigger }
 import ../../share/terms { Note, Term }
-import ../../src/proposals { ListedProposal }
+import ../../src/proposals { ListedProposal, Title }
 import ./impact_view { ImpactView }
 import ./layout { Field, LongField }
 import ./marks { describe, StateChip }
@@ -56,7 +56,12 @@ pub view TryOut(
         <OutcomeChoices states={states} chosen={@next} on.pick={@picked = value}/>
         if may_propose {
           if not @next.is_empty() {
-            <LongField label="What else happens" value={@note} on.input={@typed_note = value} maxlength="1000"/>
+            <LongField
+              label="What else happens"
+              value={@note}
+              on.input={@typed_note = value}
+              maxlength="1000"
+            />
           }
           if not mine.is_empty() { <ProposalField mine={mine} value={edit @chosen_id}/> }
           if @target_id is none {
@@ -104,7 +109,7 @@ fn as_proposed(mine: [ListedProposal], id: Str, trigger: Trigger, today: Outcome
   change.after
 }
 
-fn title_for(trigger: Trigger, next: Str) -> Text {
+fn title_for(trigger: Trigger, next: Str) -> Title {
   if next.is_empty() { "No rule for {describe(trigger)}" } else { "{describe(trigger)} → {next}" }
 }
 
