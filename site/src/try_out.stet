@@ -109,8 +109,10 @@ fn as_proposed(mine: [ListedProposal], id: Str, trigger: Trigger, today: Outcome
   change.after
 }
 
+// Two names always fit in a title, but three may not.
 fn title_for(trigger: Trigger, next: Str) -> Title {
-  if next.is_empty() { "No rule for {describe(trigger)}" } else { "{describe(trigger)} → {next}" }
+  rule = describe(trigger)
+  Title.of(if next.is_empty() { "No rule for {rule}" } else { "{rule} → {next}" }) else rule
 }
 
 view ProposalField(mine: [ListedProposal], ...select) {
