@@ -51,6 +51,15 @@ test "no two terms share a name, whatever its capitals or spacing" {
   })
 }
 
+test "a name that was pasted with a zero-width space isn't a second name" {
+  play(() => {
+    eve = engineer("eve")
+    add_terms(eve)
+    expect eve.send(Server.glossary.add(:state, "Active\u{200b}", Description {})) fails e
+      and e.message == "“Active” is already in the glossary."
+  })
+}
+
 test "support can't change the terms, and someone who hasn't been let in can't read them" {
   play(() => {
     add_terms(engineer("eve"))
