@@ -60,6 +60,54 @@ test "a name that was pasted with a zero-width space isn't a second name" {
   })
 }
 
+// Zero-width spaces and joiners, a soft hyphen, direction marks, a variation selector, a filler, a
+// tag and control characters.
+const unseen: List<Text> = [
+  "\u{200b}", "\u{200c}", "\u{200d}", "\u{2060}", "\u{feff}", "\u{ad}", "\u{200e}", "\u{202a}",
+  "\u{2066}", "\u{fe0f}", "\u{3164}", "\u{e0041}", "\u{0}", "\u{7f}",
+]
+
+type Unseen = Int where 0 <= it < 14
+type Position = Int where 0 <= it <= 11
+type Insertions = List<(Position, Unseen)> where it.size <= 5
+
+fn disguised(name: Str, insertions: Insertions) -> Text {
+  var parts = name.bytes.map(byte => Text("{Char(byte)}"))
+  for (at, mark) in insertions { parts.insert(min(at, parts.size), unseen[mark]) }
+  parts.join("")
+}
+
+test "what can't be seen never tells two names apart" (
+  first: Insertions,
+  second: Insertions,
+  kind: Kind,
+) {
+  play(() => {
+    eve = engineer("eve")
+    name = disguised("Past due", first)
+    eve.send(Server.glossary.add(:state, name, Description {}))
+    expect eve.send(
+      Server.glossary.add(kind, disguised(" past  DUE ", second), Description {})
+    ) fails e and e.message.contains("is already in the glossary")
+
+    // What can be seen does, and a name keeps its joiners, which some languages need.
+    others: List<Text> = [disguised("Past dues", second), "Pást due", "می\u{200c}پردازد"]
+    for other in others { eve.send(Server.glossary.add(:event, other, Description {})) }
+    expect eve.send(Server.glossary.list()).events.last()?.name == others[2]
+  })
+}
+
+test "a name has to have something that can be seen" {
+  play(() => {
+    eve = engineer("eve")
+    for mark in unseen {
+      name = Name.of("{mark} {mark}") else continue
+      expect eve.send(Server.glossary.add(:state, name, Description {})) fails e
+        and e.message == "Enter a name."
+    }
+  })
+}
+
 test "support can't change the terms, and someone who hasn't been let in can't read them" {
   play(() => {
     add_terms(engineer("eve"))
