@@ -30,7 +30,7 @@ Who may do what:
 
 ## Other rules that a user would notice
 - Anyone can create an account, and then sees nothing until an admin gives them a role.
-- No two states or events share a name, whatever its capitals or spacing. One can be removed while no rule, case or proposal names it.
+- No two states or events share a name, whatever its capitals, spacing or invisible characters. Letters that only look alike, such as a Latin and a Cyrillic A, make different names. A state or an event can be removed while no rule, case or proposal names it.
 - "Stays as it is" is an outcome that has to be recorded like any other.
 - A case has from 1 to 40 events.
 - A proposal can change several rules, which are saved together. It's always compared with today's rules and cases, and can't be saved if it changes nothing.

@@ -10,9 +10,10 @@ export query list(user: User, db: State) -> Glossary { db.glossary(colleague(use
 export mutation add(user: User, edit db: State, kind: Kind, name: Name, description: Description) {
   engineer = colleague(user).as_engineer()
 
-  // Names that differ only in their spacing would look the same on a page.
-  tidy_name =
-    Name.of(unicode.words(name).join(" ")) else fail calls.invalid("Enter a name.", field: "name")
+  // Names that differ only in their spacing would look the same on a page. A byte order mark goes
+  // first, or it would become a space.
+  words = unicode.words(name.replace("\u{feff}", "")).join(" ")
+  tidy_name = Name.of(words) else fail calls.invalid("Enter a name.", field: "name")
   db.add_term(engineer, kind, tidy_name, description)
 }
 

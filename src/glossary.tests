@@ -55,7 +55,8 @@ test "a name that was pasted with a zero-width space isn't a second name" {
   play(() => {
     eve = engineer("eve")
     add_terms(eve)
-    expect eve.send(Server.glossary.add(:state, "Active\u{200b}", Description {})) fails e
+    pasted = each("Active\u{200b}", "Act\u{feff}ive")
+    expect eve.send(Server.glossary.add(:state, pasted, Description {})) fails e
       and e.message == "“Active” is already in the glossary."
   })
 }

@@ -3,8 +3,24 @@ part of state
 
 // ## States and events
 
+// What a reader can tell a name by. Pasted text may have characters that can't be seen.
+fn appearance(name: Str) -> Text {
+  var seen: Text = ""
+  for c in name.chars {
+    if c.is_space() or (unicode.is_printable(c) and not unicode.is_default_ignorable(c)) {
+      seen.push_char(c)
+    }
+  }
+
+  unicode.name_key(unicode.words(seen).join(" "))
+}
+
 pub fn State.add_term(edit self, _: Engineer, kind: Kind, name: Name, description: Description) {
-  if @terms.find(it => it.spelling, unicode.name_key(name)) is some((taken, _)) {
+  looks = appearance(name)
+  if looks.is_empty() { fail calls.invalid("Enter a name.", field: "name") }
+
+  // The unique index doesn't go by this, since a store that had such a pair then wouldn't start.
+  if @terms.all().keys().first_where(other => appearance(other) == looks) is some(taken) {
     fail calls.invalid("“{taken}” is already in the glossary.", field: "name")
   }
 
