@@ -100,3 +100,15 @@ test "only its author or an admin withdraws a proposal" {
     expect eve.send(Server.proposals.list()).is_empty()
   })
 }
+
+test "an outcome that isn't in the glossary can't be tried out" {
+  play(() => {
+    (sam, eve) = (support("sam"), engineer("eve"))
+    add_terms(eve)
+    _ = sam.send(Server.cases.add(case_of("Converts", "Trial", ["Pays"], "Active")))
+    eve.send(Server.glossary.remove("Canceled"))
+    next = each(Text("Canceled"), "x".repeat(10_000))
+    expect sam.send(Server.proposals.try_out(none, when("Trial", "Pays"), Outcome { next })) fails e
+      and e.message.contains("in the glossary")
+  })
+}
