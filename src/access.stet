@@ -112,7 +112,12 @@ pub fn State.outcome(self, _: Colleague, trigger: Trigger) -> Outcome? {
 }
 
 // Replays every case with and without these edits.
-pub fn State.impact_of(self, _: Colleague, edits: Edits) -> Impact { @replay(edits) }
+pub fn State.impact_of(self, _: Colleague, edits: Edits) -> Impact {
+  // No query replays a made-up name, which could be of any length.
+  claim succeeds == every trigger, outcome in edits { @has_terms_of_rule(trigger, outcome) }
+
+  @replay(edits)
+}
 
 fn State.replay(self, edits: Edits) -> Impact {
   // What's shown and what's saved both come from here, so they'd agree on a mistake.
