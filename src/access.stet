@@ -116,6 +116,10 @@ pub fn State.impact_of(self, _: Colleague, edits: Edits) -> Impact {
   // No query replays a made-up name, which could be of any length.
   claim succeeds == every trigger, outcome in edits { @has_terms_of_rule(trigger, outcome) }
 
+  if not edits.all((trigger, outcome) => @has_terms_of_rule(trigger, outcome)) {
+    fail calls.invalid(unknown_term)
+  }
+
   @replay(edits)
 }
 
