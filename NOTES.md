@@ -5,6 +5,10 @@
 2. **What becomes of a case whose author has left?** It could never be settled, so someone in support may take it over. An engineer or an admin may not.
 3. **May a change that breaks a case be saved?** The spec says that disagreements stay visible, and not that they're prevented. So it may, once the engineer has been shown which cases it breaks.
 4. **May a state or an event be renamed?** Swapping the names of Active and Canceled would change what everyone's cases expect. So for now a name never changes, though an engineer can edit the note on what it means.
+5. **Should admins be kept from changing someone else's case?** An admin is also an engineer. One can put an author back to waiting, take over their case from a second account in support, delete it, and let the author in again. No trace is left, because the discussion goes with the case. For now admins are trusted. The alternative is to keep a record of deleted cases, or to need a second admin.
+6. **May two people have the same name?** For now they may, and only an admin sees their addresses. So an engineer who joins as "Sam" can't be told from Sam in a discussion, though they can't change Sam's cases. The alternative is to refuse a name that's taken.
+7. **Should an objection outlast its proposal?** For now an engineer can withdraw a proposal, which deletes support's comments on it, and then propose the same again. The cases that it breaks are still listed. The alternative is to keep withdrawn proposals.
+8. **Should a save be stopped if only a case's path has changed since it was shown?** For now it isn't, as long as the case's endings are the same, so the history can have a path that the engineer never saw. The alternative stops more saves, and sends more with each.
 
 ## Rules that must always hold
 Who may do what:
@@ -33,6 +37,8 @@ Who may do what:
 - No two states or events share a name, whatever its capitals, spacing or invisible characters. Letters that only look alike, such as a Latin and a Cyrillic A, make different names. A state or an event can be removed while no rule, case or proposal names it.
 - "Stays as it is" is an outcome that has to be recorded like any other.
 - A case has from 1 to 40 events.
+- A case that's being written or edited is kept on the device, for that account, until it's saved or canceled.
+- In the form that changes a rule, whatever the engineer hasn't touched follows the rule as it stands, in the proposal that they've chosen or else today.
 - A proposal can change several rules, which are saved together. It's always compared with today's rules and cases, and can't be saved if it changes nothing.
 - Any colleague can try another outcome for a rule and see the replay, which saves nothing.
 - A save is stopped if the rules that it changes, or the endings of the cases that it affects, have changed since they were shown. Other changes don't stop it.
