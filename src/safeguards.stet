@@ -10,8 +10,16 @@ pub State is saved_state.Stored {
 
   fn rules(before: State, after: State, edit tx: saved_state.Tx) {
     // A new table won't compile until it's listed here.
-    State { names: _, terms: _, outcomes: _, cases: _, proposals: _, history: _, remarks: _ } =
-      after
+    State {
+      names: _,
+      terms: _,
+      outcomes: _,
+      cases: _,
+      proposals: _,
+      history: _,
+      remarks: _,
+      deleted_cases: _,
+    } = after
 
     kept_names =
       tx.keeps_rule("only an admin sets someone else's name", only_own_name(before, after, tx))
@@ -40,6 +48,16 @@ pub State is saved_state.Stored {
       takeovers_are_noted(before, after),
     )
     proved require kept_takeovers
+
+    kept_deletions =
+      tx.keeps_rule("a deleted case stays on record", deletions_are_recorded(before, after))
+    proved require kept_deletions
+    kept_records =
+      tx.keeps_rule("a record is true, and never changes", records_are_true(before, after, tx))
+    proved require kept_records
+
+    // This isn't proved, because a proof doesn't know that a new id has never been used.
+    tx.guard_rule("a record isn't restored or discussed", records_are_closed(before, after))
 
     kept_remarks =
       tx.keeps_rule("nobody comments in someone else's name", only_own_remarks(before, after, tx))
@@ -198,9 +216,37 @@ fn new_remarks_are_true(before: State, after: State) -> Bool {
   })
 }
 
+inline fn deletions_are_recorded(before: State, after: State) -> Bool {
+  after.cases.all_changes(before.cases, (id, old_case, new_case) => {
+    new_case is not none or after.deleted_cases.get(id)?.last == old_case
+  })
+}
+
+// Whether this says just what the change removed, who made it, and when.
+fn Record.tells_of<T: Equal>(self, removed: T?, tx: saved_state.Tx) -> Bool {
+  removed == @last and @removed_by_id == tx.user_id and @removed_at == tx.now
+}
+
+fn records_are_true(before: State, after: State, tx: saved_state.Tx) -> Bool {
+  after.deleted_cases.all_changes(before.deleted_cases, (id, old_row, new_row) => {
+    old_row is none
+      and new_row is some(record)
+      and record.tells_of(before.cases.get(id), tx)
+      and not after.cases.has(id)
+  })
+}
+
+fn records_are_closed(before: State, after: State) -> Bool {
+  after.cases.all_changes(before.cases, (id, _, _) => not before.has_record(id))
+    and after.proposals.all_changes(before.proposals, (id, _, _) => not before.has_record(id))
+    and after.history.all_changes(before.history, (id, _, _) => not after.has_record(id))
+    and after.remarks.all_changes(before.remarks, ((id, _), _, _) => not before.has_record(id))
+}
+
 fn remarks_stay(before: State, after: State) -> Bool {
   after.remarks.all_changes(before.remarks, ((subject_id, _), old_remark, new_remark) => {
-    old_remark is none or (new_remark is none and not after.has_subject(subject_id))
+    is_gone = not after.has_subject(subject_id) and not after.has_record(subject_id)
+    old_remark is none or (new_remark is none and is_gone)
   })
 }
 

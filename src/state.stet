@@ -56,6 +56,10 @@ pub data SavedChange {
   impact: Frozen<Impact>,  // so that listing the history doesn't copy every path
 }
 
+// What stays of a deleted case or a withdrawn proposal. `position` orders the records of one kind,
+// since two may have the same time.
+pub data Record<T> { last: T, removed_by_id: Text, removed_at: Moment, position: Int }
+
 pub type Comment = Text
   where not it.is_blank() and it.char_count() <= 2_000, "Write a comment of up to 2,000 characters."
 
@@ -77,6 +81,9 @@ pub type State {
   proposals: store.Table<Text, Proposal> = store.Table(),  // by id
   history: store.Table<Text, SavedChange> = store.Table(),  // by the proposal's id
   remarks: store.Table<(Text, Text), Remark> = store.Table(),  // by subject and id
+
+  // Records have tables of their own, so that nothing that replays, counts or edits can meet one.
+  deleted_cases: store.Table<Text, Record<SavedCase>> = store.Table(),  // by the case's id
 }
 
 pub State is store.Tables
@@ -218,6 +225,9 @@ fn State.cases_to_replay(self) -> List<Case> {
   })
 }
 
+fn State.has_record(self, id: Str) -> Bool { @deleted_cases.has(id) }
+
+// Whether this is a case, a proposal or a saved change, which can still be discussed.
 fn State.has_subject(self, id: Str) -> Bool {
   claim result
     == (@cases.row(id) is not none

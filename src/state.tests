@@ -30,12 +30,23 @@ fn rewrite(was: Str, now: Str) -> RemarkContent {
   :rewrite(case_by("sam", was).details.script, case_by("sam", now).details.script)
 }
 
-// Sam has the only case and remark, and Eve has the only proposal and the only saved change.
+fn record_of<T: Copy>(last: T, removed_by_id: Str) -> Record<T> {
+  Record { last, removed_by_id, removed_at: Moment.epoch(), position: 1 }
+}
+
+fn delete_sams_case(edit db: State, record: Record<SavedCase>) {
+  db.cases.remove("1")
+  db.deleted_cases.put("1", record)
+}
+
+// Sam has the only case and remark, and has deleted another case. Eve has the only proposal and the
+// only saved change.
 fn sample_state() -> State {
   var sample = State {}
   for name in ["Trial", "Active"] { sample.terms.insert(name, term(:state)) }
   sample.terms.insert("Pays", term(:event))
   sample.cases.insert("1", case_by("sam"))
+  sample.deleted_cases.insert("deleted", record_of(case_by("sam"), "sam"))
   sample.proposals.insert("1", proposal_by("eve"))
   sample.history.insert("0", change_by("eve", impact.of(Map(), Map(), [])))
   sample.remarks.insert(("1", "a"), remark_by("sam"))
@@ -71,7 +82,8 @@ test "only its author writes or deletes a case" {
     note(edit db, "sam", rewrite("Active", "Trial"))
   }) == ""
 
-  expect broken_rule("sam", :support, db => db.cases.remove("1")) == ""
+  record = record_of(case_by("sam"), "sam")
+  expect broken_rule("sam", :support, db => delete_sams_case(edit db, record)) == ""
   expect broken_rule("sam", :waiting, db => db.cases.remove("1")) == rule
 
   role = each(Role.support, Role.engineer, Role.admin)
@@ -210,4 +222,37 @@ test "a proposal's states and events exist" {
   proposal.edits[Trigger { state: "Trial", event: "Pays" }] = Outcome { next: "Paused" }
   expect broken_rule("eve", :engineer, db => db.proposals.put("1", proposal))
     == "a proposal's states and events exist"
+}
+
+test "a deleted case stays on record as it was, with its discussion" {
+  (rule, record) = ("a deleted case stays on record", record_of(case_by("sam"), "sam"))
+  expect broken_rule("sam", :support, db => db.cases.remove("1")) == rule
+  altered = record_of(case_by("sam", "Trial"), "sam")
+  expect broken_rule("sam", :support, db => delete_sams_case(edit db, altered)) == rule
+  expect broken_rule("sam", :support, db => {
+    delete_sams_case(edit db, record)
+    db.remarks.remove(("1", "a"))
+  }) == "a remark stays as it is for as long as its subject does"
+}
+
+test "a case's record is true, and never changes" {
+  (rule, record) = ("a record is true, and never changes", record_of(case_by("sam"), "sam"))
+  untrue = each(
+    Record { ..record, removed_by_id: "bo" },
+    Record { ..record, removed_at: Moment.epoch() + 1h },
+  )
+
+  expect broken_rule("sam", :support, db => delete_sams_case(edit db, untrue)) == rule
+  expect broken_rule("sam", :support, db => db.deleted_cases.put(each("1", "9"), record)) == rule
+  expect broken_rule("sam", :support, db => db.deleted_cases.put("deleted", untrue)) == rule
+  expect broken_rule("sam", :admin, db => db.deleted_cases.remove("deleted")) == rule
+}
+
+test "a record isn't restored or discussed" {
+  (rule, id) = ("a record isn't restored or discussed", "deleted")
+  expect broken_rule("sam", :support, db => db.cases.put(id, case_by("sam"))) == rule
+  expect broken_rule("eve", :engineer, db => db.proposals.put(id, proposal_by("eve"))) == rule
+  expect broken_rule("eve", :engineer, db => db.history.put(id, change_by("eve", db.replay(Map()))))
+    == rule
+  expect broken_rule("sam", :support, db => db.remarks.put((id, "b"), remark_by("sam"))) == rule
 }
