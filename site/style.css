@@ -84,6 +84,9 @@ fieldset[name=code] { display: contents }
   color: var(--muted-foreground); font-variant-numeric: tabular-nums;
 }
 .steps > li > :last-child:not(div) { margin-inline-start: auto }
+.script { display: grid; grid-template-columns: fit-content(40%) minmax(0, 1fr); gap: .75rem 1.5rem; align-items: baseline }
+.script dt { color: var(--muted-foreground) }
+.script :is(dd, ol) { margin: 0; overflow-wrap: anywhere }
 .case-form { max-width: none }
 .case-form > footer { justify-content: start }
 .events-field { display: grid; gap: .6rem; align-content: start }

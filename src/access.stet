@@ -71,6 +71,11 @@ pub fn State.case(self, _: Colleague, id: Str) -> SavedCase {
   @cases.get(id) else fail calls.not_found("That case has been deleted.")
 }
 
+pub fn State.deleted_case(self, _: Colleague, id: Str) -> Record<SavedCase>? {
+  // No id is in both tables, but a proof doesn't know that.
+  if @cases.has(id) { none } else { @deleted_cases.get(id) }
+}
+
 pub fn Colleague.may_edit(self, case: SavedCase) -> Bool { case.author_id == @id }
 
 pub fn State.own_case(self, caller: Colleague, id: Str) -> SavedCase {

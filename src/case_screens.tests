@@ -147,6 +147,7 @@ test "only its author is offered Edit and Delete for a case" {
     tab.click("Save case")
     expect tab.is_visible("Agrees")
     tab.click("Delete")
+    expect tab.has_text(css("dialog"), "A record of it and its discussion stays")
     tab.click("Delete case")
     expect tab.address() == "/cases" and tab.count(css("tbody a")) == 5
   })

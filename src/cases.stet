@@ -71,20 +71,43 @@ export query count_unsettled(user: User, db: State) -> Int {
   db.all_cases(caller).count(((id, saved)) => shown(db, caller, book, id, saved).verdict != :agrees)
 }
 
-export query one(user: User, db: State, id: Text) -> ShownCase {
-  claim succeeds == (user.role >= Role.support.rank() and db.stored_case(id) is not none)
+// This has no path or verdict, since it's never replayed.
+pub data DeletedCase { details: Details, deleted_by: Text, deleted_at: Moment }
+
+// What a case's link leads to.
+pub type FoundCase = saved(ShownCase) | deleted(DeletedCase)
+
+export query one(user: User, db: State, id: Text) -> FoundCase {
+  spec is_known = db.stored_case(id) is not none or db.stored_deletion(id) is not none
+  claim succeeds == (user.role >= Role.support.rank() and is_known)
   claim if succeeds and db.stored_case(id) is some(saved) {
-    is_true_to(result, db.stored_rules(), id, saved)
+    result is :saved(case) and is_true_to(case, db.stored_rules(), id, saved)
+  }
+
+  claim if succeeds and db.stored_case(id) is none and db.stored_deletion(id) is some(record) {
+    result is :deleted(case)
+      and case.details == record.last.details
+      and case.deleted_by == db.name_of(record.removed_by_id)
+      and case.deleted_at == record.removed_at
   }
 
   caller = colleague(user)
-  shown(db, caller, db.rulebook(caller), id, db.case(caller, id))
+  if db.deleted_case(caller, id) is some(record) {
+    return :deleted(DeletedCase {
+      details: record.last.details,
+      deleted_by: db.name_of(record.removed_by_id),
+      deleted_at: record.removed_at,
+    })
+  }
+
+  :saved(shown(db, caller, db.rulebook(caller), id, db.case(caller, id)))
 }
 
 // This is apart from `one`, because a query that takes `db` can't read the accounts.
 export query may_take_over(user: User, id: Text) -> Bool {
-  caller = colleague(user)
-  caller.may_take_over(database.members(), database.state().case(caller, id))
+  (caller, db) = (colleague(user), database.state())
+  db.deleted_case(caller, id) is none
+    and caller.may_take_over(database.members(), db.case(caller, id))
 }
 
 export query to_edit(user: User, db: State, id: Text) -> Details {
@@ -136,8 +159,8 @@ export mutation take_over(user: User, edit db: State, edit tx: Tx, id: Text) {
   db.take_over_case(colleague(user), edit tx, id)
 }
 
-export mutation delete(user: User, edit db: State, id: Text, seen: Seen<Details>) {
+export mutation delete(user: User, edit db: State, edit tx: Tx, id: Text, seen: Seen<Details>) {
   caller = colleague(user)
   seen.check_unchanged(db.own_case(caller, id).details)
-  db.delete_case(caller, id)
+  db.delete_case(caller, id, tx.now)
 }

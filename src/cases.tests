@@ -17,9 +17,12 @@ pub fn case_of(title: Str, start: Str, events: List<Text>, expected: Str) -> Det
 
 fn converts() -> Details { case_of("Converts", "Trial", ["Pays"], "Active") }
 
-pub fn details_of(reader: TestClient, id: Str) -> Details {
-  reader.send(Server.cases.one(id)).details
+pub fn saved_case(reader: TestClient, id: Str) -> ShownCase {
+  :saved(case) = reader.send(Server.cases.one(id)) else panic("it has been deleted")
+  case
 }
+
+pub fn details_of(reader: TestClient, id: Str) -> Details { saved_case(reader, id).details }
 
 // An edit that changes only the expected ending.
 pub fn expecting(details: Details, expected: Str) -> Edit<Details> {
@@ -37,7 +40,8 @@ test "its author saves, edits and deletes a case, which colleagues can read" {
       == [("sam", false, "Canceled")]
 
     sam.send(Server.cases.delete(id, Seen.of(edited)))
-    expect eve.send(Server.cases.one(id)) fails e and e.message == "That case has been deleted."
+    expect eve.send(Server.cases.one(id)) is :deleted(record) and record.details == edited
+    expect eve.send(Server.cases.one("0")) fails e and e.message == "That case has been deleted."
   })
 }
 
@@ -129,8 +133,7 @@ test "of two people who take over a case at once, exactly one gets it" {
     simulate(only: [], () => {
       statuses = tasks.map_index(2, i => takers[i].post_call(Server.cases.take_over(id)).status())
       expect statuses.sorted() == [200, 403]
-      expect takers.map(it => it.send(Server.cases.one(id)).is_mine)
-        == statuses.map(it => it == 200)
+      expect takers.map(it => saved_case(it, id).is_mine) == statuses.map(it => it == 200)
       expect takers[0].send(Server.discussions.thread(id)).map(it => it.happening)
         == [:took_over("sam")]
     })

@@ -2,7 +2,7 @@ import calls { Edit, Seen }
 import test_tabs { css }
 import server/scenarios { becomes_true, wait }
 import ./account { joined }
-import ./cases { case_of, Details, details_of, Standing }
+import ./cases { case_of, Details, details_of, saved_case, Standing }
 import ./changes { one_rule_and_case, saving, set_rule }
 import ./main { play }
 import ./proposals { propose }
@@ -47,7 +47,7 @@ test "a case that stops has no ending to accept" {
   play(() => {
     (sam, _, _) = one_rule_and_case()
     id = sam.send(Server.cases.add(case_of("Converts", "Trial", ["Pays"], "Active")))
-    case = sam.send(Server.cases.one(id))
+    case = saved_case(sam, id)
     seen = Standing { script: case.details.script, ending: case.trail.ending }
     expect sam.send(Server.cases.accept_ending(id, Seen.of(seen))) fails e
       and e.message.contains("stops at a missing rule")
@@ -88,13 +88,13 @@ test "an objection stays with a proposal that's saved, and goes with one that's 
   })
 }
 
-test "a deleted case takes its discussion with it, and no other" {
+test "a deleted case keeps its discussion, and leaves others alone" {
   play(() => {
     (sam, eve, id) = one_rule_and_case()
     other = sam.send(Server.cases.add(case_of("Converts", "Trial", ["Pays"], "Active")))
     for subject in [copy id, copy other] { eve.send(Server.discussions.comment(subject, "Why?")) }
     sam.send(Server.cases.delete(id, Seen.of(details_of(sam, id))))
-    expect eve.send(Server.discussions.thread(id)).is_empty()
+    expect eve.send(Server.discussions.thread(id)).map(it => it.happening) == [:commented("Why?")]
     expect eve.send(Server.discussions.thread(other)).size == 1
   })
 }

@@ -61,7 +61,7 @@ fn make(call: Call, user: User, edit db: State, edit tx: Tx) {
     :update_case(id, change) => _ = cases.update(user, edit db, edit tx, id, change)
     :accept_ending(id, seen) => cases.accept_ending(user, edit db, edit tx, id, seen)
     :take_over(id) => cases.take_over(user, edit db, edit tx, id)
-    :delete_case(id, seen) => cases.delete(user, edit db, id, seen)
+    :delete_case(id, seen) => cases.delete(user, edit db, edit tx, id, seen)
     :history => _ = changes.history(user, db)
     :review(id) => _ = changes.review(user, db, id)
     :thread(id) => _ = discussions.thread(user, db, id)

@@ -1,10 +1,14 @@
 // What stays of a deleted case or a withdrawn proposal.
+import calls { Seen }
 import test_tabs { css }
 import server/scenarios { kill, start }
-import ./cases { case_of, Details }
+import ./cases { case_of, Details, expecting, Standing }
+import ./changes { saving }
+import ./discussions
 import ./example { with_example }
 import ./main { play }
-import ./people { invited, support }
+import ./people { engineer, invited, support }
+import ./proposals { effects, propose }
 
 with scenarios, test_tabs
 
@@ -32,5 +36,53 @@ test "someone whose case was taken over and deleted can see what happened" {
     expect tab.texts(css("#script dd")) == ["Past due", "Retries run out", "Paused"]
     expect tab.texts(css(".thread p")) == ["Took this case over from sam, who has left."]
     expect tab.count(css("main button, main form, .chart")) == 0
+  })
+}
+
+test "nobody edits, settles, takes over, comments on or deletes a deleted case" {
+  play(() => {
+    (admin, (sam, sam_id), sue) = (with_example(), invited("sam"), support("sue"))
+    owes = case_of("Owes and pauses", "Past due", ["Retries run out"], "Paused")
+    id = sam.send(Server.cases.add(owes))
+    sam.send(Server.cases.delete(id, Seen.of(owes)))
+    record = sue.send(Server.cases.one(id))
+
+    expect sam.send(Server.cases.update(id, expecting(owes, "Canceled"))) fails e
+      and e.kind is :not_found
+    standing = Standing { script: owes.script, ending: :reached("Canceled") }
+    for call in [
+      Server.cases.accept_ending(id, Seen.of(standing)),
+      Server.cases.delete(id, Seen.of(owes)),
+      Server.discussions.comment(id, "Why?"),
+    ] {
+      expect sam.send(call) fails e and e.kind is :not_found
+    }
+
+    admin.send(Server.people.set_disabled(sam_id, true))
+    expect not sue.send(Server.cases.may_take_over(id))
+    expect sue.send(Server.cases.take_over(id)) fails e and e.kind is :not_found
+    expect sue.send(Server.cases.one(id)) == record
+    expect sue.open_tab("/cases/{id}").is_visible("Nothing was said.")
+  })
+}
+
+test "a deleted case drops out of a replay, and its record doesn't mention the change" {
+  play(() => {
+    (_, sam, eve) = (with_example(), support("sam"), engineer("eve"))
+    gives_up = case_of("Gives up", "Past due", ["Retries run out"], "Canceled")
+    case_id = sam.send(Server.cases.add(gives_up))
+    id = propose(eve, "Past due", "Retries run out", "Paused")
+    expect effects(eve, id).filter(it => it.1 is :broken).map(it => it.0)
+      == ["Never updates their card", "Gives up"]
+
+    late = saving(eve, id)
+    sam.send(Server.cases.delete(case_id, Seen.of(gives_up)))
+    expect eve.send(late) fails e and e.code == "changed_elsewhere"
+
+    tab = eve.open_tab("/changes/{id}")
+    expect tab.is_visible("6 cases replayed, 4 unaffected.")
+    for button in ["Save this change", "Save anyway"] { tab.click(button) }
+    expect tab.is_visible("Change 2") and tab.texts(css(".difference .danger")) == ["Broken"]
+    expect sam.send(Server.discussions.thread(case_id)).is_empty()
   })
 }

@@ -183,6 +183,7 @@ fn State.use_of(self, name: Str) -> Text? {
 // These say what's stored, for claims to compare the code with. No code can call them.
 pub spec fn State.stored_cases(self) -> List<(Text, SavedCase)> { @cases.entries() }
 pub spec fn State.stored_case(self, id: Text) -> SavedCase? { @cases.row(id) }
+pub spec fn State.stored_deletion(self, id: Text) -> Record<SavedCase>? { @deleted_cases.row(id) }
 pub spec fn State.stored_rules(self) -> Rulebook { @book() }
 
 pub spec fn State.stores_no_terms_or_history(self) -> Bool {

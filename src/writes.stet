@@ -94,10 +94,11 @@ pub fn State.take_over_case(edit self, caller: Colleague, edit tx: saved_state.T
   @add_remark(caller, edit tx, id, :takeover(case.author_id))
 }
 
-pub fn State.delete_case(edit self, caller: Colleague, id: Str) {
-  _ = @own_case(caller, id)
+pub fn State.delete_case(edit self, caller: Colleague, id: Str, now: Moment) {
+  last = @own_case(caller, id)
+  position = @deleted_cases.size() + 1
   @cases.remove(id)
-  @remove_remarks(id)
+  @deleted_cases.insert(id, Record { last, removed_by_id: caller.id, removed_at: now, position })
 }
 
 // ## Proposals
@@ -293,5 +294,6 @@ fn State.add_remark(
 
 fn State.remove_remarks(edit self, subject_id: Str) {
   // No two subjects share an id, but a proof doesn't know that.
-  if not @has_subject(subject_id) { _ = @remarks.remove_range(:under(subject_id)) }
+  if @has_subject(subject_id) or @has_record(subject_id) { return }
+  _ = @remarks.remove_range(:under(subject_id))
 }

@@ -5,11 +5,12 @@ import router
 import widgets/dialog
 import ../../share/impact { Effect }
 import ../../share/replay { Path, Script }
-import ../../share/rulebook { Rule }
-import ../../src/cases { Details, Standing }
-import ../../src/discussions
+import ../../share/rulebook { Rule, Rulebook }
+import ../../src/cases { Details, ShownCase, Standing }
+import ../../src/discussions { Entry }
 import ../../src/proposals { ListedProposal }
 import ../../src/rules
+import ./deleted_cases { CaseRecord }
 import ./discussion { Discussion }
 import ./finding { Finding }
 import ./impact_view { effect_tone }
@@ -18,45 +19,67 @@ import ./marks { rule_address, StateChip }
 import ./path_chart { PathChart }
 
 view CaseScreen(id: Text) at "/cases/{id}" in Shell {
-  live case = await Server.cases.one(id)
+  live found = await Server.cases.one(id)
   live recorded = await Server.rules.list()
   live entries = await Server.discussions.thread(id)
   live open = await Server.proposals.list()
   live may_take_over = await Server.cases.may_take_over(id)
-  live details = @case.details
+
+  match @found {
+    :saved(case) => <SavedCase
+      id={id}
+      case={case}
+      book={rulebook.of(@recorded)}
+      entries={@entries}
+      open={@open}
+      may_take_over={@may_take_over}
+    />
+    :deleted(case) => <CaseRecord case={case} entries={@entries}/>
+  }
+}
+
+view SavedCase(
+  id: Text,
+  case: ShownCase,
+  book: Rulebook,
+  entries: [Entry],
+  open: [ListedProposal],
+  may_take_over: Bool,
+) {
+  live details = case.details
 
   <title>{@details.title}</title>
   <header>
-    <hgroup><h1>{@details.title}</h1><p>"A case by {@case.author}"</p></hgroup>
-    if @case.is_mine { <AuthorButtons id={id} details={@details}/> }
+    <hgroup><h1>{@details.title}</h1><p>"A case by {case.author}"</p></hgroup>
+    if case.is_mine { <AuthorButtons id={id} details={@details}/> }
   </header>
-  if @may_take_over {
+  if may_take_over {
     <div class="alert row">
-      "{@case.author} has left, so nobody is looking after this case."
+      "{case.author} has left, so nobody is looking after this case."
       <button on.click={await Server.cases.take_over(id)}>"Take it over"</button>
     </div>
   }
   if not @details.story.is_blank() { <p class="typed lead">{@details.story}</p> }
   <div class="card stack">
-    <Finding expected={@details.script.expected} ending={@case.trail.ending}>
-      if @case.is_mine {
+    <Finding expected={@details.script.expected} ending={case.trail.ending}>
+      if case.is_mine {
         <AcceptButton
           id={id}
-          standing={Standing { script: @details.script, ending: @case.trail.ending }}
+          standing={Standing { script: @details.script, ending: case.trail.ending }}
         />
       }
     </Finding>
-    <PathChart script={@details.script} trail={@case.trail}/>
+    <PathChart script={@details.script} trail={case.trail}/>
   </div>
-  for proposal in @open {
+  for proposal in open {
     if proposal.effects.get(id) is some(effect) { <Forecast proposal={proposal} effect={effect}/> }
   }
   <div class="columns">
     <section>
       <h2>"Step by step"</h2>
-      <Steps script={@details.script} path={@details.script.path(rulebook.of(@recorded))}/>
+      <Steps script={@details.script} path={@details.script.path(book)}/>
     </section>
-    <Discussion subject_id={id} entries={@entries}/>
+    <Discussion subject_id={id} entries={entries}/>
   </div>
 }
 
@@ -85,7 +108,7 @@ view AuthorButtons(id: Text, details: Details) {
     on.click={
       if await dialog.confirm(
         "Delete “{details.title}”?",
-        detail: "Changes to the rules will no longer be checked against it.",
+        detail: "Changes to the rules will no longer be checked against it. A record of it and its discussion stays, which every colleague can read.",
         accept: "Delete case",
         is_destructive: true,
       ) {

@@ -32,6 +32,17 @@ pub view Discussion(subject_id: Text, entries: [Entry]) {
   </section>
 }
 
+// The discussion of a deleted case or a withdrawn proposal, which nobody can add to.
+pub view ClosedDiscussion(entries: [Entry]) {
+  <section id="discussion">
+    <h2>"Discussion"</h2>
+    if entries.is_empty() { <p class="empty">"Nothing was said."</p> }
+    <ol class="list thread">
+      for entry in entries { <EntryRow entry={entry}/> }
+    </ol>
+  </section>
+}
+
 view EntryRow(entry: Entry) {
   <li>
     <Avatar name={entry.author}/>
