@@ -76,6 +76,11 @@ pub fn State.deleted_case(self, _: Colleague, id: Str) -> Record<SavedCase>? {
   if @cases.has(id) { none } else { @deleted_cases.get(id) }
 }
 
+// The latest deletion comes first.
+pub fn State.all_deleted_cases(self, _: Colleague) -> List<(Text, Record<SavedCase>)> {
+  @deleted_cases.all().to_list().sorted_by(((_, record)) => -record.position)
+}
+
 pub fn Colleague.may_edit(self, case: SavedCase) -> Bool { case.author_id == @id }
 
 pub fn State.own_case(self, caller: Colleague, id: Str) -> SavedCase {

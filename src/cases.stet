@@ -103,6 +103,18 @@ export query one(user: User, db: State, id: Text) -> FoundCase {
   :saved(shown(db, caller, db.rulebook(caller), id, db.case(caller, id)))
 }
 
+pub data ListedDeletion { key id: Text, title: Text, deleted_by: Text, deleted_at: Moment }
+
+// The latest deletion comes first.
+export query deleted(user: User, db: State) -> List<ListedDeletion> {
+  db.all_deleted_cases(colleague(user)).map(((id, record)) => ListedDeletion {
+    id,
+    title: record.last.details.title,
+    deleted_by: db.name_of(record.removed_by_id),
+    deleted_at: record.removed_at,
+  })
+}
+
 // This is apart from `one`, because a query that takes `db` can't read the accounts.
 export query may_take_over(user: User, id: Text) -> Bool {
   (caller, db) = (colleague(user), database.state())

@@ -23,6 +23,7 @@ pub type Call =
   | list_cases
   | count_unsettled
   | one_case(id: Text)
+  | list_deleted
   | case_to_edit(id: Text)
   | add_case(Details)
   | update_case(id: Text, change: Edit<Details>)
@@ -56,6 +57,7 @@ fn make(call: Call, user: User, edit db: State, edit tx: Tx) {
     :list_cases => _ = cases.list(user, db)
     :count_unsettled => _ = cases.count_unsettled(user, db)
     :one_case(id) => _ = cases.one(user, db, id)
+    :list_deleted => _ = cases.deleted(user, db)
     :case_to_edit(id) => _ = cases.to_edit(user, db, id)
     :add_case(details) => _ = cases.add(user, edit db, edit tx, details)
     :update_case(id, change) => _ = cases.update(user, edit db, edit tx, id, change)

@@ -86,3 +86,30 @@ test "a deleted case drops out of a replay, and its record doesn't mention the c
     expect sam.send(Server.discussions.thread(case_id)).is_empty()
   })
 }
+
+test "Cases leads to the deleted cases, with the latest deletion first" {
+  play(() => {
+    (admin, sam) = (with_example(), support("sam"))
+    tab = engineer("eve").open_tab("/cases")
+    tab.click("Deleted cases")
+    expect tab.is_visible("No deleted case is on record.")
+
+    // They're deleted in neither the order that they were written in, nor its reverse.
+    _ = sam.send(Server.cases.add(case_of("Lapses", "Trial", ["Period ends"], "Canceled")))
+    saved = sam.send(Server.cases.list())
+    for (author, case) in [(admin, saved[1]), (sam, saved[6]), (admin, saved[0])] {
+      author.send(Server.cases.delete(case.id, Seen.of(case.details)))
+    }
+
+    tab.reload()
+    expect tab.texts(css("tbody a"))
+      == ["Card expires, then is replaced", "Lapses", "Never updates their card"]
+    expect tab.texts(css("tbody td:nth-child(2)")) == ["Admin", "sam", "Admin"]
+
+    // A change that was saved before the deletion is still part of the discussion.
+    tab.click("Card expires, then is replaced")
+    expect tab.texts(css("#script li")) == ["Payment fails", "Payment fails", "Payment succeeds"]
+    expect tab.texts(css(".thread p"))
+      == ["Repaired this case, by saving Record the example's rules."]
+  })
+}

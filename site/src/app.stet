@@ -8,6 +8,7 @@ import ./case_screen
 import ./cases_screen
 import ./change_screen
 import ./changes_screen
+import ./deleted_cases
 import ./glossary_screen
 import ./overview_screen
 import ./people_screen

@@ -75,6 +75,7 @@ view CasesScreen(
       <h1>"Cases"</h1>
       <p>"Invented customers, and the endings that support tells people like them to expect."</p>
     </hgroup>
+    <a class="button ghost" href="/cases/deleted">"Deleted cases"</a>
     <a class="button primary" href="/cases/new"><Icon name={icons.plus}/>"New case"</a>
   </header>
   <DataTable table={@table} label="Cases" empty="Nobody has saved a case yet.">

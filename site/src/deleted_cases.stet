@@ -1,9 +1,53 @@
 // What stays of the cases that have been deleted.
+import fields
+import extra/data_table { DataTable }
 import widgets/relative_time { RelativeTime }
 import ../../src/cases { DeletedCase }
 import ../../src/discussions { Entry }
 import ./discussion { ClosedDiscussion }
+import ./layout { Shell }
 import ./marks { StateChip }
+
+data Row { id: Text, title: Text, deleted_by: Text, deleted_at: Moment }
+
+Row is fields.Fields
+
+fn columns() -> List<data_table.Column> {
+  [
+    data_table.column("title", "Case", cell_class: "wrap"),
+    data_table.column("deleted_by", "Deleted by", filter: true),
+    data_table.column("deleted_at", "When"),
+  ]
+}
+
+view DeletedCasesScreen() at "/cases/deleted" in Shell {
+  live listed = await Server.cases.deleted()
+  live rows = @listed.map(it => Row {
+    id: it.id,
+    title: it.title,
+    deleted_by: it.deleted_by,
+    deleted_at: it.deleted_at,
+  })
+
+  live table = data_table.table(@rows, row => row.id, columns())
+
+  <title>"Deleted cases"</title>
+  <header>
+    <hgroup>
+      <h1>"Deleted cases"</h1>
+      <p>"These stay on record, but are never replayed or counted."</p>
+    </hgroup>
+  </header>
+  <DataTable table={@table} label="Deleted cases" empty="No deleted case is on record.">
+    view cell(row, field) {
+      match field {
+        "title" => <a class="row-link" href="/cases/{row.id}">{row.title}</a>
+        "deleted_by" => "{row.deleted_by}"
+        else => <RelativeTime at={row.deleted_at} is_past={true}/>
+      }
+    }
+  </DataTable>
+}
 
 pub view CaseRecord(case: DeletedCase, entries: [Entry]) {
   live details = case.details
