@@ -113,3 +113,20 @@ test "Cases leads to the deleted cases, with the latest deletion first" {
       == ["Repaired this case, by saving Record the example's rules."]
   })
 }
+
+test "an objection can still be read once its proposal is withdrawn and made again" {
+  play(() => {
+    (_, sam, eve) = (with_example(), support("sam"), engineer("eve"))
+    first = propose(eve, "Past due", "Retries run out", "Paused")
+    sam.send(Server.discussions.comment(first, "We promise cancellation"))
+    eve.send(Server.proposals.withdraw(first))
+    second = propose(eve, "Past due", "Retries run out", "Paused")
+
+    tab = sam.open_tab("/changes/{first}")
+    expect tab.texts(css(".thread p")) == ["We promise cancellation"]
+    expect tab.texts(css("main .badge")) == ["Withdrawn"]
+    tab.visit("/changes/{second}")
+    expect tab.texts(css(".thread p")) == [] and tab.texts(css("hgroup .badge")) == ["Proposal"]
+    expect sam.send(Server.proposals.list()).map(it => it.id) == [second]
+  })
+}
