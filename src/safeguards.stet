@@ -19,6 +19,7 @@ pub State is saved_state.Stored {
       history: _,
       remarks: _,
       deleted_cases: _,
+      withdrawn_proposals: _,
     } = after
 
     kept_names =
@@ -52,6 +53,11 @@ pub State is saved_state.Stored {
     kept_deletions =
       tx.keeps_rule("a deleted case stays on record", deletions_are_recorded(before, after))
     proved require kept_deletions
+    kept_withdrawals = tx.keeps_rule(
+      "a proposal that isn't saved stays on record",
+      withdrawals_are_recorded(before, after),
+    )
+    proved require kept_withdrawals
     kept_records =
       tx.keeps_rule("a record is true, and never changes", records_are_true(before, after, tx))
     proved require kept_records
@@ -67,10 +73,8 @@ pub State is saved_state.Stored {
       new_remarks_are_true(before, after),
     )
     proved require kept_truth
-    kept_discussions = tx.keeps_rule(
-      "a remark stays as it is for as long as its subject does",
-      remarks_stay(before, after),
-    )
+    kept_discussions =
+      tx.keeps_rule("a remark is never edited or removed", remarks_stay(before, after))
     proved require kept_discussions
 
     kept_proposals = tx.keeps_rule(
@@ -222,18 +226,34 @@ inline fn deletions_are_recorded(before: State, after: State) -> Bool {
   })
 }
 
+inline fn withdrawals_are_recorded(before: State, after: State) -> Bool {
+  after.proposals.all_changes(before.proposals, (id, old_row, new_row) => {
+    is_saved = after.history.has(id) and not before.history.has(id)
+    new_row is not none or is_saved or after.withdrawn_proposals.get(id)?.last == old_row
+  })
+}
+
 // Whether this says just what the change removed, who made it, and when.
 fn Record.tells_of<T: Equal>(self, removed: T?, tx: saved_state.Tx) -> Bool {
   removed == @last and @removed_by_id == tx.user_id and @removed_at == tx.now
 }
 
 fn records_are_true(before: State, after: State, tx: saved_state.Tx) -> Bool {
-  after.deleted_cases.all_changes(before.deleted_cases, (id, old_row, new_row) => {
-    old_row is none
-      and new_row is some(record)
-      and record.tells_of(before.cases.get(id), tx)
-      and not after.cases.has(id)
+  of_cases = after.deleted_cases.all_changes(before.deleted_cases, (id, old_row, new_row) => {
+    record = new_row else return false
+    old_row is none and record.tells_of(before.cases.get(id), tx) and not after.cases.has(id)
   })
+
+  of_cases
+    and after.withdrawn_proposals.all_changes(
+      before.withdrawn_proposals,
+      (id, old_row, new_row) => {
+        record = new_row else return false
+        old_row is none
+          and record.tells_of(before.proposals.get(id), tx)
+          and not after.proposals.has(id)
+      },
+    )
 }
 
 fn records_are_closed(before: State, after: State) -> Bool {
@@ -244,10 +264,7 @@ fn records_are_closed(before: State, after: State) -> Bool {
 }
 
 fn remarks_stay(before: State, after: State) -> Bool {
-  after.remarks.all_changes(before.remarks, ((subject_id, _), old_remark, new_remark) => {
-    is_gone = not after.has_subject(subject_id) and not after.has_record(subject_id)
-    old_remark is none or (new_remark is none and is_gone)
-  })
+  after.remarks.all_old_rows(before.remarks, _ => false)
 }
 
 fn history_only_grows(before: State, after: State, tx: saved_state.Tx) -> Bool {

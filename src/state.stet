@@ -83,7 +83,8 @@ pub type State {
   remarks: store.Table<(Text, Text), Remark> = store.Table(),  // by subject and id
 
   // Records have tables of their own, so that nothing that replays, counts or edits can meet one.
-  deleted_cases: store.Table<Text, Record<SavedCase>> = store.Table(),  // by the case's id
+  deleted_cases: store.Table<Text, Record<SavedCase>> = store.Table(),       // by the case's id
+  withdrawn_proposals: store.Table<Text, Record<Proposal>> = store.Table(),  // by its id
 }
 
 pub State is store.Tables
@@ -226,7 +227,9 @@ fn State.cases_to_replay(self) -> List<Case> {
   })
 }
 
-fn State.has_record(self, id: Str) -> Bool { @deleted_cases.has(id) }
+fn State.has_record(self, id: Str) -> Bool {
+  @deleted_cases.has(id) or @withdrawn_proposals.has(id)
+}
 
 // Whether this is a case, a proposal or a saved change, which can still be discussed.
 fn State.has_subject(self, id: Str) -> Bool {

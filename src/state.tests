@@ -39,8 +39,13 @@ fn delete_sams_case(edit db: State, record: Record<SavedCase>) {
   db.deleted_cases.put("1", record)
 }
 
+fn withdraw_eves_proposal(edit db: State, record: Record<Proposal>) {
+  db.proposals.remove("1")
+  db.withdrawn_proposals.put("1", record)
+}
+
 // Sam has the only case and remark, and has deleted another case. Eve has the only proposal and the
-// only saved change.
+// only saved change, and has withdrawn another proposal.
 fn sample_state() -> State {
   var sample = State {}
   for name in ["Trial", "Active"] { sample.terms.insert(name, term(:state)) }
@@ -48,6 +53,7 @@ fn sample_state() -> State {
   sample.cases.insert("1", case_by("sam"))
   sample.deleted_cases.insert("deleted", record_of(case_by("sam"), "sam"))
   sample.proposals.insert("1", proposal_by("eve"))
+  sample.withdrawn_proposals.insert("withdrawn", record_of(proposal_by("eve"), "eve"))
   sample.history.insert("0", change_by("eve", impact.of(Map(), Map(), [])))
   sample.remarks.insert(("1", "a"), remark_by("sam"))
   sample
@@ -108,12 +114,14 @@ test "a case's states and events exist" {
 
 test "a proposal belongs to the engineer who made it" {
   rule = "a proposal belongs to the engineer who made it"
-  expect broken_rule("eve", :engineer, db => db.proposals.remove("1")) == ""
+  record = record_of(proposal_by("eve"), "eve")
+  expect broken_rule("eve", :engineer, db => withdraw_eves_proposal(edit db, record)) == ""
   expect broken_rule("sam", :support, db => db.proposals.put("2", proposal_by("sam"))) == rule
   expect broken_rule("ada", :admin, db => db.proposals.put("2", proposal_by("eve"))) == rule
   expect broken_rule("ada", :admin, db => db.proposals.put("1", proposal_by("ada"))) == rule
-  expect broken_rule("ian", :engineer, db => db.proposals.remove("1")) == rule
-  expect broken_rule("ada", :admin, db => db.proposals.remove("1")) == ""
+  (ians, adas) = (record_of(proposal_by("eve"), "ian"), record_of(proposal_by("eve"), "ada"))
+  expect broken_rule("ian", :engineer, db => withdraw_eves_proposal(edit db, ians)) == rule
+  expect broken_rule("ada", :admin, db => withdraw_eves_proposal(edit db, adas)) == ""
   expect broken_rule("ada", :admin, db => {
     db.proposals.remove("1")
     db.history.put("1", change_by("ada", impact.of(Map(), Map(), db.cases_to_replay())))
@@ -159,7 +167,7 @@ test "a discussion is a true record" {
   expect broken_rule("sam", :support, db => db.cases.put("1", case_by("sam", "Trial")))
     == "an edit to a case's script is noted in its discussion"
 
-  rule = "a remark stays as it is for as long as its subject does"
+  rule = "a remark is never edited or removed"
   expect broken_rule("eve", :engineer, db => db.remarks.remove(("1", "a"))) == rule
   expect broken_rule("sam", :support, db => db.remarks.put(("1", "a"), remark_by("sam", "Yes")))
     == rule
@@ -232,7 +240,7 @@ test "a deleted case stays on record as it was, with its discussion" {
   expect broken_rule("sam", :support, db => {
     delete_sams_case(edit db, record)
     db.remarks.remove(("1", "a"))
-  }) == "a remark stays as it is for as long as its subject does"
+  }) == "a remark is never edited or removed"
 }
 
 test "a case's record is true, and never changes" {
@@ -248,8 +256,35 @@ test "a case's record is true, and never changes" {
   expect broken_rule("sam", :admin, db => db.deleted_cases.remove("deleted")) == rule
 }
 
+test "a withdrawn proposal stays on record as it was, with its discussion" {
+  (rule, record) =
+    ("a proposal that isn't saved stays on record", record_of(proposal_by("eve"), "eve"))
+  expect broken_rule("eve", :engineer, db => db.proposals.remove("1")) == rule
+  altered = record_of(proposal_by("ian"), "eve")
+  expect broken_rule("eve", :engineer, db => withdraw_eves_proposal(edit db, altered)) == rule
+  expect broken_rule("eve", :engineer, db => {
+    withdraw_eves_proposal(edit db, record)
+    db.remarks.remove(("1", "a"))
+  }) == "a remark is never edited or removed"
+}
+
+test "a proposal's record is true, and never changes" {
+  (rule, record) = ("a record is true, and never changes", record_of(proposal_by("eve"), "eve"))
+  untrue = each(
+    Record { ..record, removed_by_id: "ada" },
+    Record { ..record, removed_at: Moment.epoch() + 1h },
+  )
+
+  expect broken_rule("eve", :engineer, db => withdraw_eves_proposal(edit db, untrue)) == rule
+  expect broken_rule("eve", :engineer, db => db.withdrawn_proposals.put(each("1", "9"), record))
+    == rule
+  expect broken_rule("eve", :engineer, db => db.withdrawn_proposals.put("withdrawn", untrue))
+    == rule
+  expect broken_rule("eve", :admin, db => db.withdrawn_proposals.remove("withdrawn")) == rule
+}
+
 test "a record isn't restored or discussed" {
-  (rule, id) = ("a record isn't restored or discussed", "deleted")
+  (rule, id) = ("a record isn't restored or discussed", each("deleted", "withdrawn"))
   expect broken_rule("sam", :support, db => db.cases.put(id, case_by("sam"))) == rule
   expect broken_rule("eve", :engineer, db => db.proposals.put(id, proposal_by("eve"))) == rule
   expect broken_rule("eve", :engineer, db => db.history.put(id, change_by("eve", db.replay(Map()))))
