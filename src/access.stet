@@ -151,6 +151,10 @@ fn State.find_proposal(self, id: Str) -> Proposal {
   @proposals.get(id) else fail calls.not_found("That proposal is no longer open.")
 }
 
+pub fn State.withdrawn_proposal(self, _: Colleague, id: Str) -> Record<Proposal>? {
+  @withdrawn_proposals.get(id)
+}
+
 pub fn Colleague.may_decide(self, proposal: Proposal) -> Bool {
   @is_engineer() and proposal.author_id == @id
 }

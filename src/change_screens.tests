@@ -108,6 +108,7 @@ test "an engineer takes back an edit, is told of one that's overtaken, and withd
     expect becomes_true(15s, () => tab.is_visible("Another change has already done this."))
     expect not tab.is_visible("Save this change")
     tab.click("Withdraw")
+    expect tab.has_text(css("dialog"), "A record of it and its discussion stays")
     tab.click("Withdraw it")
     expect tab.address() == "/changes" and tab.count(css("#proposals li")) == 0
   })

@@ -1,8 +1,8 @@
-// Reading changes to the rules. A change keeps its proposal's id when it's saved, so a link to one
-// goes on working.
+// Reading changes to the rules. A change keeps its proposal's id when it's saved or withdrawn, so a
+// link to one goes on working.
 import server/backend { User }
 import ../share/impact { Impact, Tally }
-import ../share/rulebook { Trigger }
+import ../share/rulebook { Edits, Trigger }
 import ./proposals { Summary }
 import ./state { colleague, Colleague, SavedChange, State }
 
@@ -45,8 +45,31 @@ pub data Review {
   may_withdraw: Bool = false,
 }
 
-export query review(user: User, db: State, id: Text) -> Review {
+// This has no replay, and nothing from today's rules, so it never changes.
+pub data WithdrawnProposal {
+  summary: Summary,
+  author: Text,
+  edits: Edits,
+  withdrawn_by: Text,
+  withdrawn_at: Moment,
+}
+
+// What a change's link leads to.
+pub type FoundChange = replayed(Review) | withdrawn(WithdrawnProposal)
+
+export query review(user: User, db: State, id: Text) -> FoundChange {
   caller = colleague(user)
+  record = db.withdrawn_proposal(caller, id) else return :replayed(review_change(db, caller, id))
+  :withdrawn(WithdrawnProposal {
+    summary: record.last.summary,
+    author: db.name_of(record.last.author_id),
+    edits: record.last.edits,
+    withdrawn_by: db.name_of(record.removed_by_id),
+    withdrawn_at: record.removed_at,
+  })
+}
+
+fn review_change(db: State, caller: Colleague, id: Str) -> Review {
   SavedChange { number, author_id, summary, saved_at, impact: found } =
     db.saved_change(caller, id) else return review_proposal(db, caller, id)
   Review { id, number, summary, author: db.name_of(author_id), at: saved_at, impact: found.value }

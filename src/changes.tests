@@ -11,9 +11,14 @@ import ./rules
 
 with scenarios
 
+pub fn review_of(reader: TestClient, id: Str) -> Review {
+  :replayed(found) = reader.send(Server.changes.review(id)) else panic("it has been withdrawn")
+  found
+}
+
 // The call that saves a proposal, from a screen that's drawn now.
 pub fn saving(reader: TestClient, id: Str) -> ExportCall<()> {
-  Server.proposals.save(id, Seen.of(reader.send(Server.changes.review(id)).impact.stakes()))
+  Server.proposals.save(id, Seen.of(review_of(reader, id).impact.stakes()))
 }
 
 pub fn set_rule(author: TestClient, state: Str, event: Str, next: Str) {
@@ -107,7 +112,7 @@ test "nobody saves someone else's proposal, or one that no longer changes anythi
     expect ian.send(saving(ian, id)) fails e and e.kind is :forbidden
 
     set_rule(ian, "Active", "Fails", "Canceled")
-    expect eve.send(Server.changes.review(id)).overtaken == [when("Active", "Fails")]
+    expect review_of(eve, id).overtaken == [when("Active", "Fails")]
     expect eve.send(saving(eve, id)) fails e and e.message.contains("doesn't change any rule")
   })
 }
@@ -140,7 +145,7 @@ test "a case that's saved at the same time as a change either stops it, or comes
       if replies[0].status() == 200 {
         expect effects(sam, id) == [("Lapses", :broken)]
           and verdicts(sam) == [:disagrees, :disagrees]
-        expect sam.send(Server.changes.review(id)).impact.replayed == 1
+        expect review_of(sam, id).impact.replayed == 1
       } else {
         expect replies[0].text_at("code") == "changed_elsewhere"
           and verdicts(sam) == [:agrees, :agrees]

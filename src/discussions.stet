@@ -14,7 +14,7 @@ pub type Happening =
 
 pub data Entry { key id: Text, author: Text, at: Moment, happening: Happening }
 
-// The oldest comes first. The subject is a case, a proposal or a saved change.
+// The oldest comes first. The subject is a case, a proposal, a saved change or a record.
 export query thread(user: User, db: State, subject_id: Text) -> List<Entry> {
   caller = colleague(user)
   remarks = db.remarks_on(caller, subject_id).map(((id, remark)) => Entry {

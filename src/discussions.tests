@@ -67,7 +67,7 @@ test "a new title isn't noted in the discussion, but new events are" with test_t
   })
 }
 
-test "an objection stays with a proposal that's saved, and goes with one that's withdrawn" {
+test "an objection stays with a proposal, whether it's saved or withdrawn" {
   play(() => {
     (sam, eve, _) = one_rule_and_case()
     (kept, dropped) =
@@ -83,7 +83,8 @@ test "an objection stays with a proposal that's saved, and goes with one that's 
     eve.send(Server.proposals.withdraw(dropped))
     expect sam.send(Server.discussions.thread(kept)).map(it => it.happening)
       == [:commented("Please don't.")]
-    expect sam.send(Server.discussions.thread(dropped)).is_empty()
+    expect sam.send(Server.discussions.thread(dropped)).map(it => it.happening)
+      == [:commented("Please don't.")]
     expect sam.send(Server.discussions.comment(dropped, "Thanks")) fails e and e.kind is :not_found
   })
 }

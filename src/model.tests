@@ -6,7 +6,7 @@ import ../share/impact { Effect }
 import ../share/replay { Verdict }
 import ../share/rulebook { Outcome }
 import ./cases { case_of, details_of, expecting }
-import ./changes { saving }
+import ./changes { review_of, saving }
 import ./glossary { add_terms }
 import ./main { play }
 import ./people { engineer, support }
@@ -203,7 +203,7 @@ fn Model.act(edit self, clients: [TestClient], action: Action) {
 // ## Comparing them
 
 fn expect_replay(reader: TestClient, id: Str, wanted: Replay) {
-  found = reader.send(Server.changes.review(id)).impact
+  found = review_of(reader, id).impact
   expect found.differences.map(it => (it.case.id, it.effect))
     == wanted.affected.map(it => (it.id, it.effect))
   expect Set.of(found.changes.map(it => (it.trigger, it.after?.next))) == Set.of(

@@ -81,7 +81,7 @@ fn make(call: Call, user: User, edit db: State, edit tx: Tx) {
     :extend(id, trigger, outcome) => proposals.extend(user, edit db, id, trigger, outcome)
     :take_back(id, trigger) => proposals.take_back(user, edit db, id, trigger)
     :reword(id, change) => _ = proposals.reword(user, edit db, id, change)
-    :withdraw(id) => proposals.withdraw(user, edit db, id)
+    :withdraw(id) => proposals.withdraw(user, edit db, edit tx, id)
     :save(id, seen) => proposals.save(user, edit db, edit tx, id, seen)
     :list_rules => _ = rules.list(user, db)
     :one_rule(trigger) => _ = rules.one(user, db, trigger)

@@ -83,8 +83,8 @@ export mutation reword(user: User, edit db: State, id: Text, change: Edit<Summar
   summary
 }
 
-export mutation withdraw(user: User, edit db: State, id: Text) {
-  db.withdraw_proposal(colleague(user), id)
+export mutation withdraw(user: User, edit db: State, edit tx: Tx, id: Text) {
+  db.withdraw_proposal(colleague(user), id, tx.now)
 }
 
 export mutation save(user: User, edit db: State, edit tx: Tx, id: Text, seen: Seen<Stakes>) {

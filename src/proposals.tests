@@ -5,7 +5,7 @@ import ./glossary { add_terms }
 import ./main { play }
 import ./people { engineer, invited, support }
 import ./roles { Role }
-import ./changes
+import ./changes { review_of }
 
 with scenarios
 
@@ -18,7 +18,7 @@ pub fn propose(author: TestClient, state: Str, event: Str, next: Str) -> Text {
 }
 
 pub fn effects(reader: TestClient, id: Str) -> List<(Text, Effect)> {
-  reader.send(Server.changes.review(id)).impact.differences.map(it => (it.case.title, it.effect))
+  review_of(reader, id).impact.differences.map(it => (it.case.title, it.effect))
 }
 
 test "a proposal's edits are replayed together, against the cases as they are now" {
@@ -49,7 +49,7 @@ test "a second outcome for the same state and event replaces the first" {
     add_terms(eve)
     id = propose(eve, "Active", "Fails", "Past due")
     eve.send(Server.proposals.extend(id, when("Active", "Fails"), Outcome { next: "Canceled" }))
-    changes = eve.send(Server.changes.review(id)).impact.changes
+    changes = review_of(eve, id).impact.changes
     expect changes.map(it => it.after?.next) == [some("Canceled")]
   })
 }
@@ -71,9 +71,9 @@ test "only its author changes a proposal, and support can't make one" {
     eve = engineer("eve")
     add_terms(eve)
     id = propose(eve, "Trial", "Pays", "Active")
-    summary = eve.send(Server.changes.review(id)).summary
+    summary = review_of(eve, id).summary
     (other, _) = invited("bo", each(Role.support, Role.engineer, Role.admin))
-    expect not other.send(Server.changes.review(id)).is_mine
+    expect not review_of(other, id).is_mine
     for call in [
       Server.proposals.extend(id, when("Active", "Pays"), Outcome { next: "Active" }),
       Server.proposals.take_back(id, when("Trial", "Pays")),

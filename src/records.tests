@@ -1,14 +1,17 @@
 // What stays of a deleted case or a withdrawn proposal.
-import calls { Seen }
+import calls { Edit, Seen }
 import test_tabs { css }
-import server/scenarios { kill, start }
+import server/scenarios { kill, start, wait }
+import ../share/rulebook { Outcome }
+import ../share/terms { Description }
 import ./cases { case_of, Details, expecting, Standing }
-import ./changes { saving }
+import ./changes { saving, set_rule }
 import ./discussions
 import ./example { with_example }
+import ./glossary
 import ./main { play }
 import ./people { engineer, invited, support }
-import ./proposals { effects, propose }
+import ./proposals { effects, propose, Summary, when }
 
 with scenarios, test_tabs
 
@@ -128,5 +131,103 @@ test "an objection can still be read once its proposal is withdrawn and made aga
     tab.visit("/changes/{second}")
     expect tab.texts(css(".thread p")) == [] and tab.texts(css("hgroup .badge")) == ["Proposal"]
     expect sam.send(Server.proposals.list()).map(it => it.id) == [second]
+  })
+}
+
+test "a proposal's record has all that it proposed, whatever happens to the rules" {
+  play(() => {
+    (_, eve) = (with_example(), engineer("eve"))
+    (lapse, pause) =
+      (when("Past due", "Retries run out"), Outcome { next: "Paused", note: "We wait." })
+    id = eve.send(Server.proposals.open(lapse, pause, Summary {
+      title: "Be kind",
+      reason: "Churn.",
+    }))
+
+    eve.send(Server.proposals.extend(id, when("Active", "Period ends"), none))
+    eve.send(Server.proposals.extend(id, when("Trial", "Period ends"), Outcome { next: "Paused" }))
+
+    // Another change overtakes one edit before it's withdrawn, and replaces a rule afterward.
+    set_rule(eve, "Trial", "Period ends", "Paused")
+    eve.send(Server.proposals.withdraw(id))
+    record = eve.send(Server.changes.review(id))
+    set_rule(eve, "Past due", "Retries run out", "Leaving")
+    kill()
+    start([])
+    expect eve.send(Server.changes.review(id)) == record
+    expect eve.send(Server.changes.history()).map(it => it.number) == [3, 2, 1]
+
+    tab = eve.open_tab("/changes/{id}")
+    expect tab.texts(css("h1")) == ["Be kind"] and tab.is_visible("Churn.")
+    expect tab.texts(css("#edited-rules a"))
+      == ["“Period ends” in Active", "“Retries run out” in Past due", "“Period ends” in Trial"]
+    expect tab.texts(css("#edited-rules .move"))
+      == ["would become No rule", "would become Paused", "would become Paused"]
+    expect tab.has_text(css("#edited-rules li:nth-child(2)"), "We wait.")
+    expect tab.count(css("main button, main form, .impact")) == 0
+  })
+}
+
+test "once an admin has withdrawn a proposal, an earlier tab can't save it or comment" {
+  play(() => {
+    (admin, sam, eve) = (with_example(), support("sam"), engineer("eve"))
+    id = propose(eve, "Past due", "Retries run out", "Paused")
+    (eves_tab, sams_tab) = (eve.open_tab("/changes/{id}"), sam.open_tab("/changes/{id}"))
+    eves_tab.click("Save this change")
+    sams_tab.type("Your comment", "We promise cancellation")
+
+    // The withdrawal overtakes both presses.
+    for (tab, button) in [(eves_tab, "Save anyway"), (sams_tab, "Comment")] {
+      tab.set_network(:late_request(3s))
+      tab.click(button)
+    }
+
+    admin.send(Server.proposals.withdraw(id))
+    wait(15s)
+    expect eves_tab.has_text(css("body"), "That proposal is no longer open.")
+    expect sams_tab.has_text(css("body"), "That has been deleted or withdrawn.")
+    expect sams_tab.has_text(css("hgroup"), "Withdrawn by Admin, ")
+      and sams_tab.has_text(css("hgroup"), "Proposed by eve.")
+    expect sam.send(Server.discussions.thread(id)).is_empty()
+    expect sam.send(Server.changes.history()).size == 1
+  })
+}
+
+test "nobody edits, replays or withdraws a withdrawn proposal" {
+  play(() => {
+    (_, eve, lapse) = (with_example(), engineer("eve"), when("Past due", "Retries run out"))
+    summary = Summary { title: "Undecided" }
+    id = eve.send(Server.proposals.open(lapse, none, summary))
+    eve.send(Server.proposals.withdraw(id))
+    for call in [
+      Server.proposals.extend(id, lapse, Outcome { next: "Paused" }),
+      Server.proposals.take_back(id, lapse),
+      Server.proposals.withdraw(id),
+    ] {
+      expect eve.send(call) fails e and e.kind is :not_found
+    }
+
+    expect eve.send(Server.proposals.reword(id, Edit.of(summary, Summary { title: "New" }))) fails e
+      and e.kind is :not_found
+    expect eve.send(Server.proposals.try_out(id, lapse, none)) fails e and e.kind is :not_found
+  })
+}
+
+test "records don't keep a state in the glossary, and go on showing its name" {
+  play(() => {
+    (_, sam, eve) = (with_example(), support("sam"), engineer("eve"))
+    eve.send(Server.glossary.add(:state, "Frozen", Description {}))
+    id = propose(eve, "Paused", "Payment fails", "Frozen")
+    freezes = case_of("Freezes", "Paused", ["Payment fails"], "Frozen")
+    case_id = sam.send(Server.cases.add(freezes))
+    removing = Server.glossary.remove("Frozen")
+    expect eve.send(removing) fails e and e.message.contains("the case “Freezes” needs it")
+    sam.send(Server.cases.delete(case_id, Seen.of(freezes)))
+    expect eve.send(removing) fails e and e.message.contains("the proposal")
+    eve.send(Server.proposals.withdraw(id))
+    eve.send(removing)
+
+    expect sam.open_tab("/cases/{case_id}").texts(css("#script .state")) == ["Paused", "Frozen"]
+    expect sam.open_tab("/changes/{id}").texts(css("#edited-rules .state")) == ["Frozen"]
   })
 }

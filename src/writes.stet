@@ -158,13 +158,15 @@ pub fn State.take_back(edit self, engineer: Engineer, id: Str, trigger: Trigger)
   @proposals.put(id, proposal)
 }
 
-pub fn State.withdraw_proposal(edit self, caller: Colleague, id: Str) {
-  if not caller.may_withdraw(@proposal(caller, id)) {
+pub fn State.withdraw_proposal(edit self, caller: Colleague, id: Str, now: Moment) {
+  last = @proposal(caller, id)
+  if not caller.may_withdraw(last) {
     fail calls.forbidden("Only its author or an admin can withdraw a proposal.")
   }
 
+  position = @withdrawn_proposals.size() + 1
   @proposals.remove(id)
-  @remove_remarks(id)
+  @withdrawn_proposals.insert(id, Record { last, removed_by_id: caller.id, removed_at: now, position })
 }
 
 // ## Saving a change
@@ -290,10 +292,4 @@ fn State.add_remark(
   content: RemarkContent,
 ) {
   @remarks.insert((subject_id, tx.new_id()), Remark { author_id: caller.id, at: tx.now, content })
-}
-
-fn State.remove_remarks(edit self, subject_id: Str) {
-  // No two subjects share an id, but a proof doesn't know that.
-  if @has_subject(subject_id) or @has_record(subject_id) { return }
-  _ = @remarks.remove_range(:under(subject_id))
 }

@@ -54,7 +54,7 @@ def change_renewals(next_state):
     outcome = {"next": next_state, "note": "n" * 1000}
     proposal = call("proposals/open", trigger=trigger, outcome=outcome, summary={"title": "Renewals"})
     call("proposals/list")
-    impact = call("changes/review", id=proposal)["impact"]
+    impact = call("changes/review", id=proposal)["replayed"]["impact"]
     call("proposals/save", id=proposal, seen=stakes(impact))
     return [it["effect"] for it in impact["differences"]]
 

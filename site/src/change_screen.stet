@@ -9,47 +9,55 @@ import widgets/relative_time { RelativeTime }
 import widgets/toasts
 import ../../share/rulebook { RuleChange, Trigger }
 import ../../src/changes { Review }
-import ../../src/discussions
+import ../../src/discussions { Entry }
 import ../../src/proposals
 import ./discussion { Discussion }
 import ./impact_view { ImpactView }
 import ./layout { Field, LongField, Shell }
 import ./marks { describe, OutcomeChip, rule_address }
+import ./withdrawn_proposals { ProposalRecord }
 
 view ChangeScreen(id: Text) at "/changes/{id}" in Shell {
-  live review = await Server.changes.review(id)
+  live found = await Server.changes.review(id)
   live entries = await Server.discussions.thread(id)
 
-  <title>{@review.summary.title}</title>
+  match @found {
+    :replayed(review) => <ReplayedChange review={review} entries={@entries}/>
+    :withdrawn(proposal) => <ProposalRecord proposal={proposal} entries={@entries}/>
+  }
+}
+
+view ReplayedChange(review: Review, entries: [Entry]) {
+  <title>{review.summary.title}</title>
   <header>
     <hgroup>
-      <h1>{@review.summary.title}</h1>
+      <h1>{review.summary.title}</h1>
       <p>
-        if @review.number is some(number) {
-          <span class="badge">"Change {number}"</span> " Saved by {@review.author}, "
+        if review.number is some(number) {
+          <span class="badge">"Change {number}"</span> " Saved by {review.author}, "
         } else {
-          <span class="badge primary">"Proposal"</span> " Not saved yet. By {@review.author}, "
+          <span class="badge primary">"Proposal"</span> " Not saved yet. By {review.author}, "
         }
-        <RelativeTime at={@review.at} is_past={true}/>
+        <RelativeTime at={review.at} is_past={true}/>
       </p>
     </hgroup>
-    if @review.is_mine { <RewordButton review={@review}/> }
-    if @review.may_withdraw { <WithdrawButton id={id}/> }
+    if review.is_mine { <RewordButton review={review}/> }
+    if review.may_withdraw { <WithdrawButton id={review.id}/> }
   </header>
-  if not @review.summary.reason.is_blank() { <p class="typed lead">{@review.summary.reason}</p> }
-  <EditedRules review={@review}/>
+  if not review.summary.reason.is_blank() { <p class="typed lead">{review.summary.reason}</p> }
+  <EditedRules review={review}/>
   <section>
     <h2>
-      if @review.number is none {
+      if review.number is none {
         "If it's saved now"
       } else {
         "What it did to the cases at the time"
       }
     </h2>
-    <ImpactView found={@review.impact}/>
-    if @review.is_mine and not @review.impact.changes.is_empty() { <SaveButton review={@review}/> }
+    <ImpactView found={review.impact}/>
+    if review.is_mine and not review.impact.changes.is_empty() { <SaveButton review={review}/> }
   </section>
-  <Discussion subject_id={id} entries={@entries}/>
+  <Discussion subject_id={review.id} entries={entries}/>
 }
 
 // This comes after the replay, so that nobody saves without passing it.
@@ -145,7 +153,7 @@ view WithdrawButton(id: Text) {
     on.click={
       if await dialog.confirm(
         "Withdraw this proposal?",
-        detail: "Its discussion goes too.",
+        detail: "A record of it and its discussion stays, which every colleague can read.",
         accept: "Withdraw it",
         is_destructive: true,
       ) {
