@@ -155,6 +155,11 @@ pub fn State.withdrawn_proposal(self, _: Colleague, id: Str) -> Record<Proposal>
   @withdrawn_proposals.get(id)
 }
 
+// The latest withdrawal comes first.
+pub fn State.all_withdrawn_proposals(self, _: Colleague) -> List<(Text, Record<Proposal>)> {
+  @withdrawn_proposals.all().to_list().sorted_by(((_, record)) => -record.position)
+}
+
 pub fn Colleague.may_decide(self, proposal: Proposal) -> Bool {
   @is_engineer() and proposal.author_id == @id
 }

@@ -31,6 +31,28 @@ export query history(user: User, db: State) -> List<ListedChange> {
   db.saved_changes(colleague(user)).map(((id, change)) => listed(db, id, change))
 }
 
+pub data ListedWithdrawal {
+  key id: Text,
+  title: Text,
+  author: Text,
+  withdrawn_by: Text,
+  withdrawn_at: Moment,
+}
+
+// The latest withdrawal comes first. With a trigger, it only lists the proposals for that rule.
+export query withdrawn(user: User, db: State, trigger: Trigger?) -> List<ListedWithdrawal> {
+  db.all_withdrawn_proposals(colleague(user)).filter_map(((id, record)) => {
+    if trigger is some(wanted) and not record.last.edits.has(wanted) { return none }
+    some(ListedWithdrawal {
+      id,
+      title: record.last.summary.title,
+      author: db.name_of(record.last.author_id),
+      withdrawn_by: db.name_of(record.removed_by_id),
+      withdrawn_at: record.removed_at,
+    })
+  })
+}
+
 // `number` is none until the change is saved, and `at` is when it was proposed or else saved.
 // `overtaken` has the edits that would do nothing, because another change has made them since.
 pub data Review {

@@ -31,6 +31,7 @@ pub type Call =
   | take_over(id: Text)
   | delete_case(id: Text, seen: Seen<Details>)
   | history
+  | list_withdrawn(trigger: Trigger?)
   | review(id: Text)
   | thread(id: Text)
   | comment(id: Text, text: Comment)
@@ -65,6 +66,7 @@ fn make(call: Call, user: User, edit db: State, edit tx: Tx) {
     :take_over(id) => cases.take_over(user, edit db, edit tx, id)
     :delete_case(id, seen) => cases.delete(user, edit db, edit tx, id, seen)
     :history => _ = changes.history(user, db)
+    :list_withdrawn(trigger) => _ = changes.withdrawn(user, db, trigger)
     :review(id) => _ = changes.review(user, db, id)
     :thread(id) => _ = discussions.thread(user, db, id)
     :comment(id, text) => discussions.comment(user, edit db, edit tx, id, text)

@@ -1,9 +1,10 @@
 // What stays of a deleted case or a withdrawn proposal.
 import calls { Edit, Seen }
 import test_tabs { css }
-import server/scenarios { kill, start, wait }
+import server/scenarios { Reply, kill, start, wait }
 import ../share/rulebook { Outcome }
 import ../share/terms { Description }
+import ./account { joined }
 import ./cases { case_of, Details, expecting, Standing }
 import ./changes { saving, set_rule }
 import ./discussions
@@ -131,6 +132,12 @@ test "an objection can still be read once its proposal is withdrawn and made aga
     tab.visit("/changes/{second}")
     expect tab.texts(css(".thread p")) == [] and tab.texts(css("hgroup .badge")) == ["Proposal"]
     expect sam.send(Server.proposals.list()).map(it => it.id) == [second]
+    expect sam.send(Server.changes.withdrawn(none)).map(it => it.id) == [first]
+
+    tab.visit("/rules/one?state=Past%20due&event=Retries%20run%20out")
+    expect tab.attribute(css(".alert a"), "href") == "/changes/{second}"
+    expect tab.attribute(css("#withdrawn a"), "href") == "/changes/{first}"
+    expect tab.texts(css("#today .state")) == ["Past due", "Canceled"]
   })
 }
 
@@ -229,5 +236,57 @@ test "records don't keep a state in the glossary, and go on showing its name" {
 
     expect sam.open_tab("/cases/{case_id}").texts(css("#script .state")) == ["Paused", "Frozen"]
     expect sam.open_tab("/changes/{id}").texts(css("#edited-rules .state")) == ["Frozen"]
+  })
+}
+
+test "Changes lists the withdrawn proposals, latest first, and a rule lists those for it" {
+  play(() => {
+    (admin, eve) = (with_example(), engineer("eve"))
+    tab = support("sam").open_tab("/changes")
+    expect tab.is_visible("No withdrawn proposal is on record.")
+
+    ids = ["Paused", "Active"].map(next => propose(eve, "Trial", "Period ends", next))
+    other = propose(eve, "Active", "Period ends", "Paused")
+    eve.send(Server.proposals.extend(ids[0], when("Paused", "Period ends"), none))
+    for (client, id) in [(eve, ids[1]), (admin, other), (eve, ids[0])] {
+      client.send(Server.proposals.withdraw(id))
+    }
+
+    (paused, active) = ("Trial, Period ends: Paused", "Trial, Period ends: Active")
+    tab.reload()
+    expect tab.texts(css("#withdrawn tbody a")) == [paused, "Active, Period ends: Paused", active]
+    expect tab.texts(css("#withdrawn td:nth-child(2)")) == ["eve", "eve", "eve"]
+    expect tab.texts(css("#withdrawn td:nth-child(3)")) == ["eve", "Admin", "eve"]
+
+    tab.visit("/rules/one?state=Trial&event=Period%20ends")
+    expect tab.texts(css("#withdrawn a")) == [paused, active]
+    tab.visit("/rules/one?state=Paused&event=Period%20ends")
+    expect tab.texts(css("#withdrawn a")) == [paused]
+    tab.visit("/rules/one?state=Leaving&event=Period%20ends")
+    expect not tab.is_visible("Withdrawn proposals")
+  })
+}
+
+test "someone who's waiting is refused a record just as if it had never existed" {
+  play(() => {
+    (admin, mal) = (with_example(), joined("mal"))
+    case = copy admin.send(Server.cases.list())[0]
+    admin.send(Server.cases.delete(case.id, Seen.of(case.details)))
+    proposal_id = propose(admin, "Past due", "Retries run out", "Paused")
+    admin.send(Server.proposals.withdraw(proposal_id))
+
+    var replies = List<Reply>()
+    replies.push(mal.post_call(Server.cases.deleted()))
+    replies.push(mal.post_call(Server.changes.withdrawn(none)))
+    for id in [case.id, proposal_id] {
+      replies.push(mal.post_call(Server.cases.one(id)))
+      replies.push(mal.post_call(Server.cases.may_take_over(id)))
+      replies.push(mal.post_call(Server.changes.review(id)))
+      replies.push(mal.post_call(Server.discussions.thread(id)))
+    }
+
+    unknown = mal.post_call(Server.cases.one("0"))
+    expect unknown.text_at("code") == "waiting"
+    for reply in replies { expect (reply.status(), reply.body) == (403, unknown.body) }
   })
 }

@@ -1,4 +1,4 @@
-// The open proposals, and the history of the rules.
+// The open proposals, the history of the rules, and the proposals that were withdrawn.
 import fields
 import extra/data_table { DataTable }
 import widgets/relative_time { RelativeTime }
@@ -6,6 +6,7 @@ import ../../src/changes { ListedChange }
 import ../../src/proposals { ListedProposal }
 import ./impact_view { TallyBadges }
 import ./layout { Shell }
+import ./withdrawn_proposals { WithdrawnProposals }
 
 data Row { id: Text, number: Int, title: Text, author: Text, saved_at: Moment }
 
@@ -23,6 +24,7 @@ fn columns() -> List<data_table.Column> {
 view ChangesScreen() at "/changes" in Shell {
   live open = await Server.proposals.list()
   live saved = await Server.changes.history()
+  live withdrawn = await Server.changes.withdrawn(none)
   live tallies = Map.of(@saved, change => (change.id, change.tally))
   live rows = @saved.map(it => Row {
     id: it.id,
@@ -55,6 +57,7 @@ view ChangesScreen() at "/changes" in Shell {
       }
     </DataTable>
   </section>
+  <WithdrawnProposals listed={@withdrawn}/>
 }
 
 pub view OpenProposals(listed: [ListedProposal]) {

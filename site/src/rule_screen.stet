@@ -4,6 +4,7 @@ import ../../share/impact
 import ../../share/rulebook { Outcome, Trigger }
 import ../../src/account
 import ../../src/cases
+import ../../src/changes { ListedWithdrawal }
 import ../../src/glossary
 import ../../src/proposals
 import ../../src/rules { PastOutcome }
@@ -18,6 +19,7 @@ view RuleScreen(state: Text = "", event: Text = "", proposal: Text = "") at "/ru
   live me = await Server.account.me()
   live words = await Server.glossary.list()
   live open = await Server.proposals.list()
+  live withdrawn = await Server.changes.withdrawn(Trigger { state, event })
   live trigger = Trigger { state, event }
   live visitors = @saved.filter(case => case.trail.triggers(case.details.script).has(@trigger))
 
@@ -73,6 +75,14 @@ view RuleScreen(state: Text = "", event: Text = "", proposal: Text = "") at "/ru
       </ul>
     </section>
   </div>
+  if not @withdrawn.is_empty() {
+    <section id="withdrawn">
+      <h2>"Withdrawn proposals"</h2>
+      <ul class="list">
+        for listed in @withdrawn { <WithdrawnRow proposal={listed}/> }
+      </ul>
+    </section>
+  }
 }
 
 view PastRow(past: PastOutcome) {
@@ -82,5 +92,17 @@ view PastRow(past: PastOutcome) {
       <small>"{past.author}, " <RelativeTime at={past.saved_at} is_past={true}/></small>
     </div>
     <OutcomeChip outcome={past.outcome}/>
+  </li>
+}
+
+view WithdrawnRow(proposal: ListedWithdrawal) {
+  <li>
+    <div>
+      <a href="/changes/{proposal.id}">{proposal.title}</a>
+      <small>
+        "Proposed by {proposal.author}. Withdrawn by {proposal.withdrawn_by}, "
+        <RelativeTime at={proposal.withdrawn_at} is_past={true}/>
+      </small>
+    </div>
   </li>
 }
