@@ -61,7 +61,10 @@ fn sample_state() -> State {
 
 // Returns the name of the rule that this edit breaks, or "" if it's allowed.
 fn broken_rule(user_id: Str, role: Role, make_edit: fn(edit State)) -> Text {
-  before = sample_state()
+  broken_rule_from(sample_state(), user_id, role, make_edit)
+}
+
+fn broken_rule_from(before: State, user_id: Str, role: Role, make_edit: fn(edit State)) -> Text {
   var after = copy before, tx = saved_state.fake_tx(user_id, Moment.epoch(), role.rank())
   make_edit(edit after)
   saved_state.run_rules(before, after, edit tx)
@@ -150,6 +153,20 @@ test "no rule changes without an engineer, and a true record of what it did" {
     start_charging(edit db, "eve")
     _ = db.history.update("2", change => change.impact.edit_value(it => it.differences.clear()))
   }) == "the history says just what a change did to the rules and the cases"
+}
+
+test "no rule changes unless its engineer was shown the replay, however true its record is" {
+  var charging = sample_state()
+  start_charging(edit charging, "eve")
+
+  // This breaks Sam's case, and uses none of the table operations that `save_proposal` does.
+  expect broken_rule_from(charging, "eve", :engineer, db => {
+    _ = db.outcomes.update(("Trial", "Pays"), rule => { rule.outcome.next = "Trial" })
+    db.history.put(
+      "3",
+      change_by("eve", impact.of(charging.book(), db.book(), db.cases_to_replay())),
+    )
+  }) == "a change is only saved with the replay that its engineer was shown"
 }
 
 test "the history is never rewritten or forged" {

@@ -166,7 +166,12 @@ pub fn State.withdraw_proposal(edit self, caller: Colleague, id: Str, now: Momen
 
   position = @withdrawn_proposals.size() + 1
   @proposals.remove(id)
-  @withdrawn_proposals.insert(id, Record { last, removed_by_id: caller.id, removed_at: now, position })
+  @withdrawn_proposals.insert(id, Record {
+    last,
+    removed_by_id: caller.id,
+    removed_at: now,
+    position,
+  })
 }
 
 // ## Saving a change
