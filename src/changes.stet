@@ -92,7 +92,7 @@ export query review(user: User, db: State, id: Text) -> FoundChange {
 }
 
 fn review_change(db: State, caller: Colleague, id: Str) -> Review {
-  SavedChange { number, author_id, summary, saved_at, impact: found } =
+  SavedChange { number, author_id, summary, saved_at, impact: found, approval: _ } =
     db.saved_change(caller, id) else return review_proposal(db, caller, id)
   Review { id, number, summary, author: db.name_of(author_id), at: saved_at, impact: found.value }
 }

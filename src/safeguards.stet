@@ -92,6 +92,11 @@ pub State is saved_state.Stored {
       changes_are_recorded(before, after),
     )
     proved require kept_record
+    kept_approvals = tx.keeps_rule(
+      "a change is only saved with the replay that its engineer was shown",
+      changes_were_shown(before, after),
+    )
+    proved require kept_approvals
     tx.guard_rule(
       "the history says just what a change did to the rules and the cases",
       history_is_true(before, after),
@@ -278,6 +283,16 @@ fn changes_are_recorded(before: State, after: State) -> Bool {
     before.outcomes,
     (_, _, _) => after.history.size() > before.history.size(),
   )
+}
+
+// With the rules on either side of it, this covers every way of writing to the rules' table.
+fn changes_were_shown(before: State, after: State) -> Bool {
+  after.history.all_changes(before.history, (id, _, new_row) => {
+    change = new_row else return true
+    change.approval is some(given)
+      and given.change_id == id
+      and given.shown.value == change.impact.stakes()
+  })
 }
 
 // This replays the cases once more, on the rules as they were really saved.

@@ -15,6 +15,7 @@ import ../share/impact { Case, Impact, Stakes }
 import ../share/replay { Script }
 import ../share/rulebook { Edits, Outcome, Rulebook, Trigger }
 import ../share/terms { Description, Glossary, Kind, Name, Note, Term }
+import ./approval { Approval }
 import ./roles { Role }
 
 pub type UserName = Text
@@ -53,7 +54,8 @@ pub data SavedChange {
   author_id: Text,
   summary: Summary,
   saved_at: Moment,
-  impact: Frozen<Impact>,  // so that listing the history doesn't copy every path
+  impact: Frozen<Impact>,      // so that listing the history doesn't copy every path
+  approval: Approval? = none,  // none in the entries that were saved before approvals were kept
 }
 
 // What stays of a deleted case or a withdrawn proposal. `position` orders the records of one kind,

@@ -131,11 +131,19 @@ test "a proposal belongs to the engineer who made it" {
   }) == rule
 }
 
-// Saves the rule that Sam's case needs, with a true record of that.
+fn approving(id: Str, found: Impact) -> Approval {
+  approval.of(id, Seen.of(found.stakes()), found.stakes()) catch _ { panic("it's up to date") }
+}
+
+// Saves the rule that Sam's case needs, with a true record of that, which its author was shown.
 fn start_charging(edit db: State, author_id: Str, next: Str = "Active") {
   before = db.book()
   db.outcomes.put(("Trial", "Pays"), SavedRule { outcome: Outcome { next } })
-  db.history.put("2", change_by(author_id, impact.of(before, db.book(), db.cases_to_replay())))
+  found = impact.of(before, db.book(), db.cases_to_replay())
+  db.history.put("2", SavedChange {
+    ..change_by(author_id, found),
+    approval: approving("2", found),
+  })
 }
 
 test "no rule changes without an engineer, and a true record of what it did" {
@@ -151,7 +159,10 @@ test "no rule changes without an engineer, and a true record of what it did" {
 
   expect broken_rule("eve", :engineer, db => {
     start_charging(edit db, "eve")
-    _ = db.history.update("2", change => change.impact.edit_value(it => it.differences.clear()))
+    _ = db.history.update("2", change => {
+      change.impact.edit_value(it => it.differences.clear())
+      change.approval = approving("2", change.impact.value)
+    })
   }) == "the history says just what a change did to the rules and the cases"
 }
 
@@ -166,6 +177,20 @@ test "no rule changes unless its engineer was shown the replay, however true its
       "3",
       change_by("eve", impact.of(charging.book(), db.book(), db.cases_to_replay())),
     )
+  }) == "a change is only saved with the replay that its engineer was shown"
+}
+
+test "an approval is only good for its own change, and for all that the change does" {
+  expect broken_rule("eve", :engineer, db => {
+    start_charging(edit db, "eve")
+    _ = db.history.update("2", change => {
+      found = copy change.impact.value
+      change.approval = each(
+        approving("0", found),
+        approving("2", Impact { ..found, differences: [] }),
+        approving("2", Impact { ..found, changes: [] }),
+      )
+    })
   }) == "a change is only saved with the replay that its engineer was shown"
 }
 
