@@ -19,8 +19,8 @@ import ./privacy
 import ./routes
 import ./state { database, SavedChange, SavedRule, State }
 
-// A safeguard can't see a request, so these keep a route from skipping the check for an out-of-date
-// replay. Only `save_proposal` writes a rule or adds to the history, once it has made that check.
+// Only `save_proposal` uses these operations, once it has checked that the replay is up to date. A
+// route that used others would still need an Approval to pass safeguards.stet.
 spec fn replay_was_checked() -> Bool { calls.Seen.check_unchanged returned _ }
 
 claim before store.Table<(Text, Text), SavedRule>.put inside State.save_proposal {
@@ -35,8 +35,8 @@ claim before store.Table<Text, SavedChange>.insert inside State.save_proposal {
   replay_was_checked()
 }
 
-// What someone was shown comes from their page. Only the example, which has nobody else's cases to
-// break, may make it up.
+// What someone was shown, and so every Approval, comes from their page. Only the example, which has
+// nobody else's cases to break, may make it up.
 claim never uses calls.Seen.of except [example.load]
 
 fn main() {

@@ -176,8 +176,7 @@ pub fn State.withdraw_proposal(edit self, caller: Colleague, id: Str, now: Momen
 
 // ## Saving a change
 
-// This is the only function that changes the rules, as main.stet claims. `seen` is what the
-// engineer was shown.
+// This is the only function that changes the rules. `seen` is what the engineer was shown.
 pub fn State.save_proposal(
   edit self,
   engineer: Engineer,
@@ -227,10 +226,7 @@ pub fn State.save_proposal(
   proposal = @own_proposal(engineer, id)
   found = @replay(proposal.edits)
   spec edits = proposal.edits
-  seen.check_unchanged(
-    found.stakes(),
-    message: "The rules or the cases have changed since you looked. Read the replay again before you save.",
-  )
+  approved = approval.of(id, seen, found.stakes())
   if found.changes.is_empty() { fail calls.invalid("This proposal doesn't change any rule.") }
 
   for done, change in found.changes {
@@ -253,6 +249,7 @@ pub fn State.save_proposal(
     summary: proposal.summary,
     saved_at: now,
     impact: Frozen.of(found),
+    approval: approved,
   })
 
   spec proposed = rulebook.edited(was.book(), edits)
