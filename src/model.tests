@@ -7,6 +7,7 @@ import ../share/replay { Verdict }
 import ../share/rulebook { Outcome }
 import ./cases { case_of, details_of, expecting }
 import ./changes { review_of, saving }
+import ./discussions { Happening }
 import ./glossary { add_terms }
 import ./main { play }
 import ./people { engineer, support }
@@ -32,6 +33,8 @@ type Action =
   | delete_case(Person)
   | propose(Engineer, Stage, Event, Stage?)
   | save(Engineer)
+  | withdraw(Engineer)
+  | comment(Person, position: u8)
   | crash
 
 type Actions = List<Action> where it.size <= 24
@@ -108,6 +111,9 @@ data Model {
   saved: List<PlainCase> = [],
   drafts: Map<Engineer, Draft> = Map(),
   history: List<(Text, Replay)> = [],
+  deleted: List<PlainCase> = [],
+  withdrawn: List<(Engineer, Draft)> = [],
+  comments: Map<Text, List<Text>> = Map(),  // for everything that has ever had a discussion
 }
 
 fn Model.with_edits(self, edits: Map<(Int, Int), Int?>) -> Rules {
@@ -150,6 +156,7 @@ fn Model.propose(edit self, who: Engineer, client: TestClient, state: Int, event
     client.send(Server.proposals.open(trigger, outcome, Summary { title: "A change" }))
   }
 
+  _ = @comments.get_or_insert(id, [])
   @read_replay(who, client, id, edits)
 }
 
@@ -169,12 +176,22 @@ fn Model.save(edit self, who: Engineer, client: TestClient) {
   }
 }
 
+fn Model.comment(edit self, client: TestClient, position: Int) {
+  id = copy @comments.keys()[position % @comments.size]
+  is_closed = @deleted.any(case => case.id == id) or @withdrawn.any(((_, draft)) => draft.id == id)
+  text = "Comment {@comments[id].size} on {id}"
+  expect client.post_call(Server.discussions.comment(id, text)).status()
+    == if is_closed { 404 } else { 200 }
+  if not is_closed { @comments[id].push(text) }
+}
+
 fn Model.act(edit self, clients: [TestClient], action: Action) {
   match action {
     :add_case(author, first, (one, two, three), expected) => {
       story = [some(one), two, three].filter_map(it => it.map(event => Int(event)))
       details = case_of("A case", states[first], story.map(it => copy events[it]), states[expected])
       id = clients[Int(author)].send(Server.cases.add(details))
+      @comments[id] = []
       @saved.push(PlainCase { id, author, start: first, story, expected })
     }
     :expect_instead(who, expected) => if @saved.size > 0 {
@@ -188,11 +205,18 @@ fn Model.act(edit self, clients: [TestClient], action: Action) {
       (client, is_author) = (clients[Int(who)], who == case.author)
       call = Server.cases.delete(case.id, Seen.of(details_of(client, case.id)))
       expect client.post_call(call).status() == if is_author { 200 } else { 403 }
-      if is_author { _ = @saved.remove(0) }
+      if is_author { @deleted.push(@saved.remove(0)) }
     }
     :propose(who, state, event, next) =>
       @propose(who, clients[1 + Int(who)], state, event, next.map(it => Int(it)))
     :save(who) => @save(who, clients[1 + Int(who)])
+    :withdraw(who) => if @drafts.swap_remove(who) is some(draft) {
+      client = clients[1 + Int(who)]
+      client.send(Server.proposals.withdraw(draft.id))
+      expect client.send(draft.call) fails e and e.kind is :not_found
+      @withdrawn.push((who, draft))
+    }
+    :comment(who, position) => @comment(clients[Int(who)], position)
     :crash => {
       kill()
       start([])
@@ -246,6 +270,33 @@ fn Model.expect_same(self, reader: TestClient) {
   for (id, wanted) in @history { expect_replay(reader, id, wanted) }
 }
 
+fn Model.expect_same_records(self, reader: TestClient) {
+  expect reader.send(Server.cases.deleted()).reversed().map(it => (it.id, it.deleted_by))
+    == @deleted.map(case => (case.id, Text(case.author.name)))
+  for case in @deleted {
+    story = case.story.map(it => copy events[it])
+    expect reader.send(Server.cases.one(case.id)) is :deleted(record)
+      and record.details == case_of("A case", states[case.start], story, states[case.expected])
+  }
+
+  expect reader.send(Server.changes.withdrawn(none)).reversed().map(it => (it.id, it.withdrawn_by))
+    == @withdrawn.map(((who, draft)) => (draft.id, Text(who.name)))
+  for (_, draft) in @withdrawn {
+    wanted = draft.edits.map(((state, event), next) => {
+      (when(states[state], events[event]), next.map(it => copy states[it]))
+    })
+
+    expect reader.send(Server.changes.review(draft.id)) is :withdrawn(record)
+      and Set.of(record.edits.map((trigger, outcome) => (trigger, outcome?.next))) == Set.of(wanted)
+  }
+
+  for id, wanted in @comments {
+    if wanted.is_empty() { continue }
+    said = reader.send(Server.discussions.thread(id)).map(it => it.happening)
+    expect said.filter(it => it is :commented(_)) == wanted.map(text => Happening.commented(text))
+  }
+}
+
 // This leaves two cases that agree, and an open proposal of each engineer's that affects both.
 const opening: List<Action> = [
   :propose(:eve, 0, 0, 1),
@@ -268,6 +319,7 @@ test "the server agrees with a plain model of the rules and cases" (actions: Act
     for action in actions + [Action.save(:eve), Action.save(:ian)] {
       model.act(clients, action)
       model.expect_same(clients[0])
+      model.expect_same_records(clients[0])
     }
   })
 }

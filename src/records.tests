@@ -1,5 +1,6 @@
 // What stays of a deleted case or a withdrawn proposal.
 import calls { Edit, Seen }
+import tasks
 import test_tabs { css }
 import server/scenarios { Reply, kill, start, wait }
 import ../share/rulebook { Outcome }
@@ -288,5 +289,41 @@ test "someone who's waiting is refused a record just as if it had never existed"
     unknown = mal.post_call(Server.cases.one("0"))
     expect unknown.text_at("code") == "waiting"
     for reply in replies { expect (reply.status(), reply.body) == (403, unknown.body) }
+  })
+}
+
+test "of a save, a withdrawal and a comment at once, nothing that's accepted is lost" {
+  play(() => {
+    simulate(only: [], () => {
+      clients = [engineer("eve"), with_example(), support("sam")]
+      id = propose(clients[0], "Past due", "Retries run out", "Paused")
+      presses = [
+        saving(clients[0], id),
+        Server.proposals.withdraw(id),
+        Server.discussions.comment(id, "No"),
+      ]
+
+      statuses = tasks.map_index(3, i => clients[i].post_call(presses[i]).status())
+      (reader, is_saved) = (clients[2], statuses[0] == 200)
+      expect statuses[..2].sorted() == [200, 404]
+      expect (reader.send(Server.changes.review(id)) is :withdrawn(_)) == not is_saved
+      expect reader.send(Server.changes.history()).size == if is_saved { 2 } else { 1 }
+      expect reader.send(Server.discussions.thread(id)).size
+        == if statuses[2] == 200 { 1 } else { 0 }
+      expect statuses[2] == 200 or (statuses[2] == 404 and not is_saved)
+    })
+  })
+}
+
+test "a case is recorded once, even if the server crashes or its disk fails as it's deleted" {
+  play(() => {
+    admin = with_example()
+    case = copy admin.send(Server.cases.list())[0]
+    same_call = admin.with_header("idempotency-key", "k1")
+    deleting = Server.cases.delete(case.id, Seen.of(case.details))
+    _ = simulate(() => same_call.post_call(deleting))
+    same_call.send(deleting)
+    expect admin.send(Server.cases.list()).size == 5
+    expect admin.send(Server.cases.deleted()).map(it => it.id) == [case.id]
   })
 }
