@@ -1,6 +1,7 @@
 #!/usr/bin/env python3
 """Runs the built server on a large reference: 1,000 cases of the greatest length, and ten changes
-that each affect all of them. It prints how long the slowest call of each kind took."""
+that each affect all of them. It then deletes those cases, and withdraws as many proposals. It prints
+how long the slowest call of each kind took."""
 import json
 import os
 import subprocess
@@ -75,6 +76,19 @@ def check():
     assert len(call("cases/list")) == CASES + 6
     assert len(call("changes/history")) == CHANGES + 1
     assert len(call("discussions/thread", subject_id=case)) == CHANGES
+
+    trigger = {"state": "Active", "event": "Period ends"}
+    outcome = {"next": "Paused", "note": "n" * 1000}
+    for it in call("cases/list")[6:]:
+        call("cases/delete", id=it["id"], seen=it["details"])
+        proposal = call("proposals/open", trigger=trigger, outcome=outcome, summary={"title": "Again"})
+        call("proposals/withdraw", id=proposal)
+
+    assert len(call("cases/deleted")) == CASES
+    assert len(call("changes/withdrawn", trigger=trigger)) == CASES
+    assert call("cases/one", id=case)["deleted"]["details"]["script"] == script
+    assert len(call("discussions/thread", subject_id=case)) == CHANGES
+    assert change_renewals("Paused") == ["broken"]
 
 
 settings = {"ADMIN_EMAIL": ADMIN["email"], "ADMIN_PASSWORD": ADMIN["password"]}
