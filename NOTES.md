@@ -1,7 +1,7 @@
 # Notes
 
 ## Open questions about the spec
-None.
+1. **Should an edit that's taken back stay on record?** A record has a proposal as it last was. So an engineer who takes an edit back and then withdraws leaves the objections readable from Changes, but the record doesn't show that edit, and that rule's screen doesn't link to it. The alternative is to note each edit to a proposal in its discussion.
 
 ## Rules that must always hold
 Who may do what:
