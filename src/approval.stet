@@ -12,7 +12,9 @@ pub Approval is store.Row
 // `seen` is what the engineer's page showed, and `current` is what a save would do now.
 pub fn of(change_id: Str, seen: Seen<Stakes>, current: Stakes) -> Approval {
   claim succeeds == (seen.value == current)
-  claim if succeeds { result.change_id == change_id and result.shown.value == seen.value }
+  claim if succeeds {
+    result.change_id == change_id and result.shown.value == seen.value
+  }
 
   seen.check_unchanged(
     current,

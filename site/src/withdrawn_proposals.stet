@@ -33,7 +33,11 @@ pub view WithdrawnProposals(listed: [ListedWithdrawal]) {
 
   <section id="withdrawn">
     <h2>"Withdrawn proposals"</h2>
-    <DataTable table={@table} label="Withdrawn proposals" empty="No withdrawn proposal is on record.">
+    <DataTable
+      table={@table}
+      label="Withdrawn proposals"
+      empty="No withdrawn proposal is on record."
+    >
       view cell(row, field) {
         match field {
           "title" => <a class="row-link" href="/changes/{row.id}">{row.title}</a>
