@@ -6,11 +6,12 @@ import ./account { joined, mailed_code, signed_in }
 import ./cases { case_of }
 import ./main { play }
 import ./people { engineer, invited, support }
-import ./proposals { propose }
+import ./proposals { propose, when }
 import ./changes { set_rule }
 import ./example
 import ./glossary
 import ./reset
+import ./rules
 
 // This fails if someone who has only joined can see or change what's another's, or if anyone can
 // use what isn't for their role. It finds each export by itself.
@@ -39,6 +40,7 @@ test "only an admin can tell what a member's email address is" with scenarios {
     // The test can't make up arguments for these two.
     _ = bo.send(Server.cases.add(case_of("ann@example.com", "Trial", ["Period ends"], "Active")))
     _ = propose(bo, "Trial", "Period ends", "Active")
+    for outsider in [bo, anonymous()] { ask_about_a_rule(outsider) }
   })
 }
 
@@ -59,6 +61,7 @@ test "someone who hasn't been let in can't tell what's in the reference" with sc
 
       // The test can't make up arguments for this.
       for (name, outsider) in [("cy", newcomer), ("di", anonymous())] {
+        ask_about_a_rule(outsider)
         _ = joined(name)
         since = checkpoint()
         outsider.send(Server.reset.send_link("{name}@example.com"))
@@ -67,6 +70,14 @@ test "someone who hasn't been let in can't tell what's in the reference" with sc
     },
     except: ["POST /_calls/account/sign_in"],
   )
+}
+
+// These take too many combinations of names for the test to try them all.
+fn ask_about_a_rule(outsider: TestClient) {
+  trigger = when("Past due", "Retries run out")
+  _ = outsider.post_call(Server.rules.one(trigger))
+  _ = outsider.post_call(Server.proposals.try_out(none, trigger, none))
+  _ = outsider.post_call(Server.changes.withdrawn(trigger))
 }
 
 // What a role may use is listed after `except`, so that a route that's added later is refused too.
