@@ -1,7 +1,7 @@
 # Notes
 
 ## Open questions about the spec
-1. **Should an edit that's taken back stay on record?** A record has a proposal as it last was. So an engineer who takes an edit back and then withdraws leaves the objections readable from Changes, but the record doesn't show that edit, and that rule's screen doesn't link to it. The alternative is to note each edit to a proposal in its discussion.
+None.
 
 ## Rules that must always hold
 Who may do what:
@@ -10,44 +10,53 @@ Who may do what:
 |-|-|-|-|-|
 | Read the rules, cases, changes, discussions and records | no | yes | yes | yes |
 | Save cases of their own, and comment | no | yes | yes | yes |
-| Add states and events, and propose and save changes to rules | no | no | yes | yes |
+| Add states, events and actions, and propose and save changes to rules | no | no | yes | yes |
 | Take over the case of someone who has left | no | yes | no | no |
 | Let people in, give roles, see email addresses, load the example | no | no | no | yes |
 
 - A state and an event have at most one outcome.
 - A case follows the rules exactly, and stops at the first one that's missing. Nothing is guessed.
-- A case that stops early never counts as agreeing, even if it stops in the state that it expects.
-- Nobody changes or deletes someone else's case, not even a colleague in support. So no engineer can change the ending that it expects.
+- A case agrees exactly when the rules take it through every event to its expected state, and keep all its promises. Only the steps that it really follows are counted.
+- A case that stops early never counts as agreeing, even if it stops in the state that it expects. Its promises are neither kept nor unkept.
+- Nobody changes or deletes someone else's case, not even a colleague in support. So no engineer can change the ending that it expects, or add, change or remove one of its promises.
 - Once its author has left, someone in support may take a case over, which changes only its author. An engineer or an admin may not.
 - A disagreement is listed until the rules or the case change. Nobody can dismiss it.
 - No rule changes unless every saved case has been replayed, and the engineer was shown the result. If that result is out of date, nothing is saved.
+- No save changes a case's totals or breaks its promise unless the engineer was shown that.
 - Only its author edits or saves a proposal. An admin can also withdraw it.
 - No case, proposal or discussion disappears without a record, and a record never changes. Nobody can edit, save, take over, comment on, restore or remove one.
 - A deleted case or a withdrawn proposal has no effect on any replay, count or rule.
 - Every change to the rules is in the history, with who saved it, why, and what it did to the cases. The history is never rewritten.
-- Every state and event that a rule, a saved case or an open proposal names exists.
-- A state or an event is never renamed, since that would change what cases expect. An engineer can edit the note on what it means.
+- Every state, event and action that a rule, a saved case or an open proposal names exists.
+- A state, an event or an action is never renamed, since that would change what cases expect. An engineer can edit the note on what it means.
 - Nobody writes in someone else's name.
 
 ## Other rules that a user would notice
 - Anyone can create an account, and then sees nothing until an admin gives them a role.
 - Admins are trusted with accounts. One can put an author back to waiting, and take over their case from a second account in support. The case's discussion shows that, even once it's deleted.
 - Two people may have the same name, and only an admin sees their addresses.
-- No two states or events share a name, whatever its capitals, spacing or invisible characters. Letters that only look alike, such as a Latin and a Cyrillic A, make different names. A state or an event can be removed while no rule, saved case or open proposal names it. The history and the records go on showing its name.
+- No two states, events or actions share a name, whatever its capitals, spacing or invisible characters. Letters that only look alike, such as a Latin and a Cyrillic A, make different names. Any of them can be removed while no rule, saved case or open proposal names it. The history and the records go on showing its name.
 - "Stays as it is" is an outcome that has to be recorded like any other.
+- An outcome has any number of different actions, in no order. Changing only those is a change to the rule. Nothing is inferred from a note.
+- Actions are shown in the glossary's order, wherever an outcome, a total or a promise is. Any that have left the glossary come last.
 - A case has from 1 to 40 events.
-- A case that's being written or edited is kept on the device, for that account, until it's saved or canceled.
-- In the form that changes a rule, whatever the engineer hasn't touched follows the rule as it stands, in the proposal that they've chosen or else today.
+- A case's total for an action is the number of its steps whose rule has that action. Its page and its editor show each total that's above 0 or promised, marked "so far" if the case stops early.
+- A case may make one promise for each action, in no order: "at least once", or "exactly N times" for N from 0 to 40. Exactly 0 reads "never". An action with no promise doesn't affect the verdict.
+- Wherever a disagreement is explained, each unkept promise is shown beside the real total.
+- Accepting the rules' ending also turns each unkept promise into exactly its real total, and leaves the others. The author sees that beforehand. It's offered even if only a promise is wrong, and refused if the case, its ending or any of its totals has changed since it was shown.
+- A case that's being written or edited is kept on the device with its promises, for that account, until it's saved or canceled.
+- In the form that changes a rule, whatever the engineer hasn't touched follows the rule as it stands, in the proposal that they've chosen or else today. That goes for each action by itself. When someone picks another next state, the form points out any note and actions that are carried over.
 - A proposal can change several rules, which are saved together. It's always compared with today's rules and cases, and can't be saved if it changes nothing.
 - Any colleague can try another outcome for a rule and see the replay, which saves nothing.
-- A save is stopped if the rules that it changes, or the endings of the cases that it affects, have changed since they were shown. Other changes don't stop it, so the history can have a path that the engineer never saw.
+- A save is stopped if the rules that it changes, or the endings, promises or totals of the cases that it affects, have changed since they were shown. Other changes don't stop it, so the history can have a path that the engineer never saw.
 - A change that breaks a case may be saved, once the engineer has been shown which cases it breaks.
-- A change *breaks* a case that agreed and no longer does, and *repairs* one that now agrees. It also lists those that still disagree but end differently, and those that reach the same ending by another path.
-- Each edit to a case's start, events or expected ending is noted in its discussion, and so is a takeover.
-- The history keeps a case's title and paths as they were, even once the case is edited or deleted.
+- A replay lists a case if its path, its ending or any of its totals would change, promised or not. It shows the totals that change, and the promises that would be unkept.
+- A listed case gets the first label that fits: *Broken* if it agreed and no longer does, *Repaired* if it now agrees, *Still unsettled* if it reaches another state or stops differently, *Different actions* if a total changes, and otherwise *New path*. Stopping at the same missing rule counts as the same ending.
+- Each edit to a case's start, events, expected ending or promises is noted in its discussion, and so is a takeover. The note has what the promises were and became.
+- The history keeps a rule's actions, and a case's title, paths, promises and totals, as they were, even once the case is edited or deleted.
 - Comments can't be edited or removed.
-- A deleted case's link opens its record: its title, story, start, events and expected ending as they last were, who deleted it and when, and its discussion. It has no path or verdict. Cases leads to a list of them, with the latest deletion first.
-- A withdrawn proposal's link opens its record: its title, reason, author, outcomes and notes as they last were, who withdrew it and when, and its discussion. It has no replay, and no number in the history. Changes lists them, with the latest withdrawal first, and a rule's screen links to those for that rule.
+- A deleted case's link opens its record: its title, story, start, events, expected ending and promises as they last were, who deleted it and when, and its discussion. It has no path, totals or verdict. Cases leads to a list of them, with the latest deletion first.
+- A withdrawn proposal's link opens its record: its title, reason, author, outcomes, notes and actions as they last were, without any edits that were taken back, who withdrew it and when, and its discussion. It has no replay, and no number in the history. Changes lists them, with the latest withdrawal first, and a rule's screen links to those for that rule.
 - The confirmation before deleting or withdrawing says that a record stays. What was deleted or withdrawn before records were kept stays gone.
 - Someone "has left" if their account is disabled, or they've been put back to waiting.
-- The example can only be loaded while there are no states, events or history. Its cases belong to the admin who loads it.
+- The example can only be loaded while there are no states, events, actions or history. Its cases belong to the admin who loads it.
