@@ -67,6 +67,13 @@ fieldset[name=code] { display: contents }
 }
 .move { color: var(--muted-foreground); font-size: .875rem; line-height: 1.8 }
 
+/* Actions are square, to tell them from states. */
+.action {
+  display: inline-block; padding: .05em .45em; border-radius: .25rem; overflow-wrap: anywhere;
+  box-shadow: inset 0 0 0 1px var(--border); background: var(--muted);
+  font-size: .8125rem; font-weight: 500; line-height: 1.5; color: var(--foreground);
+}
+
 /* The overview */
 .overview { display: grid; grid-template-columns: minmax(0, 1fr) }
 @media (width >= 60rem) {

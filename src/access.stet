@@ -42,12 +42,12 @@ pub fn Colleague.as_admin(self) -> Engineer {
   Engineer { id: @id }
 }
 
-// ## States and events
+// ## States, events and actions
 
 pub fn State.is_blank(self, _: Colleague) -> Bool { @terms.size() == 0 and @history.size() == 0 }
 
 pub fn State.glossary(self, _: Colleague) -> Glossary {
-  Glossary { states: @terms_of(:state), events: @terms_of(:event) }
+  Glossary { states: @terms_of(:state), events: @terms_of(:event), actions: @terms_of(:action) }
 }
 
 pub fn State.term(self, _: Engineer, name: Str) -> SavedTerm {

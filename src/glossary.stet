@@ -1,4 +1,4 @@
-// The states and events.
+// The states, events and actions.
 import calls { Edit }
 import unicode
 import server/backend { User }

@@ -46,7 +46,8 @@ test "no two terms share a name, whatever its capitals or spacing" {
   play(() => {
     eve = engineer("eve")
     eve.send(Server.glossary.add(:state, " Past  due", Description {}))
-    again = Server.glossary.add(each(Kind.state, Kind.event), "past due ", Description {})
+    again =
+      Server.glossary.add(each(Kind.state, Kind.event, Kind.action), "past due ", Description {})
     expect eve.send(again) fails e and e.message == "“Past due” is already in the glossary."
   })
 }
@@ -192,5 +193,31 @@ test "if a state is removed just as a case comes to expect it, only one of the t
 
       expect statuses.count(status => status == 200) == 1 and not statuses.has(500)
     })
+  })
+}
+
+test "an engineer adds, describes, moves and removes actions, and support can't" with test_tabs {
+  play(() => {
+    (sam, eve) = (support("sam"), engineer("eve"))
+    expect sam.send(Server.glossary.add(:action, "Refund", Description {})) fails e
+      and e.kind is :forbidden
+    tab = eve.open_tab("/glossary")
+    for name in ["Refund", "Late fee", "Send reminder"] {
+      tab.click("Add an action")
+      tab.type("Name", name)
+      tab.click("Add")
+    }
+
+    tab.click("Edit Refund")
+    tab.type("Meaning", "The money goes back.")
+    tab.click("Save")
+    tab.focus("Move Refund")
+    for key in ["space", "down", "down", "space"] { tab.press(key) }
+    tab.click("Edit Late fee")
+    tab.click("Remove")
+
+    reader = sam.open_tab("/glossary")
+    expect reader.texts(css("#all-actions .term-name")) == ["Send reminder", "Refund"]
+    expect reader.is_visible("The money goes back.") and not reader.is_visible("Add an action")
   })
 }

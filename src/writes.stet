@@ -1,7 +1,7 @@
 // Every write to the reference's tables. Each takes a caller whom access.stet has checked.
 part of state
 
-// ## States and events
+// ## States, events and actions
 
 // What a reader can tell a name by. Pasted text may have characters that can't be seen.
 fn appearance(name: Str) -> Text {

@@ -1,4 +1,4 @@
-// The states and events, and what each of them means.
+// The states, events and actions, and what each of them means.
 import icons { Icon }
 import extra/sortable { Sortable }
 import ../../share/terms { Kind, Term }
@@ -10,6 +10,7 @@ import ./term_dialogs { EditTermDialog, NewTermDialog }
 table with_article(kind: Kind) -> Str {
   :state => "a state"
   :event => "an event"
+  :action => "an action"
 }
 
 view GlossaryScreen() at "/glossary" in Shell {
@@ -23,6 +24,7 @@ view GlossaryScreen() at "/glossary" in Shell {
   <div class="columns">
     <TermList title="States" kind={:state} listed={@words.states} may_edit={@me.is_engineer}/>
     <TermList title="Events" kind={:event} listed={@words.events} may_edit={@me.is_engineer}/>
+    <TermList title="Actions" kind={:action} listed={@words.actions} may_edit={@me.is_engineer}/>
   </div>
 }
 
@@ -98,6 +100,7 @@ view TermText(kind: Kind, term: Term) {
     match kind {
       :state => <span class="term-name state color-{term.description.color.name}">{term.name}</span>
       :event => <strong class="term-name">{term.name}</strong>
+      :action => <span class="term-name action">{term.name}</span>
     }
     <small class="typed">{term.description.meaning}</small>
   </div>

@@ -34,7 +34,7 @@ view Overview() at "/" in Shell {
       <a class="button primary" href="/cases/new"><Icon name={icons.plus}/>"New case"</a>
     }
   </header>
-  if @words.states.is_empty() and @words.events.is_empty() {
+  if @words.states.is_empty() and @words.events.is_empty() and @words.actions.is_empty() {
     <GettingStarted me={@me}/>
     return
   }

@@ -1,4 +1,4 @@
-// The forms that add a state or an event, and edit one.
+// The forms that add a state, an event or an action, and edit one.
 import editing { Draft }
 import widgets/dialog
 import ../../share/terms { Color, Kind, Term }
