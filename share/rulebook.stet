@@ -6,8 +6,8 @@ pub data Trigger { state: Text, event: Text }
 
 pub Trigger is Ordered
 
-// `note` says what else happens, such as an email or a retry.
-pub data Outcome { next: Text, note: Note = "" }
+// `note` says in words what else happens. Only the `actions` are counted when a case is replayed.
+pub data Outcome { next: Text, note: Note = "", actions: Set<Text> = Set() }
 
 pub data Rule { trigger: Trigger, outcome: Outcome }
 

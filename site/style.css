@@ -111,6 +111,7 @@ fieldset[name=code] { display: contents }
 }
 .rule-cell:hover { background: var(--accent) }
 .rule-cell.edited { box-shadow: inset 0 0 0 1.5px var(--primary) }
+.rule-cell > .actions { display: flex; flex-wrap: wrap; gap: .2rem; white-space: normal }
 .rule-cell > .muted { font-size: .8125rem; font-style: italic }
 .rule-cell > small { color: var(--muted-foreground); font-size: .75rem }
 .rule-cell > .proposed { color: var(--primary-text); font-weight: 600 }

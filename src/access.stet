@@ -2,7 +2,7 @@
 // these functions, and don't test the caller themselves.
 part of state
 
-const unknown_term = "One of those states or events is no longer in the glossary."
+const unknown_term = "One of those states, events or actions is no longer in the glossary."
 
 // ## Callers
 

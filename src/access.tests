@@ -1,6 +1,7 @@
 import server/access_test { Customer }
 import server/scenarios { TestClient, anonymous, checkpoint }
 import server/two_worlds
+import ../share/rulebook { Outcome }
 import ../share/terms { Description }
 import ./account { joined, mailed_code, signed_in }
 import ./cases { case_of }
@@ -113,11 +114,14 @@ fn set_up_users(name: Str) -> Customer {
 
 // Gives the routes rows to work on, and makes the calls that the test couldn't make up by itself.
 fn use_the_reference(admin: TestClient, sam: TestClient, name: Str) {
-  (state, event) = ("State of {name}", "Event of {name}")
+  (state, event, action) = ("State of {name}", "Event of {name}", "Action of {name}")
   admin.send(Server.glossary.add(:state, state, Description {}))
   admin.send(Server.glossary.add(:event, event, Description {}))
   _ = propose(admin, state, event, state)
   set_rule(admin, state, event, state)
+  admin.send(Server.glossary.add(:action, action, Description {}))
+  outcome = Outcome { next: state, actions: Set.of([action]) }
+  _ = sam.send(Server.proposals.try_out(none, when(state, event), outcome))
 
   (gone, gone_id) = invited("gone-{name}")
   orphan = gone.send(Server.cases.add(case_of(name, state, [event], state)))

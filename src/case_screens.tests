@@ -41,8 +41,11 @@ test "a case that disagrees is drawn ending in another lane than the one that it
     tab.click("Pays after being canceled")
     expect tab.texts(css(".finding p"))
       == ["Customers are told Active, but the rules end in Canceled."]
-    expect tab.texts(css(".steps .move"))
-      == ["Active → Past due", "Past due → Canceled", "stays Canceled"]
+    expect tab.texts(css(".steps .move")) == [
+      "Active → Past due Send reminder",
+      "Past due → Canceled",
+      "stays Canceled Take payment Refund",
+    ]
 
     expect tab.texts(css(".steps small")) == [
       "We retry after 1, 3, 7 and 14 days.",

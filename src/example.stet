@@ -24,13 +24,14 @@ export mutation load(user: User, edit db: State, edit tx: Tx) {
   }
 
   for (name, meaning) in events { db.add_term(admin, :event, name, Description { meaning }) }
+  for (name, meaning) in actions { db.add_term(admin, :action, name, Description { meaning }) }
   for details in cases { db.add_case(caller, tx.new_id(), details) }
 
   // The rules go through a proposal, as any others do.
   id = tx.new_id()
   db.open_proposal(admin, id, Summary { title: "Record the example's rules" }, tx.now)
-  for (state, event, next, note) in rules {
-    db.propose(admin, id, Trigger { state, event }, Outcome { next, note })
+  for (state, event, next, note, taken) in rules {
+    db.propose(admin, id, Trigger { state, event }, Outcome { next, note, actions: Set.of(taken) })
   }
 
   replayed = db.impact_of(caller, db.own_proposal(admin, id).edits)
@@ -56,27 +57,39 @@ const events: List<(Text, Text)> = [
   ("Period ends", "The trial, or the month that was paid for, is over."),
 ]
 
-// Each is a state, an event, the next state and a note.
-const rules: List<(Text, Text, Text, Text)> = [
-  ("Trial", "Payment succeeds", "Active", "The first month starts that day."),
-  ("Trial", "Payment fails", "Trial", "We ask for another card."),
-  ("Trial", "Customer cancels", "Canceled", "Nothing is charged."),
-  ("Trial", "Period ends", "Canceled", "We send one email with an offer to come back."),
-  ("Active", "Payment succeeds", "Active", "We send a receipt."),
-  ("Active", "Payment fails", "Past due", "We retry after 1, 3, 7 and 14 days."),
-  ("Active", "Customer pauses", "Paused", "Unused days are kept as credit."),
-  ("Active", "Customer cancels", "Leaving", "Access lasts until the period ends."),
-  ("Active", "Period ends", "Active", "We charge for the next month."),
-  ("Past due", "Payment succeeds", "Active", "The billing date doesn't move."),
-  ("Past due", "Payment fails", "Past due", "We email the customer each time."),
-  ("Past due", "Retries run out", "Canceled", "The open invoice is written off."),
-  ("Past due", "Customer cancels", "Canceled", "Access ends at once."),
-  ("Paused", "Customer resumes", "Active", "Their credit is used first."),
-  ("Paused", "Customer cancels", "Canceled", ""),
-  ("Paused", "Period ends", "Paused", "Nothing is charged."),
-  ("Leaving", "Customer resumes", "Active", "It renews on its usual date."),
-  ("Leaving", "Period ends", "Canceled", ""),
-  ("Canceled", "Payment succeeds", "Canceled", "The payment is refunded."),
+const actions: List<(Text, Text)> = [
+  ("Take payment", "The customer's money comes to us."),
+  ("Refund", "We give a payment back."),
+  ("Send reminder", "We email the customer about a payment that has failed."),
+]
+
+// Each is a state, an event, the next state, a note and the actions.
+const rules: List<(Text, Text, Text, Text, List<Text>)> = [
+  ("Trial", "Payment succeeds", "Active", "The first month starts that day.", ["Take payment"]),
+  ("Trial", "Payment fails", "Trial", "We ask for another card.", ["Send reminder"]),
+  ("Trial", "Customer cancels", "Canceled", "Nothing is charged.", []),
+  ("Trial", "Period ends", "Canceled", "We send one email with an offer to come back.", []),
+  ("Active", "Payment succeeds", "Active", "We send a receipt.", ["Take payment"]),
+  ("Active", "Payment fails", "Past due", "We retry after 1, 3, 7 and 14 days.", ["Send reminder"]),
+  ("Active", "Customer pauses", "Paused", "Unused days are kept as credit.", []),
+  ("Active", "Customer cancels", "Leaving", "Access lasts until the period ends.", []),
+  ("Active", "Period ends", "Active", "We charge for the next month.", []),
+  ("Past due", "Payment succeeds", "Active", "The billing date doesn't move.", ["Take payment"]),
+  ("Past due", "Payment fails", "Past due", "We email the customer each time.", ["Send reminder"]),
+  ("Past due", "Retries run out", "Canceled", "The open invoice is written off.", []),
+  ("Past due", "Customer cancels", "Canceled", "Access ends at once.", []),
+  ("Paused", "Customer resumes", "Active", "Their credit is used first.", []),
+  ("Paused", "Customer cancels", "Canceled", "", []),
+  ("Paused", "Period ends", "Paused", "Nothing is charged.", []),
+  ("Leaving", "Customer resumes", "Active", "It renews on its usual date.", []),
+  ("Leaving", "Period ends", "Canceled", "", []),
+  (
+    "Canceled",
+    "Payment succeeds",
+    "Canceled",
+    "The payment is refunded.",
+    ["Take payment", "Refund"],
+  ),
 ]
 
 fn case(title: Str, story: Str, start: Str, happenings: List<Text>, expected: Str) -> CaseDetails {

@@ -26,7 +26,7 @@ pub State is saved_state.Stored {
       tx.keeps_rule("only an admin sets someone else's name", only_own_name(before, after, tx))
     proved require kept_names
     kept_engineers = tx.keeps_rule(
-      "only engineers change the states, events and rules",
+      "only engineers change the glossary and the rules",
       only_engineers(before, after, tx),
     )
     proved require kept_engineers
@@ -109,13 +109,15 @@ pub State is saved_state.Stored {
       checks.keeps_rule("a case's states and events exist", cases_have_terms(before, after))
     proved require kept_case_terms
     kept_rule_terms =
-      checks.keeps_rule("a rule's states and event exist", rules_have_terms(before, after))
+      checks.keeps_rule("a rule's states, event and actions exist", rules_have_terms(before, after))
     proved require kept_rule_terms
-    kept_proposal_terms =
-      checks.keeps_rule("a proposal's states and events exist", proposals_have_terms(before, after))
+    kept_proposal_terms = checks.keeps_rule(
+      "a proposal's states, events and actions exist",
+      proposals_have_terms(before, after),
+    )
     proved require kept_proposal_terms
     kept_used_terms = checks.keeps_rule(
-      "a state or event that's in use stays in the glossary",
+      "a name that's in use stays in the glossary",
       used_terms_stay(before, after),
     )
     proved require kept_used_terms

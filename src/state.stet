@@ -122,14 +122,24 @@ fn State.has_terms_of_rule(self, trigger: Trigger, outcome: Outcome?) -> Bool {
   claim result
     == (@terms.row(trigger.state)?.kind == :state
       and @terms.row(trigger.event)?.kind == :event
-      and (if outcome is some(wanted) { @terms.row(wanted.next)?.kind == :state }))
+      and (if outcome is some(wanted) {
+        @terms.row(wanted.next)?.kind == :state
+          and every action in wanted.actions { @terms.row(action)?.kind == :action }
+      }))
 
-  has_next = if outcome is some(known) { @has_term(:state, known.next) } else { true }
-  @has_term(:state, trigger.state) and @has_term(:event, trigger.event) and has_next
+  has_outcome = if outcome is some(known) {
+    @has_term(:state, known.next) and known.actions.all(action => @has_term(:action, action))
+  } else {
+    true
+  }
+
+  @has_term(:state, trigger.state) and @has_term(:event, trigger.event) and has_outcome
 }
 
 fn mentions(trigger: Trigger, outcome: Outcome?, name: Str) -> Bool {
-  trigger.state == name or trigger.event == name or outcome?.next == name
+  trigger.state == name
+    or trigger.event == name
+    or (outcome is some(known) and (known.next == name or known.actions.has(name)))
 }
 
 spec fn State.is_named_by_case(self, name: Str) -> Bool {
@@ -143,14 +153,20 @@ spec fn State.is_named_by_case(self, name: Str) -> Bool {
 
 spec fn is_named_in(edits: Edits, name: Str) -> Bool {
   any trigger, outcome in edits {
-    trigger.state == name or trigger.event == name or outcome?.next == name
+    trigger.state == name
+      or trigger.event == name
+      or outcome?.next == name
+      or (outcome is some(wanted) and wanted.actions.has(name))
   }
 }
 
 spec fn State.is_named_by_rule(self, name: Str) -> Bool {
   any trigger: Trigger {
     @stored_outcome(trigger) is some(outcome)
-      and (trigger.state == name or trigger.event == name or outcome.next == name)
+      and (trigger.state == name
+        or trigger.event == name
+        or outcome.next == name
+        or outcome.actions.has(name))
   }
 }
 
@@ -160,8 +176,8 @@ spec fn State.is_named_by_proposal(self, name: Str) -> Bool {
   }
 }
 
-// Says what still needs this state or event, if anything does. A removal and its safeguard both
-// call this, so only the claim would notice a use that it missed.
+// Says what still needs this state, event or action, if anything does. A removal and its safeguard
+// both call this, so only the claim would notice a use that it missed.
 fn State.use_of(self, name: Str) -> Text? {
   claim (result is not none)
     == (@is_named_by_case(name) or @is_named_by_rule(name) or @is_named_by_proposal(name))

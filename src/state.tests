@@ -50,6 +50,7 @@ fn sample_state() -> State {
   var sample = State {}
   for name in ["Trial", "Active"] { sample.terms.insert(name, term(:state)) }
   sample.terms.insert("Pays", term(:event))
+  sample.terms.insert("Refund", term(:action))
   sample.cases.insert("1", case_by("sam"))
   sample.deleted_cases.insert("deleted", record_of(case_by("sam"), "sam"))
   sample.proposals.insert("1", proposal_by("eve"))
@@ -78,10 +79,10 @@ test "only an admin sets someone else's name" {
     == "only an admin sets someone else's name"
 }
 
-test "only engineers change the states, events and rules" {
+test "only engineers change the glossary and the rules" {
   expect broken_rule("eve", :engineer, db => db.terms.put("Paused", term(:state))) == ""
   expect broken_rule("sam", :support, db => db.terms.put("Paused", term(:state)))
-    == "only engineers change the states, events and rules"
+    == "only engineers change the glossary and the rules"
 }
 
 test "only its author writes or deletes a case" {
@@ -149,9 +150,9 @@ fn start_charging(edit db: State, author_id: Str, next: Str = "Active") {
 test "no rule changes without an engineer, and a true record of what it did" {
   expect broken_rule("eve", :engineer, db => start_charging(edit db, "eve")) == ""
   expect broken_rule("sam", :support, db => start_charging(edit db, "sam"))
-    == "only engineers change the states, events and rules"
+    == "only engineers change the glossary and the rules"
   expect broken_rule("eve", :engineer, db => start_charging(edit db, "eve", "Paused"))
-    == "a rule's states and event exist"
+    == "a rule's states, event and actions exist"
   expect broken_rule("eve", :engineer, db => {
     start_charging(edit db, "eve")
     db.history.remove("2")
@@ -260,18 +261,39 @@ test "only support takes over a case, and that changes nothing else about it" {
   expect broken_rule("bo", role, db => db.cases.put("1", case_by("bo"))) == rule
 }
 
-test "a state or event that's in use stays in the glossary" {
-  rule = "a state or event that's in use stays in the glossary"
+test "a name that's in use stays in the glossary" {
+  rule = "a name that's in use stays in the glossary"
   expect broken_rule("eve", :engineer, db => db.terms.remove(each("Trial", "Active", "Pays")))
     == rule
   expect broken_rule("eve", :engineer, db => db.terms.put("Active", term(:event))) == rule
 }
 
-test "a proposal's states and events exist" {
+test "a proposal's states, events and actions exist" {
   var proposal = proposal_by("eve")
-  proposal.edits[Trigger { state: "Trial", event: "Pays" }] = Outcome { next: "Paused" }
+  proposal.edits[Trigger { state: "Trial", event: "Pays" }] = each(
+    Outcome { next: "Paused" },
+    Outcome { next: "Active", actions: Set.of(["Refund", "Late fee"]) },
+    Outcome { next: "Active", actions: Set.of(["Trial"]) },
+  )
   expect broken_rule("eve", :engineer, db => db.proposals.put("1", proposal))
-    == "a proposal's states and events exist"
+    == "a proposal's states, events and actions exist"
+}
+
+test "an action that a rule or a proposal has stays in the glossary" {
+  (outcome, trigger) = (
+    Outcome { next: "Active", actions: Set.of(["Refund"]) },
+    Trigger { state: "Trial", event: "Pays" },
+  )
+  var using = sample_state()
+  expect broken_rule_from(using, "eve", :engineer, db => db.terms.remove("Refund")) == ""
+  if each(true, false) {
+    using.outcomes.put(("Trial", "Pays"), SavedRule { outcome })
+  } else {
+    _ = using.proposals.update("1", proposal => { proposal.edits[trigger] = outcome })
+  }
+
+  expect broken_rule_from(using, "eve", :engineer, db => db.terms.remove("Refund"))
+    == "a name that's in use stays in the glossary"
 }
 
 test "a deleted case stays on record as it was, with its discussion" {

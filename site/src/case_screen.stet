@@ -15,7 +15,7 @@ import ./discussion { Discussion }
 import ./finding { Finding }
 import ./impact_view { effect_tone }
 import ./layout { Shell }
-import ./marks { rule_address, StateChip }
+import ./marks { ActionChips, rule_address, StateChip }
 import ./path_chart { PathChart }
 
 view CaseScreen(id: Text) at "/cases/{id}" in Shell {
@@ -164,6 +164,7 @@ view FollowedStep(step: Rule) {
         <StateChip name={step.trigger.state}/> " → "
       }
       <StateChip name={step.outcome.next}/>
+      <ActionChips names={step.outcome.actions}/>
     </span>
   </li>
 }

@@ -8,8 +8,8 @@ import ./layout { Shell }
 import ./term_dialogs { EditTermDialog, NewTermDialog }
 
 table with_article(kind: Kind) -> Str {
-  :state => "a state"
-  :event => "an event"
+  :state  => "a state"
+  :event  => "an event"
   :action => "an action"
 }
 

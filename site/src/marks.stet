@@ -17,6 +17,20 @@ pub view StateChip(name: Str) {
   <span class="state color-{color_of(@words, name).name}">{name}</span>
 }
 
+// Puts actions in the glossary's order. Any that have left it come last.
+pub fn in_order(words: Glossary?, actions: [Text]) -> List<Text> {
+  known = words else return actions.sorted()
+  actions.sorted()
+    .sorted_by(name => known.actions.find_where(term => term.name == name) else known.actions.size)
+}
+
+// Each has a space before it, since they follow something on its line.
+pub view ActionChips(names: Set<Text>) {
+  live words = Server.glossary.list()
+
+  for name in in_order(@words, names.keys()) { " " <span class="action">{name}</span> }
+}
+
 pub view EndingChip(ending: Ending) {
   match ending {
     :reached(name) => <StateChip name={name}/>
@@ -27,6 +41,7 @@ pub view EndingChip(ending: Ending) {
 pub view OutcomeChip(outcome: Outcome?) {
   if outcome is some(known) {
     <StateChip name={known.next}/>
+    <ActionChips names={known.actions}/>
   } else {
     <span class="gap">"No rule"</span>
   }

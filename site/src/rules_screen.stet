@@ -10,7 +10,7 @@ import ../../src/glossary
 import ../../src/proposals
 import ../../src/rules
 import ./layout { Shell }
-import ./marks { describe, rule_address, StateChip }
+import ./marks { ActionChips, describe, rule_address, StateChip }
 
 data Row { event: Text }
 
@@ -106,6 +106,9 @@ view Cell(
       none => <span class={if visits > 0 { "gap" } else { "muted" }}>
         "No rule"
       </span>
+    }
+    if outcome is some(known) and not known.actions.is_empty() {
+      <div class="actions"><ActionChips names={known.actions}/></div>
     }
     if visits > 0 {
       <small>

@@ -1,0 +1,103 @@
+// The actions that a rule takes, and each case's totals of them.
+import test_tabs { css }
+import server/scenarios { TestClient }
+import ../share/rulebook { Outcome }
+import ../share/terms { Description }
+import ./changes { saving }
+import ./example { with_example }
+import ./glossary
+import ./main { play }
+import ./people { engineer, support }
+import ./proposals { Summary, when }
+import ./rules
+
+with scenarios, test_tabs
+
+// Today's outcome for a rule, with these actions in place of its own.
+pub fn with_actions(reader: TestClient, state: Str, event: Str, actions: [Text]) -> Outcome {
+  today = reader.send(Server.rules.one(when(state, event))).outcome else panic("there's no rule")
+  Outcome { ..today, actions: Set.of(actions) }
+}
+
+// Opens a proposal that changes only a rule's actions, and returns its id.
+pub fn propose_actions(author: TestClient, state: Str, event: Str, actions: [Text]) -> Text {
+  outcome = with_actions(author, state, event, actions)
+  author.send(Server.proposals.open(when(state, event), outcome, Summary { title: "New actions" }))
+}
+
+const late_payment_address = "/rules/one?state=Canceled&event=Payment%20succeeds"
+
+test "the grid has each rule's actions, in the glossary's order" {
+  play(() => {
+    admin = with_example()
+    tab = support("sam").open_tab("/rules")
+    payments = css("tbody tr[aria-rowindex='2'] .actions")
+    expect tab.texts(payments)
+      == ["Take payment", "Take payment", "Take payment", "Take payment Refund"]
+    expect tab.texts(css("tbody tr[aria-rowindex='3'] .actions"))
+      == ["Send reminder", "Send reminder", "Send reminder"]
+    expect tab.count(css(".action")) == 8
+
+    admin.send(Server.glossary.move("Take payment", none))
+    tab.reload()
+    expect tab.texts(payments)[3] == "Refund Take payment"
+  })
+}
+
+test "a change to only a rule's actions is proposed, saved and kept in the history" {
+  play(() => {
+    (_, eve) = (with_example(), engineer("eve"))
+    id = propose_actions(eve, "Canceled", "Payment succeeds", ["Send reminder", "Take payment"])
+    tab = support("sam").open_tab(late_payment_address)
+    expect tab.texts(css("#today .action")) == ["Take payment", "Refund"]
+    expect tab.texts(css(".alert"))
+      == ["eve proposes Canceled Take payment Send reminder here, in New actions."]
+
+    eve.send(saving(eve, id))
+    tab.reload()
+    expect tab.texts(css("#today .action")) == ["Take payment", "Send reminder"]
+    expect tab.texts(css("#past li:last-child .action")) == ["Take payment", "Refund"]
+
+    // The history goes on showing an action that has left the glossary.
+    eve.send(Server.glossary.remove("Refund"))
+    tab.visit("/changes/{id}")
+    expect tab.texts(css("#edited-rules .move"))
+      == ["was Canceled Take payment Refund becomes Canceled Take payment Send reminder"]
+  })
+}
+
+test "a rule as it stands, with its actions in another order, changes nothing" {
+  play(() => {
+    (_, eve) = (with_example(), engineer("eve"))
+    expect propose_actions(eve, "Canceled", "Payment succeeds", ["Refund", "Take payment"]) fails e
+      and e.message == "That's how the rule is already."
+  })
+}
+
+test "only an action from the glossary can be tried or proposed" {
+  play(() => {
+    (_, eve, name) =
+      (with_example(), engineer("eve"), each(Text("Late fee"), "Paused", "Period ends"))
+    expect propose_actions(eve, "Trial", "Period ends", ["Refund", name]) fails e
+      and e.message.contains("in the glossary")
+    outcome = with_actions(eve, "Trial", "Period ends", [name])
+    expect eve.send(Server.proposals.try_out(none, when("Trial", "Period ends"), outcome)) fails e
+      and e.message.contains("in the glossary")
+  })
+}
+
+test "an action can't be removed while a rule or a proposal has it, and a record goes on showing it" {
+  play(() => {
+    (_, eve) = (with_example(), engineer("eve"))
+    expect eve.send(Server.glossary.remove("Refund")) fails e
+      and e.message.contains("a rule needs it")
+    eve.send(Server.glossary.add(:action, "Late fee", Description {}))
+    id = propose_actions(eve, "Past due", "Retries run out", ["Late fee", "Send reminder"])
+    expect eve.send(Server.glossary.remove("Late fee")) fails e
+      and e.message.contains("the proposal")
+    eve.send(Server.proposals.withdraw(id))
+    eve.send(Server.glossary.remove("Late fee"))
+    expect eve.open_tab("/changes/{id}").texts(css("#edited-rules .move"))
+      == ["would become Canceled Send reminder Late fee"]
+  })
+}
