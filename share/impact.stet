@@ -1,15 +1,15 @@
 // What a change to the rules does to the saved cases.
-import ./replay { Ending, Script }
+import ./replay { Ending, Script, Totals }
 import ./rulebook { RuleChange, Rulebook, Trigger }
 
 pub data Case { key id: Text, title: Text, author: Text, script: Script }
 
 // Where a case goes, without the rules' notes. `states` has the state after each event.
-pub data Trail { states: List<Text>, ending: Ending }
+pub data Trail { states: List<Text>, ending: Ending, totals: Totals = Map() }
 
-// A `shifted` case ends differently, and agrees neither before nor after. A `rerouted` one ends as
-// it did, by another path.
-pub type Effect = broken | repaired | shifted | rerouted
+// A `shifted` case ends differently, and agrees neither before nor after. The last two end as
+// they did: a `recounted` one with other totals, and a `rerouted` one only by another path.
+pub type Effect = broken | repaired | shifted | recounted | rerouted
 
 pub data Difference { case: Case, before: Trail, after: Trail, effect: Effect }
 
@@ -40,7 +40,11 @@ pub fn trail(book: Rulebook, script: Script) -> Trail {
   }
 
   path = replay.walk(book, script.start, script.events)
-  Trail { states: path.steps.map(step => step.outcome.next), ending: path.ending }
+  Trail {
+    states: path.steps.map(step => step.outcome.next),
+    ending: path.ending,
+    totals: path.totals(),
+  }
 }
 
 // A trail depends only on the outcomes, and not on the order that a rulebook keeps them in.
@@ -71,21 +75,20 @@ pub fn Trail.triggers(self, script: Script) -> Set<Trigger> {
   found
 }
 
-fn effect_on(expected: Str, before: Ending, after: Ending) -> Effect {
-  agreed = before.verdict(expected) is :agrees
-  agrees = after.verdict(expected) is :agrees
-  if before == after { return :rerouted }
-  if agreed { :broken } else if agrees { :repaired } else { :shifted }
+fn effect_on(expected: Str, before: Trail, after: Trail) -> Effect {
+  agreed = before.ending.verdict(expected) is :agrees
+  agrees = after.ending.verdict(expected) is :agrees
+  if agreed != agrees {
+    return if agreed { :broken } else { :repaired }
+  }
+
+  if before.ending != after.ending { return :shifted }
+  if before.totals != after.totals { :recounted } else { :rerouted }
 }
 
 fn compare(old_book: Rulebook, new_book: Rulebook, case: Case) -> Difference {
   (before, after) = (trail(old_book, case.script), trail(new_book, case.script))
-  Difference {
-    case,
-    before,
-    after,
-    effect: effect_on(case.script.expected, before.ending, after.ending),
-  }
+  Difference { case, before, after, effect: effect_on(case.script.expected, before, after) }
 }
 
 spec fn ending(book: Rulebook, case: Case) -> Ending {
@@ -113,10 +116,16 @@ pub fn of(before: Rulebook, after: Rulebook, cases: [Case]) -> Impact {
         == (agrees(before, listed.case) and not agrees(after, listed.case))
       and (listed.effect is :repaired)
         == (agrees(after, listed.case) and not agrees(before, listed.case))
-      and (listed.effect is :rerouted) == (listed.before.ending == listed.after.ending)
+      and (listed.effect is :shifted)
+        == (agrees(before, listed.case) == agrees(after, listed.case)
+          and listed.before.ending != listed.after.ending)
+      and (listed.effect is :rerouted)
+        == (listed.before.ending == listed.after.ending
+          and listed.before.totals == listed.after.totals)
   }
 
-  // The list is exactly the cases whose path or ending changes, once each and in their order.
+  // The list is exactly the cases whose path, ending or totals change, once each and in their
+  // order.
   claim result.differences.map(listed => listed.case)
     == cases.filter(case => trail(before, case.script) != trail(after, case.script))
   claim every listed in result.differences {
@@ -133,7 +142,7 @@ pub fn of(before: Rulebook, after: Rulebook, cases: [Case]) -> Impact {
 fn Impact.count(self, effect: Effect) -> Int { @differences.count(it => it.effect == effect) }
 
 // How many cases a change affects in each way.
-pub data Tally { broken: Int, repaired: Int, shifted: Int, rerouted: Int }
+pub data Tally { broken: Int, repaired: Int, shifted: Int, recounted: Int, rerouted: Int }
 
 pub fn Impact.tally(self) -> Tally {
   // The page only asks before a save if it counts a broken case.
@@ -147,6 +156,7 @@ pub fn Impact.tally(self) -> Tally {
     broken: @count(:broken),
     repaired: @count(:repaired),
     shifted: @count(:shifted),
+    recounted: @count(:recounted),
     rerouted: @count(:rerouted),
   }
 }
@@ -154,7 +164,15 @@ pub fn Impact.tally(self) -> Tally {
 // The part of an impact that an engineer's decision to save depends on. It leaves out what can
 // change harmlessly meanwhile, such as a case's title or a new case that isn't affected.
 pub data Stakes { changes: List<RuleChange>, cases: List<CaseAtStake> }
-pub data CaseAtStake { id: Text, expected: Text, before: Ending, after: Ending }
+
+pub data CaseAtStake {
+  id: Text,
+  expected: Text,
+  before: Ending,
+  after: Ending,
+  totals_before: Totals = Map(),
+  totals_after: Totals = Map(),
+}
 
 pub fn Impact.stakes(self) -> Stakes {
   claim result.changes == @changes and result.cases.size == @differences.size
@@ -163,6 +181,8 @@ pub fn Impact.stakes(self) -> Stakes {
       and result.cases[i].expected == listed.case.script.expected
       and result.cases[i].before == listed.before.ending
       and result.cases[i].after == listed.after.ending
+      and result.cases[i].totals_before == listed.before.totals
+      and result.cases[i].totals_after == listed.after.totals
   }
 
   cases = @differences.map(it => CaseAtStake {
@@ -170,6 +190,8 @@ pub fn Impact.stakes(self) -> Stakes {
     expected: it.case.script.expected,
     before: it.before.ending,
     after: it.after.ending,
+    totals_before: it.before.totals,
+    totals_after: it.after.totals,
   })
 
   Stakes { changes: @changes, cases }
@@ -206,6 +228,7 @@ pub fn Tally.of(self, effect: Effect) -> Int {
     :broken => @broken
     :repaired => @repaired
     :shifted => @shifted
+    :recounted => @recounted
     :rerouted => @rerouted
   }
 }

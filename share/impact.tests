@@ -40,6 +40,14 @@ test "removing a rule breaks the cases that agreed by it" {
   expect effects("Past due", "Pays", none) == [("recovers", :broken)]
 }
 
+test "other totals count for more than another path, and for less than another ending" {
+  actions: Set<Text> = Set.of(["Remind"])
+  expect effects("Active", "Fails", Outcome { next: "Past due", actions }).map(it => it.1)
+    == [:recounted, :recounted, :recounted, :recounted]
+  expect effects("Active", "Fails", Outcome { next: "Active", actions }).map(it => it.1)
+    == [:broken, :repaired, :shifted, :recounted]
+}
+
 test "a new note, or a rule that no case comes to, affects nothing" {
   expect effects("Trial", "Pays", Outcome { next: "Active", note: "Sends a receipt." }) == []
   expect effects("Trial", "Fails", Outcome { next: "Canceled" }) == []

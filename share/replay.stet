@@ -15,6 +15,11 @@ pub type Ending = reached(Text) | stopped(Trigger)
 // `steps` has the rule that was followed for each event, until the walk ended.
 pub data Path { steps: List<Rule>, ending: Ending }
 
+// How many times each action is taken. One that's never taken is left out.
+pub type Totals = Map<Text, Int>
+
+pub fn total_of(totals: Totals, action: Str) -> Int { totals.get(action) else 0 }
+
 pub type Verdict = agrees | disagrees | stops
 
 // Where a subscription is after the first `count` of these steps.
@@ -58,6 +63,25 @@ pub fn walk(book: Rulebook, start: Text, events: [Text]) -> Path {
 }
 
 pub fn Script.path(self, book: Rulebook) -> Path { walk(book, @start, @events) }
+
+// How many of these steps have a rule with this action.
+pub spec fn times_taken(steps: [Rule], action: Text) -> Int {
+  steps.count(step => step.outcome.actions.has(action))
+}
+
+pub fn Path.totals(self) -> Totals {
+  claim every action: Text {
+    result.get(action)
+      == if times_taken(@steps, action) > 0 { some(times_taken(@steps, action)) } else { none }
+  }
+
+  var totals = Totals()
+  for step in @steps {
+    for action in step.outcome.actions { totals.increment(action) }
+  }
+
+  totals
+}
 
 pub fn Ending.verdict(self, expected: Str) -> Verdict {
   claim (result is :agrees) == (self is :reached(state) and state == expected)

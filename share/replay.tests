@@ -31,6 +31,15 @@ test "a case that stops in the state that it expects doesn't agree" {
   expect walk(billing(), "Active", ["Pauses"]).ending.verdict("Active") is :stops
 }
 
+test "a total counts each step that's followed, and nothing after a stop" {
+  var book = billing()
+  book[Trigger { state: "Active", event: "Pays" }].actions = Set.of(["Charge", "Thank"])
+  book[Trigger { state: "Past due", event: "Pays" }].actions = Set.of(["Charge"])
+  totals = walk(book, "Active", ["Pays", "Pays", "Fails", "Pays", "Pauses", "Pays"]).totals()
+  expect totals == Map.of_pairs([("Thank", 2), ("Charge", 3)])
+  expect total_of(totals, "Refund") == 0
+}
+
 test "with no rules, a case stops at its first event" {
   expect walk(book_of([]), "Trial", ["Pays"])
     == Path { steps: [], ending: :stopped(Trigger { state: "Trial", event: "Pays" }) }

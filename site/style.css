@@ -85,6 +85,8 @@ fieldset[name=code] { display: contents }
 .finding { display: flex; flex-wrap: wrap; align-items: center; gap: .5rem .75rem }
 .finding > p { flex: 1 1 18rem; max-width: none; margin: 0; line-height: 1.8 }
 .finding > button { max-width: 100%; height: auto; white-space: normal }
+.totals { display: flex; flex-wrap: wrap; gap: .4rem 1.5rem; margin: 0; padding: 0; list-style: none }
+.totals > li { margin: 0 }
 .steps { counter-reset: step }
 .steps > li::before {
   counter-increment: step; content: counter(step); flex: none; width: 1.25rem;

@@ -3,6 +3,9 @@ import test_tabs { css }
 import server/scenarios { TestClient }
 import ../share/rulebook { Outcome }
 import ../share/terms { Description }
+import ./case_screens { write_case }
+import ./cases { case_of }
+import ./change_screens { counts }
 import ./changes { saving }
 import ./example { with_example }
 import ./glossary
@@ -99,5 +102,82 @@ test "an action can't be removed while a rule or a proposal has it, and a record
     eve.send(Server.glossary.remove("Late fee"))
     expect eve.open_tab("/changes/{id}").texts(css("#edited-rules .move"))
       == ["would become Canceled Send reminder Late fee"]
+  })
+}
+
+test "a case's page shows its totals, which are only so far if it stops" {
+  play(() => {
+    _ = with_example()
+    tab = support("sam").open_tab("/cases")
+    for (title, totals) in [
+      ("Card expires, then is replaced", "Take payment 1, Send reminder 2"),
+      ("Pays after being canceled", "Take payment 1, Refund 1, Send reminder 1"),
+      ("Asks for a break while behind", "Send reminder 1 so far"),
+      ("Cancels, then thinks again", "No actions"),
+    ] {
+      tab.click(title)
+      expect tab.texts(css(".totals li")).join(", ") == totals
+      tab.back()
+    }
+  })
+}
+
+test "the editor shows a case's totals as it's written" {
+  play(() => {
+    tab = with_example().open_tab("/cases/new")
+    write_case(tab, "Pays twice", "Trial", ["Payment succeeds", "Payment succeeds"], "Active")
+    expect tab.texts(css(".totals li")) == ["Take payment 2"]
+    for event in ["Retries run out", "Payment succeeds"] { tab.click("Add {event}") }
+    expect tab.texts(css(".totals li")) == ["Take payment 2 so far"]
+  })
+}
+
+test "moving an action to another rule lists just the cases whose totals change" {
+  play(() => {
+    (admin, eve) = (with_example(), engineer("eve"))
+    id = propose_actions(eve, "Active", "Payment fails", [])
+    reminding = with_actions(eve, "Past due", "Retries run out", ["Send reminder"])
+    eve.send(Server.proposals.extend(id, when("Past due", "Retries run out"), reminding))
+    tab = eve.open_tab("/changes/{id}")
+    expect counts(tab) == ["0", "0", "0", "2", "0"]
+      and tab.is_visible("6 cases replayed, 4 unaffected.")
+    expect tab.texts(css(".difference h3"))
+      == ["Card expires, then is replaced", "Asks for a break while behind"]
+    expect tab.texts(css(".difference .badge")) == ["Different actions", "Different actions"]
+    expect tab.texts(css(".totals li"))
+      == ["Send reminder 2 → 1", "Send reminder 1 so far → 0 so far"]
+
+    case_tab = admin.open_tab("/cases/{admin.send(Server.cases.list())[0].id}")
+    expect case_tab.has_text(css(".alert"), "it will change this case's totals.")
+    tab.click("Save this change")
+    tab.click("Changes")
+    expect tab.texts(css("tbody tr:first-child .badge")) == ["2 different actions"]
+    case_tab.reload()
+    expect case_tab.texts(css(".thread p")).last()
+      == "Changed this case's totals, by saving New actions."
+  })
+}
+
+test "a save is out of date if an affected case's totals have changed, before or after" {
+  play(() => {
+    (_, sam, eve, ian) = (with_example(), support("sam"), engineer("eve"), engineer("ian"))
+    _ = sam.send(
+      Server.cases.add(
+        case_of("Returns", "Leaving", ["Period ends", "Payment succeeds"], "Canceled")
+      )
+    )
+    id = eve.send(
+      Server.proposals.open(
+        when("Leaving", "Period ends"),
+        Outcome { next: "Trial" },
+        Summary { title: "Start over" },
+      )
+    )
+    late = saving(eve, id)
+
+    // Sam's case pays in Canceled before Eve's change, and in Trial after it.
+    ian.send(saving(ian, propose_actions(ian, each("Canceled", "Trial"), "Payment succeeds", [])))
+    expect eve.send(late) fails e and e.code == "changed_elsewhere"
+    eve.send(saving(eve, id))
   })
 }

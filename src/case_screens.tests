@@ -80,7 +80,7 @@ test "a case that stops is drawn up to the missing rule, and no further" {
   })
 }
 
-fn write_case(tab: BrowserTab, title: Str, start: Str, events: [Str], expected: Str) {
+pub fn write_case(tab: BrowserTab, title: Str, start: Str, events: [Str], expected: Str) {
   tab.type("Title", title)
   tab.type("Starts in", start)
   for event in events { tab.click("Add {event}") }

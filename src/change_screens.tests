@@ -27,7 +27,8 @@ fn pause_proposal(eve: TestClient) -> Text {
 test "a proposal shows each case that would end differently, with both of its paths" {
   play(() => {
     tab = support("sam").open_tab("/changes/{pause_proposal(engineer("eve"))}")
-    expect counts(tab) == ["1", "1", "0", "0"] and tab.is_visible("6 cases replayed, 4 unaffected.")
+    expect counts(tab) == ["1", "1", "0", "0", "0"]
+      and tab.is_visible("6 cases replayed, 4 unaffected.")
     expect tab.texts(css("#edited-rules .move"))
       == ["was Canceled becomes Paused", "was No rule becomes Active"]
     expect tab.texts(css("#edited-rules del")) == ["The open invoice is written off."]
@@ -75,7 +76,7 @@ test "a case that arrives while an engineer is deciding stops their save" {
     (sam, eve) = (support("sam"), engineer("eve"))
     _ = with_example()
     tab = eve.open_tab("/changes/{propose(eve, "Trial", "Period ends", "Paused")}")
-    expect counts(tab) == ["0", "0", "0", "0"]
+    expect counts(tab) == ["0", "0", "0", "0", "0"]
 
     // The case either overtakes Eve's press, or is drawn just before it.
     is_overtaken = each(true, false)
@@ -85,7 +86,7 @@ test "a case that arrives while an engineer is deciding stops their save" {
     }
 
     _ = sam.send(Server.cases.add(case_of("Lets it lapse", "Trial", ["Period ends"], "Canceled")))
-    expect becomes_true(15s, () => counts(tab) == ["1", "0", "0", "0"])
+    expect becomes_true(15s, () => counts(tab) == ["1", "0", "0", "0", "0"])
     if not is_overtaken {
       tab.click("Save this change")
       tab.click("Save anyway")
@@ -102,7 +103,7 @@ test "an engineer takes back an edit, is told of one that's overtaken, and withd
     eve = engineer("eve")
     tab = eve.open_tab("/changes/{pause_proposal(eve)}")
     tab.click("Take back “Payment succeeds” in Paused")
-    expect counts(tab) == ["1", "0", "1", "0"]
+    expect counts(tab) == ["1", "0", "1", "0", "0"]
 
     set_rule(engineer("ian"), "Past due", "Retries run out", "Paused")
     expect becomes_true(15s, () => tab.is_visible("Another change has already done this."))

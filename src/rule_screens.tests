@@ -72,9 +72,9 @@ test "support can see what another outcome would do, but isn't offered a proposa
     tab = support("sam").open_tab("/rules/one?state=Active&event=Payment%20fails")
     expect tab.is_checked("Past due") and counts(tab) == []
     tab.click("No rule")
-    expect counts(tab) == ["2", "0", "2", "0"]
+    expect counts(tab) == ["2", "0", "2", "0", "0"]
     tab.click("Trial")
-    expect counts(tab) == ["1", "0", "2", "1"]
+    expect counts(tab) == ["1", "0", "2", "0", "1"]
     expect not tab.is_visible("Propose this")
   })
 }
@@ -87,7 +87,7 @@ test "an engineer fills the gap that stops a case, adds a second rule, and saves
     tab.click("Customer pauses")
     expect tab.is_disabled("Propose this")
     tab.click("Paused")
-    expect counts(tab) == ["0", "1", "0", "0"]
+    expect counts(tab) == ["0", "1", "0", "0", "0"]
     tab.type("What else happens", "The debt waits.")
     tab.click("Propose this")
     expect tab.texts(css("h1")) == ["“Customer pauses” in Past due → Paused"]
@@ -98,7 +98,7 @@ test "an engineer fills the gap that stops a case, adds a second rule, and saves
       and tab.count(css(".proposed")) == 1
     tab.click(css("tbody tr[aria-rowindex='2'] td:last-child a"))
     tab.click("Active")
-    expect counts(tab) == ["0", "2", "0", "0"]
+    expect counts(tab) == ["0", "2", "0", "0", "0"]
     tab.click("Add to the proposal")
     expect watching.count(css("tbody .badge.success")) == 4
 

@@ -43,6 +43,8 @@ def stakes(impact):
             "expected": it["case"]["script"]["expected"],
             "before": it["before"]["ending"],
             "after": it["after"]["ending"],
+            "totals_before": it["before"]["totals"],
+            "totals_after": it["after"]["totals"],
         }
         for it in impact["differences"]
     ]

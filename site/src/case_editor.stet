@@ -12,6 +12,7 @@ import ../../src/rules
 import ./finding { Finding }
 import ./layout { Field, LongField, Shell }
 import ./path_chart { PathChart }
+import ./totals { TotalsList }
 import ../../share/impact
 import ../../share/rulebook
 
@@ -194,6 +195,7 @@ view Preview(start: Str, events: List<Text>, expected: Str) {
     <div class="card stack">
       if not expected.is_empty() { <Finding expected={expected} ending={trail.ending}/> }
       <PathChart script={script} trail={trail}/>
+      <TotalsList trail={trail}/>
     </div>
   } else {
     <p class="empty">"Choose a starting state and an event, and the path is drawn here."</p>

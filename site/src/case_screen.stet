@@ -17,6 +17,7 @@ import ./impact_view { effect_tone }
 import ./layout { Shell }
 import ./marks { ActionChips, rule_address, StateChip }
 import ./path_chart { PathChart }
+import ./totals { TotalsList }
 
 view CaseScreen(id: Text) at "/cases/{id}" in Shell {
   live found = await Server.cases.one(id)
@@ -70,6 +71,7 @@ view SavedCase(
       }
     </Finding>
     <PathChart script={@details.script} trail={case.trail}/>
+    <TotalsList trail={case.trail}/>
   </div>
   for proposal in open {
     if proposal.effects.get(id) is some(effect) { <Forecast proposal={proposal} effect={effect}/> }
@@ -84,10 +86,11 @@ view SavedCase(
 }
 
 table what_it_will_do(effect: Effect) -> Str {
-  :broken   => "break this case"
-  :repaired => "repair this case"
-  :shifted  => "change how this case ends"
-  :rerouted => "change this case's path"
+  :broken    => "break this case"
+  :repaired  => "repair this case"
+  :shifted   => "change how this case ends"
+  :recounted => "change this case's totals"
+  :rerouted  => "change this case's path"
 }
 
 view Forecast(proposal: ListedProposal, effect: Effect) {

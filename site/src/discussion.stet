@@ -63,10 +63,11 @@ view EntryRow(entry: Entry) {
 }
 
 table what_it_did(effect: Effect) -> Str {
-  :broken   => "Broke this case"
-  :repaired => "Repaired this case"
-  :shifted  => "Changed how this case ends"
-  :rerouted => "Changed this case's path"
+  :broken    => "Broke this case"
+  :repaired  => "Repaired this case"
+  :shifted   => "Changed how this case ends"
+  :recounted => "Changed this case's totals"
+  :rerouted  => "Changed this case's path"
 }
 
 view Rewrite(before: Script, after: Script) {

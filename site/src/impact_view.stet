@@ -2,26 +2,30 @@
 import ../../share/impact { Difference, Effect, Impact, Tally }
 import ./marks { EndingChip, StateChip }
 import ./path_chart { PathChart }
+import ./totals { ChangedTotals }
 
 table effect_label(effect: Effect) -> Str {
-  :broken   => "Broken"
-  :repaired => "Repaired"
-  :shifted  => "Still unsettled"
-  :rerouted => "New path"
+  :broken    => "Broken"
+  :repaired  => "Repaired"
+  :shifted   => "Still unsettled"
+  :recounted => "Different actions"
+  :rerouted  => "New path"
 }
 
 pub table effect_tone(effect: Effect) -> Literal {
-  :broken   => "danger"
-  :repaired => "success"
-  :shifted  => "warning"
-  :rerouted => ""
+  :broken    => "danger"
+  :repaired  => "success"
+  :shifted   => "warning"
+  :recounted => "primary"
+  :rerouted  => ""
 }
 
 table effect_meaning(effect: Effect) -> Str {
-  :broken   => "No longer end as expected"
-  :repaired => "Now end as expected"
-  :shifted  => "End differently, but not as expected"
-  :rerouted => "End the same, by another route"
+  :broken    => "No longer end as expected"
+  :repaired  => "Now end as expected"
+  :shifted   => "End differently, but not as expected"
+  :recounted => "End the same, with other totals"
+  :rerouted  => "End the same, by another route"
 }
 
 pub view ImpactView(found: Impact) {
@@ -79,6 +83,7 @@ view DifferenceCard(difference: Difference, starts_open: Bool) {
       </div>
       <div><dt>"Customers are told"</dt><dd><StateChip name={@case.script.expected}/></dd></div>
     </dl>
+    <ChangedTotals before={difference.before} after={difference.after}/>
     if @is_open {
       <PathChart script={@case.script} trail={difference.after} earlier={copy difference.before}/>
     }

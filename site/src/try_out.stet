@@ -28,8 +28,13 @@ pub view TryOut(
   live standing = as_proposed(mine, @chosen_id, trigger, today)
   live next = @picked else @standing?.next else ""
   live note: Note = @typed_note else @standing?.note else ""
+  live actions = @standing?.actions else Set()
   live target_id = mine.first_where(proposal => proposal.id == @chosen_id)?.id
-  live outcome = if @next.is_empty() { none } else { some(Outcome { next: @next, note: @note }) }
+  live outcome = if @next.is_empty() {
+    none
+  } else {
+    some(Outcome { next: @next, note: @note, actions: @actions })
+  }
 
   fn add_to(id: Str) {
     await Server.proposals.extend(id, trigger, @outcome)
@@ -84,7 +89,7 @@ pub view TryOut(
             "Choose another outcome, and every case is replayed here. Nothing is saved yet."
           </p>
         } else {
-          <Replay proposal_id={@target_id} trigger={trigger} next={@next}/>
+          <Replay proposal_id={@target_id} trigger={trigger} next={@next} actions={@actions}/>
         }
       </div>
     </div>
@@ -126,8 +131,8 @@ view ProposalField(mine: [ListedProposal], ...select) {
 }
 
 // The note is left out, since it makes no difference to any case.
-view Replay(proposal_id: Text?, trigger: Trigger, next: Str) {
-  live outcome = if next.is_empty() { none } else { some(Outcome { next }) }
+view Replay(proposal_id: Text?, trigger: Trigger, next: Str, actions: Set<Text>) {
+  live outcome = if next.is_empty() { none } else { some(Outcome { next, actions }) }
   live latest = Server.proposals.try_out(proposal_id, trigger, @outcome)
   live shown = calls.keep_previous(@latest)
 
