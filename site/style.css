@@ -129,6 +129,9 @@ fieldset[name=code] { display: contents }
 .choices { display: grid; grid-template-columns: repeat(auto-fill, minmax(8rem, 1fr)); gap: .5rem }
 .choices > label { margin: 0; align-items: center; justify-items: start; cursor: pointer }
 
+.carried p { margin: 0 }
+.carried p + p { margin-top: .35rem }
+
 /* What a change does. The words Before and After are also the key to a chart's two lines. */
 .tally { --gap: .35rem }
 .endings, .endings > div { display: flex; flex-wrap: wrap; align-items: center; gap: .4rem }

@@ -181,3 +181,77 @@ test "a save is out of date if an affected case's totals have changed, before or
     eve.send(saving(eve, id))
   })
 }
+
+test "any colleague can try other actions, and an engineer can propose just that" {
+  play(() => {
+    (_, eve) = (with_example(), engineer("eve"))
+    (sams_tab, eves_tab) =
+      (support("sam").open_tab(late_payment_address), eve.open_tab(late_payment_address))
+    expect eves_tab.is_disabled("Propose this")
+    for tab in [sams_tab, eves_tab] {
+      expect tab.is_checked("Refund") and not tab.is_checked("Send reminder") and counts(tab) == []
+      tab.click("Refund")
+      expect counts(tab) == ["0", "0", "0", "1", "0"]
+        and tab.texts(css(".totals li")) == ["Refund 1 → 0"]
+    }
+
+    eves_tab.click("Propose this")
+    expect eves_tab.texts(css("#edited-rules .move"))
+      == ["was Canceled Take payment Refund becomes Canceled Take payment"]
+  })
+}
+
+test "the form points out the note and the actions that another next state would carry over" {
+  play(() => {
+    tab = with_example().open_tab(late_payment_address)
+    expect tab.count(css(".carried")) == 0
+    tab.click("Active")
+    expect tab.texts(css(".carried p")) == [
+      "Carried over from when it led to Canceled. Does this still apply?",
+      "“The payment is refunded.”",
+      "Take payment Refund",
+    ]
+
+    for action in ["Refund", "Send reminder"] { tab.click(action) }
+    tab.type("What else happens", "They're welcomed back.")
+    expect tab.texts(css(".carried p"))[1..] == ["Take payment"]
+    tab.click(each("Take payment", "No rule", "Canceled"))
+    expect tab.count(css(".carried")) == 0
+  })
+}
+
+test "a rule's form comes back with its actions after a look at a case, or a reload" {
+  play(() => {
+    (_, eve) = (with_example(), engineer("eve"))
+    tab = eve.open_tab(late_payment_address)
+    for action in ["Refund", "Send reminder"] { tab.click(action) }
+    tab.type("What else happens", "The payment is kept.")
+    if each(true, false) {
+      tab.click(css(".difference a"))
+      tab.back()
+    } else {
+      tab.reload()
+    }
+
+    tab.click("Propose this")
+    expect eve.send(Server.proposals.list())[0].changes[0].after == Outcome {
+      next: "Canceled",
+      note: "The payment is kept.",
+      actions: Set.of(["Take payment", "Send reminder"]),
+    }
+  })
+}
+
+test "an action that's removed after it was ticked doesn't hold up the form" {
+  play(() => {
+    (_, eve) = (with_example(), engineer("eve"))
+    eve.send(Server.glossary.add(:action, "Late fee", Description {}))
+    tab = eve.open_tab(late_payment_address)
+    for action in ["Late fee", "Refund"] { tab.click(action) }
+    eve.send(Server.glossary.remove("Late fee"))
+    scenarios.wait(5s)
+    tab.click("Propose this")
+    expect eve.send(Server.proposals.list())[0].changes[0].after?.actions
+      == Set.of(["Take payment"])
+  })
+}

@@ -13,15 +13,18 @@ import ./rule_screens { propose_for_retries, retries_address }
 with scenarios, test_tabs
 
 const states: List<Text> = ["Trial", "Paused", "Canceled"]
+const actions: List<Text> = ["Refund", "Send reminder"]
 
 type Stage = Int where 0 <= it < 3
+type Action = Int where 0 <= it < 2
 
 type Step =
   | pick(Stage)
   | type_note
+  | toggle(Action)
   | put_in_proposal(Bool)
-  | colleague_saves(Stage)
-  | edit_in_another_tab(Stage)
+  | colleague_saves(Stage, Action?)
+  | edit_in_another_tab(Stage, Action?)
 
 type Steps = List<Step> where it.size <= 6
 
@@ -31,11 +34,21 @@ data Form {
   is_in_proposal: Bool,
   picked: Text? = none,
   typed: Text? = none,
+  toggled: Map<Text, Bool> = Map(),
+}
+
+fn just(action: Action?) -> Set<Text> {
+  if action is some(position) { Set.of([actions[position]]) } else { Set() }
 }
 
 fn Form.wanted(self) -> Outcome {
   standing = if @is_in_proposal { @proposed } else { @today }
-  Outcome { next: @picked else standing.next, note: @typed else standing.note }
+  ticked = actions.filter(name => @toggled.get(name) else standing.actions.has(name))
+  Outcome {
+    next: @picked else standing.next,
+    note: @typed else standing.note,
+    actions: Set.of(ticked),
+  }
 }
 
 test "the form only proposes what the engineer entered" (is_in_proposal: Bool, steps: Steps) {
@@ -58,16 +71,20 @@ test "the form only proposes what the engineer entered" (is_in_proposal: Bool, s
           tab.type("What else happens", note)
           form.typed = note
         }
+        :toggle(action) => {
+          tab.click(actions[action])
+          form.toggled[actions[action]] = not form.wanted().actions.has(actions[action])
+        }
         :put_in_proposal(is_chosen) => {
           tab.type("Put it in", if is_chosen { "Be patient" } else { "A new proposal" })
           form.is_in_proposal = is_chosen
         }
-        :colleague_saves(stage) => {
-          form.today = Outcome { next: states[stage], note }
+        :colleague_saves(stage, action) => {
+          form.today = Outcome { next: states[stage], note, actions: just(action) }
           ian.send(saving(ian, propose_for_retries(ian, "Ian's", form.today)))
         }
-        :edit_in_another_tab(stage) => {
-          form.proposed = Outcome { next: states[stage], note }
+        :edit_in_another_tab(stage, action) => {
+          form.proposed = Outcome { next: states[stage], note, actions: just(action) }
           eve.send(Server.proposals.extend(id, when("Past due", "Retries run out"), form.proposed))
         }
       }
@@ -75,6 +92,7 @@ test "the form only proposes what the engineer entered" (is_in_proposal: Bool, s
       wait(2s)
       expect tab.is_checked(form.wanted().next)
       expect tab.value("What else happens") == form.wanted().note
+      expect Set.of(actions.filter(name => tab.is_checked(name))) == form.wanted().actions
     }
 
     button = if form.is_in_proposal { "Add to the proposal" } else { "Propose this" }

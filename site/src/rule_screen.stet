@@ -47,7 +47,7 @@ view RuleScreen(state: Text = "", event: Text = "", proposal: Text = "") at "/ru
     key={(state, event, proposal)}
     trigger={@trigger}
     today={@rule.outcome}
-    states={@words.states}
+    words={@words}
     may_propose={@me.is_engineer}
     mine={@open.filter(it => it.is_mine)}
     first_choice={@open.first_where(it => it.is_mine and it.id == proposal)?.id else ""}

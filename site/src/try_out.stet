@@ -3,18 +3,18 @@
 import calls
 import router
 import ../../share/rulebook { Outcome, Trigger }
-import ../../share/terms { Note, Term }
+import ../../share/terms { Glossary, Note, Term }
 import ../../src/proposals { ListedProposal, Title }
 import ./impact_view { ImpactView }
 import ./layout { Field, LongField }
-import ./marks { describe, StateChip }
+import ./marks { ActionChips, describe, StateChip }
 
 // `mine` has the person's own open proposals, and `first_choice` is the id of the one that they
 // came from, if any.
 pub view TryOut(
   trigger: Trigger,
   today: Outcome?,
-  states: [Term],
+  words: Glossary,
   may_propose: Bool,
   mine: [ListedProposal],
   first_choice: Str,
@@ -24,11 +24,15 @@ pub view TryOut(
   var picked: Text? = none
   var typed_note: Note? = none
 
+  // A line for each press on an action, such as "+Refund" or "-Refund". It's text because Back and a
+  // reload only restore a form whose handlers change no list or record (stet doc WEB.typing).
+  var ticks: Text = ""
+
   // Whatever the person hasn't touched follows the rule, so that it can't undo a later edit.
   live standing = as_proposed(mine, @chosen_id, trigger, today)
   live next = @picked else @standing?.next else ""
   live note: Note = @typed_note else @standing?.note else ""
-  live actions = @standing?.actions else Set()
+  live actions = with_ticks(@standing?.actions else Set(), words.actions, @ticks)
   live target_id = mine.first_where(proposal => proposal.id == @chosen_id)?.id
   live outcome = if @next.is_empty() {
     none
@@ -58,7 +62,21 @@ pub view TryOut(
           }
         }
       >
-        <OutcomeChoices states={states} chosen={@next} on.pick={@picked = value}/>
+        <OutcomeChoices states={words.states} chosen={@next} on.pick={@picked = value}/>
+        if @standing is some(was) and @outcome is some(now) and now.next != was.next {
+          <CarriedOver was={was} now={now}/>
+        }
+        if not @next.is_empty() and not words.actions.is_empty() {
+          <fieldset class="choices">
+            <legend>"Actions"</legend>
+            for term in words.actions {
+              <label title={term.description.meaning}>
+                <input type="checkbox" checked={@actions.has(term.name)} on.change={@ticks += tick(term.name, checked) + "\n"}/>
+                <span class="action">{term.name}</span>
+              </label>
+            }
+          </fieldset>
+        }
         if may_propose {
           if not @next.is_empty() {
             <LongField
@@ -84,7 +102,7 @@ pub view TryOut(
         }
       </form>
       <div class="stack">
-        if @outcome?.next == today?.next {
+        if @outcome?.next == today?.next and @outcome?.actions == today?.actions {
           <p class="empty">
             "Choose another outcome, and every case is replayed here. Nothing is saved yet."
           </p>
@@ -106,6 +124,36 @@ view OutcomeChoices(states: [Term], chosen: Str, on.pick: Text) {
       </label>
     }
   </fieldset>
+}
+
+// A note or an action that suited one next state may be wrong for another.
+view CarriedOver(was: Outcome, now: Outcome) {
+  live has_note = not was.note.is_blank() and now.note == was.note
+  live actions = now.actions.intersection(was.actions)
+
+  if @has_note or not @actions.is_empty() {
+    <div class="alert warning carried" role="status">
+      <div>
+        <p>"Carried over from when it led to {was.next}. Does this still apply?"</p>
+        if @has_note { <p class="typed">"“{was.note}”"</p> }
+        if not @actions.is_empty() { <p><ActionChips names={@actions}/></p> }
+      </div>
+    </div>
+  }
+}
+
+fn tick(action: Str, is_on: Bool) -> Text { if is_on { "+{action}" } else { "-{action}" } }
+
+// A tick counts for nothing once its action has left the glossary, and so has no box.
+fn with_ticks(take actions: Set<Text>, offered: [Term], ticks: Str) -> Set<Text> {
+  for line in ticks.lines() {
+    for term in offered {
+      if line == tick(term.name, true) { actions.add(term.name) }
+      if line == tick(term.name, false) { actions.swap_remove(term.name) }
+    }
+  }
+
+  actions
 }
 
 fn as_proposed(mine: [ListedProposal], id: Str, trigger: Trigger, today: Outcome?) -> Outcome? {
