@@ -1,5 +1,5 @@
 // What a change to the rules does to the saved cases.
-import ./replay { Ending, Script, Totals }
+import ./replay { Ending, Promises, Script, Totals }
 import ./rulebook { RuleChange, Rulebook, Trigger }
 
 pub data Case { key id: Text, title: Text, author: Text, script: Script }
@@ -75,9 +75,9 @@ pub fn Trail.triggers(self, script: Script) -> Set<Trigger> {
   found
 }
 
-fn effect_on(expected: Str, before: Trail, after: Trail) -> Effect {
-  agreed = before.ending.verdict(expected) is :agrees
-  agrees = after.ending.verdict(expected) is :agrees
+fn effect_on(script: Script, before: Trail, after: Trail) -> Effect {
+  agreed = script.verdict(before.ending, before.totals) is :agrees
+  agrees = script.verdict(after.ending, after.totals) is :agrees
   if agreed != agrees {
     return if agreed { :broken } else { :repaired }
   }
@@ -88,7 +88,7 @@ fn effect_on(expected: Str, before: Trail, after: Trail) -> Effect {
 
 fn compare(old_book: Rulebook, new_book: Rulebook, case: Case) -> Difference {
   (before, after) = (trail(old_book, case.script), trail(new_book, case.script))
-  Difference { case, before, after, effect: effect_on(case.script.expected, before, after) }
+  Difference { case, before, after, effect: effect_on(case.script, before, after) }
 }
 
 spec fn ending(book: Rulebook, case: Case) -> Ending {
@@ -170,6 +170,7 @@ pub data CaseAtStake {
   expected: Text,
   before: Ending,
   after: Ending,
+  promises: Promises = [],
   totals_before: Totals = Map(),
   totals_after: Totals = Map(),
 }
@@ -179,6 +180,7 @@ pub fn Impact.stakes(self) -> Stakes {
   claim every i, listed in @differences {
     result.cases[i].id == listed.case.id
       and result.cases[i].expected == listed.case.script.expected
+      and result.cases[i].promises == listed.case.script.promises
       and result.cases[i].before == listed.before.ending
       and result.cases[i].after == listed.after.ending
       and result.cases[i].totals_before == listed.before.totals
@@ -190,6 +192,7 @@ pub fn Impact.stakes(self) -> Stakes {
     expected: it.case.script.expected,
     before: it.before.ending,
     after: it.after.ending,
+    promises: it.case.script.promises,
     totals_before: it.before.totals,
     totals_after: it.after.totals,
   })

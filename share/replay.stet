@@ -6,8 +6,19 @@ pub const max_events = 40
 
 pub type Events = List<Text> where 1 <= it.size <= max_events, "Give the case from 1 to 40 events."
 
-// What happens in a case, and the state that customers are told to expect at the end.
-pub data Script { start: Text, events: Events, expected: Text }
+pub type Times = Int where 0 <= it <= max_events, "Enter a whole number from 0 to 40."
+pub type Frequency = at_least_once | exactly(Times)
+
+// How often customers are told that an action is taken.
+pub data Promise { key action: Text, frequency: Frequency }
+
+// This isn't a Map, since an unsaved draft wouldn't keep one.
+pub type Promises = List<Promise>
+  where Set.of(it.map(promise => promise.action)).size == it.size,
+    "Make only one promise for each action."
+
+// What happens in a case, and what customers are told to expect: a last state, and any promises.
+pub data Script { start: Text, events: Events, expected: Text, promises: Promises = [] }
 
 // A walk reaches a state after its last event, or else stops at a trigger that has no rule.
 pub type Ending = reached(Text) | stopped(Trigger)
@@ -83,20 +94,33 @@ pub fn Path.totals(self) -> Totals {
   totals
 }
 
-pub fn Ending.verdict(self, expected: Str) -> Verdict {
-  claim (result is :agrees) == (self is :reached(state) and state == expected)
-  claim (result is :stops) == (self is :stopped(_))
-
-  match self {
-    :reached(state) => if state == expected { :agrees } else { :disagrees }
-    :stopped(_) => :stops
+fn Promise.is_kept(self, totals: Totals) -> Bool {
+  match @frequency {
+    :at_least_once => total_of(totals, @action) > 0
+    :exactly(times) => total_of(totals, @action) == times
   }
+}
+
+// A case that stops early has none, since its totals aren't final.
+pub fn Script.unkept(self, ending: Ending, totals: Totals) -> List<Promise> {
+  if ending is :stopped(_) { [] } else { @promises.filter(promise => not promise.is_kept(totals)) }
+}
+
+pub fn Script.verdict(self, ending: Ending, totals: Totals) -> Verdict {
+  claim (result is :agrees)
+    == (ending is :reached(state)
+      and state == @expected
+      and @promises.all(promise => promise.is_kept(totals)))
+  claim (result is :stops) == (ending is :stopped(_))
+
+  :reached(state) = ending else return :stops
+  if state == @expected and @unkept(ending, totals).is_empty() { :agrees } else { :disagrees }
 }
 
 // The harm would be for support to be told that the rules back a promise when they don't.
 pub proof fn agreement_is_backed_by_rules(book: Rulebook, script: Script) {
   spec path = script.path(book)
-  claim if path.ending.verdict(script.expected) is :agrees {
+  claim if script.verdict(path.ending, path.totals()) is :agrees {
     path.steps.size == script.events.size
       and path.steps.all(step => book.get(step.trigger) == step.outcome)
       and path.steps[path.steps.size - 1].outcome.next == script.expected

@@ -1,12 +1,14 @@
 import server/access_test { Customer }
 import server/scenarios { TestClient, anonymous, checkpoint }
 import server/two_worlds
+import ../share/replay { Promises }
 import ../share/rulebook { Outcome }
 import ../share/terms { Description }
 import ./account { joined, mailed_code, signed_in }
 import ./cases { case_of }
 import ./main { play }
 import ./people { engineer, invited, support }
+import ./promises { promise, promising }
 import ./proposals { propose, when }
 import ./changes { set_rule }
 import ./example
@@ -123,8 +125,10 @@ fn use_the_reference(admin: TestClient, sam: TestClient, name: Str) {
   outcome = Outcome { next: state, actions: Set.of([action]) }
   _ = sam.send(Server.proposals.try_out(none, when(state, event), outcome))
 
+  admin.send(Server.glossary.add(:action, "Other {action}", Description {}))
+  promises: Promises = [promise(action, :exactly(1)), promise("Other {action}", :at_least_once)]
   (gone, gone_id) = invited("gone-{name}")
-  orphan = gone.send(Server.cases.add(case_of(name, state, [event], state)))
+  orphan = gone.send(Server.cases.add(promising(case_of(name, state, [event], state), promises)))
   admin.send(Server.people.set_disabled(gone_id, true))
   sam.send(Server.cases.take_over(orphan))
 }

@@ -40,7 +40,7 @@ fn shown(db: State, caller: Colleague, book: Rulebook, id: Str, saved: SavedCase
     details: saved.details,
     author: db.name_of(saved.author_id),
     is_mine: caller.may_edit(saved),
-    verdict: trail.ending.verdict(saved.details.script.expected),
+    verdict: saved.details.script.verdict(trail.ending, trail.totals),
     trail,
   }
 }
@@ -126,10 +126,17 @@ export query to_edit(user: User, db: State, id: Text) -> Details {
   db.own_case(colleague(user), id).details
 }
 
+// Promises have no order, so they're saved in their actions'. Otherwise dropping one and making it
+// again would count as an edit, and hold up an engineer's save.
+fn tidied(take details: Details) -> Details {
+  details.script.promises = details.script.promises.sorted_by(promise => promise.action[..])
+  details
+}
+
 // Returns the new case's id.
 export mutation add(user: User, edit db: State, edit tx: Tx, details: Details) -> Text {
   id = tx.new_id()
-  db.add_case(colleague(user), id, details)
+  db.add_case(colleague(user), id, tidied(details))
   id
 }
 
@@ -141,7 +148,7 @@ export mutation update(
   change: Edit<Details>,
 ) -> Details {
   caller = colleague(user)
-  details = change.over(db.own_case(caller, id).details)
+  details = tidied(change.over(db.own_case(caller, id).details))
   db.rewrite_case(caller, edit tx, id, details)
   details
 }

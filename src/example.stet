@@ -1,7 +1,7 @@
 // An invented reference, to show what the app does before anyone has recorded their own.
 import calls { Seen }
 import server/backend { Tx, User }
-import ../share/replay { Script }
+import ../share/replay { Promise, Promises, Script }
 import ../share/rulebook { Outcome, Trigger }
 import ../share/terms { Color, Description }
 import ./roles { Role }
@@ -92,8 +92,15 @@ const rules: List<(Text, Text, Text, Text, List<Text>)> = [
   ),
 ]
 
-fn case(title: Str, story: Str, start: Str, happenings: List<Text>, expected: Str) -> CaseDetails {
-  CaseDetails { title, story, script: Script { start, events: happenings, expected } }
+fn case(
+  title: Str,
+  story: Str,
+  start: Str,
+  happenings: List<Text>,
+  expected: Str,
+  promises: Promises = [],
+) -> CaseDetails {
+  CaseDetails { title, story, script: Script { start, events: happenings, expected, promises } }
 }
 
 // The last two are left unsettled on purpose.
@@ -104,6 +111,7 @@ const cases: List<CaseDetails> = [
     "Active",
     ["Payment fails", "Payment fails", "Payment succeeds"],
     "Active",
+    promises: [Promise { action: "Take payment", frequency: :exactly(1) }],
   ),
   case(
     "Never updates their card",

@@ -32,7 +32,7 @@ pub State is saved_state.Stored {
     proved require kept_engineers
 
     kept_endings = tx.keeps_rule(
-      "someone else's case keeps its expected ending",
+      "someone else's case keeps its expected ending and its promises",
       endings_are_kept(before, after, tx),
     )
     proved require kept_endings
@@ -105,8 +105,10 @@ pub State is saved_state.Stored {
 
   // These are also tested on the rows that a release starts with.
   fn invariants(before: State, after: State, edit checks: saved_state.Checks) {
-    kept_case_terms =
-      checks.keeps_rule("a case's states and events exist", cases_have_terms(before, after))
+    kept_case_terms = checks.keeps_rule(
+      "a case's states, events and actions exist",
+      cases_have_terms(before, after),
+    )
     proved require kept_case_terms
     kept_rule_terms =
       checks.keeps_rule("a rule's states, event and actions exist", rules_have_terms(before, after))
@@ -147,7 +149,8 @@ fn endings_are_kept(before: State, after: State, tx: saved_state.Tx) -> Bool {
   after.cases.all_changes(before.cases, (_, old_case, new_case) => {
     theirs = old_case else return true
     theirs.author_id == tx.user_id
-      or new_case?.details.script.expected == theirs.details.script.expected
+      or (new_case?.details.script.expected == theirs.details.script.expected
+        and new_case?.details.script.promises == theirs.details.script.promises)
   })
 }
 

@@ -111,11 +111,13 @@ fn State.has_terms_of(self, script: Script) -> Bool {
   claim result
     == (@terms.row(script.start)?.kind == :state
       and @terms.row(script.expected)?.kind == :state
-      and every event in script.events { @terms.row(event)?.kind == :event })
+      and every event in script.events { @terms.row(event)?.kind == :event }
+      and every promise in script.promises { @terms.row(promise.action)?.kind == :action })
 
   @has_term(:state, script.start)
     and @has_term(:state, script.expected)
     and script.events.all(event => @has_term(:event, event))
+    and script.promises.all(promise => @has_term(:action, promise.action))
 }
 
 fn State.has_terms_of_rule(self, trigger: Trigger, outcome: Outcome?) -> Bool {
@@ -147,7 +149,8 @@ spec fn State.is_named_by_case(self, name: Str) -> Bool {
     @cases.row(id)?.details.script is some(script)
       and (script.start == name
         or script.expected == name
-        or any event in script.events { event == name })
+        or any event in script.events { event == name }
+        or any promise in script.promises { promise.action == name })
   }
 }
 
@@ -183,8 +186,9 @@ fn State.use_of(self, name: Str) -> Text? {
     == (@is_named_by_case(name) or @is_named_by_rule(name) or @is_named_by_proposal(name))
 
   for case in @cases.all().values() {
-    Script { start, events, expected } = case.details.script
-    if start == name or expected == name or events.has(name) {
+    Script { start, events, expected, promises } = case.details.script
+    is_promised = promises.any(promise => promise.action == name)
+    if start == name or expected == name or events.has(name) or is_promised {
       return "the case “{case.details.title}”"
     }
   }

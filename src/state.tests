@@ -8,6 +8,12 @@ fn case_by(author_id: Str, expected: Str = "Active", event: Str = "Pays") -> Sav
   SavedCase { author_id, details: CaseDetails { title: "Converts", script } }
 }
 
+fn promising(author_id: Str, action: Str, times: replay.Times) -> SavedCase {
+  var case = case_by(author_id)
+  case.details.script.promises = [replay.Promise { action, frequency: :exactly(times) }]
+  case
+}
+
 fn proposal_by(author_id: Str) -> Proposal {
   Proposal { author_id, summary: Summary { title: "Start charging" }, opened_at: Moment.epoch() }
 }
@@ -102,18 +108,41 @@ test "only its author writes or deletes a case" {
   expect broken_rule("bo", role, db => db.cases.put("1", case_by("sam", event: "Fails"))) == rule
 }
 
-test "someone else's case keeps its expected ending" {
-  (rule, role) =
-    ("someone else's case keeps its expected ending", each(Role.support, Role.engineer, Role.admin))
+test "someone else's case keeps its expected ending and its promises" {
+  (rule, role) = (
+    "someone else's case keeps its expected ending and its promises",
+    each(Role.support, Role.engineer, Role.admin),
+  )
   expect broken_rule("bo", role, db => db.cases.put("1", case_by("sam", "Trial"))) == rule
   expect broken_rule("bo", role, db => db.cases.put("1", case_by("bo", "Trial"))) == rule
   expect broken_rule("bo", role, db => db.cases.remove("1")) == rule
 }
 
-test "a case's states and events exist" {
-  case = each(case_by("sam", "Paused"), case_by("sam", "Pays"), case_by("sam", event: "Trial"))
+test "nobody adds, changes or removes a promise in someone else's case, even in a takeover" {
+  (rule, role) = (
+    "someone else's case keeps its expected ending and its promises",
+    each(Role.support, Role.engineer, Role.admin),
+  )
+
+  author_id = each("sam", "bo")
+  expect broken_rule("bo", role, db => db.cases.put("1", promising(author_id, "Refund", 1))) == rule
+  var promised = sample_state()
+  promised.cases.put("1", promising("sam", "Refund", 1))
+  for case in [promising(author_id, "Refund", 2), case_by(author_id)] {
+    expect broken_rule_from(promised, "bo", role, db => db.cases.put("1", case)) == rule
+  }
+}
+
+test "a case's states, events and actions exist" {
+  case = each(
+    case_by("sam", "Paused"),
+    case_by("sam", "Pays"),
+    case_by("sam", event: "Trial"),
+    promising("sam", "Late fee", 0),
+    promising("sam", "Active", 0),
+  )
   expect broken_rule("sam", :support, db => db.cases.put("2", case))
-    == "a case's states and events exist"
+    == "a case's states, events and actions exist"
 }
 
 test "a proposal belongs to the engineer who made it" {
@@ -207,7 +236,8 @@ test "a discussion is a true record" {
   expect broken_rule("eve", :engineer, db => db.remarks.put(("1", "b"), remark_by("eve"))) == ""
   expect broken_rule("eve", :engineer, db => db.remarks.put(("1", "b"), remark_by("sam")))
     == "nobody comments in someone else's name"
-  expect broken_rule("sam", :support, db => db.cases.put("1", case_by("sam", "Trial")))
+  edited = each(case_by("sam", "Trial"), promising("sam", "Refund", 1))
+  expect broken_rule("sam", :support, db => db.cases.put("1", edited))
     == "an edit to a case's script is noted in its discussion"
 
   rule = "a remark is never edited or removed"
@@ -279,17 +309,17 @@ test "a proposal's states, events and actions exist" {
     == "a proposal's states, events and actions exist"
 }
 
-test "an action that a rule or a proposal has stays in the glossary" {
+test "an action that a rule, a proposal or a case names stays in the glossary" {
   (outcome, trigger) = (
     Outcome { next: "Active", actions: Set.of(["Refund"]) },
     Trigger { state: "Trial", event: "Pays" },
   )
   var using = sample_state()
   expect broken_rule_from(using, "eve", :engineer, db => db.terms.remove("Refund")) == ""
-  if each(true, false) {
-    using.outcomes.put(("Trial", "Pays"), SavedRule { outcome })
-  } else {
-    _ = using.proposals.update("1", proposal => { proposal.edits[trigger] = outcome })
+  match each(0..3) {
+    0 => using.outcomes.put(("Trial", "Pays"), SavedRule { outcome })
+    1 => _ = using.proposals.update("1", proposal => { proposal.edits[trigger] = outcome })
+    else => using.cases.put("1", promising("sam", "Refund", 0))
   }
 
   expect broken_rule_from(using, "eve", :engineer, db => db.terms.remove("Refund"))

@@ -43,6 +43,7 @@ def stakes(impact):
             "expected": it["case"]["script"]["expected"],
             "before": it["before"]["ending"],
             "after": it["after"]["ending"],
+            "promises": it["case"]["script"]["promises"],
             "totals_before": it["before"]["totals"],
             "totals_after": it["after"]["totals"],
         }
@@ -65,7 +66,7 @@ def change_renewals(next_state):
 def check():
     call("account/sign_in", **ADMIN)
     call("example/load")
-    script = {"start": "Active", "events": ["Period ends"] * EVENTS, "expected": "Active"}
+    script = {"start": "Active", "events": ["Period ends"] * EVENTS, "expected": "Active", "promises": []}
     for number in range(CASES):
         case = call("cases/add", details={"title": f"Renews {number}", "script": script})
 

@@ -193,7 +193,7 @@ view Preview(start: Str, events: List<Text>, expected: Str) {
     script = Script { start, events: chosen, expected }
     trail = impact.trail(rulebook.of(known), script)
     <div class="card stack">
-      if not expected.is_empty() { <Finding expected={expected} ending={trail.ending}/> }
+      if not expected.is_empty() { <Finding script={script} trail={trail}/> }
       <PathChart script={script} trail={trail}/>
       <TotalsList trail={trail}/>
     </div>

@@ -62,7 +62,7 @@ view SavedCase(
   }
   if not @details.story.is_blank() { <p class="typed lead">{@details.story}</p> }
   <div class="card stack">
-    <Finding expected={@details.script.expected} ending={case.trail.ending}>
+    <Finding script={@details.script} trail={case.trail}>
       if case.is_mine {
         <AcceptButton
           id={id}

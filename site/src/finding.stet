@@ -1,15 +1,16 @@
 // Says in a sentence how a case's ending compares with what customers are told.
-import ../../share/replay { Ending }
+import ../../share/impact { Trail }
+import ../../share/replay { Script }
 import ./marks { describe, StateChip, VerdictBadge }
 
 // `children` are the buttons for settling it.
-pub view Finding(expected: Str, ending: Ending, children: view()) {
+pub view Finding(script: Script, trail: Trail, children: view()) {
   <div class="finding">
-    <VerdictBadge verdict={ending.verdict(expected)}/>
+    <VerdictBadge verdict={script.verdict(trail.ending, trail.totals)}/>
     <p>
-      "Customers are told " <StateChip name={expected}/>
-      match ending {
-        :reached(name) if name == expected => ", and that's where the rules end."
+      "Customers are told " <StateChip name={script.expected}/>
+      match trail.ending {
+        :reached(name) if name == script.expected => ", and that's where the rules end."
         :reached(name) => { ", but the rules end in " <StateChip name={name}/> "." }
         :stopped(gap) => ", but there's no rule for {describe(gap)}."
       }

@@ -85,7 +85,7 @@ view Unsettled(saved: [ShownCase]) {
               if case.is_mine { "Yours" } else { "{case.author}" }
             </small>
           </div>
-          <Finding expected={case.details.script.expected} ending={case.trail.ending}/>
+          <Finding script={case.details.script} trail={case.trail}/>
           if i < charts_shown {
             <PathChart script={case.details.script} trail={case.trail}/>
           }

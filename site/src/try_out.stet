@@ -24,8 +24,8 @@ pub view TryOut(
   var picked: Text? = none
   var typed_note: Note? = none
 
-  // A line for each press on an action, such as "+Refund" or "-Refund". It's text because Back and a
-  // reload only restore a form whose handlers change no list or record (stet doc WEB.typing).
+  // A line for each press on an action, such as "+Refund" or "-Refund". It's text because Back and
+  // a reload only restore a form whose handlers change no list or record (stet doc WEB.typing).
   var ticks: Text = ""
 
   // Whatever the person hasn't touched follows the rule, so that it can't undo a later edit.
@@ -71,7 +71,11 @@ pub view TryOut(
             <legend>"Actions"</legend>
             for term in words.actions {
               <label title={term.description.meaning}>
-                <input type="checkbox" checked={@actions.has(term.name)} on.change={@ticks += tick(term.name, checked) + "\n"}/>
+                <input
+                  type="checkbox"
+                  checked={@actions.has(term.name)}
+                  on.change={@ticks += tick(term.name, checked) + "\n"}
+                />
                 <span class="action">{term.name}</span>
               </label>
             }
@@ -142,7 +146,9 @@ view CarriedOver(was: Outcome, now: Outcome) {
   }
 }
 
-fn tick(action: Str, is_on: Bool) -> Text { if is_on { "+{action}" } else { "-{action}" } }
+fn tick(action: Str, is_on: Bool) -> Text {
+  if is_on { "+{action}" } else { "-{action}" }
+}
 
 // A tick counts for nothing once its action has left the glossary, and so has no box.
 fn with_ticks(take actions: Set<Text>, offered: [Term], ticks: Str) -> Set<Text> {
