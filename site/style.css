@@ -86,7 +86,9 @@ fieldset[name=code] { display: contents }
 .finding > p { flex: 1 1 18rem; max-width: none; margin: 0; line-height: 1.8 }
 .finding > button { max-width: 100%; height: auto; white-space: normal }
 .totals { display: flex; flex-wrap: wrap; gap: .4rem 1.5rem; margin: 0; padding: 0; list-style: none }
-.totals > li { margin: 0 }
+.unkept { display: grid; gap: .25rem; margin: 0; padding: 0; list-style: none }
+:is(.totals, .unkept) > li { margin: 0 }
+.finding > .unkept { flex-basis: 100% }
 .steps { counter-reset: step }
 .steps > li::before {
   counter-increment: step; content: counter(step); flex: none; width: 1.25rem;

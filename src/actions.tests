@@ -110,7 +110,10 @@ test "a case's page shows its totals, which are only so far if it stops" {
     _ = with_example()
     tab = support("sam").open_tab("/cases")
     for (title, totals) in [
-      ("Card expires, then is replaced", "Take payment 1, Send reminder 2"),
+      (
+        "Card expires, then is replaced",
+        "Take payment 1 (promised: exactly once), Send reminder 2",
+      ),
       ("Pays after being canceled", "Take payment 1, Refund 1, Send reminder 1"),
       ("Asks for a break while behind", "Send reminder 1 so far"),
       ("Cancels, then thinks again", "No actions"),

@@ -195,7 +195,7 @@ view Preview(start: Str, events: List<Text>, expected: Str) {
     <div class="card stack">
       if not expected.is_empty() { <Finding script={script} trail={trail}/> }
       <PathChart script={script} trail={trail}/>
-      <TotalsList trail={trail}/>
+      <TotalsList script={script} trail={trail}/>
     </div>
   } else {
     <p class="empty">"Choose a starting state and an event, and the path is drawn here."</p>

@@ -71,7 +71,7 @@ view SavedCase(
       }
     </Finding>
     <PathChart script={@details.script} trail={case.trail}/>
-    <TotalsList trail={case.trail}/>
+    <TotalsList script={@details.script} trail={case.trail}/>
   </div>
   for proposal in open {
     if proposal.effects.get(id) is some(effect) { <Forecast proposal={proposal} effect={effect}/> }

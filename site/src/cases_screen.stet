@@ -6,6 +6,7 @@ import ../../share/replay { Verdict }
 import ../../src/cases { ShownCase }
 import ./layout { Shell }
 import ./marks { StateChip, verdict_label, VerdictBadge }
+import ./totals { UnkeptPromises }
 
 // `ending` is blank for a case that stops early.
 data Row {
@@ -53,6 +54,8 @@ view CasesScreen(
 ) at "/cases" in Shell {
   live saved = await Server.cases.list()
   live rows = @saved.reversed().sorted_by(case => case.verdict is :agrees).map(row_of)
+  live disagreeing =
+    Map.of(@saved.filter(case => case.verdict is :disagrees), case => (case.id, case))
   live query = Query {
     search: @search,
     filter: @filter,
@@ -84,6 +87,9 @@ view CasesScreen(
         "title" => <div class="titled">
           <a class="row-link" href="/cases/{row.id}">{row.title}</a>
           <small>{row.events}</small>
+          if @disagreeing.get(row.id) is some(case) {
+            <UnkeptPromises script={case.details.script} trail={case.trail}/>
+          }
         </div>
         "verdict" => <VerdictBadge verdict={row.verdict}/>
         "expected" => <StateChip name={row.expected}/>

@@ -7,6 +7,7 @@ import ../../src/discussions { Entry }
 import ./discussion { ClosedDiscussion }
 import ./layout { Shell }
 import ./marks { StateChip }
+import ./totals { PromiseWords }
 
 data Row { id: Text, title: Text, deleted_by: Text, deleted_at: Moment }
 
@@ -77,6 +78,10 @@ pub view CaseRecord(case: DeletedCase, entries: [Entry]) {
         </dd>
         <dt>"Customers were told"</dt>
         <dd><StateChip name={@details.script.expected}/></dd>
+        if not @details.script.promises.is_empty() {
+          <dt>"Promises"</dt>
+          <dd><PromiseWords promises={@details.script.promises}/></dd>
+        }
       </dl>
     </section>
     <ClosedDiscussion entries={entries}/>

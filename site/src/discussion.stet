@@ -5,6 +5,7 @@ import ../../share/impact { Effect }
 import ../../share/replay { Script }
 import ../../src/discussions { Entry }
 import ./marks { StateChip }
+import ./totals { PromiseWords }
 
 pub view Discussion(subject_id: Text, entries: [Entry]) {
   <section id="discussion">
@@ -74,6 +75,10 @@ view Rewrite(before: Script, after: Script) {
   if before.expected != after.expected {
     "Changed the expected ending from " <StateChip name={before.expected}/>
     " to " <StateChip name={after.expected}/> ". "
+  }
+  if before.promises != after.promises {
+    "Changed the promises from " <PromiseWords promises={before.promises}/>
+    " to " <PromiseWords promises={after.promises}/> ". "
   }
   if before.start != after.start {
     "Changed the start from "

@@ -1,7 +1,8 @@
-// Says in a sentence how a case's ending compares with what customers are told.
+// Says how a case's ending and totals compare with what customers are told.
 import ../../share/impact { Trail }
 import ../../share/replay { Script }
 import ./marks { describe, StateChip, VerdictBadge }
+import ./totals { UnkeptPromises }
 
 // `children` are the buttons for settling it.
 pub view Finding(script: Script, trail: Trail, children: view()) {
@@ -15,6 +16,7 @@ pub view Finding(script: Script, trail: Trail, children: view()) {
         :stopped(gap) => ", but there's no rule for {describe(gap)}."
       }
     </p>
+    <UnkeptPromises script={script} trail={trail}/>
     children()
   </div>
 }

@@ -2,7 +2,7 @@
 import ../../share/impact { Difference, Effect, Impact, Tally }
 import ./marks { EndingChip, StateChip }
 import ./path_chart { PathChart }
-import ./totals { ChangedTotals }
+import ./totals { ChangedTotals, PromiseWords, UnkeptPromises }
 
 table effect_label(effect: Effect) -> Str {
   :broken    => "Broken"
@@ -82,8 +82,12 @@ view DifferenceCard(difference: Difference, starts_open: Bool) {
         <dt class="after">"After"</dt><dd><EndingChip ending={difference.after.ending}/></dd>
       </div>
       <div><dt>"Customers are told"</dt><dd><StateChip name={@case.script.expected}/></dd></div>
+      if not @case.script.promises.is_empty() {
+        <div><dt>"Promises"</dt><dd><PromiseWords promises={@case.script.promises}/></dd></div>
+      }
     </dl>
     <ChangedTotals before={difference.before} after={difference.after}/>
+    <UnkeptPromises script={@case.script} trail={difference.after}/>
     if @is_open {
       <PathChart script={@case.script} trail={difference.after} earlier={copy difference.before}/>
     }

@@ -1,6 +1,7 @@
-// How many times a case takes each action.
+// How many times a case takes each action, and what it promises about that.
 import ../../share/impact { Trail }
-import ../../share/replay { total_of }
+import ../../share/replay { Frequency, Promise, Script, total_of }
+import ../../share/terms { Glossary }
 import ../../src/glossary
 import ./marks { in_order }
 
@@ -9,14 +10,57 @@ fn total_in_words(trail: Trail, action: Str) -> Text {
   if trail.ending is :stopped(_) { "{total} so far" } else { "{total}" }
 }
 
-pub view TotalsList(trail: Trail) {
+table frequency_in_words(frequency: Frequency) -> Text {
+  :at_least_once  => "at least once"
+  :exactly(0)     => "never"
+  :exactly(1)     => "exactly once"
+  :exactly(times) => "exactly {times} times"
+}
+
+fn promises_in_order(words: Glossary?, promises: [Promise]) -> List<Promise> {
+  order = in_order(words, promises.map(promise => promise.action))
+  promises.sorted_by(promise => order.find(promise.action) else order.size)
+}
+
+// This goes in a sentence, as in "Refund never, Send reminder exactly once".
+pub view PromiseWords(promises: [Promise]) {
   live words = Server.glossary.list()
-  live actions = in_order(@words, trail.totals.keys())
+
+  if promises.is_empty() { "none" }
+  for i, promise in promises_in_order(@words, promises) {
+    if i > 0 { ", " }
+    <span class="action">{promise.action}</span> " {frequency_in_words(promise.frequency)}"
+  }
+}
+
+pub view UnkeptPromises(script: Script, trail: Trail) {
+  live words = Server.glossary.list()
+  live unkept = script.unkept(trail.ending, trail.totals)
+
+  if not @unkept.is_empty() {
+    <ul class="unkept" aria-label="Unkept promises">
+      for promise in promises_in_order(@words, @unkept) {
+        <li>
+          <strong class="danger">"Unkept: "</strong> <PromiseWords promises={[promise]}/>
+          ", but the total is {total_of(trail.totals, promise.action)}."
+        </li>
+      }
+    </ul>
+  }
+}
+
+pub view TotalsList(script: Script, trail: Trail) {
+  live words = Server.glossary.list()
+  live promised = Map.of(script.promises, promise => (promise.action, promise.frequency))
+  live actions = in_order(@words, Set.of(trail.totals.keys() + @promised.keys()).keys())
 
   <ul class="totals" aria-label="Totals">
     for action in @actions {
       <li>
         <span class="action">{action}</span> " " <strong>{total_in_words(trail, action)}</strong>
+        if @promised.get(action) is some(frequency) {
+          <span class="muted">" (promised: {frequency_in_words(frequency)})"</span>
+        }
       </li>
     }
     if @actions.is_empty() {
