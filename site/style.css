@@ -100,8 +100,10 @@ fieldset[name=code] { display: contents }
 .script :is(dd, ol) { margin: 0; overflow-wrap: anywhere }
 .case-form { max-width: none }
 .case-form > footer { justify-content: start }
-.events-field { display: grid; gap: .6rem; align-content: start }
-.events-field > .row { --gap: .4rem }
+.events-field, .promises-field { display: grid; gap: .6rem; align-content: start }
+:is(.events-field, .promises-field) > .row { --gap: .4rem }
+.promise > select { width: auto }
+.promise > input { width: 4rem }
 .entry { flex: 1 }
 .thread > li { align-items: start }
 .thread + form { margin-top: .75rem }

@@ -1,11 +1,12 @@
 // What a case promises about its actions.
 import calls { Edit, Seen }
 import tasks
-import test_tabs { css }
+import test_tabs { BrowserTab, css }
 import server/scenarios { TestClient, kill, start }
 import ../share/replay { Frequency, Promise, Promises }
 import ../share/terms { Description }
 import ./actions { propose_actions }
+import ./case_screens { write_case }
 import ./cases { case_of, Details, details_of, saved_case }
 import ./change_screens { counts }
 import ./changes { saving }
@@ -242,5 +243,102 @@ test "an action stays until its case is deleted and its proposal withdrawn, and 
     eve.send(Server.glossary.remove("Late fee"))
     expect sam.open_tab("/cases/{case_id}").texts(css("#script dd")).last() == "Late fee never"
     expect sam.open_tab("/changes/{id}").texts(css("#edited-rules .action")) == ["Late fee"]
+  })
+}
+
+fn promise_exactly(tab: BrowserTab, action: Str, times: Str) {
+  tab.click("Promise {action}")
+  tab.type("How often: {action}", "exactly")
+  tab.type("Times: {action}", times)
+}
+
+test "support makes promises in the editor, and sees the verdict on them before saving" {
+  play(() => {
+    (_, sam) = (with_example(), support("sam"))
+    tab = sam.open_tab("/cases/new")
+    write_case(tab, "Two failures", "Active", ["Payment fails", "Payment fails"], "Past due")
+    promise_exactly(tab, "Send reminder", "41")
+    expect tab.is_disabled("Promise Send reminder") and tab.count(css(".finding")) == 0
+    tab.click("Save case")
+    expect tab.has_text(css("form"), "Enter a whole number from 0 to 40.")
+
+    tab.type("Times: Send reminder", "1")
+    promise_exactly(tab, "Refund", "0")
+    tab.click("Promise Take payment")
+    expect tab.texts(css(".promise .action")) == ["Take payment", "Refund", "Send reminder"]
+    expect tab.is_visible("Disagrees")
+      and tab.texts(css(".unkept li")) == [
+        "Unkept: Take payment at least once, but the total is 0.",
+        "Unkept: Send reminder exactly once, but the total is 2.",
+      ]
+
+    tab.click("Drop the promise of Take payment")
+    tab.click("Save case")
+    expect tab.texts(css(".totals li"))
+      == ["Refund 0 (promised: never)", "Send reminder 2 (promised: exactly once)"]
+    expect sam.send(Server.cases.list())[6].details == two_failures()
+  })
+}
+
+test "an unsaved draft keeps its promises through a look at another screen, and a reload" {
+  play(() => {
+    (_, sam) = (with_example(), support("sam"))
+    tab = sam.open_tab("/cases/new")
+    if each(true, false) {
+      write_case(tab, "Two failures", "Active", ["Payment fails", "Payment fails"], "Past due")
+      promise_exactly(tab, "Send reminder", "2")
+    } else {
+      tab.visit("/cases/{sam.send(Server.cases.add(two_failures()))}/edit")
+      tab.click("Drop the promise of Refund")
+      tab.type("Times: Send reminder", "2")
+    }
+
+    tab.click("Promise Take payment")
+    if each(true, false) {
+      tab.click("Glossary")
+      tab.back()
+    } else {
+      tab.reload()
+    }
+
+    tab.click("Save case")
+    expect sam.send(Server.cases.list())[6].details == promising(two_failures(), [
+      promise("Send reminder", :exactly(2)), promise("Take payment", :at_least_once),
+    ])
+  })
+}
+
+test "a draft's promise can be dropped after its action has left the glossary" {
+  play(() => {
+    admin = with_example()
+    admin.send(Server.glossary.add(:action, "Late fee", Description {}))
+    tab = admin.open_tab("/cases/new")
+    write_case(tab, "Renews", "Active", ["Period ends"], "Active")
+    tab.click("Promise Late fee")
+    admin.send(Server.glossary.remove("Late fee"))
+    tab.reload()
+    tab.click("Save case")
+    expect tab.has_text(css("form"), "no longer in the glossary")
+    tab.click("Drop the promise of Late fee")
+    tab.click("Save case")
+    expect tab.texts(css("h1")) == ["Renews"]
+  })
+}
+
+test "a promise that's made in two editors at once is saved once" {
+  play(() => {
+    (_, sam) = (with_example(), support("sam"))
+    id = sam.send(Server.cases.add(two_failures()))
+    tab = sam.open_tab("/cases/{id}/edit")
+    tab.click("Promise Take payment")
+    wanted = promising(
+      two_failures(),
+      two_failures().script.promises + [promise("Take payment", :at_least_once)],
+    )
+    rewrite(sam, id, wanted)
+    scenarios.wait(5s)
+    expect tab.texts(css(".promise .action")) == ["Take payment", "Refund", "Send reminder"]
+    tab.click("Save case")
+    expect details_of(sam, id) == wanted
   })
 }

@@ -4,13 +4,14 @@ import editing { Draft }
 import icons { Icon }
 import router
 import extra/sortable { Sortable }
-import ../../share/replay { Events, max_events, Script }
-import ../../share/terms { Term }
+import ../../share/replay { Events, max_events, Promise, Promises, Script }
+import ../../share/terms { Glossary, Term }
 import ../../src/cases { Details }
 import ../../src/glossary
 import ../../src/rules
 import ./finding { Finding }
 import ./layout { Field, LongField, Shell }
+import ./marks { in_order }
 import ./path_chart { PathChart }
 import ./totals { TotalsList }
 import ../../share/impact
@@ -103,6 +104,9 @@ view CaseFields(edit draft: Draft<Details>) {
         states={known.states}
         value={edit @draft.script.expected}
       />
+      if not known.actions.is_empty() or not @draft.script.promises.is_empty() {
+        <PromisesField words={known} draft={edit @draft.script}/>
+      }
     </div>
     <EventsField choices={known.events} draft={edit @draft.script}/>
   </div>
@@ -110,6 +114,7 @@ view CaseFields(edit draft: Draft<Details>) {
     start={@draft.script.start.text()}
     events={@events}
     expected={@draft.script.expected.text()}
+    promises={@draft.script.promises.value()}
   />
 }
 
@@ -186,14 +191,59 @@ view EventsField(choices: [Term], edit draft: Draft<Script>) {
   </fieldset>
 }
 
-view Preview(start: Str, events: List<Text>, expected: Str) {
+view PromisesField(words: Glossary, edit draft: Draft<Script>) {
+  live promised = @draft.promises.map(row => Text(row.action.text()))
+
+  <fieldset class="promises-field" tabindex="-1" form-part={edit @draft.promises}>
+    <legend>"We promise"</legend>
+    <div class="row">
+      for term in words.actions {
+        <button
+          type="button"
+          class="small"
+          aria-label="Promise {term.name}"
+          title={term.description.meaning}
+          disabled={@promised.has(term.name)}
+          on.click={@draft.promises.push(Draft.of(Promise { action: term.name, frequency: :at_least_once }))}
+        >
+          <Icon name={icons.plus}/>
+          {term.name}
+        </button>
+      }
+    </div>
+    for action in in_order(words, @promised) {
+      i = @promised.find(action) else continue
+      <PromiseRow action={action} draft={edit @draft.promises[i]} on.remove={_ = @draft.promises.remove(i)}/>
+    }
+  </fieldset>
+}
+
+view PromiseRow(action: Str, edit draft: Draft<Promise>, on.remove) {
+  <div class="row promise">
+    <span class="action">{action}</span>
+    <select aria-label="How often: {action}" value={edit @draft.frequency}>
+      <option value="at_least_once">"at least once"</option>
+      <option value="exactly">"exactly"</option>
+    </select>
+    if @draft.frequency.exactly.is_on() {
+      <input aria-label="Times: {action}" inputmode="numeric" required value={edit @draft.frequency.exactly}/>
+      <small class="muted">"times (0 is never)"</small>
+    }
+    <button type="button" class="ghost icon small end" aria-label="Drop the promise of {action}" on.click={on.remove()}>
+      <Icon name={icons.x}/>
+    </button>
+  </div>
+}
+
+// `promises` is none while one of them is unfinished, and then there's no verdict.
+view Preview(start: Str, events: List<Text>, expected: Str, promises: Promises?) {
   live recorded = Server.rules.list()
 
   if @recorded is some(known) and Events.of(events) is some(chosen) and not start.is_empty() {
-    script = Script { start, events: chosen, expected }
+    script = Script { start, events: chosen, expected, promises: promises else [] }
     trail = impact.trail(rulebook.of(known), script)
     <div class="card stack">
-      if not expected.is_empty() { <Finding script={script} trail={trail}/> }
+      if not expected.is_empty() and promises is not none { <Finding script={script} trail={trail}/> }
       <PathChart script={script} trail={trail}/>
       <TotalsList script={script} trail={trail}/>
     </div>
