@@ -117,6 +117,19 @@ pub fn Script.verdict(self, ending: Ending, totals: Totals) -> Verdict {
   if state == @expected and @unkept(ending, totals).is_empty() { :agrees } else { :disagrees }
 }
 
+// What a promise becomes if its author accepts these totals.
+pub fn Promise.accepting(self, totals: Totals) -> Promise {
+  if @is_kept(totals) { return self }
+  times =
+    Times.of(total_of(totals, @action)) else panic("an action is taken at most once for each event")
+  Promise { action: @action, frequency: :exactly(times) }
+}
+
+// The same case, expecting what the rules give it.
+pub fn Script.accepting(take self, state: Str, totals: Totals) -> Script {
+  Script { ..self, expected: state, promises: @promises.map(promise => promise.accepting(totals)) }
+}
+
 // The harm would be for support to be told that the rules back a promise when they don't.
 pub proof fn agreement_is_backed_by_rules(book: Rulebook, script: Script) {
   spec path = script.path(book)

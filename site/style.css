@@ -83,7 +83,7 @@ fieldset[name=code] { display: contents }
 
 /* Cases */
 .finding { display: flex; flex-wrap: wrap; align-items: center; gap: .5rem .75rem }
-.finding > p { flex: 1 1 18rem; max-width: none; margin: 0; line-height: 1.8 }
+.finding > :is(p, .accepting) { flex: 1 1 18rem; max-width: none; margin: 0; line-height: 1.8 }
 .finding > button { max-width: 100%; height: auto; white-space: normal }
 .totals { display: flex; flex-wrap: wrap; gap: .4rem 1.5rem; margin: 0; padding: 0; list-style: none }
 .unkept { display: grid; gap: .25rem; margin: 0; padding: 0; list-style: none }

@@ -2,7 +2,7 @@
 import calls { Edit, Seen }
 import server/backend { Tx, User }
 import ../share/impact { Trail }
-import ../share/replay { Ending, Script, Verdict }
+import ../share/replay { Ending, Script, Totals, Verdict }
 import ../share/rulebook { Rulebook }
 import ./roles { Role }
 import ./state { colleague, Colleague, database, SavedCase, State }
@@ -153,8 +153,8 @@ export mutation update(
   details
 }
 
-// A case, and the ending that its author was shown for it.
-pub data Standing { script: Script, ending: Ending }
+// A case, and the ending and the totals that its author was shown for it.
+pub data Standing { script: Script, ending: Ending, totals: Totals = Map() }
 
 // Settles a disagreement in favor of the rules.
 export mutation accept_ending(
@@ -166,11 +166,11 @@ export mutation accept_ending(
 ) {
   caller = colleague(user)
   var details = db.own_case(caller, id).details
-  ending = details.script.path(db.rulebook(caller)).ending
-  seen.check_unchanged(Standing { script: details.script, ending })
+  Trail { states: _, ending, totals } = impact.trail(db.rulebook(caller), details.script)
+  seen.check_unchanged(Standing { script: details.script, ending, totals })
   :reached(name) = ending
     else fail calls.invalid("This case stops at a missing rule, so it has no ending to accept.")
-  details.script.expected = name
+  details.script = details.script.accepting(name, totals)
   db.rewrite_case(caller, edit tx, id, details)
 }
 

@@ -7,7 +7,7 @@ import ../share/replay { Frequency, Promise, Promises }
 import ../share/terms { Description }
 import ./actions { propose_actions }
 import ./case_screens { write_case }
-import ./cases { case_of, Details, details_of, saved_case }
+import ./cases { case_of, Details, details_of, saved_case, Standing }
 import ./change_screens { counts }
 import ./changes { saving }
 import ./discussions
@@ -340,5 +340,53 @@ test "a promise that's made in two editors at once is saved once" {
     expect tab.texts(css(".promise .action")) == ["Take payment", "Refund", "Send reminder"]
     tab.click("Save case")
     expect details_of(sam, id) == wanted
+  })
+}
+
+test "its author accepts the rules' totals, having seen what the promises become" {
+  play(() => {
+    (_, sam) = (with_example(), support("sam"))
+    id = sam.send(Server.cases.add(two_failures()))
+    expect engineer("eve").open_tab("/cases/{id}").count(css(".accepting, .finding button")) == 0
+    tab = sam.open_tab("/cases/{id}")
+    expect tab.texts(css(".accepting"))
+      == ["If you accept what the rules do, you'll promise Send reminder exactly 2 times instead."]
+    tab.click("Accept the rules' totals")
+    expect tab.is_visible("Agrees") and tab.count(css(".finding button")) == 0
+    expect tab.texts(css(".thread p")) == [
+      "Changed the promises from Refund never, Send reminder exactly once to Refund never, Send reminder exactly 2 times.",
+    ]
+  })
+}
+
+test "accepting another state also replaces each unkept promise, and leaves those that are kept" {
+  play(() => {
+    (_, sam) = (with_example(), support("sam"))
+    events: List<Text> = List.filled(40, "Payment fails")
+    id = sam.send(Server.cases.add(promising(case_of("Never pays", "Trial", events, "Canceled"), [
+      promise("Refund", :at_least_once),
+      promise("Send reminder", each(Frequency.at_least_once, :exactly(39))),
+    ])))
+    was_kept = details_of(sam, id).script.promises[1].frequency is :at_least_once
+    sam.open_tab("/cases/{id}").click("Expect Trial and these totals")
+    expect details_of(sam, id) == promising(case_of("Never pays", "Trial", events, "Trial"), [
+      promise("Refund", :exactly(0)),
+      promise("Send reminder", if was_kept { :at_least_once } else { :exactly(40) }),
+    ])
+  })
+}
+
+test "an acceptance is refused if any total has changed since it was shown, promised or not" {
+  play(() => {
+    (_, sam, eve) = (with_example(), support("sam"), engineer("eve"))
+    id = sam.send(Server.cases.add(two_failures()))
+    trail = saved_case(sam, id).trail
+    seen = Standing { script: two_failures().script, ending: trail.ending, totals: trail.totals }
+    accepting = Server.cases.accept_ending(id, Seen.of(seen))
+    expect eve.send(accepting) fails e and e.kind is :forbidden
+    taken = each(List<Text>(), ["Send reminder", "Take payment"])
+    eve.send(saving(eve, propose_actions(eve, "Past due", "Payment fails", taken)))
+    expect sam.send(accepting) fails e and e.code == "changed_elsewhere"
+    expect details_of(sam, id) == two_failures()
   })
 }

@@ -204,7 +204,10 @@ view PromisesField(words: Glossary, edit draft: Draft<Script>) {
           aria-label="Promise {term.name}"
           title={term.description.meaning}
           disabled={@promised.has(term.name)}
-          on.click={@draft.promises.push(Draft.of(Promise { action: term.name, frequency: :at_least_once }))}
+          on.click={@draft.promises.push(Draft.of(Promise {
+            action: term.name,
+            frequency: :at_least_once,
+          }))}
         >
           <Icon name={icons.plus}/>
           {term.name}
@@ -213,7 +216,11 @@ view PromisesField(words: Glossary, edit draft: Draft<Script>) {
     </div>
     for action in in_order(words, @promised) {
       i = @promised.find(action) else continue
-      <PromiseRow action={action} draft={edit @draft.promises[i]} on.remove={_ = @draft.promises.remove(i)}/>
+      <PromiseRow
+        action={action}
+        draft={edit @draft.promises[i]}
+        on.remove={_ = @draft.promises.remove(i)}
+      />
     }
   </fieldset>
 }
@@ -226,10 +233,20 @@ view PromiseRow(action: Str, edit draft: Draft<Promise>, on.remove) {
       <option value="exactly">"exactly"</option>
     </select>
     if @draft.frequency.exactly.is_on() {
-      <input aria-label="Times: {action}" inputmode="numeric" required value={edit @draft.frequency.exactly}/>
+      <input
+        aria-label="Times: {action}"
+        inputmode="numeric"
+        required
+        value={edit @draft.frequency.exactly}
+      />
       <small class="muted">"times (0 is never)"</small>
     }
-    <button type="button" class="ghost icon small end" aria-label="Drop the promise of {action}" on.click={on.remove()}>
+    <button
+      type="button"
+      class="ghost icon small end"
+      aria-label="Drop the promise of {action}"
+      on.click={on.remove()}
+    >
       <Icon name={icons.x}/>
     </button>
   </div>
@@ -243,7 +260,9 @@ view Preview(start: Str, events: List<Text>, expected: Str, promises: Promises?)
     script = Script { start, events: chosen, expected, promises: promises else [] }
     trail = impact.trail(rulebook.of(known), script)
     <div class="card stack">
-      if not expected.is_empty() and promises is not none { <Finding script={script} trail={trail}/> }
+      if not expected.is_empty() and promises is not none {
+        <Finding script={script} trail={trail}/>
+      }
       <PathChart script={script} trail={trail}/>
       <TotalsList script={script} trail={trail}/>
     </div>

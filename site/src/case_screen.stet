@@ -17,7 +17,7 @@ import ./impact_view { effect_tone }
 import ./layout { Shell }
 import ./marks { ActionChips, rule_address, StateChip }
 import ./path_chart { PathChart }
-import ./totals { TotalsList }
+import ./totals { PromiseWords, TotalsList }
 
 view CaseScreen(id: Text) at "/cases/{id}" in Shell {
   live found = await Server.cases.one(id)
@@ -66,7 +66,11 @@ view SavedCase(
       if case.is_mine {
         <AcceptButton
           id={id}
-          standing={Standing { script: @details.script, ending: case.trail.ending }}
+          standing={Standing {
+            script: @details.script,
+            ending: case.trail.ending,
+            totals: case.trail.totals,
+          }}
         />
       }
     </Finding>
@@ -126,10 +130,25 @@ view AuthorButtons(id: Text, details: Details) {
 
 view AcceptButton(id: Text, standing: Standing) {
   live decision = calls.deciding_on(standing)
+  live unkept = standing.script.unkept(standing.ending, standing.totals)
 
-  if standing.ending is :reached(name) and name != standing.script.expected {
+  if standing.ending is :reached(name)
+      and (name != standing.script.expected or not @unkept.is_empty()) {
+    if not @unkept.is_empty() {
+      <div class="accepting">
+        "If you accept what the rules do, you'll promise "
+        <PromiseWords promises={@unkept.map(promise => promise.accepting(standing.totals))}/>
+        " instead."
+      </div>
+    }
     <button on.click={await Server.cases.accept_ending(id, @decision.seen)}>
-      "Expect {name} instead"
+      if name == standing.script.expected {
+        "Accept the rules' totals"
+      } else if @unkept.is_empty() {
+        "Expect {name} instead"
+      } else {
+        "Expect {name} and these totals"
+      }
     </button>
   }
 }
