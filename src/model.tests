@@ -1,16 +1,18 @@
 // Runs generated actions on the server and on a plain model of the spec, and compares what they
 // show. The model calls nothing in share/, so a mistake there can't be in both.
-import calls { ExportCall, Seen }
+import calls { Edit, ExportCall, Seen }
 import server/scenarios { TestClient, kill, start }
 import ../share/impact { Effect }
-import ../share/replay { Verdict }
+import ../share/replay { Promise, Totals, Verdict }
 import ../share/rulebook { Outcome }
-import ./cases { case_of, details_of, expecting }
+import ../share/terms { Description }
+import ./cases { case_of, Details, details_of, expecting, saved_case, ShownCase, Standing }
 import ./changes { review_of, saving }
 import ./discussions { Happening }
 import ./glossary { add_terms }
 import ./main { play }
 import ./people { engineer, support }
+import ./promises { promising }
 import ./proposals { Summary, when }
 import ./rules
 
@@ -19,19 +21,31 @@ with scenarios
 // With so few states and events, most changes affect some case.
 const states: List<Text> = ["Trial", "Active", "Canceled"]
 const events: List<Text> = ["Pays", "Fails"]
+const action_names: List<Text> = ["Charge", "Remind"]
 
 type Stage = Int where 0 <= it < 3
 type Event = Int where 0 <= it < 2
 type Story = (Event, Event?, Event?)
+type Count = Int where 0 <= it <= 3
+type Wish = any_number | one_or_more | just(Count)
+
+// These have an item for each of the two actions.
+type Wishes = [Wish; 2]
+type Taken = [Bool; 2]
+
+data PlainOutcome { next: Stage, taken: Taken = [false, false] }
+
 type Person = sam | eve | ian
 type Engineer = eve | ian
 
 // An engineer reads the replay whenever they propose an edit, and again if a save is refused.
 type Action =
-  | add_case(Person, Stage, Story, Stage)
+  | add_case(Person, Stage, Story, Stage, Wishes)
   | expect_instead(Person, Stage)
+  | promise_instead(Person, Wishes)
+  | accept(Person)
   | delete_case(Person)
-  | propose(Engineer, Stage, Event, Stage?)
+  | propose(Engineer, Stage, Event, PlainOutcome?)
   | save(Engineer)
   | withdraw(Engineer)
   | comment(Person, position: u8)
@@ -41,16 +55,24 @@ type Actions = List<Action> where it.size <= 24
 
 // ## The model
 
-type Rules = Map<(Int, Int), Int>
+type Rules = Map<(Int, Int), PlainOutcome>
+type PlainEdits = Map<(Int, Int), PlainOutcome?>
 
-data PlainCase { id: Text, author: Person, start: Int, story: List<Int>, expected: Int }
+data PlainCase {
+  id: Text,
+  author: Person,
+  start: Int,
+  story: List<Int>,
+  expected: Int,
+  wishes: Wishes,
+}
 
 // The start, and then the state after each event that has a rule.
 fn visited(known: Rules, case: PlainCase) -> List<Int> {
   var path: List<Int> = [case.start]
   for event in case.story {
-    next = known.get((path[path.size - 1], event)) else return path
-    path.push(next)
+    outcome = known.get((path[path.size - 1], event)) else return path
+    path.push(outcome.next)
   }
 
   path
@@ -64,13 +86,49 @@ fn end(known: Rules, case: PlainCase) -> End {
   (path[path.size - 1], case.story.get(path.size - 1))
 }
 
-fn verdict(known: Rules, case: PlainCase) -> Verdict {
-  (state, missing) = end(known, case)
-  if missing is not none { :stops } else if state == case.expected { :agrees } else { :disagrees }
+fn counted(known: Rules, case: PlainCase) -> List<Int> {
+  path = visited(known, case)
+  var counts: List<Int> = [0, 0]
+  for step in 0..path.size - 1 {
+    for i in 0..2 {
+      if known[(path[step], case.story[step])].taken[i] { counts[i] += 1 }
+    }
+  }
+
+  counts
 }
 
-data Affected { id: Text, expected: Int, before: End, after: End, effect: Effect }
-data Replay { changes: List<(Int, Int, Int?, Int?)>, affected: List<Affected> }
+fn is_granted(wish: Wish, count: Int) -> Bool {
+  match wish {
+    :any_number => true
+    :one_or_more => count >= 1
+    :just(wanted) => count == wanted
+  }
+}
+
+fn verdict(known: Rules, case: PlainCase) -> Verdict {
+  (state, missing) = end(known, case)
+  is_kept = [0, 1].all(i => is_granted(case.wishes[i], counted(known, case)[i]))
+  if missing is not none {
+    :stops
+  } else if state == case.expected and is_kept {
+    :agrees
+  } else {
+    :disagrees
+  }
+}
+
+data Affected {
+  id: Text,
+  expected: Int,
+  wishes: Wishes,
+  before: End,
+  after: End,
+  counts: (List<Int>, List<Int>),
+  effect: Effect,
+}
+
+data Replay { changes: List<(Int, Int, PlainOutcome?, PlainOutcome?)>, affected: List<Affected> }
 
 fn replay_of(before: Rules, after: Rules, saved: [PlainCase]) -> Replay {
   var found = Replay { changes: [], affected: [] }
@@ -82,20 +140,24 @@ fn replay_of(before: Rules, after: Rules, saved: [PlainCase]) -> Replay {
   }
 
   for case in saved {
-    if visited(before, case) == visited(after, case) { continue }
+    counts = (counted(before, case), counted(after, case))
+    if visited(before, case) == visited(after, case) and counts.0 == counts.1 { continue }
     (was, now) = (end(before, case), end(after, case))
     effect: Effect = match (verdict(before, case), verdict(after, case)) {
-      _ if was == now => :rerouted
-      (:agrees, _) => :broken
-      (_, :agrees) => :repaired
-      _ => :shifted
+      (:agrees, :disagrees | :stops) => :broken
+      (:disagrees | :stops, :agrees) => :repaired
+      _ if was != now => :shifted
+      _ if counts.0 != counts.1 => :recounted
+      _ => :rerouted
     }
 
     found.affected.push(Affected {
       id: case.id,
       expected: case.expected,
+      wishes: case.wishes,
       before: was,
       after: now,
+      counts,
       effect,
     })
   }
@@ -104,7 +166,7 @@ fn replay_of(before: Rules, after: Rules, saved: [PlainCase]) -> Replay {
 }
 
 // `shown` is the replay that its author last read, and `call` is what their Save button would send.
-data Draft { id: Text, edits: Map<(Int, Int), Int?>, shown: Replay, call: ExportCall<()> }
+data Draft { id: Text, edits: PlainEdits, shown: Replay, call: ExportCall<()> }
 
 data Model {
   known: Rules = Map(),
@@ -116,7 +178,7 @@ data Model {
   comments: Map<Text, List<Text>> = Map(),  // for everything that has ever had a discussion
 }
 
-fn Model.with_edits(self, edits: Map<(Int, Int), Int?>) -> Rules {
+fn Model.with_edits(self, edits: PlainEdits) -> Rules {
   var known = copy @known
   for trigger, wanted in edits {
     if wanted is some(next) { known[trigger] = next } else { _ = known.swap_remove(trigger) }
@@ -125,30 +187,50 @@ fn Model.with_edits(self, edits: Map<(Int, Int), Int?>) -> Rules {
   known
 }
 
-fn Model.replay(self, edits: Map<(Int, Int), Int?>) -> Replay {
-  replay_of(@known, @with_edits(edits), @saved)
+fn Model.replay(self, edits: PlainEdits) -> Replay { replay_of(@known, @with_edits(edits), @saved) }
+
+// ## The model's values in the server's words
+
+fn real_outcome(plain: PlainOutcome) -> Outcome {
+  taken = [0, 1].filter(i => plain.taken[i]).map(i => copy action_names[i])
+  Outcome { next: states[plain.next], actions: Set.of(taken) }
+}
+
+fn real_totals(counts: [Int]) -> Totals {
+  Map.of([0, 1].filter(i => counts[i] > 0), i => (copy action_names[i], counts[i]))
+}
+
+fn real_details(case: PlainCase) -> Details {
+  promises = [0, 1].filter_map(i => match case.wishes[i] {
+    :any_number => none
+    :one_or_more => some(Promise { action: action_names[i], frequency: :at_least_once })
+    :just(count) => some(Promise { action: action_names[i], frequency: :exactly(count) })
+  })
+
+  story = case.story.map(it => copy events[it])
+  promising(case_of("A case", states[case.start], story, states[case.expected]), promises)
 }
 
 // ## Taking each action in both
 
-fn Model.read_replay(
-  edit self,
-  who: Engineer,
-  client: TestClient,
-  id: Text,
-  edits: Map<(Int, Int), Int?>,
-) {
+fn Model.read_replay(edit self, who: Engineer, client: TestClient, id: Text, edits: PlainEdits) {
   @drafts[who] = Draft { id, edits, shown: @replay(edits), call: saving(client, id) }
 }
 
-fn Model.propose(edit self, who: Engineer, client: TestClient, state: Int, event: Int, next: Int?) {
+fn Model.propose(
+  edit self,
+  who: Engineer,
+  client: TestClient,
+  state: Int,
+  event: Int,
+  next: PlainOutcome?,
+) {
   var edits = copy @drafts.get(who)?.edits else Map()
   is_news = next != @known.get((state, event))
   if not is_news and not edits.has((state, event)) { return }
   if is_news { edits[(state, event)] = next } else { _ = edits.swap_remove((state, event)) }
 
-  (trigger, outcome) =
-    (when(states[state], events[event]), next.map(it => Outcome { next: states[it] }))
+  (trigger, outcome) = (when(states[state], events[event]), next.map(real_outcome))
   id = if @drafts.get(who) is some(draft) {
     client.send(Server.proposals.extend(draft.id, trigger, outcome))
     copy draft.id
@@ -185,14 +267,30 @@ fn Model.comment(edit self, client: TestClient, position: Int) {
   if not is_closed { @comments[id].push(text) }
 }
 
+fn Model.accept(edit self, who: Person, client: TestClient) {
+  case = copy @saved.last() else return
+  ShownCase { details, trail, .. } = saved_case(client, case.id)
+  seen = Standing { script: details.script, ending: trail.ending, totals: trail.totals }
+  status = client.post_call(Server.cases.accept_ending(case.id, Seen.of(seen))).status()
+  (state, missing) = end(@known, case)
+  expect status == if who != case.author { 403 } else if missing is not none { 400 } else { 200 }
+  if status != 200 { return }
+
+  edit accepted = @saved[@saved.size - 1]
+  accepted.expected = state
+  for i, count in counted(@known, case) {
+    if not is_granted(case.wishes[i], count) { accepted.wishes[i] = :just(count) }
+  }
+}
+
 fn Model.act(edit self, clients: [TestClient], action: Action) {
   match action {
-    :add_case(author, first, (one, two, three), expected) => {
+    :add_case(author, first, (one, two, three), expected, wishes) => {
       story = [some(one), two, three].filter_map(it => it.map(event => Int(event)))
-      details = case_of("A case", states[first], story.map(it => copy events[it]), states[expected])
-      id = clients[Int(author)].send(Server.cases.add(details))
+      case = PlainCase { id: "", author, start: first, story, expected, wishes }
+      id = clients[Int(author)].send(Server.cases.add(real_details(case)))
       @comments[id] = []
-      @saved.push(PlainCase { id, author, start: first, story, expected })
+      @saved.push(PlainCase { ..case, id })
     }
     :expect_instead(who, expected) => if @saved.size > 0 {
       edit case = @saved[@saved.size - 1]
@@ -201,14 +299,21 @@ fn Model.act(edit self, clients: [TestClient], action: Action) {
       expect client.post_call(call).status() == if who == case.author { 200 } else { 403 }
       if who == case.author { case.expected = expected }
     }
+    :promise_instead(who, wishes) => if @saved.size > 0 {
+      edit case = @saved[@saved.size - 1]
+      change = Edit.of(real_details(case), real_details(PlainCase { ..case, wishes }))
+      expect clients[Int(who)].post_call(Server.cases.update(case.id, change)).status()
+        == if who == case.author { 200 } else { 403 }
+      if who == case.author { case.wishes = wishes }
+    }
+    :accept(who) => @accept(who, clients[Int(who)])
     :delete_case(who) => if @saved.first() is some(case) {
       (client, is_author) = (clients[Int(who)], who == case.author)
       call = Server.cases.delete(case.id, Seen.of(details_of(client, case.id)))
       expect client.post_call(call).status() == if is_author { 200 } else { 403 }
       if is_author { @deleted.push(@saved.remove(0)) }
     }
-    :propose(who, state, event, next) =>
-      @propose(who, clients[1 + Int(who)], state, event, next.map(it => Int(it)))
+    :propose(who, state, event, next) => @propose(who, clients[1 + Int(who)], state, event, next)
     :save(who) => @save(who, clients[1 + Int(who)])
     :withdraw(who) => if @drafts.swap_remove(who) is some(draft) {
       client = clients[1 + Int(who)]
@@ -228,29 +333,29 @@ fn Model.act(edit self, clients: [TestClient], action: Action) {
 
 fn expect_replay(reader: TestClient, id: Str, wanted: Replay) {
   found = review_of(reader, id).impact
-  expect found.differences.map(it => (it.case.id, it.effect))
-    == wanted.affected.map(it => (it.id, it.effect))
-  expect Set.of(found.changes.map(it => (it.trigger, it.after?.next))) == Set.of(
-    wanted.changes.map(
-      ((state, event, _, now)) => (
-        when(states[state], events[event]),
-        now.map(it => copy states[it]),
-      )
+  expect found.differences.map(it => (it.case.id, it.effect, it.before.totals, it.after.totals))
+    == wanted.affected.map(
+      it => (it.id, it.effect, real_totals(it.counts.0), real_totals(it.counts.1))
     )
+  expect Map.of(found.changes, it => (it.trigger, it.after)) == Map.of(
+    wanted.changes,
+    ((state, event, _, now)) => (when(states[state], events[event]), now.map(real_outcome)),
   )
 }
 
 fn Model.expect_same(self, reader: TestClient) {
-  expect Set.of(reader.send(Server.rules.list()).map(it => (it.trigger, it.outcome.next)))
-    == Set.of(
-      @known.map(((state, event), next) => (when(states[state], events[event]), copy states[next]))
-    )
-  expect reader.send(Server.cases.list()).map(it => (it.id, it.verdict, it.trail.states))
+  expect Map.of(reader.send(Server.rules.list()), it => (it.trigger, it.outcome)) == Map.of_pairs(
+    @known.map(((state, event), next) => (when(states[state], events[event]), real_outcome(next)))
+  )
+  expect reader.send(Server.cases.list())
+      .map(it => (it.id, it.details, it.verdict, it.trail.states, it.trail.totals))
     == @saved.map(
       case => (
         case.id,
+        real_details(case),
         verdict(@known, case),
         visited(@known, case)[1..].map(it => copy states[it]),
+        real_totals(counted(@known, case)),
       )
     )
   expect reader.send(Server.cases.count_unsettled())
@@ -274,20 +379,19 @@ fn Model.expect_same_records(self, reader: TestClient) {
   expect reader.send(Server.cases.deleted()).reversed().map(it => (it.id, it.deleted_by))
     == @deleted.map(case => (case.id, Text(case.author.name)))
   for case in @deleted {
-    story = case.story.map(it => copy events[it])
     expect reader.send(Server.cases.one(case.id)) is :deleted(record)
-      and record.details == case_of("A case", states[case.start], story, states[case.expected])
+      and record.details == real_details(case)
   }
 
   expect reader.send(Server.changes.withdrawn(none)).reversed().map(it => (it.id, it.withdrawn_by))
     == @withdrawn.map(((who, draft)) => (draft.id, Text(who.name)))
   for (_, draft) in @withdrawn {
     wanted = draft.edits.map(((state, event), next) => {
-      (when(states[state], events[event]), next.map(it => copy states[it]))
+      (when(states[state], events[event]), next.map(real_outcome))
     })
 
     expect reader.send(Server.changes.review(draft.id)) is :withdrawn(record)
-      and Set.of(record.edits.map((trigger, outcome) => (trigger, outcome?.next))) == Set.of(wanted)
+      and record.edits == Map.of_pairs(wanted)
   }
 
   for id, wanted in @comments {
@@ -299,14 +403,14 @@ fn Model.expect_same_records(self, reader: TestClient) {
 
 // This leaves two cases that agree, and an open proposal of each engineer's that affects both.
 const opening: List<Action> = [
-  :propose(:eve, 0, 0, 1),
-  :propose(:eve, 1, 0, 1),
-  :propose(:eve, 1, 1, 2),
+  :propose(:eve, 0, 0, PlainOutcome { next: 1, taken: [true, false] }),
+  :propose(:eve, 1, 0, PlainOutcome { next: 1, taken: [true, false] }),
+  :propose(:eve, 1, 1, PlainOutcome { next: 2, taken: [false, true] }),
   :save(:eve),
-  :add_case(:sam, 0, (0, 1, none), 2),
-  :add_case(:sam, 0, (0, 0, 1), 2),
-  :propose(:eve, 1, 1, 1),
-  :propose(:ian, 0, 0, 0),
+  :add_case(:sam, 0, (0, 1, none), 2, [:any_number, :any_number]),
+  :add_case(:sam, 0, (0, 0, 1), 2, [:just(2), :one_or_more]),
+  :propose(:eve, 1, 1, PlainOutcome { next: 1 }),
+  :propose(:ian, 0, 0, PlainOutcome { next: 0, taken: [true, false] }),
 ]
 
 test "the server agrees with a plain model of the rules and cases" (actions: Actions) {
@@ -314,6 +418,10 @@ test "the server agrees with a plain model of the rules and cases" (actions: Act
   play(() => {
     clients = [support("sam"), engineer("eve"), engineer("ian")]
     add_terms(clients[1])
+    for name in action_names {
+      clients[1].send(Server.glossary.add(:action, name, Description {}))
+    }
+
     var model = Model {}
     for action in opening { model.act(clients, action) }
     for action in actions + [Action.save(:eve), Action.save(:ian)] {
