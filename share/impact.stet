@@ -1,4 +1,5 @@
 // What a change to the rules does to the saved cases.
+import json { Json }
 import ./replay { Ending, Promises, Script, Totals }
 import ./rulebook { RuleChange, Rulebook, Trigger }
 
@@ -174,6 +175,9 @@ pub data CaseAtStake {
   totals_before: Totals = Map(),
   totals_after: Totals = Map(),
 }
+
+// A save sends one for each case that it affects, and a request's size is limited.
+pub CaseAtStake is Json { omits_defaults = true }
 
 pub fn Impact.stakes(self) -> Stakes {
   claim result.changes == @changes and result.cases.size == @differences.size

@@ -1,7 +1,8 @@
 #!/usr/bin/env python3
-"""Runs the built server on a large reference: 1,000 cases of the greatest length, and ten changes
-that each affect all of them. It then deletes those cases, and withdraws as many proposals. It prints
-how long the slowest call of each kind took."""
+"""Runs the built server on a large reference: 1,000 cases of the greatest length, which take ten
+actions at each step and make ten promises, and ten changes that each affect all of them. It then
+deletes those cases, and withdraws as many proposals. It prints how long the slowest call of each kind
+took."""
 import json
 import os
 import subprocess
@@ -10,6 +11,7 @@ import urllib.request
 import uuid
 
 CASES, EVENTS, CHANGES = 1000, 40, 10
+ACTIONS = [f"Send notice {number}" for number in range(10)]
 URL = os.environ["URL"]
 ADMIN = {"email": "admin@example.com", "password": "a-password"}
 browser = urllib.request.build_opener(
@@ -52,10 +54,10 @@ def stakes(impact):
     return {"changes": impact["changes"], "cases": cases}
 
 
-def change_renewals(next_state):
+def change_renewals(next_state, actions=ACTIONS):
     """Saves a change, and returns its effect on each case that it affects."""
     trigger = {"state": "Active", "event": "Period ends"}
-    outcome = {"next": next_state, "note": "n" * 1000}
+    outcome = {"next": next_state, "note": "n" * 1000, "actions": actions}
     proposal = call("proposals/open", trigger=trigger, outcome=outcome, summary={"title": "Renewals"})
     call("proposals/list")
     impact = call("changes/review", id=proposal)["replayed"]["impact"]
@@ -66,7 +68,12 @@ def change_renewals(next_state):
 def check():
     call("account/sign_in", **ADMIN)
     call("example/load")
-    script = {"start": "Active", "events": ["Period ends"] * EVENTS, "expected": "Active", "promises": []}
+    for name in ACTIONS:
+        call("glossary/add", kind="action", name=name, description={})
+
+    assert change_renewals("Active") == ["recounted"]
+    promises = [{"action": name, "frequency": {"exactly": EVENTS}} for name in ACTIONS]
+    script = {"start": "Active", "events": ["Period ends"] * EVENTS, "expected": "Active", "promises": promises}
     for number in range(CASES):
         case = call("cases/add", details={"title": f"Renews {number}", "script": script})
 
@@ -76,12 +83,19 @@ def check():
         assert call("cases/count_unsettled") == CASES + 3
         assert change_renewals("Active") == ["repaired"] * (CASES + 1)
 
+    assert change_renewals("Active", ACTIONS[1:]) == ["recounted"] + ["broken"] * CASES
+    shown = call("cases/one", id=case)["saved"]
+    standing = {"script": script, "ending": shown["trail"]["ending"], "totals": shown["trail"]["totals"]}
+    call("cases/accept_ending", id=case, seen=standing)
+    promises[0]["frequency"] = {"exactly": 0}
+    assert call("cases/count_unsettled") == CASES + 1
+
     assert len(call("cases/list")) == CASES + 6
-    assert len(call("changes/history")) == CHANGES + 1
-    assert len(call("discussions/thread", subject_id=case)) == CHANGES
+    assert len(call("changes/history")) == CHANGES + 3
+    assert len(call("discussions/thread", subject_id=case)) == CHANGES + 2
 
     trigger = {"state": "Active", "event": "Period ends"}
-    outcome = {"next": "Paused", "note": "n" * 1000}
+    outcome = {"next": "Paused", "note": "n" * 1000, "actions": ACTIONS}
     for it in call("cases/list")[6:]:
         call("cases/delete", id=it["id"], seen=it["details"])
         proposal = call("proposals/open", trigger=trigger, outcome=outcome, summary={"title": "Again"})
@@ -90,7 +104,7 @@ def check():
     assert len(call("cases/deleted")) == CASES
     assert len(call("changes/withdrawn", trigger=trigger)) == CASES
     assert call("cases/one", id=case)["deleted"]["details"]["script"] == script
-    assert len(call("discussions/thread", subject_id=case)) == CHANGES
+    assert len(call("discussions/thread", subject_id=case)) == CHANGES + 2
     assert change_renewals("Paused") == ["broken"]
 
 

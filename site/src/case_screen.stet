@@ -69,7 +69,7 @@ view SavedCase(
           standing={Standing {
             script: @details.script,
             ending: case.trail.ending,
-            totals: case.trail.totals,
+            totals: copy case.trail.totals,
           }}
         />
       }

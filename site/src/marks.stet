@@ -18,7 +18,7 @@ pub view StateChip(name: Str) {
 }
 
 // Puts actions in the glossary's order. Any that have left it come last.
-pub fn in_order(words: Glossary?, actions: [Text]) -> List<Text> {
+pub fn in_order(words: read Glossary?, actions: [Text]) -> List<Text> {
   known = words else return actions.sorted()
   actions.sorted()
     .sorted_by(name => known.actions.find_where(term => term.name == name) else known.actions.size)
