@@ -80,6 +80,21 @@ pub spec fn times_taken(steps: [Rule], action: Text) -> Int {
   steps.count(step => step.outcome.actions.has(action))
 }
 
+// These say what it is to keep a promise and to agree. They count steps, and never look at a
+// Totals.
+spec fn keeps(steps: [Rule], promise: Promise) -> Bool {
+  match promise.frequency {
+    :at_least_once => times_taken(steps, promise.action) >= 1
+    :exactly(times) => times_taken(steps, promise.action) == times
+  }
+}
+
+pub spec fn is_settled(book: Rulebook, script: Script) -> Bool {
+  path = walk(book, script.start, script.events)
+  path.ending == :reached(script.expected)
+    and every promise in script.promises { keeps(path.steps, promise) }
+}
+
 pub fn Path.totals(self) -> Totals {
   claim every action: Text {
     result.get(action)
@@ -137,5 +152,44 @@ pub proof fn agreement_is_backed_by_rules(book: Rulebook, script: Script) {
     path.steps.size == script.events.size
       and path.steps.all(step => book.get(step.trigger) == step.outcome)
       and path.steps[path.steps.size - 1].outcome.next == script.expected
+  }
+
+  // Nobody is promised an action that no rule on their way takes, or spared one that a rule does.
+  claim if script.verdict(path.ending, path.totals()) is :agrees {
+    every promise in script.promises {
+      (promise.frequency == :exactly(0))
+        == every step in path.steps { not step.outcome.actions.has(promise.action) }
+    }
+  }
+}
+
+pub proof fn verdict_goes_by_the_steps(book: Rulebook, script: Script) {
+  spec path = script.path(book)
+  claim (script.verdict(path.ending, path.totals()) is :agrees) == is_settled(book, script)
+  claim every promise: Promise {
+    script.unkept(path.ending, path.totals()).has(promise)
+      == (path.ending is :reached(_)
+        and script.promises.has(promise)
+        and not keeps(path.steps, promise))
+  }
+}
+
+// Accepting settles a case, and changes no more than it has to.
+pub proof fn accepting_settles(book: Rulebook, script: Script) {
+  spec path = script.path(book)
+  claim if path.ending is :reached(state)
+      and script.accepting(state, path.totals()) returns accepted {
+    is_settled(book, accepted)
+      and accepted.start == script.start
+      and accepted.events == script.events
+      and accepted.promises.size == script.promises.size
+      and every i, promise in script.promises {
+        accepted.promises[i].action == promise.action
+          and if keeps(path.steps, promise) {
+            accepted.promises[i] == promise
+          } else {
+            accepted.promises[i].frequency is :exactly(_)
+          }
+      }
   }
 }

@@ -26,14 +26,19 @@ pub type Edits = Map<Trigger, Outcome?>
 
 pub fn edited(book: Rulebook, edits: Edits) -> Rulebook {
   claim every trigger: Trigger {
-    result.get(trigger) == if edits.has(trigger) { edits[trigger] } else { book.get(trigger) }
+    identical(
+      result.get(trigger),
+      if edits.has(trigger) { edits[trigger] } else { book.get(trigger) },
+    )
   }
 
   var changed = copy book
   for trigger, wanted in edits {
     invariant every other: Trigger {
-      changed.get(other)
-        == if edits.has(other) and not _rest.has(other) { edits[other] } else { book.get(other) }
+      identical(
+        changed.get(other),
+        if edits.has(other) and not _rest.has(other) { edits[other] } else { book.get(other) },
+      )
     }
 
     if wanted is some(outcome) {
@@ -59,8 +64,8 @@ pub fn changes(before: Rulebook, after: Rulebook) -> List<RuleChange> {
   }
 
   claim every change in result {
-    change.before == before.get(change.trigger)
-      and change.after == after.get(change.trigger)
+    identical(change.before, before.get(change.trigger))
+      and identical(change.after, after.get(change.trigger))
       and change.before != change.after
   }
 

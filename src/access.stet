@@ -135,7 +135,7 @@ pub fn State.impact_of(self, _: Colleague, edits: Edits) -> Impact {
 
 fn State.replay(self, edits: Edits) -> Impact {
   // What's shown and what's saved both come from here, so they'd agree on a mistake.
-  claim result == impact.of(@book(), rulebook.edited(@book(), edits), @cases_to_replay())
+  claim identical(result, impact.of(@book(), rulebook.edited(@book(), edits), @cases_to_replay()))
 
   book = @book()
   impact.of(book, rulebook.edited(book, edits), @cases_to_replay())

@@ -20,20 +20,18 @@ pub data ShownCase {
   verdict: Verdict,
 }
 
-spec fn is_settled(book: Rulebook, script: Script) -> Bool {
-  replay.walk(book, script.start, script.events).ending == :reached(script.expected)
-}
-
 // It has the case as it's stored, the path that the rules give it, and the verdict on that path.
 spec fn is_true_to(case: ShownCase, book: Rulebook, id: Text, saved: SavedCase) -> Bool {
   case.id == id
     and case.details == saved.details
     and case.trail == impact.trail(book, saved.details.script)
-    and (case.verdict is :agrees) == is_settled(book, saved.details.script)
+    and (case.verdict is :agrees) == replay.is_settled(book, saved.details.script)
     and (case.verdict is :stops) == (case.trail.ending is :stopped(_))
 }
 
 fn shown(db: State, caller: Colleague, book: Rulebook, id: Str, saved: SavedCase) -> ShownCase {
+  claim is_true_to(result, book, id, saved)
+
   trail = impact.trail(book, saved.details.script)
   ShownCase {
     id,
@@ -63,7 +61,7 @@ export query count_unsettled(user: User, db: State) -> Int {
   claim succeeds == (user.role >= Role.support.rank())
   claim if succeeds {
     result == db.stored_cases()
-      .count(((_, saved)) => not is_settled(db.stored_rules(), saved.details.script))
+      .count(((_, saved)) => not replay.is_settled(db.stored_rules(), saved.details.script))
   }
 
   caller = colleague(user)

@@ -25,7 +25,7 @@ export mutation load(user: User, edit db: State, edit tx: Tx) {
 
   for (name, meaning) in events { db.add_term(admin, :event, name, Description { meaning }) }
   for (name, meaning) in actions { db.add_term(admin, :action, name, Description { meaning }) }
-  for details in cases { db.add_case(caller, tx.new_id(), details) }
+  for details in cases() { db.add_case(caller, tx.new_id(), details) }
 
   // The rules go through a proposal, as any others do.
   id = tx.new_id()
@@ -104,48 +104,50 @@ fn case(
 }
 
 // The last two are left unsettled on purpose.
-const cases: List<CaseDetails> = [
-  case(
-    "Card expires, then is replaced",
-    "Two charges fail before the customer notices. We tell them that nothing was lost.",
-    "Active",
-    ["Payment fails", "Payment fails", "Payment succeeds"],
-    "Active",
-    promises: [Promise { action: "Take payment", frequency: :exactly(1) }],
-  ),
-  case(
-    "Never updates their card",
-    "The customer ignores every email.",
-    "Active",
-    ["Payment fails", "Retries run out"],
-    "Canceled",
-  ),
-  case(
-    "Takes the summer off",
-    "A teacher signs up, and pauses over the holidays.",
-    "Trial",
-    ["Payment succeeds", "Customer pauses", "Period ends", "Customer resumes"],
-    "Active",
-  ),
-  case(
-    "Cancels, then thinks again",
-    "The customer comes back before their month is over.",
-    "Active",
-    ["Customer cancels", "Customer resumes", "Period ends"],
-    "Active",
-  ),
-  case(
-    "Pays after being canceled",
-    "The customer pays the old invoice a day too late. We tell them that this brings them back.",
-    "Active",
-    ["Payment fails", "Retries run out", "Payment succeeds"],
-    "Active",
-  ),
-  case(
-    "Asks for a break while behind",
-    "The customer can't pay this month. We offer a pause, so that they don't have to cancel.",
-    "Active",
-    ["Payment fails", "Customer pauses", "Period ends"],
-    "Paused",
-  ),
-]
+fn cases() -> List<CaseDetails> {
+  [
+    case(
+      "Card expires, then is replaced",
+      "Two charges fail before the customer notices. We tell them that nothing was lost.",
+      "Active",
+      ["Payment fails", "Payment fails", "Payment succeeds"],
+      "Active",
+      promises: [Promise { action: "Take payment", frequency: :exactly(1) }],
+    ),
+    case(
+      "Never updates their card",
+      "The customer ignores every email.",
+      "Active",
+      ["Payment fails", "Retries run out"],
+      "Canceled",
+    ),
+    case(
+      "Takes the summer off",
+      "A teacher signs up, and pauses over the holidays.",
+      "Trial",
+      ["Payment succeeds", "Customer pauses", "Period ends", "Customer resumes"],
+      "Active",
+    ),
+    case(
+      "Cancels, then thinks again",
+      "The customer comes back before their month is over.",
+      "Active",
+      ["Customer cancels", "Customer resumes", "Period ends"],
+      "Active",
+    ),
+    case(
+      "Pays after being canceled",
+      "The customer pays the old invoice a day too late. We tell them that this brings them back.",
+      "Active",
+      ["Payment fails", "Retries run out", "Payment succeeds"],
+      "Active",
+    ),
+    case(
+      "Asks for a break while behind",
+      "The customer can't pay this month. We offer a pause, so that they don't have to cancel.",
+      "Active",
+      ["Payment fails", "Customer pauses", "Period ends"],
+      "Paused",
+    ),
+  ]
+}

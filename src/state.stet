@@ -219,7 +219,7 @@ spec fn State.stored_outcome(self, trigger: Trigger) -> Outcome? {
 
 // A save and its safeguard both call these two, so only their claims would notice a row left out.
 fn State.book(self) -> Rulebook {
-  claim every trigger: Trigger { result.get(trigger) == @stored_outcome(trigger) }
+  claim every trigger: Trigger { identical(result.get(trigger), @stored_outcome(trigger)) }
 
   Map.of(
     @outcomes.all().to_list(),

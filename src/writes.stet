@@ -204,13 +204,13 @@ pub fn State.save_proposal(
     }
   }
 
-  // The harm would be a stored case that the stored rules now end differently, without the engineer
-  // having been shown that ending.
+  // The harm would be a stored case that the stored rules now end differently or give other totals,
+  // and so perhaps a broken promise, without the engineer having been shown that.
   claim if succeeds and @book() returns book {
     every case in was.cases_to_replay() {
-      ending = impact.trail(book, case.script).ending
-      ending == impact.trail(was.book(), case.script).ending
-        or any shown in seen.value.cases { shown.id == case.id and shown.after == ending }
+      if impact.trail(book, case.script) returns after {
+        impact.is_announced(seen.value, case, impact.trail(was.book(), case.script), after)
+      }
     }
   }
 
@@ -229,13 +229,19 @@ pub fn State.save_proposal(
   approved = approval.of(id, seen, found.stakes())
   if found.changes.is_empty() { fail calls.invalid("This proposal doesn't change any rule.") }
 
+  prove if is_sound {
+    every i, change in found.changes {
+      seen.value.changes[i] == change and @has_terms_of_rule(change.trigger, change.after)
+    }
+  }
+
   for done, change in found.changes {
     invariant every i in 0..done {
-      @stored_outcome(found.changes[i].trigger) == found.changes[i].after
+      identical(@stored_outcome(found.changes[i].trigger), found.changes[i].after)
     }
 
     invariant every trigger: Trigger {
-      @stored_outcome(trigger) == was.stored_outcome(trigger)
+      identical(@stored_outcome(trigger), was.stored_outcome(trigger))
         or any listed in found.changes { listed.trigger == trigger }
     }
 
@@ -253,12 +259,9 @@ pub fn State.save_proposal(
   })
 
   spec proposed = rulebook.edited(was.book(), edits)
+  prove every trigger: Trigger { @stored_outcome(trigger) == proposed.get(trigger) }
   proof if @book() returns book {
-    prove every case in was.cases_to_replay() {
-      impact.trail(book, case.script) == impact.trail(proposed, case.script)
-    } by {
-      impact.same_rules_give_same_trail(book, proposed, case.script)
-    }
+    impact.stakes_have_each_affected(was.book(), proposed, book, was.cases_to_replay(), seen.value)
   }
 }
 
