@@ -137,6 +137,7 @@ fieldset[name=code] { display: contents }
 .carried p + p { margin-top: .35rem }
 
 /* What a change does. The words Before and After are also the key to a chart's two lines. */
+.impact > .stats { grid-template-columns: repeat(auto-fit, minmax(7rem, 1fr)); column-gap: 1.25rem }
 .tally { --gap: .35rem }
 .endings, .endings > div { display: flex; flex-wrap: wrap; align-items: center; gap: .4rem }
 .endings { column-gap: 1.5rem; margin: 0 }
