@@ -54,7 +54,7 @@ pub fn trail(book: Rulebook, script: Script) -> Trail {
 }
 
 // A trail depends only on the outcomes, and not on the order that a rulebook keeps them in.
-proof fn same_rules_give_same_trail(a: Rulebook, b: Rulebook, script: Script) {
+pub proof fn same_rules_give_same_trail(a: Rulebook, b: Rulebook, script: Script) {
   require every trigger: Trigger { a.get(trigger) == b.get(trigger) }
   require trail(a, script) returns _ and trail(b, script) returns _
 
