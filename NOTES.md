@@ -1,7 +1,7 @@
 # Notes
 
 ## Open questions about the spec
-None.
+- **Should "Accept the new endings" reach other people's cases?** Its ticket gives the button to any colleague, and ticks every case that the change broke. But SPEC.md says that engineers can't change the expected ending of someone else's case, and a rule below says that nobody can. That rule was kept. So any colleague has the button, but only their own cases have ticks. Other people's are listed with their authors, and count as remaining unsettled.
 
 ## Rules that must always hold
 Who may do what:
@@ -19,6 +19,7 @@ Who may do what:
 - A case agrees exactly when the rules take it through every event to its expected state, and keep all its promises. Only the steps that it really follows are counted.
 - A case that stops early never counts as agreeing, even if it stops in the state that it expects. Its promises are neither kept nor unkept.
 - Nobody changes or deletes someone else's case, not even a colleague in support. So no engineer can change the ending that it expects, or add, change or remove one of its promises.
+- Accepting a change's new endings accepts every ticked case or none. Each becomes just what was shown, and then agrees. No rule, history entry or other case changes.
 - Once its author has left, someone in support may take a case over, which changes only its author. An engineer or an admin may not.
 - A disagreement is listed until the rules or the case change. Nobody can dismiss it.
 - No rule changes unless every saved case has been replayed, and the engineer was shown the result. If that result is out of date, nothing is saved.
@@ -44,8 +45,12 @@ Who may do what:
 - A case may make one promise for each action, in no order: "at least once", or "exactly N times" for N from 0 to 40. Exactly 0 reads "never". An action with no promise doesn't affect the verdict.
 - Wherever a disagreement is explained, each unkept promise is shown beside the real total.
 - Accepting the rules' ending also turns each unkept promise into exactly its real total, and leaves the others. The author sees that beforehand. It's offered even if only a promise is wrong, and refused if the case, its ending or any of its totals has changed since it was shown.
+- A saved change's page has "Accept the new endings" for anyone with a case of their own that the change marked Broken, and that disagrees today. A proposal or a withdrawn one never has it.
+- That button lists the change's broken cases that disagree today, with what each expects and promises now and would afterward. It goes by today's rules and each case as it is now, and leaves out those that have been deleted, agree again or stop early. The person's own cases begin ticked.
+- The list says how many of the change's broken cases would remain unsettled: those that are unticked, stop early or are someone else's.
+- Confirming gives each ticked case the same result and note as accepting it singly. If one has been deleted since it was shown, or its start, events, expected ending, promises, ending or totals have changed, nothing is accepted and the person is asked to look again. A new title or story doesn't stop it, and nor does a change to an unticked case.
 - A case that's being written or edited is kept on the device with its promises, for that account, until it's saved or canceled.
-- In the form that changes a rule, whatever the engineer hasn't touched follows the rule as it stands, in the proposal that they've chosen or else today. That goes for each action by itself. When someone picks another next state, the form points out any note and actions that are carried over.
+- In the form that changes a rule, whatever the engineer hasn't touched follows the rule as it stands, in the proposal that they've chosen or else today. That goes for each action by itself. When someone picks another next state, the form points out any note and actions that are carried over. When they change the actions and not the next state, it points out a note that's carried over, and suggests a title such as “Payment succeeds” in Canceled: change its actions.
 - A proposal can change several rules, which are saved together. It's always compared with today's rules and cases, and can't be saved if it changes nothing.
 - Any colleague can try another outcome for a rule and see the replay, which saves nothing.
 - A save is stopped if the rules that it changes, or the endings, promises or totals of the cases that it affects, have changed since they were shown. Other changes don't stop it, so the history can have a path that the engineer never saw.
