@@ -223,6 +223,37 @@ test "the form points out the note and the actions that another next state would
   })
 }
 
+test "the form points out the note that other actions would carry over" {
+  play(() => {
+    tab = with_example().open_tab(late_payment_address)
+    action = each("Refund", "Send reminder")
+    tab.click(action)
+    expect tab.texts(css(".carried p")) == [
+      "Carried over from before its actions changed. Does this still apply?",
+      "“The payment is refunded.”",
+    ]
+
+    if each(true, false) { tab.click(action) } else { tab.type("What else happens", "It's kept.") }
+    expect tab.count(css(".carried")) == 0
+  })
+}
+
+test "the suggested title says so when the actions change and the next state doesn't" {
+  play(() => {
+    tab = with_example().open_tab(late_payment_address)
+    for (choice, title) in [
+      ("Refund", "“Payment succeeds” in Canceled: change its actions"),
+      ("Active", "“Payment succeeds” in Canceled → Active"),
+      ("No rule", "No rule for “Payment succeeds” in Canceled"),
+      ("Canceled", "“Payment succeeds” in Canceled: change its actions"),
+      ("Refund", "“Payment succeeds” in Canceled → Canceled"),
+    ] {
+      tab.click(choice)
+      expect tab.value("Title of the proposal") == title
+    }
+  })
+}
+
 test "a rule's form comes back with its actions after a look at a case, or a reload" {
   play(() => {
     (_, eve) = (with_example(), engineer("eve"))

@@ -63,9 +63,6 @@ pub view TryOut(
         }
       >
         <OutcomeChoices states={words.states} chosen={@next} on.pick={@picked = value}/>
-        if @standing is some(was) and @outcome is some(now) and now.next != was.next {
-          <CarriedOver was={was} now={now}/>
-        }
         if not @next.is_empty() and not words.actions.is_empty() {
           <fieldset class="choices">
             <legend>"Actions"</legend>
@@ -81,6 +78,9 @@ pub view TryOut(
             }
           </fieldset>
         }
+
+        // This is below the actions, so that it doesn't move them as they're being ticked.
+        if @standing is some(was) and @outcome is some(now) { <CarriedOver was={was} now={now}/> }
         if may_propose {
           if not @next.is_empty() {
             <LongField
@@ -95,7 +95,7 @@ pub view TryOut(
             <Field
               label="Title of the proposal"
               name="title"
-              value={title_for(trigger, @next)}
+              value={title_for(trigger, today, @outcome)}
               required
             />
             <LongField label="Why" name="reason"/>
@@ -130,15 +130,22 @@ view OutcomeChoices(states: [Term], chosen: Str, on.pick: Text) {
   </fieldset>
 }
 
-// A note or an action that suited one next state may be wrong for another.
+// A note or an action that suited one next state may be wrong for another, and so may a note that
+// suited other actions.
 view CarriedOver(was: Outcome, now: Outcome) {
-  live has_note = not was.note.is_blank() and now.note == was.note
-  live actions = now.actions.intersection(was.actions)
+  live is_moved = now.next != was.next
+  live has_note =
+    (@is_moved or now.actions != was.actions) and not was.note.is_blank() and now.note == was.note
+  live actions = if @is_moved { now.actions.intersection(was.actions) } else { Set<Text>() }
 
   if @has_note or not @actions.is_empty() {
     <div class="alert warning carried" role="status">
       <div>
-        <p>"Carried over from when it led to {was.next}. Does this still apply?"</p>
+        if @is_moved {
+          <p>"Carried over from when it led to {was.next}. Does this still apply?"</p>
+        } else {
+          <p>"Carried over from before its actions changed. Does this still apply?"</p>
+        }
         if @has_note { <p class="typed">"“{was.note}”"</p> }
         if not @actions.is_empty() { <p><ActionChips names={@actions}/></p> }
       </div>
@@ -169,9 +176,16 @@ fn as_proposed(mine: [ListedProposal], id: Str, trigger: Trigger, today: Outcome
 }
 
 // Two names always fit in a title, but three may not.
-fn title_for(trigger: Trigger, next: Str) -> Title {
+fn title_for(trigger: Trigger, today: Outcome?, wanted: Outcome?) -> Title {
   rule = describe(trigger)
-  Title.of(if next.is_empty() { "No rule for {rule}" } else { "{rule} → {next}" }) else rule
+  title: Text = match wanted {
+    none => "No rule for {rule}"
+    some(now) if today?.next == now.next and today?.actions != now.actions =>
+      "{rule}: change its actions"
+    some(now) => "{rule} → {now.next}"
+  }
+
+  Title.of(title) else rule
 }
 
 view ProposalField(mine: [ListedProposal], ...select) {
