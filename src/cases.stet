@@ -21,7 +21,7 @@ pub data ShownCase {
 }
 
 // It has the case as it's stored, the path that the rules give it, and the verdict on that path.
-spec fn is_true_to(case: ShownCase, book: Rulebook, id: Text, saved: SavedCase) -> Bool {
+pub spec fn is_true_to(case: ShownCase, book: Rulebook, id: Text, saved: SavedCase) -> Bool {
   case.id == id
     and case.details == saved.details
     and case.trail == impact.trail(book, saved.details.script)
@@ -29,7 +29,7 @@ spec fn is_true_to(case: ShownCase, book: Rulebook, id: Text, saved: SavedCase) 
     and (case.verdict is :stops) == (case.trail.ending is :stopped(_))
 }
 
-fn shown(db: State, caller: Colleague, book: Rulebook, id: Str, saved: SavedCase) -> ShownCase {
+pub fn shown(db: State, caller: Colleague, book: Rulebook, id: Str, saved: SavedCase) -> ShownCase {
   claim is_true_to(result, book, id, saved)
 
   trail = impact.trail(book, saved.details.script)

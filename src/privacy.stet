@@ -5,6 +5,7 @@ import server/backend { Tx, User }
 import ../share/impact { Stakes }
 import ../share/rulebook { Outcome, Trigger }
 import ../share/terms { Description, Kind, Name }
+import ./acceptances
 import ./account
 import ./cases { Details, Standing }
 import ./changes
@@ -30,6 +31,7 @@ pub type Call =
   | accept_ending(id: Text, seen: Seen<Standing>)
   | take_over(id: Text)
   | delete_case(id: Text, seen: Seen<Details>)
+  | left_unsettled(change_id: Text)
   | history
   | list_withdrawn(trigger: Trigger?)
   | review(id: Text)
@@ -65,6 +67,7 @@ fn make(call: Call, user: User, edit db: State, edit tx: Tx) {
     :accept_ending(id, seen) => cases.accept_ending(user, edit db, edit tx, id, seen)
     :take_over(id) => cases.take_over(user, edit db, edit tx, id)
     :delete_case(id, seen) => cases.delete(user, edit db, edit tx, id, seen)
+    :left_unsettled(change_id) => _ = acceptances.left_unsettled(user, db, change_id)
     :history => _ = changes.history(user, db)
     :list_withdrawn(trigger) => _ = changes.withdrawn(user, db, trigger)
     :review(id) => _ = changes.review(user, db, id)

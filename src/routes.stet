@@ -1,6 +1,7 @@
 // The server's routes.
 import server/backend
 import server/http
+import ./acceptances
 import ./account
 import ./account_mail
 import ./cases
@@ -23,6 +24,7 @@ pub fn config() -> http.Config {
 
 // A file's add_routes serves its queries and mutations.
 pub fn add(edit router: backend.Router) {
+  acceptances.add_routes(edit router)
   account.add_routes(edit router)
   cases.add_routes(edit router)
   changes.add_routes(edit router)
