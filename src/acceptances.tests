@@ -1,14 +1,19 @@
-import calls { Edit, Seen }
-import server/scenarios { TestClient }
+import calls { Edit, ExportCall, Seen }
+import tasks
+import server/scenarios { TestClient, kill, start }
 import ../share/replay { Verdict }
 import ../share/rulebook { Outcome }
-import ./cases { case_of, Details, details_of, expecting }
-import ./changes { saving, set_rule }
+import ./actions { propose_actions }
+import ./cases { case_of, Details, details_of, expecting, saved_case }
+import ./changes { review_of, saving, set_rule }
+import ./discussions { Happening }
 import ./example { with_example }
 import ./main { play }
-import ./people { engineer, support }
+import ./people { engineer, invited, support }
 import ./promises { promise, promising }
 import ./proposals { effects, Summary, when }
+import ./roles { Role }
+import ./rules
 
 with scenarios
 
@@ -108,5 +113,158 @@ test "a proposal leaves nothing unsettled, whether it's open or withdrawn" {
     expect effects(sam, id).has(("Cancels and waits", :broken)) and left_by(sam, id) == []
     eve.send(Server.proposals.withdraw(id))
     expect left_by(sam, id) == []
+  })
+}
+
+// The call that accepts these cases, from a list that's drawn now.
+pub fn accepting(reader: TestClient, ids: [Text]) -> ExportCall<()> {
+  Server.acceptances.accept(Seen.of(Map.of(ids, id => {
+    ShownCase { details, trail, .. } = saved_case(reader, id)
+    (copy id, Standing { script: details.script, ending: trail.ending, totals: trail.totals })
+  })))
+}
+
+// The edits that a case's discussion notes.
+pub fn notes_on(reader: TestClient, id: Str) -> List<Happening> {
+  reader.send(Server.discussions.thread(id))
+    .map(it => it.happening)
+    .filter(it => it is :rewrote(_, _))
+}
+
+fn all_details(reader: TestClient) -> List<Details> {
+  reader.send(Server.cases.list()).map(it => it.details)
+}
+
+test "accepting changes just the ticked cases, with the result and the note of doing so singly" {
+  play(() => {
+    Aftermath { sam, case_ids, change_id, .. } = aftermath()
+    var wanted = all_details(sam)
+    (book, change) = (sam.send(Server.rules.list()), review_of(sam, change_id))
+    if each(true, false) {
+      sam.send(accepting(sam, case_ids[..2]))
+    } else {
+      for id in case_ids[..2] {
+        ShownCase { details, trail, .. } = saved_case(sam, id)
+        seen = Standing { script: details.script, ending: trail.ending, totals: trail.totals }
+        sam.send(Server.cases.accept_ending(id, Seen.of(seen)))
+      }
+    }
+
+    kill()
+    start([])
+    wanted[6].script.expected = "Leaving"
+    wanted[7].script.expected = "Leaving"
+    wanted[7].script.promises[0].frequency = :exactly(2)
+    expect all_details(sam) == wanted and sam.send(Server.cases.count_unsettled()) == 4
+    expect case_ids.map(id => notes_on(sam, id)) == [
+      [:rewrote(gives_up().script, wanted[6].script)],
+      [:rewrote(fails_then_cancels().script, wanted[7].script)],
+      [],
+      [],
+      [],
+    ]
+
+    expect sam.send(Server.rules.list()) == book and review_of(sam, change_id) == change
+  })
+}
+
+type Meanwhile = start | events | expected | promises | ending | totals | deletion
+
+test "nothing is accepted if one of the ticked cases has changed since it was shown" {
+  play(() => {
+    Aftermath { sam, eve, case_ids, .. } = aftermath()
+    late = accepting(sam, case_ids[..2])
+    var edited = fails_then_cancels()
+    match each(Meanwhile.all) {
+      // Neither of these two changes its ending or its totals.
+      :start => edited.script.start = "Past due"
+      :events => edited.script.events = ["Period ends", "Payment fails", "Customer cancels"]
+      :expected => edited.script.expected = "Leaving"
+      :promises => edited.script.promises = [promise("Send reminder", :exactly(1))]
+      :ending => _ = save_canceling(eve, "Paused")
+      :totals => eve.send(saving(eve, propose_actions(eve, "Active", "Payment fails", [
+        "Refund", "Send reminder",
+      ])))
+      :deletion => sam.send(Server.cases.delete(case_ids[1], Seen.of(edited)))
+    }
+
+    if edited != fails_then_cancels() {
+      _ = sam.send(Server.cases.update(case_ids[1], Edit.of(fails_then_cancels(), edited)))
+    }
+
+    before = all_details(sam)
+    expect sam.send(late) fails e
+      and e.code == "changed_elsewhere"
+      and e.message.contains("Look at the list again")
+    expect all_details(sam) == before and notes_on(sam, case_ids[0]) == []
+  })
+}
+
+test "a new title or story is kept, and doesn't stop an acceptance, nor does an unticked case" {
+  play(() => {
+    Aftermath { sam, case_ids, .. } = aftermath()
+    late = accepting(sam, case_ids[..1])
+    var reworded = Details { ..gives_up(), title: "Walks away", story: "They've had enough." }
+    _ = sam.send(Server.cases.update(case_ids[0], Edit.of(gives_up(), reworded)))
+    sam.send(Server.cases.delete(case_ids[1], Seen.of(fails_then_cancels())))
+    sam.send(late)
+    reworded.script.expected = "Leaving"
+    expect details_of(sam, case_ids[0]) == reworded
+  })
+}
+
+test "nothing is accepted if a ticked case is someone else's, whatever the caller's role" {
+  play(() => {
+    Aftermath { sam, case_ids, .. } = aftermath()
+    (bo, _) = invited("bo", each(Role.support, Role.engineer, Role.admin))
+    own_id = bo.send(Server.cases.add(gives_up()))
+    before = all_details(sam)
+    expect bo.send(accepting(bo, [own_id, case_ids[0]])) fails e
+      and e.message == "Only sam can change this case."
+    expect all_details(sam) == before and notes_on(sam, own_id) == []
+  })
+}
+
+test "nothing is accepted if a ticked case stops early" {
+  play(() => {
+    Aftermath { sam, case_ids, .. } = aftermath()
+    before = all_details(sam)
+    expect sam.send(accepting(sam, case_ids[..3])) fails e and e.message.contains("missing rule")
+    expect all_details(sam) == before and notes_on(sam, case_ids[0]) == []
+  })
+}
+
+test "two acceptances and a save that come at once leave every ticked case accepted once, or none" {
+  play(() => {
+    Aftermath { sam, eve, case_ids, .. } = aftermath()
+    calls = [
+      (copy sam, accepting(sam, case_ids[..2])),
+      (copy sam, accepting(sam, case_ids[..2].reversed())),
+      (copy eve, saving(eve, propose_actions(eve, "Active", "Payment fails", []))),
+    ]
+
+    // Each of the three puts the other two out of date.
+    simulate(only: [], () => {
+      replies = tasks.map_index(3, i => calls[i].0.post_call(calls[i].1))
+      expect replies.filter(it => it.status() != 200).map(it => it.text_at("code"))
+        == ["changed_elsewhere", "changed_elsewhere"]
+      (expected, notes) = if replies[2].status() == 200 { ("Canceled", 0) } else { ("Leaving", 1) }
+      for id in case_ids[..2] {
+        expect details_of(sam, id).script.expected == expected and notes_on(sam, id).size == notes
+      }
+    })
+  })
+}
+
+test "the ticked cases are accepted together and once, even if the server crashes or its disk fails" {
+  play(() => {
+    Aftermath { sam, case_ids, .. } = aftermath()
+    (same_call, call) = (sam.with_header("idempotency-key", "k1"), accepting(sam, case_ids[..2]))
+    _ = simulate(() => same_call.post_call(call))
+    expect saved_case(sam, case_ids[0]).verdict == saved_case(sam, case_ids[1]).verdict
+    same_call.send(call)
+    for id in case_ids[..2] {
+      expect saved_case(sam, id).verdict is :agrees and notes_on(sam, id).size == 1
+    }
   })
 }

@@ -67,6 +67,8 @@ fn State.terms_of(self, kind: Kind) -> List<Term> {
 // The oldest comes first.
 pub fn State.all_cases(self, _: Colleague) -> List<(Text, SavedCase)> { @cases.all().to_list() }
 
+pub fn State.find_case(self, _: Colleague, id: Str) -> SavedCase? { @cases.get(id) }
+
 pub fn State.case(self, _: Colleague, id: Str) -> SavedCase {
   @cases.get(id) else fail calls.not_found("That case has been deleted.")
 }

@@ -1,11 +1,13 @@
+import calls { Seen }
 import server/access_test { Customer }
 import server/scenarios { TestClient, anonymous, checkpoint }
 import server/two_worlds
 import ../share/replay { Promises }
 import ../share/rulebook { Outcome }
 import ../share/terms { Description }
+import ./acceptances { accepting }
 import ./account { joined, mailed_code, signed_in }
-import ./cases { case_of }
+import ./cases { case_of, Standing }
 import ./main { play }
 import ./people { engineer, invited, support }
 import ./promises { promise, promising }
@@ -40,8 +42,9 @@ test "only an admin can tell what a member's email address is" with scenarios {
       () => admin.post_call(Server.people.invite("Ann", "amy@example.com", :support)),
     )
 
-    // The test can't make up arguments for these two.
-    _ = bo.send(Server.cases.add(case_of("ann@example.com", "Trial", ["Period ends"], "Active")))
+    // The test can't make up arguments for these three.
+    id = bo.send(Server.cases.add(case_of("ann@example.com", "Trial", ["Period ends"], "Active")))
+    bo.send(accepting(bo, [id]))
     _ = propose(bo, "Trial", "Period ends", "Active")
     for outsider in [bo, anonymous()] { ask_about_a_rule(outsider) }
   })
@@ -81,6 +84,9 @@ fn ask_about_a_rule(outsider: TestClient) {
   _ = outsider.post_call(Server.rules.one(trigger))
   _ = outsider.post_call(Server.proposals.try_out(none, trigger, none))
   _ = outsider.post_call(Server.changes.withdrawn(trigger))
+  script = case_of("A guess", trigger.state, [trigger.event], "Paused").script
+  guess = Standing { script, ending: :reached("Canceled") }
+  _ = outsider.post_call(Server.acceptances.accept(Seen.of(Map.of_pairs([(Text("0"), guess)]))))
 }
 
 // What a role may use is listed after `except`, so that a route that's added later is refused too.

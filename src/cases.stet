@@ -154,6 +154,20 @@ export mutation update(
 // A case, and the ending and the totals that its author was shown for it.
 pub data Standing { script: Script, ending: Ending, totals: Totals = Map() }
 
+pub fn Standing.of(book: Rulebook, script: Script) -> Standing {
+  Trail { states: _, ending, totals } = impact.trail(book, script)
+  Standing { script, ending, totals }
+}
+
+// Makes the caller's case expect what the rules give it. `standing` is how it stands now.
+pub fn settle(edit db: State, caller: Colleague, edit tx: Tx, id: Str, standing: Standing) {
+  var details = db.own_case(caller, id).details
+  :reached(name) = standing.ending
+    else fail calls.invalid("This case stops at a missing rule, so it has no ending to accept.")
+  details.script = standing.script.accepting(name, standing.totals)
+  db.rewrite_case(caller, edit tx, id, details)
+}
+
 // Settles a disagreement in favor of the rules.
 export mutation accept_ending(
   user: User,
@@ -163,13 +177,9 @@ export mutation accept_ending(
   seen: Seen<Standing>,
 ) {
   caller = colleague(user)
-  var details = db.own_case(caller, id).details
-  Trail { states: _, ending, totals } = impact.trail(db.rulebook(caller), details.script)
-  seen.check_unchanged(Standing { script: details.script, ending, totals })
-  :reached(name) = ending
-    else fail calls.invalid("This case stops at a missing rule, so it has no ending to accept.")
-  details.script = details.script.accepting(name, totals)
-  db.rewrite_case(caller, edit tx, id, details)
+  standing = Standing.of(db.rulebook(caller), db.own_case(caller, id).details.script)
+  seen.check_unchanged(standing)
+  settle(edit db, caller, edit tx, id, standing)
 }
 
 export mutation take_over(user: User, edit db: State, edit tx: Tx, id: Text) {

@@ -5,7 +5,7 @@ import server/backend { Tx, User }
 import ../share/impact { Stakes }
 import ../share/rulebook { Outcome, Trigger }
 import ../share/terms { Description, Kind, Name }
-import ./acceptances
+import ./acceptances { Ticked }
 import ./account
 import ./cases { Details, Standing }
 import ./changes
@@ -32,6 +32,7 @@ pub type Call =
   | take_over(id: Text)
   | delete_case(id: Text, seen: Seen<Details>)
   | left_unsettled(change_id: Text)
+  | accept_endings(seen: Seen<Ticked>)
   | history
   | list_withdrawn(trigger: Trigger?)
   | review(id: Text)
@@ -68,6 +69,7 @@ fn make(call: Call, user: User, edit db: State, edit tx: Tx) {
     :take_over(id) => cases.take_over(user, edit db, edit tx, id)
     :delete_case(id, seen) => cases.delete(user, edit db, edit tx, id, seen)
     :left_unsettled(change_id) => _ = acceptances.left_unsettled(user, db, change_id)
+    :accept_endings(seen) => acceptances.accept(user, edit db, edit tx, seen)
     :history => _ = changes.history(user, db)
     :list_withdrawn(trigger) => _ = changes.withdrawn(user, db, trigger)
     :review(id) => _ = changes.review(user, db, id)
