@@ -149,6 +149,13 @@ fieldset[name=code] { display: contents }
 }
 .endings .after::before { border-top: 3px solid var(--primary-text) }
 
+/* Accepting a change's new endings */
+.accept-endings { width: 56rem }
+.accept-endings > p { max-width: none; margin-block: .5rem 1rem }
+.accept-endings > form { max-width: none; margin-top: 1rem }
+.accept-endings td { overflow-wrap: anywhere }
+.expectation > small { display: block; margin-top: .25rem; line-height: 1.8 }
+
 /* The glossary */
 dialog footer > .ghost.danger { margin-inline-end: auto }
 .term { flex: 1; min-width: 0; padding-block: .2rem }

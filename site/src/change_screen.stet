@@ -8,9 +8,12 @@ import widgets/dialog
 import widgets/relative_time { RelativeTime }
 import widgets/toasts
 import ../../share/rulebook { RuleChange, Trigger }
+import ../../src/acceptances
+import ../../src/cases { ShownCase }
 import ../../src/changes { Review }
 import ../../src/discussions { Entry }
 import ../../src/proposals
+import ./accept_endings { AcceptEndings }
 import ./discussion { Discussion }
 import ./impact_view { ImpactView }
 import ./layout { Field, LongField, Shell }
@@ -20,14 +23,15 @@ import ./withdrawn_proposals { ProposalRecord }
 view ChangeScreen(id: Text) at "/changes/{id}" in Shell {
   live found = await Server.changes.review(id)
   live entries = await Server.discussions.thread(id)
+  live unsettled = await Server.acceptances.left_unsettled(id)
 
   match @found {
-    :replayed(review) => <ReplayedChange review={review} entries={@entries}/>
+    :replayed(review) => <ReplayedChange review={review} unsettled={@unsettled} entries={@entries}/>
     :withdrawn(proposal) => <ProposalRecord proposal={proposal} entries={@entries}/>
   }
 }
 
-view ReplayedChange(review: Review, entries: [Entry]) {
+view ReplayedChange(review: Review, unsettled: [ShownCase], entries: [Entry]) {
   <title>{review.summary.title}</title>
   <header>
     <hgroup>
@@ -45,6 +49,7 @@ view ReplayedChange(review: Review, entries: [Entry]) {
     if review.may_withdraw { <WithdrawButton id={review.id}/> }
   </header>
   if not review.summary.reason.is_blank() { <p class="typed lead">{review.summary.reason}</p> }
+  <AcceptEndings unsettled={unsettled}/>
   <EditedRules review={review}/>
   <section>
     <h2>
