@@ -6,6 +6,7 @@ import ../share/impact { Effect }
 import ../share/replay { Promise, Totals, Verdict }
 import ../share/rulebook { Outcome }
 import ../share/terms { Description }
+import ./acceptances { accepting }
 import ./cases { case_of, Details, details_of, expecting, saved_case, ShownCase, Standing }
 import ./changes { review_of, saving }
 import ./discussions { Happening }
@@ -39,11 +40,14 @@ type Person = sam | eve | ian
 type Engineer = eve | ian
 
 // An engineer reads the replay whenever they propose an edit, and again if a save is refused.
+// Anything may happen between someone's ticking a change's new endings and their confirming them.
 type Action =
   | add_case(Person, Stage, Story, Stage, Wishes)
   | expect_instead(Person, Stage)
   | promise_instead(Person, Wishes)
   | accept(Person)
+  | tick_endings(Person, change: u8, unticked: Count?)
+  | confirm_endings(Person)
   | delete_case(Person)
   | propose(Engineer, Stage, Event, PlainOutcome?)
   | save(Engineer)
@@ -168,11 +172,15 @@ fn replay_of(before: Rules, after: Rules, saved: [PlainCase]) -> Replay {
 // `shown` is the replay that its author last read, and `call` is what their Save button would send.
 data Draft { id: Text, edits: PlainEdits, shown: Replay, call: ExportCall<()> }
 
+// The cases that someone has ticked, as they were shown, and what their button would send.
+data Ticks { shown: List<(PlainCase, End, List<Int>)>, call: ExportCall<()> }
+
 data Model {
   known: Rules = Map(),
   saved: List<PlainCase> = [],
   drafts: Map<Engineer, Draft> = Map(),
   history: List<(Text, Replay)> = [],
+  ticks: Map<Person, Ticks> = Map(),
   deleted: List<PlainCase> = [],
   withdrawn: List<(Engineer, Draft)> = [],
   comments: Map<Text, List<Text>> = Map(),  // for everything that has ever had a discussion
@@ -188,6 +196,26 @@ fn Model.with_edits(self, edits: PlainEdits) -> Rules {
 }
 
 fn Model.replay(self, edits: PlainEdits) -> Replay { replay_of(@known, @with_edits(edits), @saved) }
+
+fn Model.left_unsettled(self, change: Replay) -> List<PlainCase> {
+  @saved.filter(case => {
+    change.affected.any(it => it.id == case.id and it.effect is :broken)
+      and verdict(@known, case) != :agrees
+  })
+}
+
+fn Model.standing(self, case: PlainCase) -> (PlainCase, End, List<Int>) {
+  (case, end(@known, case), counted(@known, case))
+}
+
+fn accepted(known: Rules, take case: PlainCase) -> PlainCase {
+  case.expected = end(known, case).0
+  for i, count in counted(known, case) {
+    if not is_granted(case.wishes[i], count) { case.wishes[i] = :just(count) }
+  }
+
+  case
+}
 
 // ## The model's values in the server's words
 
@@ -272,15 +300,31 @@ fn Model.accept(edit self, who: Person, client: TestClient) {
   ShownCase { details, trail, .. } = saved_case(client, case.id)
   seen = Standing { script: details.script, ending: trail.ending, totals: trail.totals }
   status = client.post_call(Server.cases.accept_ending(case.id, Seen.of(seen))).status()
-  (state, missing) = end(@known, case)
+  (_, missing) = end(@known, case)
   expect status == if who != case.author { 403 } else if missing is not none { 400 } else { 200 }
-  if status != 200 { return }
+  if status == 200 { @saved[@saved.size - 1] = accepted(@known, case) }
+}
 
-  edit accepted = @saved[@saved.size - 1]
-  accepted.expected = state
-  for i, count in counted(@known, case) {
-    if not is_granted(case.wishes[i], count) { accepted.wishes[i] = :just(count) }
+// `change` counts back from the latest.
+fn Model.tick_endings(edit self, who: Person, client: TestClient, change: Int, unticked: Count?) {
+  var ticked = @left_unsettled(@history.reversed()[change % @history.size].1)
+    .filter(case => case.author == who and verdict(@known, case) is :disagrees)
+  if unticked is some(position) and position < ticked.size { _ = ticked.remove(position) }
+  call = accepting(client, ticked.map(case => case.id))
+  @ticks[who] = Ticks { shown: ticked.map(case => @standing(case)), call }
+}
+
+fn Model.confirm_endings(edit self, who: Person, client: TestClient) {
+  Ticks { shown, call } = copy @ticks.get(who) else return
+  if not shown.all(seen => @saved.any(case => @standing(case) == seen)) {
+    expect client.send(call) fails e and e.code == "changed_elsewhere"
+    return
   }
+
+  client.send(call)
+  @saved = @saved.map(case => {
+    if shown.any(seen => seen.0.id == case.id) { accepted(@known, case) } else { copy case }
+  })
 }
 
 fn Model.act(edit self, clients: [TestClient], action: Action) {
@@ -307,6 +351,8 @@ fn Model.act(edit self, clients: [TestClient], action: Action) {
       if who == case.author { case.wishes = wishes }
     }
     :accept(who) => @accept(who, clients[Int(who)])
+    :tick_endings(who, change, unticked) => @tick_endings(who, clients[Int(who)], change, unticked)
+    :confirm_endings(who) => @confirm_endings(who, clients[Int(who)])
     :delete_case(who) => if @saved.first() is some(case) {
       (client, is_author) = (clients[Int(who)], who == case.author)
       call = Server.cases.delete(case.id, Seen.of(details_of(client, case.id)))
@@ -372,7 +418,11 @@ fn Model.expect_same(self, reader: TestClient) {
 
   expect reader.send(Server.changes.history()).reversed().map(it => it.id)
     == @history.map(it => it.0)
-  for (id, wanted) in @history { expect_replay(reader, id, wanted) }
+  for (id, wanted) in @history {
+    expect_replay(reader, id, wanted)
+    expect reader.send(Server.acceptances.left_unsettled(id)).map(it => (it.id, it.verdict))
+      == @left_unsettled(wanted).map(case => (case.id, verdict(@known, case)))
+  }
 }
 
 fn Model.expect_same_records(self, reader: TestClient) {
@@ -413,7 +463,18 @@ const opening: List<Action> = [
   :propose(:ian, 0, 0, PlainOutcome { next: 0, taken: [true, false] }),
 ]
 
-test "the server agrees with a plain model of the rules and cases" (actions: Actions) {
+// Eve's save breaks both of those cases, and Sam is about to accept their new endings.
+const breaking: List<Action> = [:save(:eve), :tick_endings(:sam, 0, none)]
+
+const closing: List<Action> = [
+  :confirm_endings(:sam), :save(:eve), :save(:ian), :tick_endings(:sam, 0, none),
+  :confirm_endings(:sam),
+]
+
+test "the server agrees with a plain model of the rules and cases" (
+  actions: Actions,
+  begins_broken: Bool,
+) {
   set_time_limit(5m)
   play(() => {
     clients = [support("sam"), engineer("eve"), engineer("ian")]
@@ -424,7 +485,11 @@ test "the server agrees with a plain model of the rules and cases" (actions: Act
 
     var model = Model {}
     for action in opening { model.act(clients, action) }
-    for action in actions + [Action.save(:eve), Action.save(:ian)] {
+    if begins_broken {
+      for action in breaking { model.act(clients, action) }
+    }
+
+    for action in actions + closing {
       model.act(clients, action)
       model.expect_same(clients[0])
       model.expect_same_records(clients[0])
