@@ -248,3 +248,15 @@ test "an engineer takes a refund off, and support accepts that it's never given"
     expect details_of(sam, id) == promising(late_payer, [promise("Refund", :exactly(0))])
   })
 }
+
+test "one confirmation settles a thousand cases, on every page of the list" {
+  set_time_limit(5m)
+  play(() => {
+    (_, sam, eve) = (with_example(), support("sam"), engineer("eve"))
+    for _ in 0..1_000 { _ = sam.send(Server.cases.add(gives_up())) }
+    tab = open_list(sam, save_canceling(eve, "Leaving"))
+    expect unsettled(tab) == "1002 unsettled" and rows(tab).size == 25
+    tab.click("Accept 1,000 endings")
+    expect unsettled(tab) == "2 unsettled" and not tab.is_visible(button)
+  })
+}

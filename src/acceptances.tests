@@ -3,11 +3,13 @@ import tasks
 import server/scenarios { TestClient, kill, start }
 import ../share/replay { Verdict }
 import ../share/rulebook { Outcome }
+import ../share/terms { Description }
 import ./actions { propose_actions }
 import ./cases { case_of, Details, details_of, expecting, saved_case }
 import ./changes { review_of, saving, set_rule }
 import ./discussions { Happening }
 import ./example { with_example }
+import ./glossary
 import ./main { play }
 import ./people { engineer, invited, support }
 import ./promises { promise, promising }
@@ -266,5 +268,22 @@ test "the ticked cases are accepted together and once, even if the server crashe
     for id in case_ids[..2] {
       expect saved_case(sam, id).verdict is :agrees and notes_on(sam, id).size == 1
     }
+  })
+}
+
+test "cases whose events come to more than other calls may send are accepted in one go" {
+  set_time_limit(5m)
+  play(() => {
+    (admin, event) = (with_example(), "𠮷".repeat(40))
+    admin.send(Server.glossary.add(:event, event, Description {}))
+    for state in ["Active", "Paused"] { set_rule(admin, state, event, state) }
+
+    // Each has 6,400 bytes of events.
+    longest = case_of("Longest", "Active", List.filled(40, event), "Active")
+    ids = List.filled_by(320, _ => admin.send(Server.cases.add(longest)))
+    set_rule(admin, "Active", event, "Paused")
+    expect admin.send(Server.cases.count_unsettled()) == 322
+    admin.send(accepting(admin, ids))
+    expect admin.send(Server.cases.count_unsettled()) == 2
   })
 }

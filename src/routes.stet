@@ -24,7 +24,10 @@ pub fn config() -> http.Config {
 
 // A file's add_routes serves its queries and mutations.
 pub fn add(edit router: backend.Router) {
-  acceptances.add_routes(edit router)
+  // An acceptance sends back each case's events, which can make it ten times the size of the save
+  // that broke those cases.
+  router.with(http.Options { max_body: 20_000_000 }, group => acceptances.add_routes(edit group))
+
   account.add_routes(edit router)
   cases.add_routes(edit router)
   changes.add_routes(edit router)

@@ -1,8 +1,8 @@
 #!/usr/bin/env python3
 """Runs the built server on a large reference: 1,000 cases of the greatest length, which take ten
-actions at each step and make ten promises, and ten changes that each affect all of them. It then
-deletes those cases, and withdraws as many proposals. It prints how long the slowest call of each kind
-took."""
+actions at each step and make ten promises, and ten changes that each affect all of them. It
+accepts their new endings in one go, and then deletes those cases, and withdraws as many proposals. It
+prints how long the slowest call of each kind took."""
 import json
 import os
 import subprocess
@@ -65,6 +65,17 @@ def change_renewals(next_state, actions=ACTIONS):
     return [it["effect"] for it in impact["differences"]]
 
 
+def accept_new_endings():
+    """Accepts what the latest change left unsettled, and returns how many cases that was."""
+    left = call("acceptances/left_unsettled", change_id=call("changes/history")[0]["id"])
+    seen = {
+        it["id"]: {"script": it["details"]["script"], "ending": it["trail"]["ending"], "totals": it["trail"]["totals"]}
+        for it in left
+    }
+    call("acceptances/accept", seen=seen)
+    return len(seen)
+
+
 def check():
     call("account/sign_in", **ADMIN)
     call("example/load")
@@ -89,6 +100,9 @@ def check():
     call("cases/accept_ending", id=case, seen=standing)
     promises[0]["frequency"] = {"exactly": 0}
     assert call("cases/count_unsettled") == CASES + 1
+    assert accept_new_endings() == CASES - 1
+    assert call("cases/count_unsettled") == 2
+    assert all(it["details"]["script"] == script for it in call("cases/list")[6:])
 
     assert len(call("cases/list")) == CASES + 6
     assert len(call("changes/history")) == CHANGES + 3

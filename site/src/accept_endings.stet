@@ -20,7 +20,9 @@ pub view AcceptEndings(unsettled: [ShownCase]) {
       <button on.click={@is_open = true}>"Accept the new endings"</button>
     </div>
   }
-  if @is_open { <AcceptDialog unsettled={unsettled} on.close={@is_open = false}/> }
+  if @is_open {
+    <AcceptDialog unsettled={unsettled} on.close={@is_open = false}/>
+  }
 }
 
 // A case that disagrees, and what it would be once accepted.
@@ -64,7 +66,9 @@ view AcceptDialog(unsettled: [ShownCase], on.close) {
     >
       <p class="remaining" role="status">
         "{unsettled.size - @ticked.size} of this change's broken cases would remain unsettled."
-        if @stopping > 0 { " That includes {@stopping.with_noun("that stops", "that stop")} early." }
+        if @stopping > 0 {
+          " That includes {@stopping.with_noun("that stops", "that stop")} early."
+        }
       </p>
       <footer>
         <button type="button" on.click={on.close()}>"Cancel"</button>
@@ -98,7 +102,12 @@ view OfferTable(offers: [Offer], edit unticked: Set<Text>) {
     data_table.column("would_expect", "Would expect", cell_class: "wrap"),
   ])
 
-  <data_table.Table table={@table} label="New endings" empty="There's nothing left to accept." style.max-height="45vh">
+  <data_table.Table
+    table={@table}
+    label="New endings"
+    empty="There's nothing left to accept."
+    style.max-height="45vh"
+  >
     view cell(row, field) {
       offer = @by_id.get(row.id) else return
       match field {
@@ -124,6 +133,8 @@ view OfferTable(offers: [Offer], edit unticked: Set<Text>) {
 view Expectation(script: Script) {
   <div class="expectation">
     <StateChip name={script.expected}/>
-    if not script.promises.is_empty() { " " <small><PromiseWords promises={script.promises}/></small> }
+    if not script.promises.is_empty() {
+      " " <small><PromiseWords promises={script.promises}/></small>
+    }
   </div>
 }
