@@ -159,13 +159,11 @@ pub fn Standing.of(book: Rulebook, script: Script) -> Standing {
   Standing { script, ending, totals }
 }
 
-// Makes the caller's case expect what the rules give it. `standing` is how it stands now.
-pub fn settle(edit db: State, caller: Colleague, edit tx: Tx, id: Str, standing: Standing) {
-  var details = db.own_case(caller, id).details
-  :reached(name) = standing.ending
+// What the case becomes if its author accepts this ending and these totals.
+pub fn Standing.accepted(self) -> Script {
+  :reached(name) = @ending
     else fail calls.invalid("This case stops at a missing rule, so it has no ending to accept.")
-  details.script = standing.script.accepting(name, standing.totals)
-  db.rewrite_case(caller, edit tx, id, details)
+  @script.accepting(name, @totals)
 }
 
 // Settles a disagreement in favor of the rules.
@@ -177,9 +175,10 @@ export mutation accept_ending(
   seen: Seen<Standing>,
 ) {
   caller = colleague(user)
-  standing = Standing.of(db.rulebook(caller), db.own_case(caller, id).details.script)
+  details = db.own_case(caller, id).details
+  standing = Standing.of(db.rulebook(caller), details.script)
   seen.check_unchanged(standing)
-  settle(edit db, caller, edit tx, id, standing)
+  db.rewrite_case(caller, edit tx, id, Details { ..details, script: standing.accepted() })
 }
 
 export mutation take_over(user: User, edit db: State, edit tx: Tx, id: Text) {

@@ -207,7 +207,12 @@ fn State.use_of(self, name: Str) -> Text? {
 pub spec fn State.stored_cases(self) -> List<(Text, SavedCase)> { @cases.entries() }
 pub spec fn State.stored_case(self, id: Text) -> SavedCase? { @cases.row(id) }
 pub spec fn State.stored_deletion(self, id: Text) -> Record<SavedCase>? { @deleted_cases.row(id) }
+pub spec fn State.stored_change(self, id: Text) -> SavedChange? { @history.row(id) }
 pub spec fn State.stored_rules(self) -> Rulebook { @book() }
+
+pub spec fn State.has_rules_and_history_of(self, other: State) -> Bool {
+  identical(@outcomes, other.outcomes) and identical(@history, other.history)
+}
 
 pub spec fn State.stores_no_terms_or_history(self) -> Bool {
   @terms.size() == 0 and @history.size() == 0

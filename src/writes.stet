@@ -84,6 +84,77 @@ pub fn State.rewrite_case(
   }
 }
 
+// Gives each of these cases its new script, by id.
+pub fn State.rewrite_scripts(
+  edit self,
+  caller: Colleague,
+  edit tx: saved_state.Tx,
+  scripts: Map<Text, Script>,
+) {
+  spec was = old self
+  claim if succeeds {
+    every id, script in scripts { @has_rewritten(was, caller, id, script) }
+  }
+
+  claim every id: Text {
+    if not scripts.has(id) { identical(@cases.row(id), was.cases.row(id)) }
+  }
+
+  for id, script in scripts {
+    invariant every other: Text {
+      if scripts.has(other) and not _rest.has(other) {
+        @has_rewritten(was, caller, other, scripts[other])
+      } else {
+        identical(@cases.row(other), was.cases.row(other))
+      }
+    }
+
+    // The safeguards need these two. Each new remark notes a real edit, and each edit has its note.
+    invariant every key: (Text, Text) {
+      identical(@remarks.row(key), was.remarks.row(key))
+        or (was.remarks.row(key) is none
+          and @remarks.row(key) is some(note)
+          and note.author_id == caller.id
+          and scripts.has(key.0)
+          and not _rest.has(key.0)
+          and was.cases.row(key.0) is some(case)
+          and case.details.script != scripts[key.0]
+          and note.content == :rewrite(case.details.script, scripts[key.0]))
+    }
+
+    invariant every other: Text {
+      if was.cases.row(other) is some(before)
+          and @cases.row(other) is some(after)
+          and before.details.script != after.details.script {
+        any key: (Text, Text) {
+          key.0 == other
+            and was.remarks.row(key) is none
+            and @remarks.row(key)?.content == :rewrite(before.details.script, after.details.script)
+        }
+      }
+    }
+
+    @rewrite_case(caller, edit tx, id, CaseDetails { ..@case(caller, id).details, script })
+  }
+}
+
+// The case was the caller's, and all that has changed is that it has this script.
+pub spec fn State.has_rewritten(
+  self,
+  was: State,
+  caller: Colleague,
+  id: Text,
+  script: Script,
+) -> Bool {
+  was.cases.row(id) is some(before)
+    and before.author_id == caller.id
+    and @cases.row(id) is some(after)
+    and after.author_id == before.author_id
+    and after.details.title == before.details.title
+    and after.details.story == before.details.story
+    and identical(after.details.script, script)
+}
+
 pub fn State.take_over_case(edit self, caller: Colleague, edit tx: saved_state.Tx, id: Str) {
   case = @case(caller, id)
   if not caller.may_take_over(tx.members, case) {
