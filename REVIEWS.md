@@ -47,3 +47,36 @@ README.md or NOTES.md names each of these but the last. I tried them all.
 - **A change that affects too many cases can't be saved.** With 7,000 cases of three promises, Save only says "the request is too large".
 - **A replay can be saved without being read.** A script fetched one and sent it back. A save also went through after an affected case had gained an event that left its endings and totals as they were.
 - **The history's memory only grows.** With 1,000 cases of 40 events, 150 changes that each affected all of them took the server to 1 GB, and it was the same after a restart. That's about 7 MB for each change.
+
+## 2027-01-09, a second review, at b048370
+The code hasn't changed since the review above, so its bugs and gaps stand. I read the code, and used the built server and Chromium to look where that review didn't:
+- Ten screens and the list of endings at six window sizes, the navigation bar from 320 to 1,100 pixels, and the grid with 60 events or ordinary longer names.
+- The case editor against an acceptance or another device's save, dragging repeated events, odd counts, and an ended session.
+- The rule's form while the glossary changes, and a comment while its proposal is saved or withdrawn.
+- Invitations that meet existing or disabled accounts, two admins demoting each other, and ADMIN_EMAIL at a restart.
+- Data that's cut short, damaged, missing, linked or in use. The server refused to start, or else dropped just the cut end and logged that.
+- Plain HTTP under a local name, eleven tabs, odd addresses, authors' names in filters, and actions such as `__proto__`.
+- Saving and accepting 3,000 cases in the page, where no step took over about 6 s, and 300 open proposals.
+
+I found no wrong path, total or verdict, no saved work lost by the program, and no way to change someone else's case. I couldn't try `--verify`, `stet deploy docker` or out/backup, since their tools aren't installed here.
+
+### Bugs, worst first
+**1. The grid of rules cuts off ordinary names, so different rules look the same.**
+- *Input:* load the example, and add the events "Customer changes card" and "Customer changes plan". Open Rules in a window 1,920 pixels wide. Then add the states "Awaiting payment review" and "Awaiting payment method", and save a rule in Trial for each new event, one leading to each new state.
+- *Right answer:* each row, column and outcome can be told apart. The grid is the reference that SPEC.md asks for, and these names have 21 to 23 of the 40 characters that are allowed.
+- *What it did:* both new rows read "Customer changes …". With the eight states, both read "Customer cha…" and both outcomes read "Awaiting payme", so the two rules look identical. The first new column reads "In Awaiting payment", with no sign that it's cut. Four of the example's own seven events are cut too, as in "Customer can…". There's no tooltip, and the columns can't be widened, so the reader has to open each rule.
+
+**2. On a tablet or in a narrow window, pressing "People" signs the admin out.**
+- *Input:* load the example as an admin, make the window 820 pixels wide, as on an upright iPad, and press the middle of "People" in the navigation bar.
+- *Right answer:* People opens. It's the only link to the screen where an admin lets people in.
+- *What it did:* it ended the session, and showed the sign-in form. "Sign out" and the avatar are drawn on top of the link. From 769 to 830 pixels its middle is under "Sign out", from 831 to 839 a press does nothing, and from 840 to 880 it's under the link to the account. The exact widths may depend on the fonts.
+
+**3. The rule's form comes back half filled in, with no notice, once a state has been added.** This is minor, since the form and the replay do show what would be proposed.
+- *Input:* in the example, open "Customer cancels" in Past due, pick Paused, and tick Refund. Go to Glossary, add the state "Frozen", and press Back. It's the same after a reload, or if a colleague adds the state.
+- *Right answer:* the form has Paused and Refund, as it does if no state is added. Or else it starts afresh, or says what it has lost.
+- *What it did:* Refund was still ticked, but the next state had gone back to Canceled, with no message. "Propose this" then proposed Canceled with Refund, which the engineer never chose. There's only a notice if they had also typed some text.
+
+### For the owner to decide
+- **Someone who hasn't been let in can make the server use gigabytes.** Anyone can create an account, and a request to accept endings may have 20 MB. Each of a waiting account's was refused, but 24 at once took the server from 33 MB to 2 GB, and 64 to 3.4 GB. It stayed up, and gave the memory back. I didn't try a small machine.
+- **A change to only a rule's note still gets the title that the ticket calls useless,** “Payment succeeds” in Canceled → Canceled. The ticket only asked to mend that for a change of actions.
+- **A typed reason is dropped without a word** if the engineer sets "Put it in" to one of their proposals, and then back to "A new proposal".
