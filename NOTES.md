@@ -1,7 +1,7 @@
 # Notes
 
 ## Open questions about the spec
-- **Should "Accept the new endings" reach other people's cases?** Its ticket gives the button to any colleague, and ticks every case that the change broke. But SPEC.md says that engineers can't change the expected ending of someone else's case, and a rule below says that nobody can. That rule was kept. So any colleague has the button, but only their own cases have ticks. Other people's are listed with their authors, and count as remaining unsettled.
+None.
 
 ## Rules that must always hold
 Who may do what:
@@ -46,7 +46,7 @@ Who may do what:
 - Wherever a disagreement is explained, each unkept promise is shown beside the real total.
 - Accepting the rules' ending also turns each unkept promise into exactly its real total, and leaves the others. The author sees that beforehand. It's offered even if only a promise is wrong, and refused if the case, its ending or any of its totals has changed since it was shown.
 - A saved change's page has "Accept the new endings" for anyone with a case of their own that the change marked Broken, and that disagrees today. A proposal or a withdrawn one never has it.
-- That button lists the change's broken cases that disagree today, with what each expects and promises now and would afterward. It goes by today's rules and each case as it is now, and leaves out those that have been deleted, agree again or stop early. The person's own cases begin ticked.
+- That button lists the change's broken cases that disagree today, with what each expects and promises now and would afterward. It goes by today's rules and each case as it is now, and leaves out those that have been deleted, agree again or stop early. The person's own cases begin ticked. Other people's are listed with their authors, and can't be ticked.
 - The list says how many of the change's broken cases would remain unsettled: those that are unticked, stop early or are someone else's.
 - Confirming gives each ticked case the same result and note as accepting it singly. If one has been deleted since it was shown, or its start, events, expected ending, promises, ending or totals have changed, nothing is accepted and the person is asked to look again. A new title or story doesn't stop it, and nor does a change to an unticked case.
 - A case that's being written or edited is kept on the device with its promises, for that account, until it's saved or canceled.
