@@ -1,9 +1,10 @@
 // The bar that's on every screen.
-import test_tabs { css }
+import test_tabs { BrowserTab, css }
 import server/scenarios
 import ./example { with_example }
 import ./main { play }
-import ./people { support }
+import ./people { invited, support }
+import ./roles { Role }
 import ./cases
 
 with scenarios, test_tabs
@@ -24,5 +25,42 @@ test "Overview opens the overview from each other screen, by pointer or keyboard
     expect tab.texts(css("#unsettled h3"))
       == ["Pays after being canceled", "Asks for a break while behind"]
     expect tab.texts(css("nav [aria-current=page]")) == ["Overview 2 unsettled"]
+  })
+}
+
+// What each link says, and where it leads. The last is only for admins.
+const screens: [(Str, Str)] = [
+  ("Overview", "/"),
+  ("Rules", "/rules"),
+  ("Cases", "/cases"),
+  ("Changes", "/changes"),
+  ("Glossary", "/glossary"),
+  ("People", "/people"),
+]
+
+fn expect_each_link_opens_its_screen(tab: BrowserTab, role: Role, by_keyboard: Bool) {
+  offered = if role is :admin { screens } else { screens[..5] }
+  expect tab.count(css("nav a")) == offered.size
+  for i, (label, address) in offered {
+    if by_keyboard {
+      tab.focus("What Happens")
+      for _ in 0..=i { tab.press("tab") }
+      tab.press("enter")
+    } else {
+      tab.click(css("nav a", showing: label))
+    }
+
+    expect tab.address() == address and tab.title() == label
+    expect tab.count(css("nav [aria-current]")) == 1
+      and tab.has_text(css("nav [aria-current=page]"), label)
+  }
+}
+
+test "every link in the bar leads to its own screen, for each role, by pointer or keyboard" {
+  play(() => {
+    _ = with_example()
+    role = each(Role.support, Role.engineer, Role.admin)
+    tab = invited("ann", role).0.open_tab("/account")
+    expect_each_link_opens_its_screen(tab, role, each(false, true))
   })
 }
