@@ -15,7 +15,7 @@ test "Overview opens the overview from each other screen, by pointer or keyboard
     a_case: Text = "/cases/{sam.send(Server.cases.list())[0].id}"
     tab = sam.open_tab(each("/rules", "/cases", a_case, "/changes", "/glossary"))
     if each(true, false) {
-      tab.click(css("nav a", showing: "Overview"))
+      tab.click(css("header nav a", showing: "Overview"))
     } else {
       tab.press_in("What Happens", "tab")
       tab.press("enter")
@@ -24,7 +24,7 @@ test "Overview opens the overview from each other screen, by pointer or keyboard
     expect tab.address() == "/"
     expect tab.texts(css("#unsettled h3"))
       == ["Pays after being canceled", "Asks for a break while behind"]
-    expect tab.texts(css("nav [aria-current=page]")) == ["Overview 2 unsettled"]
+    expect tab.texts(css("header nav [aria-current=page]")) == ["Overview 2 unsettled"]
   })
 }
 
@@ -40,19 +40,19 @@ const screens: [(Str, Str)] = [
 
 fn expect_each_link_opens_its_screen(tab: BrowserTab, role: Role, by_keyboard: Bool) {
   offered = if role is :admin { screens } else { screens[..5] }
-  expect tab.count(css("nav a")) == offered.size
+  expect tab.count(css("header nav a")) == offered.size
   for i, (label, address) in offered {
     if by_keyboard {
       tab.focus("What Happens")
       for _ in 0..=i { tab.press("tab") }
       tab.press("enter")
     } else {
-      tab.click(css("nav a", showing: label))
+      tab.click(css("header nav a", showing: label))
     }
 
     expect tab.address() == address and tab.title() == label
-    expect tab.count(css("nav [aria-current]")) == 1
-      and tab.has_text(css("nav [aria-current=page]"), label)
+    expect tab.count(css("header nav [aria-current]")) == 1
+      and tab.has_text(css("header nav [aria-current=page]"), label)
   }
 }
 

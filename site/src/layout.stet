@@ -45,7 +45,7 @@ pub view Shell(children: view()) in Layout {
     <header>
       <a class="brand" href="/"><Icon name={icons.route}/>"What Happens"</a>
       <nav>
-        <NavLink section="">
+        <NavLink to="/">
           <Icon name={icons.scale}/>
           "Overview"
           if @unsettled > 0 {
@@ -54,12 +54,12 @@ pub view Shell(children: view()) in Layout {
             </span>
           }
         </NavLink>
-        <NavLink section="rules"><Icon name={icons.table}/>"Rules"</NavLink>
-        <NavLink section="cases"><Icon name={icons.messages_square}/>"Cases"</NavLink>
-        <NavLink section="changes"><Icon name={icons.git_pull_request}/>"Changes"</NavLink>
-        <NavLink section="glossary"><Icon name={icons.book_open}/>"Glossary"</NavLink>
+        <NavLink to="/rules"><Icon name={icons.table}/>"Rules"</NavLink>
+        <NavLink to="/cases"><Icon name={icons.messages_square}/>"Cases"</NavLink>
+        <NavLink to="/changes"><Icon name={icons.git_pull_request}/>"Changes"</NavLink>
+        <NavLink to="/glossary"><Icon name={icons.book_open}/>"Glossary"</NavLink>
         if @me.is_admin {
-          <NavLink section="people"><Icon name={icons.users}/>"People"</NavLink>
+          <NavLink to="/people"><Icon name={icons.users}/>"People"</NavLink>
         }
       </nav>
       <div class="row">
@@ -71,10 +71,11 @@ pub view Shell(children: view()) in Layout {
   </div>
 }
 
-view NavLink(section: Str, children: view()) {
-  live is_current = (router.segments().first() else "") == section
+view NavLink(to: Href, children: view()) {
+  live section = router.segments().first() else ""
+  live is_current = to.text().strip_prefix("/") == @section
 
-  <a href="/{section}" aria-current={if @is_current { "page" }}>
+  <a href={to} aria-current={if @is_current { "page" }}>
     children()
   </a>
 }
