@@ -1,5 +1,5 @@
 // Whether the names in the grid of rules can be read, which takes a browser's layout.
-import test_tabs { BrowserTab, css }
+import test_tabs { BoundingBox, BrowserTab, css }
 import server/scenarios { TestClient }
 import ../share/rulebook { Outcome }
 import ../share/terms { Description, Kind, Name }
@@ -65,5 +65,72 @@ test "names of 40 characters with no space can be read to their last character" 
     expect last_two(tab, "td .state") == ["{state}1", "{state}2"]
     expect last_two(tab, "td .action") == ["{action}1", "{action}2"]
     expect not tab.overflows_horizontally(css(".rule-grid :is(th, td)"))
+  })
+}
+
+// Layout is in fractions of a pixel, so edges that meet may seem to cross.
+fn is_inside(part: BoundingBox, whole: BoundingBox) -> Bool {
+  part.x >= whole.x - 0.5
+    and part.y >= whole.y - 0.5
+    and part.x + part.width <= whole.x + whole.width + 0.5
+    and part.y + part.height <= whole.y + whole.height + 0.5
+}
+
+// Each name is whole, inside one cell, and clear of every other name.
+fn expect_readable(tab: BrowserTab) {
+  (cell, name) =
+    (css(".rule-grid :is(th, td)"), css(".rule-grid :is(th > *, strong, .state, .action)"))
+  expect not tab.overflows_horizontally(cell) and not tab.overflows_horizontally(name)
+  expect not tab.overflows_horizontally(css("html"))
+  (cells, names) = (tab.bounding_boxes(cell), tab.bounding_boxes(name))
+  for i, box in names {
+    expect cells.any(it => is_inside(box, it))
+    expect not names[..i].any(other => other.overlaps(box))
+  }
+}
+
+test "any name that's allowed can be read in full, in a window of any width" {
+  play(() => {
+    (_, eve) = (with_example(), engineer("eve"))
+    pattern = each("W", "i", "Wide words ", "a-b/", "請求", "👩", "تأخير ")
+    var longest = ""
+    for letter in pattern.repeat(40).chars {
+      if longest.char_count() < 38 { longest.push_char(letter) }
+    }
+
+    for last in ["1", "2"] {
+      add_rule(eve, "{longest}e{last}", "{longest}s{last}", [
+        "{longest}a{last}",
+        "{longest}b{last}",
+      ])
+    }
+
+    tab = eve.open_tab("/rules")
+    for width in [320, 390, 639, 640, 768, 769, 820, 1100, 1920, 3840] {
+      tab.resize(width, height)
+      expect tab.count(css("td strong")) == 9
+      expect_readable(tab)
+    }
+  })
+}
+
+test "the grid scrolls to its last state, with its events kept in view" {
+  play(() => {
+    (_, eve) = (with_example(), engineer("eve"))
+    for last in 1..=9 {
+      add_rule(eve, "{"E".repeat(39)}{last}", "{"W".repeat(39)}{last}")
+    }
+
+    tab = eve.open_tab("/rules")
+    tab.resize(each(820, 1920), height)
+    events = tab.bounding_boxes(css("td strong"))
+    tab.scroll_by(css(".rule-grid"), 9_000.0, 0.0)
+    (grid, corner) = (tab.bounding_box(css(".rule-grid")), tab.bounding_box(css("th:first-child")))
+    last = tab.bounding_box(css("th:last-child > *"))
+    expect tab.bounding_boxes(css("td strong")) == events
+    expect is_inside(last, grid) and not last.overlaps(corner)
+
+    // The other columns would show through a gap before the events.
+    expect corner.x == grid.x
   })
 }
