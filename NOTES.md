@@ -32,6 +32,7 @@ Who may do what:
 - A state, an event or an action is never renamed, since that would change what cases expect. An engineer can edit the note on what it means.
 - Nobody writes in someone else's name.
 - Every link in the navigation bar leads to its own screen, by pointer or keyboard.
+- Every state, event and action in the grid of rules can be read in full.
 
 ## Other rules that a user would notice
 - Anyone can create an account, and then sees nothing until an admin gives them a role.

@@ -108,8 +108,11 @@ fieldset[name=code] { display: contents }
 .thread > li { align-items: start }
 .thread + form { margin-top: .75rem }
 
-/* The grid of rules, whose rows are cards on a phone */
-.rule-grid { max-height: 78vh }
+/* The grid of rules, whose rows are cards on a phone. Scrolled columns would show through any
+   padding before its events. */
+.rule-grid { max-height: 78vh; margin-inline-start: 0; padding-inline-start: 0 }
+.rule-grid :is(th, td) { white-space: normal; overflow-wrap: anywhere }
+.rule-grid th { padding-block: .25rem }
 .rule-cell {
   display: grid; justify-items: start; align-content: center; gap: .1rem; min-height: 3.1rem;
   margin-inline-start: -.4rem; padding: .2rem .4rem; border-radius: var(--radius);
@@ -117,7 +120,7 @@ fieldset[name=code] { display: contents }
 }
 .rule-cell:hover { background: var(--accent) }
 .rule-cell.edited { box-shadow: inset 0 0 0 1.5px var(--primary) }
-.rule-cell > .actions { display: flex; flex-wrap: wrap; gap: .2rem; white-space: normal }
+.rule-cell > .actions { display: flex; flex-wrap: wrap; gap: .2rem }
 .rule-cell > .muted { font-size: .8125rem; font-style: italic }
 .rule-cell > small { color: var(--muted-foreground); font-size: .75rem }
 .rule-cell > .proposed { color: var(--primary-text); font-weight: 600 }
