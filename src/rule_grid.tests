@@ -1,8 +1,9 @@
-// Whether the names in the grid of rules can be read, which takes a browser's layout.
+// Whether long names can be read, above all in the grid of rules. That takes a browser's layout.
 import test_tabs { BoundingBox, BrowserTab, css }
 import server/scenarios { TestClient }
 import ../share/rulebook { Outcome }
 import ../share/terms { Description, Kind, Name }
+import ./cases { case_of }
 import ./changes { saving }
 import ./example { with_example }
 import ./main { play }
@@ -132,5 +133,29 @@ test "the grid scrolls to its last state, with its events kept in view" {
 
     // The other columns would show through a gap before the events.
     expect corner.x == grid.x
+  })
+}
+
+test "a long name isn't drawn over its neighbors or off the screen, where it's chosen or listed" {
+  play(() => {
+    (_, eve) = (with_example(), engineer("eve"))
+    (event, state, action) = ("E".repeat(40), "W".repeat(40), "M".repeat(40))
+    add_rule(eve, event, state, [action])
+    id = eve.send(Server.cases.add(case_of("Long", "Trial", [event], "Active")))
+    addresses: List<Text> = [
+      "/",
+      "/glossary",
+      "/cases/{id}",
+      "/cases/{id}/edit",
+      "/rules/one?state=Trial&event={event}",
+    ]
+
+    for address in addresses {
+      tab = eve.open_tab(address)
+      for width in [320, 820, 1920] {
+        tab.resize(width, height)
+        expect not tab.overflows_horizontally(css("html, .choices > label, .term, main button"))
+      }
+    }
   })
 }
