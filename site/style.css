@@ -3,7 +3,7 @@
 @palette { color: #4f46c8; gray: cool }
 
 /* Anywhere */
-h1, h2, h3, p, a, small { overflow-wrap: anywhere }
+h1, h2, h3, p, a, small, .choices, .term, .finding, .case-form { overflow-wrap: anywhere }
 .typed { white-space: pre-line }
 .lead { max-width: 46rem; font-size: 1.05rem }
 .alert { max-width: none }
@@ -102,6 +102,7 @@ fieldset[name=code] { display: contents }
 .case-form > footer { justify-content: start }
 .events-field, .promises-field { display: grid; gap: .6rem; align-content: start }
 :is(.events-field, .promises-field) > .row { --gap: .4rem }
+.case-form .row > .small:not(.icon) { max-width: 100%; height: auto; white-space: normal }
 .promise > select { width: auto }
 .promise > input { width: 4rem }
 .entry { flex: 1 }
