@@ -6,6 +6,7 @@ import json
 import os
 import re
 import subprocess
+import threading
 import time
 import uuid
 from concurrent.futures import ThreadPoolExecutor
@@ -14,10 +15,11 @@ MOST_MB = 500
 URL, PORT = os.environ["URL"], int(os.environ["PORT"])
 
 
-def post(cookie, export, body):
+def post(cookie, export, body, more_headers={}):
     headers = {"content-type": "application/json", "origin": URL, "idempotency-key": str(uuid.uuid4())}
+    headers |= more_headers | ({"cookie": cookie} if cookie else {})
     connection = http.client.HTTPConnection("127.0.0.1", PORT, timeout=60)
-    connection.request("POST", f"/_calls/{export}", body, headers | ({"cookie": cookie} if cookie else {}))
+    connection.request("POST", f"/_calls/{export}", body, headers)
     return connection.getresponse()
 
 
@@ -54,22 +56,34 @@ def joined(name):
     return session_from("account/join", **details, code=code)
 
 
-def flood(cookies, export, body):
-    """Sends a request for each cookie, all at once, and returns their statuses."""
+def flood(cookies, export, body, is_chunked=False):
+    """Sends a request for each cookie, and returns their statuses. Each holds back its last byte
+    until all the others have got that far."""
+    barrier = threading.Barrier(len(cookies), timeout=60)
+
+    def pieces():
+        yield memoryview(body)[:-1]
+        barrier.wait()
+        yield body[-1:]
+
+    def send(cookie):
+        return post(cookie, export, pieces(), {} if is_chunked else {"content-length": len(body)}).status
+
     with ThreadPoolExecutor(len(cookies)) as pool:
-        statuses = set(pool.map(lambda cookie: post(cookie, export, body).status, cookies))
+        statuses = set(pool.map(send, cookies))
 
     with open(f"/proc/{server.pid}/status") as status:
         peak = int(re.search(r"VmHWM:\s*(\d+)", status.read())[1]) // 1000
-    assert peak < MOST_MB, f"{len(cookies)} requests to {export} took the server to {peak} MB"
-    print(f"{len(cookies)} of {len(body):,} bytes to {export}: {statuses}, and at most {peak} MB so far")
+    report = f"{len(cookies)} requests of {len(body):,} bytes to {export}: {peak} MB at most"
+    assert peak < MOST_MB, report
+    print(report)
     return statuses
 
 
 def made_up_endings(count):
     script = {"start": "a", "events": ["a"] * 40, "expected": "a", "promises": []}
     standing = {"script": script, "ending": {"reached": "a"}, "totals": {}}
-    return encode(seen={str(number): standing for number in range(count)})
+    return encode(seen={f"{number:018}": standing for number in range(count)})
 
 
 def accept_a_thousand(admin, sam):
@@ -103,6 +117,17 @@ def check():
     endings = made_up_endings(66_000)
     for cookies in [waiting[:1] * 12, waiting[:1] * 64, waiting, (waiting * 6)[:64]]:
         assert flood(cookies, "acceptances/accept", endings) == {403}
+
+    assert flood(waiting, "acceptances/accept", endings, is_chunked=True) == {403}
+
+    # Many smaller requests add up too, and some routes are open to anyone.
+    for size in [32_000, 1_900_000]:
+        endings = made_up_endings(size // 290)
+        assert flood(waiting * 32, "acceptances/accept", endings) == {403}
+        comment = encode(subject_id="a" * size, text="a")
+        assert flood(waiting * 32, "discussions/comment", comment) == {403}
+        guess = encode(email="a" * size, password="a")
+        assert flood([None] * 384, "account/sign_in", guess) <= {400, 413, 429}
 
     assert call(sam, "cases/list") == cases
     accept_a_thousand(admin, sam)
