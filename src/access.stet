@@ -3,6 +3,7 @@
 part of state
 
 const unknown_term = "One of those states, events or actions is no longer in the glossary."
+pub const not_let_in = "You've joined. Now ask an admin to let you in."
 
 // ## Callers
 
@@ -17,9 +18,7 @@ pub fn colleague(user: User) -> Colleague {
   claim succeeds == (user.role >= Role.support.rank())
   claim if succeeds { result.id == user.id and result.rank == user.role }
 
-  if user.role < Role.support.rank() {
-    fail calls.forbidden("You've joined. Now ask an admin to let you in.").with_code("waiting")
-  }
+  if user.role < Role.support.rank() { fail calls.forbidden(not_let_in).with_code("waiting") }
 
   Colleague { id: user.id, rank: user.role }
 }

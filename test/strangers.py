@@ -52,7 +52,7 @@ def joined(name):
     """With SMTP=log, the server prints the code that it would send."""
     details = {"name": name, "email": f"{name}@example.com", "password": "a-password"}
     post(None, "account/join", encode(**details)).read()
-    code = wait_for_log(rf'to "{name}@example.com".*\n.* (\S+)\n')[1]
+    code = wait_for_log(rf'(?s)to "{name}@example.com".*?mail: +(\S+)\n')[1]
     return session_from("account/join", **details, code=code)
 
 
@@ -131,6 +131,11 @@ def check():
 
     assert call(sam, "cases/list") == cases
     accept_a_thousand(admin, sam)
+
+    # A colleague's request is still read, up to the sizes that README.md gives.
+    nothing = encode(id="0", seen={"changes": [], "cases": []})
+    assert post(admin, "proposals/save", nothing.ljust(2_000_000)).status == 404
+    assert post(sam, "acceptances/accept", encode(seen={}).ljust(20_000_000)).status < 300
 
 
 if not os.path.exists("/proc/self/status"):
