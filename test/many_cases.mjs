@@ -10,6 +10,7 @@ import { setTimeout as sleep } from "node:timers/promises"
 const { PROGRAM, URL, CASES = "2000", CHROME_PATH = "chromium", SKIP_FILE } = process.env
 const ADMIN = { email: "admin@example.com", password: "a-password" }
 const ACTIONS = ["Take payment", "Refund", "Send reminder"]
+const RULE = "/rules/one?state=Past%20due&event=Customer%20cancels"
 
 // ## The server
 
@@ -104,7 +105,7 @@ async function visit(address, selector, text) {
 }
 
 async function fillInForm(proposal = "") {
-  await visit(`/rules/one?state=Past%20due&event=Customer%20cancels&proposal=${proposal}`, ".choices")
+  await visit(`${RULE}&proposal=${proposal}`, ".choices")
   await press(".choices label", "Leaving")
   for (const action of ACTIONS) await press(".choices label", action)
   await shows("[aria-busy=false] .difference:first-of-type .unkept", ACTIONS.at(-1))
@@ -151,4 +152,35 @@ await expectAtMostTwice(
   async () => fromForm("Add to the proposal", await openOtherProposal()),
   fromLink,
 )
+
+// Going straight from one long screen to another shouldn't take much longer than going by way of a
+// short one. These are the screens that draw something for every case, apart from the rule's form.
+const id = (await call("proposals/list"))[0].id
+const { changes, differences } = (await call("changes/review", { id })).replayed.impact
+const cases = differences.map(({ case: { id, script }, before, after }) => ({
+  id, expected: script.expected, promises: script.promises,
+  before: before.ending, after: after.ending, totals_before: before.totals, totals_after: after.totals,
+}))
+await call("proposals/save", { id, seen: { changes, cases } })
+
+const longScreens = [["/", "#unsettled"], [`/changes/${id}`, "#edited-rules"], [RULE, "#visitors"]]
+const shortScreen = ["/account", "input[type=password]"]
+
+// The logo's link stands in for any link between those screens.
+async function follow(start, ...rest) {
+  await visit(...start)
+  return timed(async () => {
+    for (const [address, selector] of rest) {
+      await evaluate(`document.querySelector(".brand").href = "${address}"`)
+      await press(".brand")
+      await shows(selector)
+    }
+  })
+}
+
+for (const [i, from] of longScreens.entries()) {
+  const to = longScreens[(i + 1) % longScreens.length]
+  await expectAtMostTwice(`From ${from[1]} to ${to[1]}`, () => follow(from, to), () => follow(from, shortScreen, to))
+}
+
 process.exit()

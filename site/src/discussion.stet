@@ -45,6 +45,8 @@ pub view ClosedDiscussion(entries: [Entry]) {
 }
 
 view EntryRow(entry: Entry) {
+  claim never uses Server.queries  // One for each entry would freeze a long screen.
+
   <li>
     <Avatar name={entry.author}/>
     <div>

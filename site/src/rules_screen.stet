@@ -92,6 +92,8 @@ view Cell(
   proposed_in: [Text],
   proposal_id: Text,
 ) {
+  claim never uses Server.queries  // One for each cell would freeze a long screen.
+
   <a
     class="rule-cell"
     class.edited={proposed_in.has(proposal_id)}
