@@ -137,6 +137,9 @@ fieldset[name=code] { display: contents }
 .choices { display: grid; grid-template-columns: repeat(auto-fill, minmax(8rem, 1fr)); gap: .5rem }
 .choices > label { margin: 0; align-items: center; justify-items: start; cursor: pointer }
 
+/* The far end of a long replay isn't laid out until it's scrolled to, so the form stays quick. */
+.workbench .difference:nth-child(n + 50) { content-visibility: auto; contain-intrinsic-block-size: auto 12rem }
+
 .carried p { margin: 0 }
 .carried p + p { margin-top: .35rem }
 

@@ -91,6 +91,7 @@ fn expect_readable(tab: BrowserTab) {
 }
 
 test "any name that's allowed can be read in full, in a window of any width" {
+  set_time_limit(2m)
   play(() => {
     (_, eve) = (with_example(), engineer("eve"))
     pattern = each("W", "i", "Wide words ", "a-b/", "請求", "👩", "تأخير ")

@@ -4,6 +4,7 @@
 // less than the clock's.
 import assert from "node:assert"
 import { spawn } from "node:child_process"
+import { once } from "node:events"
 import { writeFileSync } from "node:fs"
 import { setTimeout as sleep } from "node:timers/promises"
 
@@ -183,4 +184,6 @@ for (const [i, from] of longScreens.entries()) {
   await expectAtMostTwice(`From ${from[1]} to ${to[1]}`, () => follow(from, to), () => follow(from, shortScreen, to))
 }
 
+send("Browser.close")
+await once(browser, "exit")
 process.exit()

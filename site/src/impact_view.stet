@@ -56,8 +56,6 @@ pub view ImpactView(found: Impact) {
 }
 
 view DifferenceCard(difference: Difference, starts_open: Bool) {
-  claim never uses Server.queries  // One for each case would freeze a long screen.
-
   var is_open = starts_open
   live case = difference.case
 

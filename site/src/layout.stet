@@ -6,6 +6,7 @@ import widgets/dialog
 import widgets/toasts
 import ../../src/account
 import ../../src/cases
+import ./marks { FollowGlossary }
 import ./sign_in { SignInAgain }
 
 // Goes around every screen.
@@ -41,6 +42,7 @@ pub view Shell(children: view()) in Layout {
   live me = await Server.account.me()
   live unsettled = await Server.cases.count_unsettled()
 
+  <FollowGlossary/>
   <div class="shell">
     <header>
       <a class="brand" href="/"><Icon name={icons.route}/>"What Happens"</a>

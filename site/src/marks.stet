@@ -5,6 +5,21 @@ import ../../share/rulebook { Outcome, Trigger }
 import ../../share/terms { Color, Glossary }
 import ../../src/glossary
 
+// The glossary, for the colors of states and the order of actions. A screen can have thousands of
+// marks. If each had a query of its own, replacing them would take time as the square of that.
+pub var words: Glossary? = none
+
+// Keeps `words` up to date. It's drawn once, around the screens.
+pub view FollowGlossary() {
+  live latest = Server.glossary.list()
+
+  task keep {
+    restart on @latest
+
+    @words = @latest
+  }
+}
+
 // A state in the history may have left the glossary since.
 pub fn color_of(words: Glossary?, name: Str) -> Color {
   known = words else return :gray
@@ -12,8 +27,6 @@ pub fn color_of(words: Glossary?, name: Str) -> Color {
 }
 
 pub view StateChip(name: Str) {
-  live words = Server.glossary.list()  // The chips on a screen share one request.
-
   <span class="state color-{color_of(@words, name).name}">{name}</span>
 }
 
@@ -26,8 +39,6 @@ pub fn in_order(words: read Glossary?, actions: [Text]) -> List<Text> {
 
 // Each has a space before it, since they follow something on its line.
 pub view ActionChips(names: Set<Text>) {
-  live words = Server.glossary.list()
-
   for name in in_order(@words, names.keys()) { " " <span class="action">{name}</span> }
 }
 

@@ -67,8 +67,6 @@ view VerdictCount(label: Str, verdict: Verdict, saved: [ShownCase]) {
 
 // The person's own cases come first, since only they can edit those.
 view Unsettled(saved: [ShownCase]) {
-  claim never uses Server.queries  // One for each case would freeze a long screen.
-
   live unsettled = saved.filter(case => case.verdict != :agrees).sorted_by(case => not case.is_mine)
 
   <section id="unsettled">

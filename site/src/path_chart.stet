@@ -1,7 +1,6 @@
 // Draws a case's path. Each state has a lane, and each event moves the line one column along.
 import ../../share/impact { Trail }
 import ../../share/replay { Script }
-import ../../src/glossary
 import ./marks { color_of, StateChip }
 
 // Lanes are this many pixels high. Columns are 100 units wide, and stretch to fill the chart.
@@ -40,8 +39,7 @@ fn line_of(lanes: [Text], start: Str, trail: Trail) -> Text {
 // `earlier` is the path before a change, which is drawn dashed behind the other. The expected
 // ending is blank while a case is being written.
 pub view PathChart(script: Script, trail: Trail, earlier: Trail? = none) {
-  live words = Server.glossary.list()
-  live order: List<Text> = if @words is some(known) {
+  live order: List<Text> = if marks.words is some(known) {
     known.states.map(term => term.name)
   } else {
     []
@@ -86,12 +84,11 @@ pub view PathChart(script: Script, trail: Trail, earlier: Trail? = none) {
 
 // These aren't in the SVG, where they'd be stretched along with the columns.
 view Dots(lanes: [Text], script: Script, trail: Trail) {
-  live words = Server.glossary.list()
   live column_width = 100.0 / F64(script.events.size)
 
   for i, name in [script.start] + trail.states key i {
     <span
-      class="dot color-{color_of(@words, name).name}"
+      class="dot color-{color_of(marks.words, name).name}"
       style.left="{F64(i) * @column_width}%"
       style.top="{middle_of(lanes, name)}px"
     ></span>

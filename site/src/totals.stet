@@ -2,7 +2,6 @@
 import ../../share/impact { Trail }
 import ../../share/replay { Frequency, Promise, Script, total_of }
 import ../../share/terms { Glossary }
-import ../../src/glossary
 import ./marks { in_order }
 
 fn total_in_words(trail: Trail, action: Str) -> Text {
@@ -24,22 +23,19 @@ fn promises_in_order(words: Glossary?, promises: [Promise]) -> List<Promise> {
 
 // This goes in a sentence, as in "Refund never, Send reminder exactly once".
 pub view PromiseWords(promises: [Promise]) {
-  live words = Server.glossary.list()
-
   if promises.is_empty() { "none" }
-  for i, promise in promises_in_order(@words, promises) {
+  for i, promise in promises_in_order(marks.words, promises) {
     if i > 0 { ", " }
     <span class="action">{promise.action}</span> " {frequency_in_words(promise.frequency)}"
   }
 }
 
 pub view UnkeptPromises(script: Script, trail: Trail) {
-  live words = Server.glossary.list()
   live unkept = script.unkept(trail.ending, trail.totals)
 
   if not @unkept.is_empty() {
     <ul class="unkept" aria-label="Unkept promises">
-      for promise in promises_in_order(@words, @unkept) {
+      for promise in promises_in_order(marks.words, @unkept) {
         <li>
           <strong class="danger">"Unkept: "</strong> <PromiseWords promises={[promise]}/>
           ", but the total is {total_of(trail.totals, promise.action)}."
@@ -50,9 +46,8 @@ pub view UnkeptPromises(script: Script, trail: Trail) {
 }
 
 pub view TotalsList(script: Script, trail: Trail) {
-  live words = Server.glossary.list()
   live promised = Map.of(script.promises, promise => (promise.action, promise.frequency))
-  live actions = in_order(@words, Set.of(trail.totals.keys() + @promised.keys()).keys())
+  live actions = in_order(marks.words, Set.of(trail.totals.keys() + @promised.keys()).keys())
 
   <ul class="totals" aria-label="Totals">
     for action in @actions {
@@ -72,13 +67,12 @@ pub view TotalsList(script: Script, trail: Trail) {
 }
 
 pub view ChangedTotals(before: Trail, after: Trail) {
-  live words = Server.glossary.list()
   live changed = Set.of(before.totals.keys() + after.totals.keys())
     .filter(action => total_of(before.totals, action) != total_of(after.totals, action))
 
   if not @changed.is_empty() {
     <ul class="totals" aria-label="Totals that change">
-      for action in in_order(@words, @changed.keys()) {
+      for action in in_order(marks.words, @changed.keys()) {
         <li>
           <span class="action">{action}</span> " {total_in_words(before, action)} → "
           <strong>{total_in_words(after, action)}</strong>
