@@ -5,7 +5,8 @@ import ./example { with_example }
 import ./main { play }
 import ./people { invited, support }
 import ./roles { Role }
-import ./cases
+import ./account { signed_in }
+import ./cases { case_of }
 
 with scenarios, test_tabs
 
@@ -62,5 +63,34 @@ test "every link in the bar leads to its own screen, for each role, by pointer o
     role = each(Role.support, Role.engineer, Role.admin)
     tab = invited("ann", role).0.open_tab("/account")
     expect_each_link_opens_its_screen(tab, role, each(false, true))
+  })
+}
+
+// A test that measures nothing has no layout, and can click what's covered.
+fn press_middle(tab: BrowserTab, target: Str) {
+  box = tab.bounding_box(target)
+  tab.point_at(target, box.width / 2.0, box.height / 2.0)
+  tab.click(target)
+}
+
+const widths = [320, 390, 769, 800, 820, 835, 860, 880, 1_100]
+
+test "an admin who presses People stays signed in, whatever the width and the count of cases" {
+  set_time_limit(5m)
+  play(() => {
+    (admin, more) = (with_example(), each(0, 4_500))
+    for _ in 0..more {
+      _ = admin.send(Server.cases.add(case_of("Stops", "Trial", ["Customer pauses"], "Trial")))
+    }
+
+    for width in widths {
+      tab = signed_in("admin").open_tab("/account", browser: "{width}")
+      tab.resize(width, 800)
+      expect tab.texts(css("header nav .badge")) == ["{more + 2} unsettled"]
+      press_middle(tab, "People")
+      expect tab.address() == "/people" and tab.is_visible("Invite")
+      press_middle(tab, "Sign out")
+      expect tab.is_visible("Sign in")
+    }
   })
 }
