@@ -31,7 +31,7 @@ Who may do what:
 - Every state, event and action that a rule, a saved case or an open proposal names exists.
 - A state, an event or an action is never renamed, since that would change what cases expect. An engineer can edit the note on what it means.
 - Nobody writes in someone else's name.
-- Every link in the navigation bar leads to its own screen, by pointer or keyboard.
+- Every link in the navigation bar leads to its own screen, by pointer or keyboard, at any width. Nothing in the bar overlaps or is out of reach, for any role, from 320 pixels up.
 - Every state, event and action in the grid of rules can be read in full.
 - People who haven't been let in can't use up the server's memory.
 

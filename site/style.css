@@ -20,8 +20,20 @@ h1, h2, h3, p, a, small, .choices, .term, .finding, .case-form { overflow-wrap: 
 .wrapping > li { flex-wrap: wrap; row-gap: .35rem }
 .wrapping > li > div { flex: 1 1 13rem }
 
-@media (width >= 48rem) {
+/* The bar. On a phone its links are at the bottom, and a long count grows back over its own icon. */
+@media (width <= 48rem) {
+  nav .badge { inset-inline: auto max(0px, 50% - 1.3rem) }
+}
+
+/* Elsewhere it wraps whatever doesn't fit, and on a tablet its links have a row of their own. */
+@media (width > 48rem) {
+  .shell > header { flex-wrap: wrap; row-gap: .25rem; height: auto; padding-block: .6rem }
+  .shell > header > nav { flex-wrap: wrap }
   nav .badge { padding-inline: .45em; border-radius: 1em; background: var(--destructive); color: var(--background) }
+}
+@media (48rem < width < 66rem) {
+  .shell { --look-bars: 5.5rem }
+  .shell > header > nav { order: 1; flex-basis: 100% }
 }
 
 /* Signing in */

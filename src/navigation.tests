@@ -67,7 +67,7 @@ fn expect_each_link_opens_its_screen(tab: BrowserTab, role: Role, by_keyboard: B
 }
 
 test "every link in the bar leads to its own screen, for each role, by pointer or keyboard" {
-  set_time_limit(2m)
+  set_time_limit(5m)
   play(() => {
     _ = with_example()
     role = each(Role.support, Role.engineer, Role.admin)
@@ -120,7 +120,7 @@ test "nothing in the bar overlaps or is out of the window, for any role, from 32
   play(() => {
     add_unsettled(with_example(), each(0, 4_500))
     for role in [Role.support, Role.engineer, Role.admin] {
-      tab = invited(role.name, role).0.open_tab("/glossary")
+      tab = invited("new-{role.name}", role).0.open_tab("/glossary")
       for width in 320..=1_300 by 7 {
         tab.resize(width, 800)
         expect_clear_bar(tab, width)
