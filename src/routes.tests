@@ -1,8 +1,10 @@
 import calls { Seen }
-import server/scenarios { anonymous, served_routes }
+import test_tabs { css }
+import server/scenarios { anonymous, becomes_true, served_routes }
 import ./account { joined }
 import ./acceptances { Ticked }
 import ./cases { case_of, Standing }
+import ./example { with_example }
 import ./main { play }
 
 with scenarios
@@ -48,5 +50,20 @@ test "someone who's waiting can still change one password of the greatest length
     signed_in = anonymous().post_call(Server.account.sign_in("mal@example.com", first))
     mal.with_login(signed_in).send(Server.account.change_password(first, second))
     anonymous().send(Server.account.sign_in("mal@example.com", second))
+  })
+}
+
+// A query on a route that raises the server's limit for bodies is only run every two seconds.
+test "a screen shows someone else's change at once" with test_tabs {
+  play(() => {
+    admin = with_example()
+    tab = admin.open_tab("/")
+    for count in 3..=5 {
+      _ = admin.send(Server.cases.add(case_of("Stops", "Trial", ["Customer pauses"], "Trial")))
+      expect becomes_true(1s, () => {
+        tab.count(css("#unsettled h3")) == count
+          and tab.texts(css("nav .badge")) == ["{count} unsettled"]
+      })
+    }
   })
 }
