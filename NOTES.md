@@ -36,7 +36,7 @@ Who may do what:
 - People who haven't been let in can't use up the server's memory.
 
 ## Other rules that a user would notice
-- Anyone can create an account, and then sees nothing until an admin gives them a role. Until then, or while signed out, their requests may have 32 KiB each, and a larger one is refused unread. So is a waiting account's that doesn't state its size.
+- Anyone can create an account, and then sees nothing until an admin gives them a role. Until then, or while signed out, their requests may have 32 KiB each, and a larger one is refused unread, except by the health check. So is a waiting account's that doesn't state its size.
 - Admins are trusted with accounts. One can put an author back to waiting, and take over their case from a second account in support. The case's discussion shows that, even once it's deleted.
 - Two people may have the same name, and only an admin sees their addresses.
 - No two states, events or actions share a name, whatever its capitals, spacing or invisible characters. Letters that only look alike, such as a Latin and a Cyrillic A, make different names. Any of them can be removed while no rule, saved case or open proposal names it. The history and the records go on showing its name.

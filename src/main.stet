@@ -62,7 +62,7 @@ fn main() {
         router => {
           routes.add(edit router)
 
-          router.public_page("GET /*", page)
+          router.with(routes.for_anyone(), group => group.public_page("GET /*", page))
           router.health("/healthz", () => true)
         },
         order: compression.Gzipped(),

@@ -25,31 +25,35 @@ const small_body = 32_768
 // To keep one user from filling the server, add `calls_per_tenant` (`stet doc OVERLOAD`).
 pub fn config() -> http.Config {
   http.Config {
-    max_body: small_body,
+    // The health check reads anyone's body, whatever its group says. This bounds them all together.
+    max_body_memory: 256 << 20,
     logged_params: ["id"],  // The log shows each mutation's id, so it mustn't be a secret.
   }
 }
 
-// A file's add_routes serves its queries and mutations. A group that allows larger requests mustn't
-// have an export that's `by anyone`, since `identify` couldn't keep strangers' out.
+// For routes that anyone may call, where `identify` can't keep large requests out. The server's own
+// limit isn't lowered, since a page only polls the queries of a route that raises it again.
+pub fn for_anyone() -> http.Options { http.Options { max_body: small_body } }
+
+// A file's add_routes serves its queries and mutations.
 pub fn add(edit router: backend.Router) {
   // An acceptance sends back each case's events, which can make it ten times the size of the save
   // that broke those cases.
   router.with(http.Options { max_body: 20_000_000 }, group => acceptances.add_routes(edit group))
 
-  router.with(http.Options { max_body: 2_000_000 }, group => {
-    cases.add_routes(edit group)
-    changes.add_routes(edit group)
-    discussions.add_routes(edit group)
-    example.add_routes(edit group)
-    glossary.add_routes(edit group)
-    people.add_routes(edit group)
-    proposals.add_routes(edit group)
-    rules.add_routes(edit group)
+  router.with(for_anyone(), group => {
+    account.add_routes(edit group)
+    reset.add_routes(edit group)
   })
 
-  account.add_routes(edit router)
-  reset.add_routes(edit router)
+  cases.add_routes(edit router)
+  changes.add_routes(edit router)
+  discussions.add_routes(edit router)
+  example.add_routes(edit router)
+  glossary.add_routes(edit router)
+  people.add_routes(edit router)
+  proposals.add_routes(edit router)
+  rules.add_routes(edit router)
   backend.add_sign_out(edit router, database)
   router.background(() => account_mail.send_codes(database))
   router.background(() => account_mail.send_links(database))

@@ -17,6 +17,9 @@ test "no route waits for a large request from someone who hasn't been let in" {
     body: Text = "\{\"a\":\"{"a".repeat(each(33_000, 300_000))}\"}"
     expect served_routes().has(("POST", "/_calls/acceptances/accept"))
     for (method, path) in served_routes() {
+      // This one can't have a limit of its own, so test/strangers.py measures what it costs.
+      if path == "/healthz" { continue }
+
       began = scenarios.now()
       reply = stranger.with_slow_body(20s).call(method, path.replace("*", "a"), body)
       expect (path, scenarios.now() - began < 10_000) == (path, true)

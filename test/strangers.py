@@ -1,6 +1,7 @@
 #!/usr/bin/env python3
 """Floods the built server with large requests from people who haven't been let in, and checks that
 they're refused, that nothing changes and that its memory stays small."""
+import contextlib
 import http.client
 import json
 import os
@@ -19,7 +20,8 @@ def post(cookie, export, body, more_headers={}):
     headers = {"content-type": "application/json", "origin": URL, "idempotency-key": str(uuid.uuid4())}
     headers |= more_headers | ({"cookie": cookie} if cookie else {})
     connection = http.client.HTTPConnection("127.0.0.1", PORT, timeout=60)
-    connection.request("POST", f"/_calls/{export}", body, headers)
+    method, path = ("GET", export) if export == "/healthz" else ("POST", f"/_calls/{export}")
+    connection.request(method, path, body, headers)
     return connection.getresponse()
 
 
@@ -58,12 +60,13 @@ def joined(name):
 
 def flood(cookies, export, body, is_chunked=False):
     """Sends a request for each cookie, and returns their statuses. Each holds back its last byte
-    until all the others have got that far."""
-    barrier = threading.Barrier(len(cookies), timeout=60)
+    until all the others have got that far, or the server has stopped reading them."""
+    barrier = threading.Barrier(len(cookies), timeout=3)
 
     def pieces():
         yield memoryview(body)[:-1]
-        barrier.wait()
+        with contextlib.suppress(threading.BrokenBarrierError):
+            barrier.wait()
         yield body[-1:]
 
     def send(cookie):
@@ -128,6 +131,8 @@ def check():
         assert flood(waiting * 32, "discussions/comment", comment) == {403}
         guess = encode(email="a" * size, password="a")
         assert flood([None] * 384, "account/sign_in", guess) <= {400, 413, 429}
+
+    assert flood([None] * 384, "/healthz", guess) <= {200, 503}
 
     assert call(sam, "cases/list") == cases
     accept_a_thousand(admin, sam)
