@@ -2,17 +2,13 @@
 import calls { Edit, Seen }
 import test_tabs { BrowserTab, css }
 import server/scenarios { TestClient, kill, start, wait }
-import ./acceptances {
-  Aftermath, aftermath, fails_then_cancels, gives_up, notes_on, propose_canceling, save_canceling,
+import ./cases { Details }
+import ./helpers {
+  Aftermath, aftermath, case_of, counts, details_of, engineer, fails_then_cancels, gives_up,
+  invited, notes_on, promise, promising, propose_actions, propose_canceling, save_canceling,
+  saved_case, saving, set_rule, support, with_example,
 }
-import ./actions { propose_actions }
-import ./cases { case_of, Details, details_of, expecting, saved_case }
-import ./change_screens { counts }
-import ./changes { saving, set_rule }
-import ./example { with_example }
 import ./main { play }
-import ./people { engineer, invited, support }
-import ./promises { promise, promising }
 import ./proposals
 import ./roles { Role }
 

@@ -1,75 +1,20 @@
-import calls { Edit, ExportCall, Seen }
+import calls { Edit }
 import tasks
 import server/scenarios { TestClient, kill, start }
 import ../share/replay { Verdict }
-import ../share/rulebook { Outcome }
 import ../share/terms { Description }
-import ./actions { propose_actions }
-import ./cases { case_of, Details, details_of, expecting, saved_case }
-import ./changes { review_of, saving, set_rule }
-import ./discussions { Happening }
-import ./example { with_example }
+import ./cases { Details }
 import ./glossary
+import ./helpers {
+  Aftermath, accepting, aftermath, case_of, details_of, effects, expecting, fails_then_cancels,
+  five_cases, gives_up, invited, notes_on, promise, propose_actions, propose_canceling, review_of,
+  save_canceling, saved_case, saving, set_rule, with_example,
+}
 import ./main { play }
-import ./people { engineer, invited, support }
-import ./promises { promise, promising }
-import ./proposals { effects, Summary, when }
-import ./roles { Role }
+import ./proposals
 import ./rules
 
 with scenarios
-
-pub fn gives_up() -> Details {
-  case_of("Gives up", "Past due", ["Customer cancels"], "Canceled")
-}
-
-pub fn fails_then_cancels() -> Details {
-  promising(
-    case_of("Fails, then cancels", "Active", ["Payment fails", "Customer cancels"], "Canceled"),
-    [promise("Send reminder", :exactly(1)), promise("Take payment", :exactly(0))],
-  )
-}
-
-fn five_cases() -> List<Details> {
-  [
-    gives_up(),
-    fails_then_cancels(),
-    promising(
-      case_of(
-        "Cancels, then pays",
-        "Past due",
-        ["Customer cancels", "Payment succeeds"],
-        "Canceled",
-      ),
-      [promise("Refund", :at_least_once)],
-    ),
-    case_of("Cancels and waits", "Past due", ["Customer cancels", "Period ends"], "Canceled"),
-    case_of("Cancels by mistake", "Past due", ["Customer cancels"], "Active"),
-  ]
-}
-
-// Proposes that canceling in Past due leads to this state, with a reminder.
-pub fn propose_canceling(eve: TestClient, next: Str) -> Text {
-  outcome = Outcome { next, actions: Set.of(["Send reminder"]) }
-  trigger = when("Past due", "Customer cancels")
-  eve.send(Server.proposals.open(trigger, outcome, Summary { title: "Cancel to {next}" }))
-}
-
-pub fn save_canceling(eve: TestClient, next: Str) -> Text {
-  id = propose_canceling(eve, next)
-  eve.send(saving(eve, id))
-  id
-}
-
-// The example, with five cases of Sam's. Eve's change has broken the first three.
-pub data Aftermath { sam: TestClient, eve: TestClient, case_ids: List<Text>, change_id: Text }
-
-pub fn aftermath() -> Aftermath {
-  (_, sam, eve) = (with_example(), support("sam"), engineer("eve"))
-  case_ids = five_cases().map(details => sam.send(Server.cases.add(details)))
-  change_id = save_canceling(eve, "Leaving")
-  Aftermath { sam, eve, case_ids, change_id }
-}
 
 fn left_by(reader: TestClient, change_id: Str) -> List<(Text, Verdict)> {
   reader.send(Server.acceptances.left_unsettled(change_id))
@@ -116,21 +61,6 @@ test "a proposal leaves nothing unsettled, whether it's open or withdrawn" {
     eve.send(Server.proposals.withdraw(id))
     expect left_by(sam, id) == []
   })
-}
-
-// The call that accepts these cases, from a list that's drawn now.
-pub fn accepting(reader: TestClient, ids: [Text]) -> ExportCall<()> {
-  Server.acceptances.accept(Seen.of(Map.of(ids, id => {
-    ShownCase { details, trail, .. } = saved_case(reader, id)
-    (copy id, Standing { script: details.script, ending: trail.ending, totals: trail.totals })
-  })))
-}
-
-// The edits that a case's discussion notes.
-pub fn notes_on(reader: TestClient, id: Str) -> List<Happening> {
-  reader.send(Server.discussions.thread(id))
-    .map(it => it.happening)
-    .filter(it => it is :rewrote(_, _))
 }
 
 fn all_details(reader: TestClient) -> List<Details> {

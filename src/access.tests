@@ -5,16 +5,18 @@ import server/two_worlds
 import ../share/replay { Promises }
 import ../share/rulebook { Outcome }
 import ../share/terms { Description }
-import ./acceptances { accepting }
-import ./account { joined, mailed_code, signed_in }
-import ./cases { case_of, Standing }
-import ./main { play }
-import ./people { engineer, invited, support }
-import ./promises { promise, promising }
-import ./proposals { propose, when }
-import ./changes { set_rule }
+import ./acceptances
+import ./cases { Standing }
+import ./changes
 import ./example
 import ./glossary
+import ./helpers {
+  accepting, case_of, engineer, invited, joined, mailed_code, promise, promising, propose, set_rule,
+  signed_in, support, when,
+}
+import ./main { play }
+import ./people
+import ./proposals
 import ./reset
 import ./rules
 

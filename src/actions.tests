@@ -1,32 +1,18 @@
 // The actions that a rule takes, and each case's totals of them.
 import test_tabs { css }
-import server/scenarios { TestClient }
+import server/scenarios
 import ../share/rulebook { Outcome }
 import ../share/terms { Description }
-import ./case_screens { write_case }
-import ./cases { case_of }
-import ./change_screens { counts }
-import ./changes { saving }
-import ./example { with_example }
+import ./cases
 import ./glossary
+import ./helpers {
+  case_of, counts, engineer, propose_actions, saving, support, when, with_actions, with_example,
+  write_case,
+}
 import ./main { play }
-import ./people { engineer, support }
-import ./proposals { Summary, when }
-import ./rules
+import ./proposals { Summary }
 
 with scenarios, test_tabs
-
-// Today's outcome for a rule, with these actions in place of its own.
-pub fn with_actions(reader: TestClient, state: Str, event: Str, actions: [Text]) -> Outcome {
-  today = reader.send(Server.rules.one(when(state, event))).outcome else panic("there's no rule")
-  Outcome { ..today, actions: Set.of(actions) }
-}
-
-// Opens a proposal that changes only a rule's actions, and returns its id.
-pub fn propose_actions(author: TestClient, state: Str, event: Str, actions: [Text]) -> Text {
-  outcome = with_actions(author, state, event, actions)
-  author.send(Server.proposals.open(when(state, event), outcome, Summary { title: "New actions" }))
-}
 
 const late_payment_address = "/rules/one?state=Canceled&event=Payment%20succeeds"
 

@@ -1,10 +1,9 @@
 // Runs generated presses on the case editor, and compares its events with a plain list.
 import test_tabs { BrowserTab, css }
 import server/scenarios { wait }
-import ./cases { case_of, details_of }
-import ./glossary { add_terms }
+import ./cases
+import ./helpers { add_terms, case_of, details_of, engineer }
 import ./main { play }
-import ./people { engineer }
 
 with scenarios, test_tabs
 

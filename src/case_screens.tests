@@ -1,9 +1,8 @@
 import test_tabs { BrowserTab, css }
 import server/scenarios
-import ./example { with_example }
+import ./cases
+import ./helpers { details_of, engineer, expecting, support, with_example, write_case }
 import ./main { play }
-import ./people { engineer, support }
-import ./cases { details_of, expecting }
 
 with scenarios, test_tabs
 
@@ -78,13 +77,6 @@ test "a case that stops is drawn up to the missing rule, and no further" {
     expect tab.count(css(".steps li")) == 3
       and tab.has_text(css(".steps li:last-child"), "Not reached")
   })
-}
-
-pub fn write_case(tab: BrowserTab, title: Str, start: Str, events: [Str], expected: Str) {
-  tab.type("Title", title)
-  tab.type("Starts in", start)
-  for event in events { tab.click("Add {event}") }
-  tab.type("We tell them it ends in", expected)
 }
 
 fn route(tab: BrowserTab) -> Text { tab.attribute(css(".chart"), "aria-label") else "" }

@@ -1,33 +1,17 @@
 import tasks
 import test_tabs
-import server/scenarios { TestClient }
-import ../share/replay { Script }
-import ./account { joined, signed_in }
+import server/scenarios
 import ./discussions
-import ./glossary { add_terms }
+import ./helpers {
+  add_terms, case_of, details_of, engineer, expecting, invited, joined, saved_case, signed_in,
+  support,
+}
 import ./main { play }
-import ./people { engineer, invited, support }
-import ./roles { Role }
+import ./people
 
 with scenarios
 
-pub fn case_of(title: Str, start: Str, events: List<Text>, expected: Str) -> Details {
-  Details { title, script: Script { start, events, expected } }
-}
-
 fn converts() -> Details { case_of("Converts", "Trial", ["Pays"], "Active") }
-
-pub fn saved_case(reader: TestClient, id: Str) -> ShownCase {
-  :saved(case) = reader.send(Server.cases.one(id)) else panic("it has been deleted")
-  case
-}
-
-pub fn details_of(reader: TestClient, id: Str) -> Details { saved_case(reader, id).details }
-
-// An edit that changes only the expected ending.
-pub fn expecting(details: Details, expected: Str) -> Edit<Details> {
-  Edit.of(details, Details { ..details, script: Script { ..details.script, expected } })
-}
 
 test "its author saves, edits and deletes a case, which colleagues can read" {
   play(() => {

@@ -1,16 +1,13 @@
-import test_tabs { BrowserTab, css }
+import test_tabs { css }
 import server/scenarios { TestClient, becomes_true, wait }
 import ../share/rulebook { Outcome }
-import ./cases { case_of }
-import ./changes { set_rule }
-import ./example { with_example }
+import ./cases
+import ./changes
+import ./helpers { case_of, counts, engineer, propose, set_rule, support, when, with_example }
 import ./main { play }
-import ./people { engineer, support }
-import ./proposals { propose, when }
+import ./proposals
 
 with scenarios, test_tabs
-
-pub fn counts(tab: BrowserTab) -> List<Text> { tab.texts(css(".impact .stats dt + dd")) }
 
 // Eve proposes to pause the example's customers who never pay, and to let a payment bring them
 // back. That breaks "Never updates their card", and repairs "Pays after being canceled".

@@ -1,39 +1,15 @@
-import calls { ExportCall, Seen }
 import tasks
 import server/scenarios { TestClient, kill, start }
 import ../share/replay { Verdict }
-import ./cases { case_of, details_of, expecting }
-import ./glossary { add_terms }
+import ./cases
+import ./helpers {
+  case_of, details_of, effects, engineer, expecting, one_rule_and_case, propose, review_of, saving,
+  set_rule, when,
+}
 import ./main { play }
-import ./people { engineer, support }
-import ./proposals { effects, propose, when }
 import ./rules
 
 with scenarios
-
-pub fn review_of(reader: TestClient, id: Str) -> Review {
-  :replayed(found) = reader.send(Server.changes.review(id)) else panic("it has been withdrawn")
-  found
-}
-
-// The call that saves a proposal, from a screen that's drawn now.
-pub fn saving(reader: TestClient, id: Str) -> ExportCall<()> {
-  Server.proposals.save(id, Seen.of(review_of(reader, id).impact.stakes()))
-}
-
-pub fn set_rule(author: TestClient, state: Str, event: Str, next: Str) {
-  author.send(saving(author, propose(author, state, event, next)))
-}
-
-// A failed payment makes an active subscription past due, and Sam has a case that says so. This
-// returns Sam, Eve the engineer and the case's id.
-pub fn one_rule_and_case() -> (TestClient, TestClient, Text) {
-  (sam, eve) = (support("sam"), engineer("eve"))
-  add_terms(eve)
-  set_rule(eve, "Active", "Fails", "Past due")
-  id = sam.send(Server.cases.add(case_of("Lapses", "Active", ["Fails"], "Past due")))
-  (sam, eve, id)
-}
 
 fn verdicts(reader: TestClient) -> List<Verdict> {
   reader.send(Server.cases.list()).map(case => case.verdict)

@@ -1,11 +1,12 @@
 import calls { Edit, Seen }
 import test_tabs { css }
 import server/scenarios { becomes_true, wait }
-import ./account { joined }
-import ./cases { case_of, Details, details_of, saved_case, Standing }
-import ./changes { one_rule_and_case, saving, set_rule }
+import ./cases { Details, Standing }
+import ./helpers {
+  case_of, details_of, joined, one_rule_and_case, propose, saved_case, saving, set_rule,
+}
 import ./main { play }
-import ./proposals { propose }
+import ./proposals
 
 with scenarios
 

@@ -1,18 +1,9 @@
-import server/scenarios { TestClient }
-import ./account { signed_in }
-import ./glossary { add_terms }
-import ./main { play }
-import ./people { engineer }
+import server/scenarios
 import ./cases
+import ./helpers { add_terms, engineer, with_example }
+import ./main { play }
 
 with scenarios
-
-// Loads the example, and returns the admin, who is the author of its cases.
-pub fn with_example() -> TestClient {
-  admin = signed_in("admin")
-  admin.send(Server.example.load())
-  admin
-}
 
 test "the example has cases that agree, one that disagrees and one that stops" {
   play(() => {

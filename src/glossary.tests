@@ -1,25 +1,11 @@
 import tasks
 import test_tabs { css }
-import server/scenarios { TestClient, anonymous }
-import ./account { joined }
-import ./cases { case_of }
-import ./changes { set_rule }
+import server/scenarios { anonymous }
+import ./cases
+import ./helpers { add_terms, case_of, engineer, joined, propose, set_rule, support }
 import ./main { play }
-import ./people { engineer, support }
-import ./proposals { propose }
 
 with scenarios
-
-// Adds the states and events that most scenes use.
-pub fn add_terms(author: TestClient) {
-  for name in ["Trial", "Active", "Past due", "Canceled"] {
-    author.send(Server.glossary.add(:state, name, Description {}))
-  }
-
-  for name in ["Pays", "Fails", "Cancels"] {
-    author.send(Server.glossary.add(:event, name, Description {}))
-  }
-}
 
 test "an engineer adds states and events, which support can read" with test_tabs {
   play(() => {

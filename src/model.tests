@@ -6,15 +6,17 @@ import ../share/impact { Effect }
 import ../share/replay { Promise, Totals, Verdict }
 import ../share/rulebook { Outcome }
 import ../share/terms { Description }
-import ./acceptances { accepting }
-import ./cases { case_of, Details, details_of, expecting, saved_case, ShownCase, Standing }
-import ./changes { review_of, saving }
+import ./acceptances
+import ./cases { Details, ShownCase, Standing }
+import ./changes
 import ./discussions { Happening }
-import ./glossary { add_terms }
+import ./glossary
+import ./helpers {
+  accepting, add_terms, case_of, details_of, engineer, expecting, promising, review_of, saved_case,
+  saving, support, when,
+}
 import ./main { play }
-import ./people { engineer, support }
-import ./promises { promising }
-import ./proposals { Summary, when }
+import ./proposals { Summary }
 import ./rules
 
 with scenarios

@@ -1,12 +1,10 @@
 // The bar that's on every screen.
 import test_tabs { BrowserTab, css }
 import server/scenarios { TestClient }
-import ./example { with_example }
+import ./cases
+import ./helpers { case_of, invited, signed_in, support, with_example }
 import ./main { play }
-import ./people { invited, support }
 import ./roles { Role }
-import ./account { signed_in }
-import ./cases { case_of }
 
 with scenarios, test_tabs
 

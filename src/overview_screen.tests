@@ -1,12 +1,10 @@
 import test_tabs { BrowserTab, css }
 import server/scenarios { becomes_true }
-import ./account { signed_in }
-import ./cases { case_of }
-import ./changes { one_rule_and_case, saving, set_rule }
-import ./example { with_example }
+import ./cases
+import ./helpers {
+  case_of, one_rule_and_case, propose, saving, set_rule, signed_in, support, with_example,
+}
 import ./main { play }
-import ./people { support }
-import ./proposals { propose }
 
 with scenarios, test_tabs
 

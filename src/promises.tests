@@ -3,28 +3,20 @@ import calls { Edit, Seen }
 import tasks
 import test_tabs { BrowserTab, css }
 import server/scenarios { TestClient, kill, start }
-import ../share/replay { Frequency, Promise, Promises }
+import ../share/replay { Frequency }
 import ../share/terms { Description }
-import ./actions { propose_actions }
-import ./case_screens { write_case }
-import ./cases { case_of, Details, details_of, saved_case, Standing }
-import ./change_screens { counts }
-import ./changes { saving }
+import ./cases { Details, Standing }
 import ./discussions
-import ./example { with_example }
 import ./glossary
+import ./helpers {
+  case_of, counts, details_of, effects, engineer, invited, promise, promising, propose_actions,
+  saved_case, saving, support, with_example, write_case,
+}
 import ./main { play }
-import ./people { engineer, invited, support }
-import ./proposals { effects }
+import ./people
+import ./proposals
 
 with scenarios, test_tabs
-
-pub fn promise(action: Str, frequency: Frequency) -> Promise { Promise { action, frequency } }
-
-pub fn promising(take details: Details, promises: Promises) -> Details {
-  details.script.promises = promises
-  details
-}
 
 fn late_payer(frequency: Frequency = :at_least_once) -> Details {
   promising(case_of("Late payer", "Canceled", ["Payment succeeds"], "Canceled"), [

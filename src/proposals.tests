@@ -1,25 +1,13 @@
-import server/scenarios { TestClient }
-import ../share/impact { Effect }
-import ./cases { case_of }
-import ./glossary { add_terms }
+import server/scenarios
+import ./cases
+import ./glossary
+import ./helpers {
+  add_terms, case_of, effects, engineer, invited, propose, review_of, support, when,
+}
 import ./main { play }
-import ./people { engineer, invited, support }
 import ./roles { Role }
-import ./changes { review_of }
 
 with scenarios
-
-pub fn when(state: Str, event: Str) -> Trigger { Trigger { state, event } }
-
-// Opens a proposal for one rule, and returns its id.
-pub fn propose(author: TestClient, state: Str, event: Str, next: Str) -> Text {
-  summary = Summary { title: "{state}, {event}: {next}" }
-  author.send(Server.proposals.open(when(state, event), Outcome { next }, summary))
-}
-
-pub fn effects(reader: TestClient, id: Str) -> List<(Text, Effect)> {
-  review_of(reader, id).impact.differences.map(it => (it.case.title, it.effect))
-}
 
 test "a proposal's edits are replayed together, against the cases as they are now" {
   play(() => {

@@ -5,15 +5,17 @@ import test_tabs { css }
 import server/scenarios { Reply, kill, start, wait }
 import ../share/rulebook { Outcome }
 import ../share/terms { Description }
-import ./account { joined }
-import ./cases { case_of, Details, expecting, Standing }
-import ./changes { saving, set_rule }
+import ./cases { Details, Standing }
+import ./changes
 import ./discussions
-import ./example { with_example }
 import ./glossary
+import ./helpers {
+  case_of, effects, engineer, expecting, invited, joined, propose, saving, set_rule, support, when,
+  with_example,
+}
 import ./main { play }
-import ./people { engineer, invited, support }
-import ./proposals { effects, propose, Summary, when }
+import ./people
+import ./proposals { Summary }
 
 with scenarios, test_tabs
 

@@ -1,10 +1,9 @@
 import calls { Seen }
 import test_tabs { css }
 import server/scenarios { anonymous, becomes_true, served_routes }
-import ./account { joined }
 import ./acceptances { Ticked }
-import ./cases { case_of, Standing }
-import ./example { with_example }
+import ./cases { Standing }
+import ./helpers { case_of, joined, with_example }
 import ./main { play }
 
 with scenarios

@@ -3,12 +3,9 @@
 import test_tabs
 import server/scenarios { wait }
 import ../share/rulebook { Outcome }
-import ./changes { saving }
-import ./example { with_example }
+import ./helpers { engineer, propose_for_retries, retries_address, saving, when, with_example }
 import ./main { play }
-import ./people { engineer }
-import ./proposals { when }
-import ./rule_screens { propose_for_retries, retries_address }
+import ./proposals
 
 with scenarios, test_tabs
 

@@ -3,13 +3,11 @@ import test_tabs { BoundingBox, BrowserTab, css }
 import server/scenarios { TestClient }
 import ../share/rulebook { Outcome }
 import ../share/terms { Description, Kind, Name }
-import ./cases { case_of }
-import ./changes { saving }
-import ./example { with_example }
-import ./main { play }
-import ./people { engineer }
-import ./proposals { Summary, when }
+import ./cases
 import ./glossary
+import ./helpers { case_of, engineer, saving, when, with_example }
+import ./main { play }
+import ./proposals { Summary }
 
 with scenarios, test_tabs
 

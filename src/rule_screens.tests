@@ -2,13 +2,13 @@ import test_tabs { BrowserTab, css }
 import server/scenarios { TestClient }
 import ../share/rulebook { Outcome, Trigger }
 import ../share/terms { Description }
-import ./change_screens { counts }
-import ./changes { saving, set_rule }
-import ./example { with_example }
-import ./main { play }
-import ./people { engineer, support }
-import ./proposals { propose, Summary, when }
 import ./glossary
+import ./helpers {
+  counts, engineer, propose, propose_for_retries, retries_address, saving, set_rule, support,
+  with_example,
+}
+import ./main { play }
+import ./proposals
 import ./rules
 
 with scenarios, test_tabs
@@ -119,14 +119,6 @@ test "names that mean something in an address still lead to their own rule" {
     tab.click("Save this change")
     expect eve.send(Server.rules.list()).map(rule => rule.trigger) == [Trigger { state, event }]
   })
-}
-
-pub const retries_address = "/rules/one?state=Past%20due&event=Retries%20run%20out"
-
-pub fn propose_for_retries(author: TestClient, title: Str, outcome: Outcome?) -> Text {
-  author.send(Server.proposals.open(when("Past due", "Retries run out"), outcome, Summary {
-    title,
-  }))
 }
 
 fn proposed_by(author: TestClient) -> List<Outcome?> {
