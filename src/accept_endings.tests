@@ -5,8 +5,8 @@ import server/scenarios { TestClient, kill, start, wait }
 import ./cases { Details }
 import ./helpers {
   Aftermath, aftermath, case_of, counts, details_of, engineer, fails_then_cancels, gives_up,
-  invited, notes_on, promise, promising, propose_actions, propose_canceling, save_canceling,
-  saved_case, saving, set_rule, support, with_example,
+  invited, notes_on, promise, promising, propose, save_canceling, saved_case, set_rule, support,
+  with_example, with_reminder,
 }
 import ./main { play }
 import ./proposals
@@ -100,7 +100,7 @@ test "a list that's out of date is refused, and a new title doesn't put it out o
       tab.click("Accept 2 endings")
     }
 
-    eve.send(saving(eve, propose_actions(eve, "Active", "Payment fails", [])))
+    set_rule(eve, "Active", "Payment fails", :actions([]))
     wait(10s)
     if not is_overtaken { tab.click("Accept 2 endings") }
     expect is_asked_to_look_again(tab)
@@ -126,7 +126,7 @@ test "ticking or unticking one case doesn't hide a change to another" {
   play(() => {
     Aftermath { sam, eve, case_ids, change_id } = aftermath()
     tab = open_list(sam, change_id)
-    eve.send(saving(eve, propose_actions(eve, "Active", "Payment fails", [])))
+    set_rule(eve, "Active", "Payment fails", :actions([]))
     wait(10s)
     tab.click("Gives up")
     tab.click("Accept 1 ending")
@@ -139,7 +139,7 @@ test "a change to an unticked case doesn't stop the others" {
     Aftermath { sam, eve, case_ids, change_id } = aftermath()
     tab = open_list(sam, change_id)
     tab.click("Fails, then cancels")
-    eve.send(saving(eve, propose_actions(eve, "Active", "Payment fails", [])))
+    set_rule(eve, "Active", "Payment fails", :actions([]))
     wait(10s)
     tab.click("Accept 1 ending")
     expect case_ids[..2].map(id => details_of(sam, id))
@@ -153,7 +153,7 @@ test "a case that joins or leaves the open list stops the next press" {
     tab = open_list(sam, change_id)
     does_join = each(true, false)
     if does_join {
-      set_rule(eve, "Leaving", "Payment succeeds", "Active")
+      set_rule(eve, "Leaving", "Payment succeeds", :to("Active"))
     } else {
       sam.send(Server.cases.delete(case_ids[1], Seen.of(fails_then_cancels())))
     }
@@ -195,12 +195,12 @@ test "each change lists the cases that it broke, with the endings that today's r
 test "a proposal has no button, whether it's open or withdrawn" {
   play(() => {
     Aftermath { sam, eve, .. } = aftermath()
-    id = propose_canceling(eve, "Paused")
+    id = propose(eve, "Past due", "Customer cancels", with_reminder("Paused"))
     tab = sam.open_tab("/changes/{id}")
     expect counts(tab)[0] == "1" and not tab.is_visible(button)
     eve.send(Server.proposals.withdraw(id))
     tab.reload()
-    expect tab.is_visible("Cancel to Paused") and not tab.is_visible(button)
+    expect tab.is_visible("Past due, Customer cancels: Paused") and not tab.is_visible(button)
   })
 }
 

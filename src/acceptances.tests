@@ -7,8 +7,8 @@ import ./cases { Details }
 import ./glossary
 import ./helpers {
   Aftermath, accepting, aftermath, case_of, details_of, effects, expecting, fails_then_cancels,
-  five_cases, gives_up, invited, notes_on, promise, propose_actions, propose_canceling, review_of,
-  save_canceling, saved_case, saving, set_rule, with_example,
+  five_cases, gives_up, invited, notes_on, promise, propose, review_of, save_canceling, saved_case,
+  saving, set_rule, with_example, with_reminder,
 }
 import ./main { play }
 import ./proposals
@@ -45,7 +45,7 @@ test "what a change has left goes by today's rules, and each case as it is now" 
     rewritten = case_of("Gives up early", "Trial", ["Customer cancels"], "Paused")
     _ = sam.send(Server.cases.update(case_ids[0], Edit.of(gives_up(), rewritten)))
     _ = sam.send(Server.cases.add(gives_up()))
-    set_rule(eve, "Leaving", "Payment succeeds", "Active")
+    set_rule(eve, "Leaving", "Payment succeeds", :to("Active"))
     left = sam.send(Server.acceptances.left_unsettled(change_id))
     expect left.map(it => it.details) == [rewritten, five_cases()[1], five_cases()[2]]
     expect left.map(it => it.trail.ending)
@@ -56,7 +56,7 @@ test "what a change has left goes by today's rules, and each case as it is now" 
 test "a proposal leaves nothing unsettled, whether it's open or withdrawn" {
   play(() => {
     Aftermath { sam, eve, .. } = aftermath()
-    id = propose_canceling(eve, "Paused")
+    id = propose(eve, "Past due", "Customer cancels", with_reminder("Paused"))
     expect effects(sam, id).has(("Cancels and waits", :broken)) and left_by(sam, id) == []
     eve.send(Server.proposals.withdraw(id))
     expect left_by(sam, id) == []
@@ -114,9 +114,7 @@ test "nothing is accepted if one of the ticked cases has changed since it was sh
       :expected => edited.script.expected = "Leaving"
       :promises => edited.script.promises = [promise("Send reminder", :exactly(1))]
       :ending => _ = save_canceling(eve, "Paused")
-      :totals => eve.send(saving(eve, propose_actions(eve, "Active", "Payment fails", [
-        "Refund", "Send reminder",
-      ])))
+      :totals => set_rule(eve, "Active", "Payment fails", :actions(["Refund", "Send reminder"]))
       :deletion => sam.send(Server.cases.delete(case_ids[1], Seen.of(edited)))
     }
 
@@ -172,7 +170,7 @@ test "two acceptances and a save that come at once leave every ticked case accep
     calls = [
       (copy sam, accepting(sam, case_ids[..2])),
       (copy sam, accepting(sam, case_ids[..2].reversed())),
-      (copy eve, saving(eve, propose_actions(eve, "Active", "Payment fails", []))),
+      (copy eve, saving(eve, propose(eve, "Active", "Payment fails", :actions([])))),
     ]
 
     // Each of the three puts the other two out of date.
@@ -206,12 +204,12 @@ test "cases whose events come to more than other calls may send are accepted in 
   play(() => {
     (admin, event) = (with_example(), "𠮷".repeat(40))
     admin.send(Server.glossary.add(:event, event, Description {}))
-    for state in ["Active", "Paused"] { set_rule(admin, state, event, state) }
+    for state in ["Active", "Paused"] { set_rule(admin, state, event, :to(state)) }
 
     // Each has 6,400 bytes of events.
     longest = case_of("Longest", "Active", List.filled(40, event), "Active")
     ids = List.filled_by(320, _ => admin.send(Server.cases.add(longest)))
-    set_rule(admin, "Active", event, "Paused")
+    set_rule(admin, "Active", event, :to("Paused"))
     expect admin.send(Server.cases.count_unsettled()) == 322
     admin.send(accepting(admin, ids))
     expect admin.send(Server.cases.count_unsettled()) == 2

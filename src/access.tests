@@ -47,7 +47,7 @@ test "only an admin can tell what a member's email address is" with scenarios {
     // The test can't make up arguments for these three.
     id = bo.send(Server.cases.add(case_of("ann@example.com", "Trial", ["Period ends"], "Active")))
     bo.send(accepting(bo, [id]))
-    _ = propose(bo, "Trial", "Period ends", "Active")
+    _ = propose(bo, "Trial", "Period ends", :to("Active"))
     for outsider in [bo, anonymous()] { ask_about_a_rule(outsider) }
   })
 }
@@ -127,8 +127,8 @@ fn use_the_reference(admin: TestClient, sam: TestClient, name: Str) {
   (state, event, action) = ("State of {name}", "Event of {name}", "Action of {name}")
   admin.send(Server.glossary.add(:state, state, Description {}))
   admin.send(Server.glossary.add(:event, event, Description {}))
-  _ = propose(admin, state, event, state)
-  set_rule(admin, state, event, state)
+  _ = propose(admin, state, event, :to(state))
+  set_rule(admin, state, event, :to(state))
   admin.send(Server.glossary.add(:action, action, Description {}))
   outcome = Outcome { next: state, actions: Set.of([action]) }
   _ = sam.send(Server.proposals.try_out(none, when(state, event), outcome))

@@ -6,11 +6,11 @@ import ../share/terms { Description }
 import ./cases
 import ./glossary
 import ./helpers {
-  case_of, counts, engineer, propose_actions, saving, support, when, with_actions, with_example,
+  case_of, counts, engineer, propose, saving, set_rule, support, when, with_actions, with_example,
   write_case,
 }
 import ./main { play }
-import ./proposals { Summary }
+import ./proposals
 
 with scenarios, test_tabs
 
@@ -36,7 +36,13 @@ test "the grid has each rule's actions, in the glossary's order" {
 test "a change to only a rule's actions is proposed, saved and kept in the history" {
   play(() => {
     (_, eve) = (with_example(), engineer("eve"))
-    id = propose_actions(eve, "Canceled", "Payment succeeds", ["Send reminder", "Take payment"])
+    id = propose(
+      eve,
+      "Canceled",
+      "Payment succeeds",
+      :actions(["Send reminder", "Take payment"]),
+      title: "New actions",
+    )
     tab = support("sam").open_tab(late_payment_address)
     expect tab.texts(css("#today .action")) == ["Take payment", "Refund"]
     expect tab.texts(css(".alert"))
@@ -58,8 +64,9 @@ test "a change to only a rule's actions is proposed, saved and kept in the histo
 test "a rule as it stands, with its actions in another order, changes nothing" {
   play(() => {
     (_, eve) = (with_example(), engineer("eve"))
-    expect propose_actions(eve, "Canceled", "Payment succeeds", ["Refund", "Take payment"]) fails e
-      and e.message == "That's how the rule is already."
+    expect propose(eve, "Canceled", "Payment succeeds", :actions([
+      "Refund", "Take payment",
+    ])) fails e and e.message == "That's how the rule is already."
   })
 }
 
@@ -67,7 +74,7 @@ test "only an action from the glossary can be tried or proposed" {
   play(() => {
     (_, eve, name) =
       (with_example(), engineer("eve"), each(Text("Late fee"), "Paused", "Period ends"))
-    expect propose_actions(eve, "Trial", "Period ends", ["Refund", name]) fails e
+    expect propose(eve, "Trial", "Period ends", :actions(["Refund", name])) fails e
       and e.message.contains("in the glossary")
     outcome = with_actions(eve, "Trial", "Period ends", [name])
     expect eve.send(Server.proposals.try_out(none, when("Trial", "Period ends"), outcome)) fails e
@@ -81,7 +88,7 @@ test "an action can't be removed while a rule or a proposal has it, and a record
     expect eve.send(Server.glossary.remove("Refund")) fails e
       and e.message.contains("a rule needs it")
     eve.send(Server.glossary.add(:action, "Late fee", Description {}))
-    id = propose_actions(eve, "Past due", "Retries run out", ["Late fee", "Send reminder"])
+    id = propose(eve, "Past due", "Retries run out", :actions(["Late fee", "Send reminder"]))
     expect eve.send(Server.glossary.remove("Late fee")) fails e
       and e.message.contains("the proposal")
     eve.send(Server.proposals.withdraw(id))
@@ -124,7 +131,7 @@ test "the editor shows a case's totals as it's written" {
 test "moving an action to another rule lists just the cases whose totals change" {
   play(() => {
     (admin, eve) = (with_example(), engineer("eve"))
-    id = propose_actions(eve, "Active", "Payment fails", [])
+    id = propose(eve, "Active", "Payment fails", :actions([]), title: "New actions")
     reminding = with_actions(eve, "Past due", "Retries run out", ["Send reminder"])
     eve.send(Server.proposals.extend(id, when("Past due", "Retries run out"), reminding))
     tab = eve.open_tab("/changes/{id}")
@@ -155,17 +162,11 @@ test "a save is out of date if an affected case's totals have changed, before or
         case_of("Returns", "Leaving", ["Period ends", "Payment succeeds"], "Canceled")
       )
     )
-    id = eve.send(
-      Server.proposals.open(
-        when("Leaving", "Period ends"),
-        Outcome { next: "Trial" },
-        Summary { title: "Start over" },
-      )
-    )
+    id = propose(eve, "Leaving", "Period ends", :to("Trial"))
     late = saving(eve, id)
 
     // Sam's case pays in Canceled before Eve's change, and in Trial after it.
-    ian.send(saving(ian, propose_actions(ian, each("Canceled", "Trial"), "Payment succeeds", [])))
+    set_rule(ian, each("Canceled", "Trial"), "Payment succeeds", :actions([]))
     expect eve.send(late) fails e and e.code == "changed_elsewhere"
     eve.send(saving(eve, id))
   })

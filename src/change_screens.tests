@@ -13,7 +13,7 @@ with scenarios, test_tabs
 // back. That breaks "Never updates their card", and repairs "Pays after being canceled".
 fn pause_proposal(eve: TestClient) -> Text {
   _ = with_example()
-  id = propose(eve, "Past due", "Retries run out", "Paused")
+  id = propose(eve, "Past due", "Retries run out", :to("Paused"))
   eve.send(Server.proposals.extend(id, when("Paused", "Payment succeeds"), Outcome {
     next: "Active",
   }))
@@ -72,7 +72,7 @@ test "a case that arrives while an engineer is deciding stops their save" {
   play(() => {
     (sam, eve) = (support("sam"), engineer("eve"))
     _ = with_example()
-    tab = eve.open_tab("/changes/{propose(eve, "Trial", "Period ends", "Paused")}")
+    tab = eve.open_tab("/changes/{propose(eve, "Trial", "Period ends", :to("Paused"))}")
     expect counts(tab) == ["0", "0", "0", "0", "0"]
 
     // The case either overtakes Eve's press, or is drawn just before it.
@@ -102,7 +102,7 @@ test "an engineer takes back an edit, is told of one that's overtaken, and withd
     tab.click("Take back “Payment succeeds” in Paused")
     expect counts(tab) == ["1", "0", "1", "0", "0"]
 
-    set_rule(engineer("ian"), "Past due", "Retries run out", "Paused")
+    set_rule(engineer("ian"), "Past due", "Retries run out", :to("Paused"))
     expect becomes_true(15s, () => tab.is_visible("Another change has already done this."))
     expect not tab.is_visible("Save this change")
     tab.click("Withdraw")

@@ -18,7 +18,7 @@ fn verdicts(reader: TestClient) -> List<Verdict> {
 test "a proposal changes nothing until it's saved, and then what it broke stays broken" {
   play(() => {
     (sam, eve, case_id) = one_rule_and_case()
-    id = propose(eve, "Active", "Fails", "Canceled")
+    id = propose(eve, "Active", "Fails", :to("Canceled"))
     expect effects(eve, id) == [("Lapses", :broken)] and verdicts(sam) == [:agrees]
 
     eve.send(saving(eve, id))
@@ -38,11 +38,7 @@ test "a proposal changes nothing until it's saved, and then what it broke stays 
 test "a removed rule stops its cases" {
   play(() => {
     (sam, eve, _) = one_rule_and_case()
-    id = eve.send(Server.proposals.open(when("Active", "Fails"), none, Summary {
-      title: "Undecided",
-    }))
-
-    eve.send(saving(eve, id))
+    set_rule(eve, "Active", "Fails", :no_rule)
     expect verdicts(sam) == [:stops] and eve.send(Server.rules.list()).is_empty()
   })
 }
@@ -52,13 +48,13 @@ type Meanwhile = case_added | ending_edited | rule_changed | proposal_extended
 test "a change isn't saved if its replay is out of date" {
   play(() => {
     (sam, eve, case_id) = one_rule_and_case()
-    id = propose(eve, "Active", "Fails", "Canceled")
+    id = propose(eve, "Active", "Fails", :to("Canceled"))
     late = saving(eve, id)
     match each(Meanwhile.case_added, :ending_edited, :rule_changed, :proposal_extended) {
       :case_added => _ = sam.send(Server.cases.add(case_of("Too", "Active", ["Fails"], "Past due")))
       :ending_edited =>
         _ = sam.send(Server.cases.update(case_id, expecting(details_of(sam, case_id), "Trial")))
-      :rule_changed => set_rule(engineer("ian"), "Active", "Fails", "Active")
+      :rule_changed => set_rule(engineer("ian"), "Active", "Fails", :to("Active"))
       :proposal_extended => eve.send(
         Server.proposals.extend(id, when("Trial", "Pays"), rulebook.Outcome { next: "Active" })
       )
@@ -73,9 +69,9 @@ test "a change isn't saved if its replay is out of date" {
 test "a case or a rule that has nothing to do with a change doesn't hold it up" {
   play(() => {
     (sam, eve, _) = one_rule_and_case()
-    late = saving(eve, propose(eve, "Active", "Fails", "Canceled"))
+    late = saving(eve, propose(eve, "Active", "Fails", :to("Canceled")))
     _ = sam.send(Server.cases.add(case_of("Converts", "Trial", ["Pays"], "Active")))
-    set_rule(engineer("ian"), "Trial", "Pays", "Active")
+    set_rule(engineer("ian"), "Trial", "Pays", :to("Active"))
     eve.send(late)
   })
 }
@@ -83,11 +79,11 @@ test "a case or a rule that has nothing to do with a change doesn't hold it up" 
 test "nobody saves someone else's proposal, or one that no longer changes anything" {
   play(() => {
     ((sam, eve, _), ian) = (one_rule_and_case(), engineer("ian"))
-    id = propose(eve, "Active", "Fails", "Canceled")
+    id = propose(eve, "Active", "Fails", :to("Canceled"))
     expect sam.send(saving(sam, id)) fails e and e.kind is :forbidden
     expect ian.send(saving(ian, id)) fails e and e.kind is :forbidden
 
-    set_rule(ian, "Active", "Fails", "Canceled")
+    set_rule(ian, "Active", "Fails", :to("Canceled"))
     expect review_of(eve, id).overtaken == [when("Active", "Fails")]
     expect eve.send(saving(eve, id)) fails e and e.message.contains("doesn't change any rule")
   })
@@ -99,7 +95,8 @@ test "of three engineers who save an outcome for one rule at once, exactly one s
       (sam, eve, _) = one_rule_and_case()
       (authors, outcomes) =
         ([eve, engineer("ian"), engineer("jo")], ["Trial", "Active", "Canceled"])
-      saves = [0, 1, 2].map(i => saving(sam, propose(authors[i], "Active", "Fails", outcomes[i])))
+      saves =
+        [0, 1, 2].map(i => saving(sam, propose(authors[i], "Active", "Fails", :to(outcomes[i]))))
       statuses = tasks.map_index(3, i => authors[i].post_call(saves[i]).status())
       expect statuses.count(status => status == 200) == 1
       winner = statuses.find(200) else never
@@ -111,7 +108,7 @@ test "of three engineers who save an outcome for one rule at once, exactly one s
 test "a case that's saved at the same time as a change either stops it, or comes after it" {
   play(() => {
     (sam, eve, _) = one_rule_and_case()
-    id = propose(eve, "Active", "Fails", "Canceled")
+    id = propose(eve, "Active", "Fails", :to("Canceled"))
     (save, adding) =
       (saving(eve, id), Server.cases.add(case_of("Too", "Active", ["Fails"], "Past due")))
     simulate(only: [], () => {
@@ -133,7 +130,7 @@ test "a case that's saved at the same time as a change either stops it, or comes
 test "a change is saved whole and once, even if the server crashes or its disk fails" {
   play(() => {
     (sam, eve, _) = one_rule_and_case()
-    id = propose(eve, "Active", "Fails", "Canceled")
+    id = propose(eve, "Active", "Fails", :to("Canceled"))
     eve.send(Server.proposals.extend(id, when("Trial", "Pays"), rulebook.Outcome {
       next: "Active",
     }))

@@ -13,7 +13,7 @@ with scenarios
 test "a disagreement is discussed, and settled when its author accepts the rules" with test_tabs {
   play(() => {
     (sam, eve, id) = one_rule_and_case()
-    set_rule(eve, "Active", "Fails", "Canceled")
+    set_rule(eve, "Active", "Fails", :to("Canceled"))
     wait(1m)
     (eves_tab, tab) = (eve.open_tab("/cases/{id}"), sam.open_tab("/cases/{id}"))
     expect not eves_tab.is_visible("Expect Canceled instead")
@@ -34,11 +34,11 @@ test "a disagreement is discussed, and settled when its author accepts the rules
 test "only its author accepts a case's ending, and only the one that they saw" {
   play(() => {
     (sam, eve, id) = one_rule_and_case()
-    set_rule(eve, "Active", "Fails", "Canceled")
+    set_rule(eve, "Active", "Fails", :to("Canceled"))
     seen = Standing { script: details_of(sam, id).script, ending: :reached("Canceled") }
     accepting = Server.cases.accept_ending(id, Seen.of(seen))
     expect eve.send(accepting) fails e and e.message == "Only sam can change this case."
-    set_rule(eve, "Active", "Fails", "Trial")
+    set_rule(eve, "Active", "Fails", :to("Trial"))
     expect sam.send(accepting) fails e and e.code == "changed_elsewhere"
     expect details_of(sam, id).script.expected == "Past due"
   })
@@ -71,8 +71,10 @@ test "a new title isn't noted in the discussion, but new events are" with test_t
 test "an objection stays with a proposal, whether it's saved or withdrawn" {
   play(() => {
     (sam, eve, _) = one_rule_and_case()
-    (kept, dropped) =
-      (propose(eve, "Active", "Fails", "Canceled"), propose(eve, "Trial", "Pays", "Active"))
+    (kept, dropped) = (
+      propose(eve, "Active", "Fails", :to("Canceled")),
+      propose(eve, "Trial", "Pays", :to("Active")),
+    )
     for id in [copy kept, copy dropped] {
       sam.send(Server.discussions.comment(id, "Please don't."))
     }

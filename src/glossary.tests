@@ -145,11 +145,11 @@ test "a term can't be removed while a case, a rule or a proposal needs it" {
         "the case “Converts”"
       }
       1 => {
-        set_rule(eve, "Trial", "Pays", "Active")
+        set_rule(eve, "Trial", "Pays", :to("Active"))
         "a rule"
       }
       else => {
-        _ = propose(eve, "Trial", "Pays", "Active")
+        _ = propose(eve, "Trial", "Pays", :to("Active"))
         "the proposal “Trial, Pays: Active”"
       }
     }

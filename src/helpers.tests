@@ -115,35 +115,34 @@ pub fn notes_on(reader: TestClient, id: Str) -> List<Happening> {
 
 pub fn when(state: Str, event: Str) -> Trigger { Trigger { state, event } }
 
-// Opens a proposal for one rule, and returns its id.
-pub fn propose(author: TestClient, state: Str, event: Str, next: Str) -> Text {
-  summary = Summary { title: "{state}, {event}: {next}" }
-  author.send(Server.proposals.open(when(state, event), Outcome { next }, summary))
-}
-
 // Today's outcome for a rule, with these actions in place of its own.
 pub fn with_actions(reader: TestClient, state: Str, event: Str, actions: [Text]) -> Outcome {
   today = reader.send(Server.rules.one(when(state, event))).outcome else panic("there's no rule")
   Outcome { ..today, actions: Set.of(actions) }
 }
 
-// Opens a proposal that changes only a rule's actions, and returns its id.
-pub fn propose_actions(author: TestClient, state: Str, event: Str, actions: [Text]) -> Text {
-  outcome = with_actions(author, state, event, actions)
-  author.send(Server.proposals.open(when(state, event), outcome, Summary { title: "New actions" }))
-}
+// What a test wants of a rule. `to` is a next state with no note or actions, and `actions` changes
+// only those.
+pub type Wanted = to(Text) | actions(List<Text>) | outcome(Outcome) | no_rule
 
-pub fn propose_for_retries(author: TestClient, title: Str, outcome: Outcome?) -> Text {
-  author.send(Server.proposals.open(when("Past due", "Retries run out"), outcome, Summary {
-    title,
-  }))
-}
+// Opens a proposal for one rule, and returns its id. With no title, it gets one such as
+// "Active, Fails: Canceled".
+pub fn propose(
+  author: TestClient,
+  state: Str,
+  event: Str,
+  wanted: Wanted,
+  title: Text? = none,
+) -> Text {
+  outcome: Outcome? = match wanted {
+    :to(next) => Outcome { next }
+    :actions(actions) => with_actions(author, state, event, actions)
+    :outcome(whole) => copy whole
+    :no_rule => none
+  }
 
-// Proposes that canceling in Past due leads to this state, with a reminder.
-pub fn propose_canceling(eve: TestClient, next: Str) -> Text {
-  outcome = Outcome { next, actions: Set.of(["Send reminder"]) }
-  trigger = when("Past due", "Customer cancels")
-  eve.send(Server.proposals.open(trigger, outcome, Summary { title: "Cancel to {next}" }))
+  summary = Summary { title: title else "{state}, {event}: {outcome?.next else "No rule"}" }
+  author.send(Server.proposals.open(when(state, event), outcome, summary))
 }
 
 pub fn review_of(reader: TestClient, id: Str) -> Review {
@@ -160,8 +159,9 @@ pub fn saving(reader: TestClient, id: Str) -> ExportCall<()> {
   Server.proposals.save(id, Seen.of(review_of(reader, id).impact.stakes()))
 }
 
-pub fn set_rule(author: TestClient, state: Str, event: Str, next: Str) {
-  author.send(saving(author, propose(author, state, event, next)))
+// Proposes a change to one rule, and saves it.
+pub fn set_rule(author: TestClient, state: Str, event: Str, wanted: Wanted) {
+  author.send(saving(author, propose(author, state, event, wanted)))
 }
 
 // ## A small reference to start from
@@ -182,7 +182,7 @@ pub fn add_terms(author: TestClient) {
 pub fn one_rule_and_case() -> (TestClient, TestClient, Text) {
   (sam, eve) = (support("sam"), engineer("eve"))
   add_terms(eve)
-  set_rule(eve, "Active", "Fails", "Past due")
+  set_rule(eve, "Active", "Fails", :to("Past due"))
   id = sam.send(Server.cases.add(case_of("Lapses", "Active", ["Fails"], "Past due")))
   (sam, eve, id)
 }
@@ -225,8 +225,13 @@ pub fn five_cases() -> List<Details> {
   ]
 }
 
+pub fn with_reminder(next: Str) -> Wanted {
+  :outcome(Outcome { next, actions: Set.of(["Send reminder"]) })
+}
+
+// Saves that canceling in Past due leads to this state, and returns the change's id.
 pub fn save_canceling(eve: TestClient, next: Str) -> Text {
-  id = propose_canceling(eve, next)
+  id = propose(eve, "Past due", "Customer cancels", with_reminder(next))
   eve.send(saving(eve, id))
   id
 }

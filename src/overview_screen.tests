@@ -46,8 +46,8 @@ test "support is warned of a proposal, and what it breaks stays listed until it'
   play(() => {
     (sam, eve, case_id) = one_rule_and_case()
     (tab, case_tab) = (sam.open_tab("/"), sam.open_tab("/cases/{case_id}"))
-    _ = propose(eve, "Trial", "Pays", "Active")
-    id = propose(eve, "Active", "Fails", "Canceled")
+    _ = propose(eve, "Trial", "Pays", :to("Active"))
+    id = propose(eve, "Active", "Fails", :to("Canceled"))
     expect becomes_true(
       15s,
       () => tab.texts(css("#proposals .tally")) == ["1 broken", "No case affected"],
@@ -59,7 +59,7 @@ test "support is warned of a proposal, and what it breaks stays listed until it'
 
     eve.send(saving(eve, id))
     expect becomes_true(15s, () => tab.texts(css("#unsettled h3")) == ["Lapses"])
-    set_rule(eve, "Active", "Fails", "Past due")
+    set_rule(eve, "Active", "Fails", :to("Past due"))
     expect becomes_true(15s, () => tab.is_visible("Every case ends as customers are told."))
     expect tab.count(css("nav .badge")) == 0
   })

@@ -9,8 +9,8 @@ import ./cases { Details, Standing }
 import ./discussions
 import ./glossary
 import ./helpers {
-  case_of, counts, details_of, effects, engineer, invited, promise, promising, propose_actions,
-  saved_case, saving, support, with_example, write_case,
+  case_of, counts, details_of, effects, engineer, invited, promise, promising, propose, saved_case,
+  saving, set_rule, support, with_example, write_case,
 }
 import ./main { play }
 import ./people
@@ -28,10 +28,6 @@ fn two_failures() -> Details {
   promising(case_of("Two failures", "Active", ["Payment fails", "Payment fails"], "Past due"), [
     promise("Refund", :exactly(0)), promise("Send reminder", :exactly(1)),
   ])
-}
-
-fn propose_no_refund(author: TestClient) -> Text {
-  propose_actions(author, "Canceled", "Payment succeeds", ["Take payment"])
 }
 
 fn rewrite(author: TestClient, id: Str, details: Details) {
@@ -78,7 +74,7 @@ test "the same promises in another order aren't an edit" {
     (_, sam, eve) = (with_example(), support("sam"), engineer("eve"))
     reordered = promising(two_failures(), two_failures().script.promises.reversed())
     id = sam.send(Server.cases.add(each(two_failures(), reordered)))
-    late = saving(eve, propose_actions(eve, "Past due", "Payment fails", []))
+    late = saving(eve, propose(eve, "Past due", "Payment fails", :actions([])))
     rewrite(sam, id, each(two_failures(), reordered))
     expect sam.send(Server.discussions.thread(id)).is_empty()
     eve.send(late)
@@ -90,7 +86,7 @@ test "a promise that's made just as a change would break it either stops it, or 
   play(() => {
     (_, sam, eve) = (with_example(), support("sam"), engineer("eve"))
     case_id = sam.send(Server.cases.add(promising(late_payer(), [])))
-    id = propose_no_refund(eve)
+    id = propose(eve, "Canceled", "Payment succeeds", :actions(["Take payment"]))
     (save, update) = (
       saving(eve, id),
       Server.cases.update(case_id, Edit.of(promising(late_payer(), []), late_payer())),
@@ -114,7 +110,7 @@ test "taking a refund away breaks the case that promises one, until it's put bac
   play(() => {
     (_, sam, eve) = (with_example(), support("sam"), engineer("eve"))
     expect saved_case(sam, sam.send(Server.cases.add(late_payer()))).verdict is :agrees
-    id = propose_no_refund(eve)
+    id = propose(eve, "Canceled", "Payment succeeds", :actions(["Take payment"]))
     tab = eve.open_tab("/changes/{id}")
     for button in ["Save this change", "Save anyway"] { tab.click(button) }
     if each(false, true) {
@@ -136,7 +132,7 @@ test "taking a refund away breaks the case that promises one, until it's put bac
     expect overview.texts(css("#unsettled h3"))[0] == "Late payer"
     expect overview.texts(css("#unsettled article:first-child .unkept li")) == [unkept]
 
-    back = propose_actions(eve, "Canceled", "Payment succeeds", ["Take payment", "Refund"])
+    back = propose(eve, "Canceled", "Payment succeeds", :actions(["Take payment", "Refund"]))
     tab.visit("/changes/{back}")
     expect tab.texts(css(".difference .badge")) == ["Repaired", "Different actions"]
     expect tab.texts(css(".totals li")) == ["Refund 0 → 1", "Refund 0 → 1"]
@@ -185,7 +181,13 @@ test "a new promise stops a save and a new title doesn't, and the history keeps 
   play(() => {
     (_, sam, eve) = (with_example(), support("sam"), engineer("eve"))
     case_id = sam.send(Server.cases.add(late_payer()))
-    id = propose_no_refund(eve)
+    id = propose(
+      eve,
+      "Canceled",
+      "Payment succeeds",
+      :actions(["Take payment"]),
+      title: "New actions",
+    )
     late = saving(eve, id)
     once = late_payer(frequency: :exactly(1))
     rewrite(sam, case_id, once)
@@ -221,7 +223,7 @@ test "an action stays until its case is deleted and its proposal withdrawn, and 
     eve.send(Server.glossary.add(:action, "Late fee", Description {}))
     no_fee = promising(late_payer(), [promise("Late fee", :exactly(0))])
     case_id = sam.send(Server.cases.add(no_fee))
-    id = propose_actions(eve, "Past due", "Retries run out", ["Late fee"])
+    id = propose(eve, "Past due", "Retries run out", :actions(["Late fee"]))
     steps = [
       (sam, Server.cases.delete(case_id, Seen.of(no_fee))),
       (eve, Server.proposals.withdraw(id)),
@@ -377,7 +379,7 @@ test "an acceptance is refused if any total has changed since it was shown, prom
     accepting = Server.cases.accept_ending(id, Seen.of(seen))
     expect eve.send(accepting) fails e and e.kind is :forbidden
     taken = each(List<Text>(), ["Send reminder", "Take payment"])
-    eve.send(saving(eve, propose_actions(eve, "Past due", "Payment fails", taken)))
+    set_rule(eve, "Past due", "Payment fails", :actions(taken))
     expect sam.send(accepting) fails e and e.code == "changed_elsewhere"
     expect details_of(sam, id) == two_failures()
   })

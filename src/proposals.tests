@@ -13,7 +13,7 @@ test "a proposal's edits are replayed together, against the cases as they are no
   play(() => {
     (sam, eve) = (support("sam"), engineer("eve"))
     add_terms(eve)
-    id = propose(eve, "Trial", "Pays", "Active")
+    id = propose(eve, "Trial", "Pays", :to("Active"))
     expect effects(sam, id) == []
 
     _ = sam.send(Server.cases.add(case_of("Lapses", "Trial", ["Pays", "Fails"], "Past due")))
@@ -35,7 +35,7 @@ test "a second outcome for the same state and event replaces the first" {
   play(() => {
     eve = engineer("eve")
     add_terms(eve)
-    id = propose(eve, "Active", "Fails", "Past due")
+    id = propose(eve, "Active", "Fails", :to("Past due"))
     eve.send(Server.proposals.extend(id, when("Active", "Fails"), Outcome { next: "Canceled" }))
     changes = review_of(eve, id).impact.changes
     expect changes.map(it => it.after?.next) == [some("Canceled")]
@@ -46,10 +46,10 @@ test "a proposal has to change something, in the glossary's words" {
   play(() => {
     eve = engineer("eve")
     add_terms(eve)
-    removing = Server.proposals.open(when("Trial", "Pays"), none, Summary { title: "Remove" })
-    expect eve.send(removing) fails e and e.message == "That's how the rule is already."
-    expect propose(eve, "Trial", "Pays", "Frozen") fails e and e.message.contains("glossary")
-    expect propose(eve, "Pays", "Trial", "Active") fails e and e.message.contains("glossary")
+    expect propose(eve, "Trial", "Pays", :no_rule) fails e
+      and e.message == "That's how the rule is already."
+    expect propose(eve, "Trial", "Pays", :to("Frozen")) fails e and e.message.contains("glossary")
+    expect propose(eve, "Pays", "Trial", :to("Active")) fails e and e.message.contains("glossary")
     expect eve.send(Server.proposals.list()).is_empty()
   })
 }
@@ -58,7 +58,7 @@ test "only its author changes a proposal, and support can't make one" {
   play(() => {
     eve = engineer("eve")
     add_terms(eve)
-    id = propose(eve, "Trial", "Pays", "Active")
+    id = propose(eve, "Trial", "Pays", :to("Active"))
     summary = review_of(eve, id).summary
     (other, _) = invited("bo", each(Role.support, Role.engineer, Role.admin))
     expect not review_of(other, id).is_mine
@@ -71,7 +71,7 @@ test "only its author changes a proposal, and support can't make one" {
 
     rewording = Server.proposals.reword(id, Edit.of(summary, Summary { title: "Mine" }))
     expect other.send(rewording) fails e and e.kind is :forbidden
-    expect propose(support("sam"), "Trial", "Pays", "Active") fails e and e.kind is :forbidden
+    expect propose(support("sam"), "Trial", "Pays", :to("Active")) fails e and e.kind is :forbidden
   })
 }
 
@@ -79,7 +79,7 @@ test "only its author or an admin withdraws a proposal" {
   play(() => {
     eve = engineer("eve")
     add_terms(eve)
-    withdrawing = Server.proposals.withdraw(propose(eve, "Trial", "Pays", "Active"))
+    withdrawing = Server.proposals.withdraw(propose(eve, "Trial", "Pays", :to("Active")))
     for other in [support("sam"), engineer("ian")] {
       expect other.send(withdrawing) fails e and e.kind is :forbidden
     }

@@ -10,8 +10,8 @@ import ./changes
 import ./discussions
 import ./glossary
 import ./helpers {
-  case_of, effects, engineer, expecting, invited, joined, propose, saving, set_rule, support, when,
-  with_example,
+  case_of, effects, engineer, expecting, invited, joined, propose, review_of, saving, set_rule,
+  support, when, with_example,
 }
 import ./main { play }
 import ./people
@@ -78,7 +78,7 @@ test "a deleted case drops out of a replay, and its record doesn't mention the c
     (_, sam, eve) = (with_example(), support("sam"), engineer("eve"))
     gives_up = case_of("Gives up", "Past due", ["Retries run out"], "Canceled")
     case_id = sam.send(Server.cases.add(gives_up))
-    id = propose(eve, "Past due", "Retries run out", "Paused")
+    id = propose(eve, "Past due", "Retries run out", :to("Paused"))
     expect effects(eve, id).filter(it => it.1 is :broken).map(it => it.0)
       == ["Never updates their card", "Gives up"]
 
@@ -124,10 +124,10 @@ test "Cases leads to the deleted cases, with the latest deletion first" {
 test "an objection can still be read once its proposal is withdrawn and made again" {
   play(() => {
     (_, sam, eve) = (with_example(), support("sam"), engineer("eve"))
-    first = propose(eve, "Past due", "Retries run out", "Paused")
+    first = propose(eve, "Past due", "Retries run out", :to("Paused"))
     sam.send(Server.discussions.comment(first, "We promise cancellation"))
     eve.send(Server.proposals.withdraw(first))
-    second = propose(eve, "Past due", "Retries run out", "Paused")
+    second = propose(eve, "Past due", "Retries run out", :to("Paused"))
 
     tab = sam.open_tab("/changes/{first}")
     expect tab.texts(css(".thread p")) == ["We promise cancellation"]
@@ -158,10 +158,10 @@ test "a proposal's record has all that it proposed, whatever happens to the rule
     eve.send(Server.proposals.extend(id, when("Trial", "Period ends"), Outcome { next: "Paused" }))
 
     // Another change overtakes one edit before it's withdrawn, and replaces a rule afterward.
-    set_rule(eve, "Trial", "Period ends", "Paused")
+    set_rule(eve, "Trial", "Period ends", :to("Paused"))
     eve.send(Server.proposals.withdraw(id))
     record = eve.send(Server.changes.review(id))
-    set_rule(eve, "Past due", "Retries run out", "Leaving")
+    set_rule(eve, "Past due", "Retries run out", :to("Leaving"))
     kill()
     start([])
     expect eve.send(Server.changes.review(id)) == record
@@ -181,7 +181,7 @@ test "a proposal's record has all that it proposed, whatever happens to the rule
 test "once an admin has withdrawn a proposal, an earlier tab can't save it or comment" {
   play(() => {
     (admin, sam, eve) = (with_example(), support("sam"), engineer("eve"))
-    id = propose(eve, "Past due", "Retries run out", "Paused")
+    id = propose(eve, "Past due", "Retries run out", :to("Paused"))
     (eves_tab, sams_tab) = (eve.open_tab("/changes/{id}"), sam.open_tab("/changes/{id}"))
     eves_tab.click("Save this change")
     sams_tab.type("Your comment", "We promise cancellation")
@@ -206,8 +206,8 @@ test "once an admin has withdrawn a proposal, an earlier tab can't save it or co
 test "nobody edits, replays or withdraws a withdrawn proposal" {
   play(() => {
     (_, eve, lapse) = (with_example(), engineer("eve"), when("Past due", "Retries run out"))
-    summary = Summary { title: "Undecided" }
-    id = eve.send(Server.proposals.open(lapse, none, summary))
+    id = propose(eve, lapse.state, lapse.event, :no_rule)
+    summary = review_of(eve, id).summary
     eve.send(Server.proposals.withdraw(id))
     for call in [
       Server.proposals.extend(id, lapse, Outcome { next: "Paused" }),
@@ -227,7 +227,7 @@ test "records don't keep a state in the glossary, and go on showing its name" {
   play(() => {
     (_, sam, eve) = (with_example(), support("sam"), engineer("eve"))
     eve.send(Server.glossary.add(:state, "Frozen", Description {}))
-    id = propose(eve, "Paused", "Payment fails", "Frozen")
+    id = propose(eve, "Paused", "Payment fails", :to("Frozen"))
     freezes = case_of("Freezes", "Paused", ["Payment fails"], "Frozen")
     case_id = sam.send(Server.cases.add(freezes))
     removing = Server.glossary.remove("Frozen")
@@ -248,8 +248,8 @@ test "Changes lists the withdrawn proposals, latest first, and a rule lists thos
     tab = support("sam").open_tab("/changes")
     expect tab.is_visible("No withdrawn proposal is on record.")
 
-    ids = ["Paused", "Active"].map(next => propose(eve, "Trial", "Period ends", next))
-    other = propose(eve, "Active", "Period ends", "Paused")
+    ids = ["Paused", "Active"].map(next => propose(eve, "Trial", "Period ends", :to(next)))
+    other = propose(eve, "Active", "Period ends", :to("Paused"))
     eve.send(Server.proposals.extend(ids[0], when("Paused", "Period ends"), none))
     for (client, id) in [(eve, ids[1]), (admin, other), (eve, ids[0])] {
       client.send(Server.proposals.withdraw(id))
@@ -275,7 +275,7 @@ test "someone who's waiting is refused a record just as if it had never existed"
     (admin, mal) = (with_example(), joined("mal"))
     case = copy admin.send(Server.cases.list())[0]
     admin.send(Server.cases.delete(case.id, Seen.of(case.details)))
-    proposal_id = propose(admin, "Past due", "Retries run out", "Paused")
+    proposal_id = propose(admin, "Past due", "Retries run out", :to("Paused"))
     admin.send(Server.proposals.withdraw(proposal_id))
 
     var replies = List<Reply>()
@@ -298,7 +298,7 @@ test "of a save, a withdrawal and a comment at once, nothing that's accepted is 
   play(() => {
     simulate(only: [], () => {
       clients = [engineer("eve"), with_example(), support("sam")]
-      id = propose(clients[0], "Past due", "Retries run out", "Paused")
+      id = propose(clients[0], "Past due", "Retries run out", :to("Paused"))
       presses = [
         saving(clients[0], id),
         Server.proposals.withdraw(id),

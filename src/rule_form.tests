@@ -3,7 +3,7 @@
 import test_tabs
 import server/scenarios { wait }
 import ../share/rulebook { Outcome }
-import ./helpers { engineer, propose_for_retries, retries_address, saving, when, with_example }
+import ./helpers { engineer, propose, retries_address, set_rule, when, with_example }
 import ./main { play }
 import ./proposals
 
@@ -53,7 +53,7 @@ test "the form only proposes what the engineer entered" (is_in_proposal: Bool, s
   play(() => {
     (_, eve, ian) = (with_example(), engineer("eve"), engineer("ian"))
     var form = Form { is_in_proposal }
-    id = propose_for_retries(eve, "Be patient", form.proposed)
+    id = propose(eve, "Past due", "Retries run out", :outcome(form.proposed), title: "Be patient")
     tab = eve.open_tab(
       if is_in_proposal { "{retries_address}&proposal={id}" } else { retries_address }
     )
@@ -78,7 +78,7 @@ test "the form only proposes what the engineer entered" (is_in_proposal: Bool, s
         }
         :colleague_saves(stage, action) => {
           form.today = Outcome { next: states[stage], note, actions: just(action) }
-          ian.send(saving(ian, propose_for_retries(ian, "Ian's", form.today)))
+          set_rule(ian, "Past due", "Retries run out", :outcome(form.today))
         }
         :edit_in_another_tab(stage, action) => {
           form.proposed = Outcome { next: states[stage], note, actions: just(action) }

@@ -5,9 +5,8 @@ import ../share/rulebook { Outcome }
 import ../share/terms { Description, Kind, Name }
 import ./cases
 import ./glossary
-import ./helpers { case_of, engineer, saving, when, with_example }
+import ./helpers { case_of, engineer, set_rule, with_example }
 import ./main { play }
-import ./proposals { Summary }
 
 with scenarios, test_tabs
 
@@ -23,8 +22,7 @@ fn add_rule(eve: TestClient, event: Str, next: Str, actions: List<Text> = []) {
   add_term(eve, :event, event)
   add_term(eve, :state, next)
   for action in actions { add_term(eve, :action, action) }
-  (outcome, summary) = (Outcome { next, actions: Set.of(actions) }, Summary { title: "More" })
-  eve.send(saving(eve, eve.send(Server.proposals.open(when("Trial", event), outcome, summary))))
+  set_rule(eve, "Trial", event, :outcome(Outcome { next, actions: Set.of(actions) }))
 }
 
 fn last_two(tab: BrowserTab, selector: Str) -> List<Text> {

@@ -3,10 +3,7 @@ import server/scenarios { TestClient }
 import ../share/rulebook { Outcome, Trigger }
 import ../share/terms { Description }
 import ./glossary
-import ./helpers {
-  counts, engineer, propose, propose_for_retries, retries_address, saving, set_rule, support,
-  with_example,
-}
+import ./helpers { counts, engineer, propose, retries_address, set_rule, support, with_example }
 import ./main { play }
 import ./proposals
 import ./rules
@@ -46,9 +43,9 @@ test "a rule's screen has its note, its cases and its own history" {
     expect tab.texts(css("#visitors a"))
       == ["Never updates their card", "Pays after being canceled"]
 
-    set_rule(eve, "Past due", "Retries run out", "Paused")
-    set_rule(eve, "Trial", "Period ends", "Paused")
-    _ = propose(eve, "Past due", "Retries run out", "Trial")
+    set_rule(eve, "Past due", "Retries run out", :to("Paused"))
+    set_rule(eve, "Trial", "Period ends", :to("Paused"))
+    _ = propose(eve, "Past due", "Retries run out", :to("Trial"))
     tab.reload()
     expect tab.texts(css("#past .state")) == ["Paused", "Canceled"]
     expect tab.texts(css(".alert"))
@@ -130,7 +127,7 @@ test "a form that was already open doesn't put back a note that a colleague has 
     (_, eve, ian) = (with_example(), engineer("eve"), engineer("ian"))
     tab = eve.open_tab(retries_address)
     note = "It goes to collections."
-    ian.send(saving(ian, propose_for_retries(ian, "Collect", Outcome { next: "Canceled", note })))
+    set_rule(ian, "Past due", "Retries run out", :outcome(Outcome { next: "Canceled", note }))
     scenarios.wait(5s)
     tab.click("Paused")
     tab.click("Propose this")
@@ -141,7 +138,13 @@ test "a form that was already open doesn't put back a note that a colleague has 
 test "choosing another outcome for a rule that's in a proposal keeps the proposal's note" {
   play(() => {
     (_, eve, note) = (with_example(), engineer("eve"), "The debt waits.")
-    _ = propose_for_retries(eve, "Be patient", Outcome { next: "Paused", note })
+    _ = propose(
+      eve,
+      "Past due",
+      "Retries run out",
+      :outcome(Outcome { next: "Paused", note }),
+      title: "Be patient",
+    )
     tab = eve.open_tab(retries_address)
     tab.click("Leaving")
     tab.type("Put it in", "Be patient")
@@ -171,7 +174,7 @@ test "a rule's form comes back whole after a look at a case, or a reload" {
 test "a colleague who is sent an engineer's link to a rule is told of that engineer's proposal" {
   play(() => {
     _ = with_example()
-    id = propose_for_retries(engineer("eve"), "Be patient", Outcome { next: "Paused" })
+    id = propose(engineer("eve"), "Past due", "Retries run out", :to("Paused"), title: "Be patient")
     tab = support("sam").open_tab("{retries_address}&proposal={id}")
     expect tab.texts(css(".alert")) == ["eve proposes Paused here, in Be patient."]
   })
@@ -182,9 +185,9 @@ test "a rule's screen lists just its open proposals, whoever asks and by whichev
     (eve, ian) = (engineer("eve"), engineer("ian"))
     readers = [with_example(), support("sam"), copy eve, copy ian]
     ids = [
-      propose_for_retries(eve, "Be patient", Outcome { next: "Paused" }),
-      propose_for_retries(ian, "Drop it", none),
-      propose(eve, "Trial", "Period ends", "Paused"),
+      propose(eve, "Past due", "Retries run out", :to("Paused"), title: "Be patient"),
+      propose(ian, "Past due", "Retries run out", :no_rule, title: "Drop it"),
+      propose(eve, "Trial", "Period ends", :to("Paused")),
       "",
     ]
 
