@@ -1,7 +1,6 @@
 // The actions that a rule takes, and each case's totals of them.
 import test_tabs { css }
 import server/scenarios
-import ../share/rulebook { Outcome }
 import ../share/terms { Description }
 import ./cases
 import ./glossary
@@ -13,53 +12,6 @@ import ./main { play }
 import ./proposals
 
 with scenarios, test_tabs
-
-const late_payment_address = "/rules/one?state=Canceled&event=Payment%20succeeds"
-
-test "the grid has each rule's actions, in the glossary's order" {
-  play(() => {
-    admin = with_example()
-    tab = support("sam").open_tab("/rules")
-    payments = css("tbody tr[aria-rowindex='2'] .actions")
-    expect tab.texts(payments)
-      == ["Take payment", "Take payment", "Take payment", "Take payment Refund"]
-    expect tab.texts(css("tbody tr[aria-rowindex='3'] .actions"))
-      == ["Send reminder", "Send reminder", "Send reminder"]
-    expect tab.count(css(".action")) == 8
-
-    admin.send(Server.glossary.move("Take payment", none))
-    tab.reload()
-    expect tab.texts(payments)[3] == "Refund Take payment"
-  })
-}
-
-test "a change to only a rule's actions is proposed, saved and kept in the history" {
-  play(() => {
-    (_, eve) = (with_example(), engineer("eve"))
-    id = propose(
-      eve,
-      "Canceled",
-      "Payment succeeds",
-      :actions(["Send reminder", "Take payment"]),
-      title: "New actions",
-    )
-    tab = support("sam").open_tab(late_payment_address)
-    expect tab.texts(css("#today .action")) == ["Take payment", "Refund"]
-    expect tab.texts(css(".alert"))
-      == ["eve proposes Canceled Take payment Send reminder here, in New actions."]
-
-    eve.send(saving(eve, id))
-    tab.reload()
-    expect tab.texts(css("#today .action")) == ["Take payment", "Send reminder"]
-    expect tab.texts(css("#past li:last-child .action")) == ["Take payment", "Refund"]
-
-    // The history goes on showing an action that has left the glossary.
-    eve.send(Server.glossary.remove("Refund"))
-    tab.visit("/changes/{id}")
-    expect tab.texts(css("#edited-rules .move"))
-      == ["was Canceled Take payment Refund becomes Canceled Take payment Send reminder"]
-  })
-}
 
 test "a rule as it stands, with its actions in another order, changes nothing" {
   play(() => {
@@ -169,110 +121,5 @@ test "a save is out of date if an affected case's totals have changed, before or
     set_rule(ian, each("Canceled", "Trial"), "Payment succeeds", :actions([]))
     expect eve.send(late) fails e and e.code == "changed_elsewhere"
     eve.send(saving(eve, id))
-  })
-}
-
-test "any colleague can try other actions, and an engineer can propose just that" {
-  play(() => {
-    (_, eve) = (with_example(), engineer("eve"))
-    (sams_tab, eves_tab) =
-      (support("sam").open_tab(late_payment_address), eve.open_tab(late_payment_address))
-    expect eves_tab.is_disabled("Propose this")
-    for tab in [sams_tab, eves_tab] {
-      expect tab.is_checked("Refund") and not tab.is_checked("Send reminder") and counts(tab) == []
-      tab.click("Refund")
-      expect counts(tab) == ["0", "0", "0", "1", "0"]
-        and tab.texts(css(".totals li")) == ["Refund 1 → 0"]
-    }
-
-    eves_tab.click("Propose this")
-    expect eves_tab.texts(css("#edited-rules .move"))
-      == ["was Canceled Take payment Refund becomes Canceled Take payment"]
-  })
-}
-
-test "the form points out the note and the actions that another next state would carry over" {
-  play(() => {
-    tab = with_example().open_tab(late_payment_address)
-    expect tab.count(css(".carried")) == 0
-    tab.click("Active")
-    expect tab.texts(css(".carried p")) == [
-      "Carried over from when it led to Canceled. Does this still apply?",
-      "“The payment is refunded.”",
-      "Take payment Refund",
-    ]
-
-    for action in ["Refund", "Send reminder"] { tab.click(action) }
-    tab.type("What else happens", "They're welcomed back.")
-    expect tab.texts(css(".carried p"))[1..] == ["Take payment"]
-    tab.click(each("Take payment", "No rule", "Canceled"))
-    expect tab.count(css(".carried")) == 0
-  })
-}
-
-test "the form points out the note that other actions would carry over" {
-  play(() => {
-    tab = with_example().open_tab(late_payment_address)
-    action = each("Refund", "Send reminder")
-    tab.click(action)
-    expect tab.texts(css(".carried p")) == [
-      "Carried over from before its actions changed. Does this still apply?",
-      "“The payment is refunded.”",
-    ]
-
-    if each(true, false) { tab.click(action) } else { tab.type("What else happens", "It's kept.") }
-    expect tab.count(css(".carried")) == 0
-  })
-}
-
-test "the suggested title says so when the actions change and the next state doesn't" {
-  play(() => {
-    tab = with_example().open_tab(late_payment_address)
-    for (choice, title) in [
-      ("Refund", "“Payment succeeds” in Canceled: change its actions"),
-      ("Active", "“Payment succeeds” in Canceled → Active"),
-      ("No rule", "No rule for “Payment succeeds” in Canceled"),
-      ("Canceled", "“Payment succeeds” in Canceled: change its actions"),
-      ("Refund", "“Payment succeeds” in Canceled → Canceled"),
-    ] {
-      tab.click(choice)
-      expect tab.value("Title of the proposal") == title
-    }
-  })
-}
-
-test "a rule's form comes back with its actions after a look at a case, or a reload" {
-  play(() => {
-    (_, eve) = (with_example(), engineer("eve"))
-    tab = eve.open_tab(late_payment_address)
-    for action in ["Refund", "Send reminder"] { tab.click(action) }
-    tab.type("What else happens", "The payment is kept.")
-    if each(true, false) {
-      tab.click(css(".difference a"))
-      tab.back()
-    } else {
-      tab.reload()
-    }
-
-    tab.click("Propose this")
-    expect eve.send(Server.proposals.list())[0].changes[0].after == Outcome {
-      next: "Canceled",
-      note: "The payment is kept.",
-      actions: Set.of(["Take payment", "Send reminder"]),
-    }
-  })
-}
-
-test "an action that's removed after it was ticked doesn't hold up the form" {
-  play(() => {
-    (_, eve) = (with_example(), engineer("eve"))
-    eve.send(Server.glossary.add(:action, "Late fee", Description {}))
-    tab = eve.open_tab(late_payment_address)
-    for action in ["Late fee", "Refund"] { tab.click(action) }
-    eve.send(Server.glossary.remove("Late fee"))
-    scenarios.wait(5s)
-    tab.click("Propose this")
-    expect eve.send(Server.proposals.list())[0].changes[0].after?.actions
-      == Set.of(["Take payment"])
   })
 }

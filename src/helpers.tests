@@ -248,6 +248,7 @@ pub fn aftermath() -> Aftermath {
 
 // ## The page
 
+pub const late_payment_address = "/rules/one?state=Canceled&event=Payment%20succeeds"
 pub const retries_address = "/rules/one?state=Past%20due&event=Retries%20run%20out"
 
 pub fn sign_in_by_form(tab: BrowserTab, name: Str, password: Str) {

@@ -1,14 +1,81 @@
-// Whether long names can be read, above all in the grid of rules. That takes a browser's layout.
+// The grid of rules.
 import test_tabs { BoundingBox, BrowserTab, css }
 import server/scenarios { TestClient }
-import ../share/rulebook { Outcome }
-import ../share/terms { Description, Kind, Name }
-import ./cases
-import ./glossary
-import ./helpers { case_of, engineer, set_rule, with_example }
-import ./main { play }
+import ../../share/rulebook { Outcome, Trigger }
+import ../../share/terms { Description, Kind, Name }
+import ../cases
+import ../glossary
+import ../helpers { case_of, engineer, set_rule, support, with_example }
+import ../main { play }
+import ../rules
 
 with scenarios, test_tabs
+
+// ## What's in it
+
+// What the grid says for one event, in each state from left to right.
+fn outcomes_in(tab: BrowserTab, row: Int) -> List<Text> {
+  tab.texts(css("tbody tr[aria-rowindex='{row + 1}'] .rule-cell > span:nth-child(2)"))
+}
+
+fn counts_in(tab: BrowserTab, row: Int) -> List<Text> {
+  tab.texts(css("tbody tr[aria-rowindex='{row + 1}'] .rule-cell > small"))
+}
+
+test "the grid has each outcome, and how many cases come to it" {
+  play(() => {
+    _ = with_example()
+    tab = support("sam").open_tab("/rules")
+    expect tab.texts(css("th"))[1..4] == ["In Trial", "In Active", "In Past due"]
+    expect outcomes_in(tab, 2) == ["Stays", "Past due", "Stays", "No rule", "No rule", "No rule"]
+    expect counts_in(tab, 2) == ["4 cases", "1 case"]
+    expect outcomes_in(tab, 4) == ["No rule", "Paused", "No rule", "No rule", "No rule", "No rule"]
+    expect counts_in(tab, 4) == ["1 case", "stops 1 case"]
+
+    // The case that stops never comes to its last event.
+    expect counts_in(tab, 7) == ["1 case", "1 case"]
+  })
+}
+
+test "the grid has each rule's actions, in the glossary's order" {
+  play(() => {
+    admin = with_example()
+    tab = support("sam").open_tab("/rules")
+    payments = css("tbody tr[aria-rowindex='2'] .actions")
+    expect tab.texts(payments)
+      == ["Take payment", "Take payment", "Take payment", "Take payment Refund"]
+    expect tab.texts(css("tbody tr[aria-rowindex='3'] .actions"))
+      == ["Send reminder", "Send reminder", "Send reminder"]
+    expect tab.count(css(".action")) == 8
+
+    admin.send(Server.glossary.move("Take payment", none))
+    tab.reload()
+    expect tab.texts(payments)[3] == "Refund Take payment"
+  })
+}
+
+test "with an empty glossary, the grid says what's needed" {
+  play(() => {
+    tab = support("sam").open_tab("/rules")
+    expect tab.is_visible("There are no rules until the glossary has states and events.")
+  })
+}
+
+test "names that mean something in an address still lead to their own rule" {
+  play(() => {
+    (eve, state, event) = (engineer("eve"), each("50% off & more?", "..", "event"), "a/b #1+2")
+    eve.send(Server.glossary.add(:state, state, Description {}))
+    eve.send(Server.glossary.add(:event, event, Description {}))
+    tab = eve.open_tab("/rules")
+    tab.click(css(".rule-cell"))
+    tab.click(state)
+    tab.click("Propose this")
+    tab.click("Save this change")
+    expect eve.send(Server.rules.list()).map(rule => rule.trigger) == [Trigger { state, event }]
+  })
+}
+
+// ## Whether long names can be read, which takes a browser's layout
 
 // Only the rows in view are drawn, so the window is high enough for them all.
 const height = 9_000
@@ -132,6 +199,8 @@ test "the grid scrolls to its last state, with its events kept in view" {
     expect corner.x == grid.x
   })
 }
+
+// ## The same names on other screens
 
 test "a long name isn't drawn over its neighbors or off the screen, where it's chosen or listed" {
   play(() => {
