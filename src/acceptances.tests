@@ -1,3 +1,4 @@
+// The calls that accept the rules' endings. That includes `cases.accept_ending`, which accepts one.
 import calls { Edit }
 import tasks
 import server/scenarios { TestClient, kill, start }
@@ -6,15 +7,59 @@ import ../share/terms { Description }
 import ./cases { Details }
 import ./glossary
 import ./helpers {
-  Aftermath, accepting, aftermath, case_of, details_of, effects, expecting, fails_then_cancels,
-  five_cases, gives_up, invited, notes_on, promise, propose, review_of, save_canceling, saved_case,
-  saving, set_rule, with_example, with_reminder,
+  Aftermath, accepting, aftermath, case_of, details_of, effects, engineer, expecting,
+  fails_then_cancels, five_cases, gives_up, invited, notes_on, one_rule_and_case, promise, propose,
+  review_of, save_canceling, saved_case, saving, set_rule, support, two_failures, with_example,
+  with_reminder,
 }
 import ./main { play }
 import ./proposals
 import ./rules
 
 with scenarios
+
+// ## One ending
+
+test "only its author accepts a case's ending, and only the one that they saw" {
+  play(() => {
+    (sam, eve, id) = one_rule_and_case()
+    set_rule(eve, "Active", "Fails", :to("Canceled"))
+    seen = Standing { script: details_of(sam, id).script, ending: :reached("Canceled") }
+    accepting = Server.cases.accept_ending(id, Seen.of(seen))
+    expect eve.send(accepting) fails e and e.message == "Only sam can change this case."
+    set_rule(eve, "Active", "Fails", :to("Trial"))
+    expect sam.send(accepting) fails e and e.code == "changed_elsewhere"
+    expect details_of(sam, id).script.expected == "Past due"
+  })
+}
+
+test "a case that stops has no ending to accept" {
+  play(() => {
+    (sam, _, _) = one_rule_and_case()
+    id = sam.send(Server.cases.add(case_of("Converts", "Trial", ["Pays"], "Active")))
+    case = saved_case(sam, id)
+    seen = Standing { script: case.details.script, ending: case.trail.ending }
+    expect sam.send(Server.cases.accept_ending(id, Seen.of(seen))) fails e
+      and e.message.contains("stops at a missing rule")
+  })
+}
+
+test "an acceptance is refused if any total has changed since it was shown, promised or not" {
+  play(() => {
+    (_, sam, eve) = (with_example(), support("sam"), engineer("eve"))
+    id = sam.send(Server.cases.add(two_failures()))
+    trail = saved_case(sam, id).trail
+    seen = Standing { script: two_failures().script, ending: trail.ending, totals: trail.totals }
+    accepting = Server.cases.accept_ending(id, Seen.of(seen))
+    expect eve.send(accepting) fails e and e.kind is :forbidden
+    taken = each(List<Text>(), ["Send reminder", "Take payment"])
+    set_rule(eve, "Past due", "Payment fails", :actions(taken))
+    expect sam.send(accepting) fails e and e.code == "changed_elsewhere"
+    expect details_of(sam, id) == two_failures()
+  })
+}
+
+// ## What a change has left unsettled
 
 fn left_by(reader: TestClient, change_id: Str) -> List<(Text, Verdict)> {
   reader.send(Server.acceptances.left_unsettled(change_id))
@@ -62,6 +107,8 @@ test "a proposal leaves nothing unsettled, whether it's open or withdrawn" {
     expect left_by(sam, id) == []
   })
 }
+
+// ## Several endings in one go
 
 fn all_details(reader: TestClient) -> List<Details> {
   reader.send(Server.cases.list()).map(it => it.details)

@@ -6,7 +6,6 @@ import ./cases
 import ./glossary
 import ./helpers {
   case_of, counts, engineer, propose, saving, set_rule, support, when, with_actions, with_example,
-  write_case,
 }
 import ./main { play }
 import ./proposals
@@ -47,36 +46,6 @@ test "an action can't be removed while a rule or a proposal has it, and a record
     eve.send(Server.glossary.remove("Late fee"))
     expect eve.open_tab("/changes/{id}").texts(css("#edited-rules .move"))
       == ["would become Canceled Send reminder Late fee"]
-  })
-}
-
-test "a case's page shows its totals, which are only so far if it stops" {
-  play(() => {
-    _ = with_example()
-    tab = support("sam").open_tab("/cases")
-    for (title, totals) in [
-      (
-        "Card expires, then is replaced",
-        "Take payment 1 (promised: exactly once), Send reminder 2",
-      ),
-      ("Pays after being canceled", "Take payment 1, Refund 1, Send reminder 1"),
-      ("Asks for a break while behind", "Send reminder 1 so far"),
-      ("Cancels, then thinks again", "No actions"),
-    ] {
-      tab.click(title)
-      expect tab.texts(css(".totals li")).join(", ") == totals
-      tab.back()
-    }
-  })
-}
-
-test "the editor shows a case's totals as it's written" {
-  play(() => {
-    tab = with_example().open_tab("/cases/new")
-    write_case(tab, "Pays twice", "Trial", ["Payment succeeds", "Payment succeeds"], "Active")
-    expect tab.texts(css(".totals li")) == ["Take payment 2"]
-    for event in ["Retries run out", "Payment succeeds"] { tab.click("Add {event}") }
-    expect tab.texts(css(".totals li")) == ["Take payment 2 so far"]
   })
 }
 

@@ -1,10 +1,11 @@
+// Accepting an ending is tested in acceptances.tests.
 import tasks
 import test_tabs
 import server/scenarios
 import ./discussions
 import ./helpers {
-  add_terms, case_of, details_of, engineer, expecting, invited, joined, saved_case, signed_in,
-  support,
+  add_terms, case_of, details_of, engineer, expecting, invited, joined, promising, propose, rewrite,
+  saved_case, saving, signed_in, support, two_failures, with_example,
 }
 import ./main { play }
 import ./people
@@ -12,6 +13,8 @@ import ./people
 with scenarios
 
 fn converts() -> Details { case_of("Converts", "Trial", ["Pays"], "Active") }
+
+// ## Writing, editing and deleting
 
 test "its author saves, edits and deletes a case, which colleagues can read" {
   play(() => {
@@ -83,6 +86,58 @@ test "someone who hasn't been let in can't read or add cases" {
   })
 }
 
+// ## Promises
+
+test "a promise of 41 times, two for one action, and one that names a state are refused" {
+  play(() => {
+    (_, sam) = (with_example(), support("sam"))
+    send = `{"details":{"title":"Late","script":{"start":"Trial","events":["Period ends"],"expected":"Trial","promises":[PROMISES]}}}`
+    refund = `{"action":"Refund","frequency":{"exactly":40}}`
+    for (promises, message) in [
+      (refund.replace("40", "41"), "from 0 to 40"),
+      (refund.replace("40", "-1"), "from 0 to 40"),
+      ("{refund},{refund.replace("40", "0")}", "only one promise for each action"),
+      (refund.replace("Refund", "Paused"), "in the glossary"),
+    ] {
+      reply = sam.post("/_calls/cases/add", send.replace("PROMISES", promises))
+      expect reply.status() == 400 and reply.contains(message)
+    }
+
+    expect sam.post("/_calls/cases/add", send.replace("PROMISES", refund)).status() == 200
+  })
+}
+
+test "the same promises in another order aren't an edit" {
+  play(() => {
+    (_, sam, eve) = (with_example(), support("sam"), engineer("eve"))
+    reordered = promising(two_failures(), two_failures().script.promises.reversed())
+    id = sam.send(Server.cases.add(each(two_failures(), reordered)))
+    late = saving(eve, propose(eve, "Past due", "Payment fails", :actions([])))
+    rewrite(sam, id, each(two_failures(), reordered))
+    expect sam.send(Server.discussions.thread(id)).is_empty()
+    eve.send(late)
+    expect saved_case(sam, id).verdict is :agrees
+  })
+}
+
+// ## Taking over
+
+test "only its author changes a case's promises, and a takeover keeps them" {
+  play(() => {
+    (admin, (sam, sam_id), sue) = (with_example(), invited("sam"), support("sue"))
+    id = sam.send(Server.cases.add(two_failures()))
+    expect saved_case(sam, id).verdict is :disagrees
+      and sam.send(Server.cases.count_unsettled()) == 3
+    for other in [engineer("eve"), sue, admin] {
+      expect rewrite(other, id, promising(two_failures(), [])) fails e and e.kind is :forbidden
+    }
+
+    admin.send(Server.people.set_disabled(sam_id, true))
+    sue.send(Server.cases.take_over(id))
+    expect details_of(sue, id) == two_failures()
+  })
+}
+
 test "once its author has left, a case can be taken over by support, but not by an engineer"
     with test_tabs {
   play(() => {
@@ -121,5 +176,47 @@ test "of two people who take over a case at once, exactly one gets it" {
       expect takers[0].send(Server.discussions.thread(id)).map(it => it.happening)
         == [:took_over("sam")]
     })
+  })
+}
+
+// ## A deleted case's record
+
+test "nobody edits, settles, takes over, comments on or deletes a deleted case" with test_tabs {
+  play(() => {
+    (admin, (sam, sam_id), sue) = (with_example(), invited("sam"), support("sue"))
+    owes = case_of("Owes and pauses", "Past due", ["Retries run out"], "Paused")
+    id = sam.send(Server.cases.add(owes))
+    sam.send(Server.cases.delete(id, Seen.of(owes)))
+    record = sue.send(Server.cases.one(id))
+
+    expect sam.send(Server.cases.update(id, expecting(owes, "Canceled"))) fails e
+      and e.kind is :not_found
+    standing = Standing { script: owes.script, ending: :reached("Canceled") }
+    for call in [
+      Server.cases.accept_ending(id, Seen.of(standing)),
+      Server.cases.delete(id, Seen.of(owes)),
+      Server.discussions.comment(id, "Why?"),
+    ] {
+      expect sam.send(call) fails e and e.kind is :not_found
+    }
+
+    admin.send(Server.people.set_disabled(sam_id, true))
+    expect not sue.send(Server.cases.may_take_over(id))
+    expect sue.send(Server.cases.take_over(id)) fails e and e.kind is :not_found
+    expect sue.send(Server.cases.one(id)) == record
+    expect sue.open_tab("/cases/{id}").is_visible("Nothing was said.")
+  })
+}
+
+test "a case is recorded once, even if the server crashes or its disk fails as it's deleted" {
+  play(() => {
+    admin = with_example()
+    case = copy admin.send(Server.cases.list())[0]
+    same_call = admin.with_header("idempotency-key", "k1")
+    deleting = Server.cases.delete(case.id, Seen.of(case.details))
+    _ = simulate(() => same_call.post_call(deleting))
+    same_call.send(deleting)
+    expect admin.send(Server.cases.list()).size == 5
+    expect admin.send(Server.cases.deleted()).map(it => it.id) == [case.id]
   })
 }

@@ -96,6 +96,10 @@ pub fn saved_case(reader: TestClient, id: Str) -> ShownCase {
 
 pub fn details_of(reader: TestClient, id: Str) -> Details { saved_case(reader, id).details }
 
+pub fn rewrite(author: TestClient, id: Str, details: Details) {
+  _ = author.send(Server.cases.update(id, Edit.of(details_of(author, id), details)))
+}
+
 // The call that accepts these cases, from a list that's drawn now.
 pub fn accepting(reader: TestClient, ids: [Text]) -> ExportCall<()> {
   Server.acceptances.accept(Seen.of(Map.of(ids, id => {
@@ -194,6 +198,18 @@ pub fn with_example() -> TestClient {
   admin = signed_in("admin")
   admin.send(Server.example.load())
   admin
+}
+
+pub fn late_payer(frequency: Frequency = :at_least_once) -> Details {
+  promising(case_of("Late payer", "Canceled", ["Payment succeeds"], "Canceled"), [
+    promise("Refund", frequency),
+  ])
+}
+
+pub fn two_failures() -> Details {
+  promising(case_of("Two failures", "Active", ["Payment fails", "Payment fails"], "Past due"), [
+    promise("Refund", :exactly(0)), promise("Send reminder", :exactly(1)),
+  ])
 }
 
 pub fn gives_up() -> Details {

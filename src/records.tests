@@ -5,121 +5,17 @@ import test_tabs { css }
 import server/scenarios { Reply, kill, start, wait }
 import ../share/rulebook { Outcome }
 import ../share/terms { Description }
-import ./cases { Details, Standing }
+import ./cases
 import ./changes
 import ./discussions
 import ./glossary
 import ./helpers {
-  case_of, effects, engineer, expecting, invited, joined, propose, review_of, saving, set_rule,
-  support, when, with_example,
+  case_of, engineer, joined, propose, review_of, saving, set_rule, support, when, with_example,
 }
 import ./main { play }
-import ./people
 import ./proposals { Summary }
 
 with scenarios, test_tabs
-
-test "someone whose case was taken over and deleted can see what happened" {
-  play(() => {
-    (admin, (sam, sam_id), sue) = (with_example(), invited("sam"), support("sue"))
-    owes = case_of("Owes and pauses", "Past due", ["Retries run out"], "Paused")
-    id = sam.send(Server.cases.add(Details { ..owes, story: "They ask for time." }))
-    expect sam.send(Server.cases.count_unsettled()) == 3
-
-    admin.send(Server.people.set_role(sam_id, :waiting))
-    sues_tab = sue.open_tab("/cases/{id}")
-    for button in ["Take it over", "Delete", "Delete case"] { sues_tab.click(button) }
-    admin.send(Server.people.set_role(sam_id, :support))
-    if each(false, true) {
-      kill()
-      start([])
-    }
-
-    expect sam.send(Server.cases.list()).size == 6 and sam.send(Server.cases.count_unsettled()) == 2
-    tab = sam.open_tab("/cases/{id}")
-    expect tab.texts(css("h1")) == ["Owes and pauses"] and tab.is_visible("They ask for time.")
-    expect tab.texts(css("main .badge")) == ["Deleted"]
-    expect tab.has_text(css("hgroup"), "Deleted by sue, ")
-    expect tab.texts(css("#script dd")) == ["Past due", "Retries run out", "Paused"]
-    expect tab.texts(css(".thread p")) == ["Took this case over from sam, who has left."]
-    expect tab.count(css("main button, main form, .chart")) == 0
-  })
-}
-
-test "nobody edits, settles, takes over, comments on or deletes a deleted case" {
-  play(() => {
-    (admin, (sam, sam_id), sue) = (with_example(), invited("sam"), support("sue"))
-    owes = case_of("Owes and pauses", "Past due", ["Retries run out"], "Paused")
-    id = sam.send(Server.cases.add(owes))
-    sam.send(Server.cases.delete(id, Seen.of(owes)))
-    record = sue.send(Server.cases.one(id))
-
-    expect sam.send(Server.cases.update(id, expecting(owes, "Canceled"))) fails e
-      and e.kind is :not_found
-    standing = Standing { script: owes.script, ending: :reached("Canceled") }
-    for call in [
-      Server.cases.accept_ending(id, Seen.of(standing)),
-      Server.cases.delete(id, Seen.of(owes)),
-      Server.discussions.comment(id, "Why?"),
-    ] {
-      expect sam.send(call) fails e and e.kind is :not_found
-    }
-
-    admin.send(Server.people.set_disabled(sam_id, true))
-    expect not sue.send(Server.cases.may_take_over(id))
-    expect sue.send(Server.cases.take_over(id)) fails e and e.kind is :not_found
-    expect sue.send(Server.cases.one(id)) == record
-    expect sue.open_tab("/cases/{id}").is_visible("Nothing was said.")
-  })
-}
-
-test "a deleted case drops out of a replay, and its record doesn't mention the change" {
-  play(() => {
-    (_, sam, eve) = (with_example(), support("sam"), engineer("eve"))
-    gives_up = case_of("Gives up", "Past due", ["Retries run out"], "Canceled")
-    case_id = sam.send(Server.cases.add(gives_up))
-    id = propose(eve, "Past due", "Retries run out", :to("Paused"))
-    expect effects(eve, id).filter(it => it.1 is :broken).map(it => it.0)
-      == ["Never updates their card", "Gives up"]
-
-    late = saving(eve, id)
-    sam.send(Server.cases.delete(case_id, Seen.of(gives_up)))
-    expect eve.send(late) fails e and e.code == "changed_elsewhere"
-
-    tab = eve.open_tab("/changes/{id}")
-    expect tab.is_visible("6 cases replayed, 4 unaffected.")
-    for button in ["Save this change", "Save anyway"] { tab.click(button) }
-    expect tab.is_visible("Change 2") and tab.texts(css(".difference .danger")) == ["Broken"]
-    expect sam.send(Server.discussions.thread(case_id)).is_empty()
-  })
-}
-
-test "Cases leads to the deleted cases, with the latest deletion first" {
-  play(() => {
-    (admin, sam) = (with_example(), support("sam"))
-    tab = engineer("eve").open_tab("/cases")
-    tab.click("Deleted cases")
-    expect tab.is_visible("No deleted case is on record.")
-
-    // They're deleted in neither the order that they were written in, nor its reverse.
-    _ = sam.send(Server.cases.add(case_of("Lapses", "Trial", ["Period ends"], "Canceled")))
-    saved = sam.send(Server.cases.list())
-    for (author, case) in [(admin, saved[1]), (sam, saved[6]), (admin, saved[0])] {
-      author.send(Server.cases.delete(case.id, Seen.of(case.details)))
-    }
-
-    tab.reload()
-    expect tab.texts(css("tbody a"))
-      == ["Card expires, then is replaced", "Lapses", "Never updates their card"]
-    expect tab.texts(css("tbody td:nth-child(2)")) == ["Admin", "sam", "Admin"]
-
-    // A change that was saved before the deletion is still part of the discussion.
-    tab.click("Card expires, then is replaced")
-    expect tab.texts(css("#script li")) == ["Payment fails", "Payment fails", "Payment succeeds"]
-    expect tab.texts(css(".thread p"))
-      == ["Repaired this case, by saving Record the example's rules."]
-  })
-}
 
 test "an objection can still be read once its proposal is withdrawn and made again" {
   play(() => {
@@ -314,18 +210,5 @@ test "of a save, a withdrawal and a comment at once, nothing that's accepted is 
         == if statuses[2] == 200 { 1 } else { 0 }
       expect statuses[2] == 200 or (statuses[2] == 404 and not is_saved)
     })
-  })
-}
-
-test "a case is recorded once, even if the server crashes or its disk fails as it's deleted" {
-  play(() => {
-    admin = with_example()
-    case = copy admin.send(Server.cases.list())[0]
-    same_call = admin.with_header("idempotency-key", "k1")
-    deleting = Server.cases.delete(case.id, Seen.of(case.details))
-    _ = simulate(() => same_call.post_call(deleting))
-    same_call.send(deleting)
-    expect admin.send(Server.cases.list()).size == 5
-    expect admin.send(Server.cases.deleted()).map(it => it.id) == [case.id]
   })
 }

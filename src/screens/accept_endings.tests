@@ -1,18 +1,77 @@
-// The button on a saved change's page that accepts its new endings.
+// The buttons that accept the rules' endings.
 import calls { Edit, Seen }
 import test_tabs { BrowserTab, css }
-import server/scenarios { TestClient, kill, start, wait }
-import ./cases { Details }
-import ./helpers {
+import server/scenarios { TestClient, becomes_true, kill, start, wait }
+import ../../share/replay { Frequency }
+import ../cases { Details }
+import ../helpers {
   Aftermath, aftermath, case_of, counts, details_of, engineer, fails_then_cancels, gives_up,
-  invited, notes_on, promise, promising, propose, save_canceling, saved_case, set_rule, support,
-  with_example, with_reminder,
+  invited, notes_on, one_rule_and_case, promise, promising, propose, save_canceling, saved_case,
+  set_rule, support, two_failures, with_example, with_reminder,
 }
-import ./main { play }
-import ./proposals
-import ./roles { Role }
+import ../main { play }
+import ../proposals
+import ../roles { Role }
 
 with scenarios, test_tabs
+
+// ## One ending, on its case's page
+
+test "a disagreement is discussed, and settled when its author accepts the rules" {
+  play(() => {
+    (sam, eve, id) = one_rule_and_case()
+    set_rule(eve, "Active", "Fails", :to("Canceled"))
+    wait(1m)
+    (eves_tab, tab) = (eve.open_tab("/cases/{id}"), sam.open_tab("/cases/{id}"))
+    expect not eves_tab.is_visible("Expect Canceled instead")
+    eves_tab.type("Your comment", "Finance asked for this.")
+    eves_tab.click("Comment")
+    expect becomes_true(15s, () => tab.is_visible("Finance asked for this."))
+
+    tab.click("Expect Canceled instead")
+    expect tab.is_visible("Agrees")
+      and tab.texts(css(".thread p")) == [
+        "Broke this case, by saving Active, Fails: Canceled.",
+        "Finance asked for this.",
+        "Changed the expected ending from Past due to Canceled.",
+      ]
+  })
+}
+
+test "its author accepts the rules' totals, having seen what the promises become" {
+  play(() => {
+    (_, sam) = (with_example(), support("sam"))
+    id = sam.send(Server.cases.add(two_failures()))
+    expect engineer("eve").open_tab("/cases/{id}").count(css(".accepting, .finding button")) == 0
+    tab = sam.open_tab("/cases/{id}")
+    expect tab.texts(css(".accepting"))
+      == ["If you accept what the rules do, you'll promise Send reminder exactly 2 times instead."]
+    tab.click("Accept the rules' totals")
+    expect tab.is_visible("Agrees") and tab.count(css(".finding button")) == 0
+    expect tab.texts(css(".thread p")) == [
+      "Changed the promises from Refund never, Send reminder exactly once to Refund never, Send reminder exactly 2 times.",
+    ]
+  })
+}
+
+test "accepting another state also replaces each unkept promise, and leaves those that are kept" {
+  play(() => {
+    (_, sam) = (with_example(), support("sam"))
+    events: List<Text> = List.filled(40, "Payment fails")
+    id = sam.send(Server.cases.add(promising(case_of("Never pays", "Trial", events, "Canceled"), [
+      promise("Refund", :at_least_once),
+      promise("Send reminder", each(Frequency.at_least_once, :exactly(39))),
+    ])))
+    was_kept = details_of(sam, id).script.promises[1].frequency is :at_least_once
+    sam.open_tab("/cases/{id}").click("Expect Trial and these totals")
+    expect details_of(sam, id) == promising(case_of("Never pays", "Trial", events, "Trial"), [
+      promise("Refund", :exactly(0)),
+      promise("Send reminder", if was_kept { :at_least_once } else { :exactly(40) }),
+    ])
+  })
+}
+
+// ## A saved change's new endings, on its page
 
 const button = "Accept the new endings"
 
