@@ -1,6 +1,6 @@
 import calls { Seen }
 import server/access_test { Customer }
-import server/scenarios { TestClient, anonymous, checkpoint }
+import server/scenarios { Reply, TestClient, anonymous, checkpoint }
 import server/two_worlds
 import ../share/replay { Promises }
 import ../share/rulebook { Outcome }
@@ -8,11 +8,12 @@ import ../share/terms { Description }
 import ./acceptances
 import ./cases { Standing }
 import ./changes
+import ./discussions
 import ./example
 import ./glossary
 import ./helpers {
   accepting, case_of, engineer, invited, joined, mailed_code, promise, promising, propose, set_rule,
-  signed_in, support, when,
+  signed_in, support, when, with_example,
 }
 import ./main { play }
 import ./people
@@ -78,6 +79,30 @@ test "someone who hasn't been let in can't tell what's in the reference" with sc
     },
     except: ["POST /_calls/account/sign_in"],
   )
+}
+
+test "someone who's waiting is refused a record just as if it had never existed" with scenarios {
+  play(() => {
+    (admin, mal) = (with_example(), joined("mal"))
+    case = copy admin.send(Server.cases.list())[0]
+    admin.send(Server.cases.delete(case.id, Seen.of(case.details)))
+    proposal_id = propose(admin, "Past due", "Retries run out", :to("Paused"))
+    admin.send(Server.proposals.withdraw(proposal_id))
+
+    var replies = List<Reply>()
+    replies.push(mal.post_call(Server.cases.deleted()))
+    replies.push(mal.post_call(Server.changes.withdrawn(none)))
+    for id in [case.id, proposal_id] {
+      replies.push(mal.post_call(Server.cases.one(id)))
+      replies.push(mal.post_call(Server.cases.may_take_over(id)))
+      replies.push(mal.post_call(Server.changes.review(id)))
+      replies.push(mal.post_call(Server.discussions.thread(id)))
+    }
+
+    unknown = mal.post_call(Server.cases.one("0"))
+    expect unknown.text_at("code") == "waiting"
+    for reply in replies { expect (reply.status(), reply.body) == (403, unknown.body) }
+  })
 }
 
 // These take too many combinations of names for the test to try them all.

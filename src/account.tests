@@ -1,21 +1,6 @@
-import test_tabs { open_tab }
 import server/scenarios { anonymous, checkpoint }
-import ./helpers { invited, mailed_code, post_join, sign_in_by_form }
+import ./helpers { mailed_code, post_join }
 import ./main { play }
-
-test "signing in takes the right password, which its owner can change" with scenarios, test_tabs {
-  play(() => {
-    (_, tab) = (invited("ann"), open_tab("/"))
-    sign_in_by_form(tab, "ann", "a-wrong-one")
-    expect tab.is_visible("Those details don't match an account.")
-    sign_in_by_form(tab, "ann", "a-password")
-    tab.visit("/account")
-    tab.type("Current password", "a-password")
-    tab.type("New password", "another-password")
-    tab.click("Change password")
-    expect tab.is_visible("Your password has been changed.")
-  })
-}
 
 test "nobody joins without the code that was mailed to their address" with scenarios {
   play(() => {

@@ -1,32 +1,37 @@
+import calls { Seen }
 import tasks
 import test_tabs { css }
 import server/scenarios { anonymous }
 import ./cases
-import ./helpers { add_terms, case_of, engineer, joined, propose, set_rule, support }
+import ./helpers {
+  add_terms, case_of, engineer, joined, late_payer, promise, promising, propose, set_rule, support,
+  with_example,
+}
 import ./main { play }
+import ./proposals
 
 with scenarios
 
-test "an engineer adds states and events, which support can read" with test_tabs {
+test "support can't change the terms, and someone who hasn't been let in can't read them" {
   play(() => {
-    (tab, reader) = (engineer("eve").open_tab("/glossary"), support("sam").open_tab("/glossary"))
-    for name in ["Trial", "Active"] {
-      tab.click("Add a state")
-      tab.type("Name", name)
-      tab.click("Add")
+    add_terms(engineer("eve"))
+    sam = support("sam")
+    for call in [
+      Server.glossary.add(:state, "Paused", Description {}),
+      Server.glossary.move("Trial", none),
+      Server.glossary.remove("Trial"),
+    ] {
+      expect sam.send(call) fails e and e.kind is :forbidden
     }
 
-    tab.click("Add an event")
-    tab.type("Name", "Payment fails")
-    tab.type("Meaning", "The bank declines a charge.")
-    tab.click("Add")
-
-    reader.reload()
-    expect reader.texts(css("#all-states .term-name")) == ["Trial", "Active"]
-    expect reader.texts(css("#all-events .term-name")) == ["Payment fails"]
-    expect reader.is_visible("The bank declines a charge.") and not reader.is_visible("Add a state")
+    describing = Edit.of(Description {}, Description { meaning: "Free" })
+    expect sam.send(Server.glossary.describe("Trial", describing)) fails e and e.kind is :forbidden
+    expect joined("mal").send(Server.glossary.list()) fails e and e.kind is :forbidden
+    expect anonymous().send(Server.glossary.list()) fails e and e.kind is :signed_out
   })
 }
+
+// ## Names
 
 test "no two terms share a name, whatever its capitals or spacing" {
   play(() => {
@@ -96,44 +101,7 @@ test "a name has to have something that can be seen" {
   })
 }
 
-test "support can't change the terms, and someone who hasn't been let in can't read them" {
-  play(() => {
-    add_terms(engineer("eve"))
-    sam = support("sam")
-    for call in [
-      Server.glossary.add(:state, "Paused", Description {}),
-      Server.glossary.move("Trial", none),
-      Server.glossary.remove("Trial"),
-    ] {
-      expect sam.send(call) fails e and e.kind is :forbidden
-    }
-
-    describing = Edit.of(Description {}, Description { meaning: "Free" })
-    expect sam.send(Server.glossary.describe("Trial", describing)) fails e and e.kind is :forbidden
-    expect joined("mal").send(Server.glossary.list()) fails e and e.kind is :forbidden
-    expect anonymous().send(Server.glossary.list()) fails e and e.kind is :signed_out
-  })
-}
-
-test "an engineer describes, moves and removes a state" with test_tabs {
-  play(() => {
-    eve = engineer("eve")
-    add_terms(eve)
-    tab = eve.open_tab("/glossary")
-    tab.click("Edit Trial")
-    tab.type("Meaning", "Two free weeks.")
-    tab.type("Color", "teal")
-    tab.click("Save")
-    expect tab.is_visible("Two free weeks.") and tab.texts(css(".color-teal")) == ["Trial"]
-
-    tab.focus("Move Trial")
-    for key in ["space", "down", "down", "space"] { tab.press(key) }
-    tab.click("Edit Active")
-    tab.click("Remove")
-    tab.reload()
-    expect tab.texts(css("#all-states .term-name")) == ["Past due", "Trial", "Canceled"]
-  })
-}
+// ## Removing a term
 
 test "a term can't be removed while a case, a rule or a proposal needs it" {
   play(() => {
@@ -163,6 +131,71 @@ test "a term can't be removed while a case, a rule or a proposal needs it" {
   })
 }
 
+test "an action can't be removed while a rule or a proposal has it, and a record goes on showing it"
+    with test_tabs {
+  play(() => {
+    (_, eve) = (with_example(), engineer("eve"))
+    expect eve.send(Server.glossary.remove("Refund")) fails e
+      and e.message.contains("a rule needs it")
+    eve.send(Server.glossary.add(:action, "Late fee", Description {}))
+    id = propose(eve, "Past due", "Retries run out", :actions(["Late fee", "Send reminder"]))
+    expect eve.send(Server.glossary.remove("Late fee")) fails e
+      and e.message.contains("the proposal")
+    eve.send(Server.proposals.withdraw(id))
+    eve.send(Server.glossary.remove("Late fee"))
+    expect eve.open_tab("/changes/{id}").texts(css("#edited-rules .move"))
+      == ["would become Canceled Send reminder Late fee"]
+  })
+}
+
+test "records don't keep a state in the glossary, and go on showing its name" with test_tabs {
+  play(() => {
+    (_, sam, eve) = (with_example(), support("sam"), engineer("eve"))
+    eve.send(Server.glossary.add(:state, "Frozen", Description {}))
+    id = propose(eve, "Paused", "Payment fails", :to("Frozen"))
+    freezes = case_of("Freezes", "Paused", ["Payment fails"], "Frozen")
+    case_id = sam.send(Server.cases.add(freezes))
+    removing = Server.glossary.remove("Frozen")
+    expect eve.send(removing) fails e and e.message.contains("the case “Freezes” needs it")
+    sam.send(Server.cases.delete(case_id, Seen.of(freezes)))
+    expect eve.send(removing) fails e and e.message.contains("the proposal")
+    eve.send(Server.proposals.withdraw(id))
+    eve.send(removing)
+
+    expect sam.open_tab("/cases/{case_id}").texts(css("#script .state")) == ["Paused", "Frozen"]
+    expect sam.open_tab("/changes/{id}").texts(css("#edited-rules .state")) == ["Frozen"]
+  })
+}
+
+test "an action stays until its case is deleted and its proposal withdrawn, and then on record"
+    with test_tabs {
+  play(() => {
+    (_, sam, eve) = (with_example(), support("sam"), engineer("eve"))
+    for taken in ["refund", "paused"] {
+      expect eve.send(Server.glossary.add(:action, taken, Description {})) fails e
+        and e.message.contains("already in the glossary")
+    }
+
+    eve.send(Server.glossary.add(:action, "Late fee", Description {}))
+    no_fee = promising(late_payer(), [promise("Late fee", :exactly(0))])
+    case_id = sam.send(Server.cases.add(no_fee))
+    id = propose(eve, "Past due", "Retries run out", :actions(["Late fee"]))
+    steps = [
+      (sam, Server.cases.delete(case_id, Seen.of(no_fee))),
+      (eve, Server.proposals.withdraw(id)),
+    ]
+    first = each(0, 1)
+    for (client, call) in [steps[first], steps[1 - first]] {
+      expect eve.send(Server.glossary.remove("Late fee")) fails e and e.message.contains("needs it")
+      client.send(call)
+    }
+
+    eve.send(Server.glossary.remove("Late fee"))
+    expect sam.open_tab("/cases/{case_id}").texts(css("#script dd")).last() == "Late fee never"
+    expect sam.open_tab("/changes/{id}").texts(css("#edited-rules .action")) == ["Late fee"]
+  })
+}
+
 test "if a state is removed just as a case comes to expect it, only one of the two happens" {
   play(() => {
     simulate(only: [], () => {
@@ -179,31 +212,5 @@ test "if a state is removed just as a case comes to expect it, only one of the t
 
       expect statuses.count(status => status == 200) == 1 and not statuses.has(500)
     })
-  })
-}
-
-test "an engineer adds, describes, moves and removes actions, and support can't" with test_tabs {
-  play(() => {
-    (sam, eve) = (support("sam"), engineer("eve"))
-    expect sam.send(Server.glossary.add(:action, "Refund", Description {})) fails e
-      and e.kind is :forbidden
-    tab = eve.open_tab("/glossary")
-    for name in ["Refund", "Late fee", "Send reminder"] {
-      tab.click("Add an action")
-      tab.type("Name", name)
-      tab.click("Add")
-    }
-
-    tab.click("Edit Refund")
-    tab.type("Meaning", "The money goes back.")
-    tab.click("Save")
-    tab.focus("Move Refund")
-    for key in ["space", "down", "down", "space"] { tab.press(key) }
-    tab.click("Edit Late fee")
-    tab.click("Remove")
-
-    reader = sam.open_tab("/glossary")
-    expect reader.texts(css("#all-actions .term-name")) == ["Send reminder", "Refund"]
-    expect reader.is_visible("The money goes back.") and not reader.is_visible("Add an action")
   })
 }

@@ -1,10 +1,10 @@
 // The bar that's on every screen.
 import test_tabs { BrowserTab, css }
 import server/scenarios { TestClient }
-import ./cases
-import ./helpers { case_of, invited, signed_in, support, with_example }
-import ./main { play }
-import ./roles { Role }
+import ../cases
+import ../helpers { case_of, invited, signed_in, support, with_example }
+import ../main { play }
+import ../roles { Role }
 
 with scenarios, test_tabs
 

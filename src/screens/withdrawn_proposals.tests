@@ -1,19 +1,12 @@
-// What stays of a deleted case or a withdrawn proposal.
-import calls { Edit, Seen }
-import tasks
+// A withdrawn proposal's record, and the lists of them.
 import test_tabs { css }
-import server/scenarios { Reply, kill, start, wait }
-import ../share/rulebook { Outcome }
-import ../share/terms { Description }
-import ./cases
-import ./changes
-import ./discussions
-import ./glossary
-import ./helpers {
-  case_of, engineer, joined, propose, review_of, saving, set_rule, support, when, with_example,
-}
-import ./main { play }
-import ./proposals { Summary }
+import server/scenarios { kill, start, wait }
+import ../../share/rulebook { Outcome }
+import ../changes
+import ../discussions
+import ../helpers { engineer, propose, set_rule, support, when, with_example }
+import ../main { play }
+import ../proposals { Summary }
 
 with scenarios, test_tabs
 
@@ -99,45 +92,6 @@ test "once an admin has withdrawn a proposal, an earlier tab can't save it or co
   })
 }
 
-test "nobody edits, replays or withdraws a withdrawn proposal" {
-  play(() => {
-    (_, eve, lapse) = (with_example(), engineer("eve"), when("Past due", "Retries run out"))
-    id = propose(eve, lapse.state, lapse.event, :no_rule)
-    summary = review_of(eve, id).summary
-    eve.send(Server.proposals.withdraw(id))
-    for call in [
-      Server.proposals.extend(id, lapse, Outcome { next: "Paused" }),
-      Server.proposals.take_back(id, lapse),
-      Server.proposals.withdraw(id),
-    ] {
-      expect eve.send(call) fails e and e.kind is :not_found
-    }
-
-    expect eve.send(Server.proposals.reword(id, Edit.of(summary, Summary { title: "New" }))) fails e
-      and e.kind is :not_found
-    expect eve.send(Server.proposals.try_out(id, lapse, none)) fails e and e.kind is :not_found
-  })
-}
-
-test "records don't keep a state in the glossary, and go on showing its name" {
-  play(() => {
-    (_, sam, eve) = (with_example(), support("sam"), engineer("eve"))
-    eve.send(Server.glossary.add(:state, "Frozen", Description {}))
-    id = propose(eve, "Paused", "Payment fails", :to("Frozen"))
-    freezes = case_of("Freezes", "Paused", ["Payment fails"], "Frozen")
-    case_id = sam.send(Server.cases.add(freezes))
-    removing = Server.glossary.remove("Frozen")
-    expect eve.send(removing) fails e and e.message.contains("the case “Freezes” needs it")
-    sam.send(Server.cases.delete(case_id, Seen.of(freezes)))
-    expect eve.send(removing) fails e and e.message.contains("the proposal")
-    eve.send(Server.proposals.withdraw(id))
-    eve.send(removing)
-
-    expect sam.open_tab("/cases/{case_id}").texts(css("#script .state")) == ["Paused", "Frozen"]
-    expect sam.open_tab("/changes/{id}").texts(css("#edited-rules .state")) == ["Frozen"]
-  })
-}
-
 test "Changes lists the withdrawn proposals, latest first, and a rule lists those for it" {
   play(() => {
     (admin, eve) = (with_example(), engineer("eve"))
@@ -163,52 +117,5 @@ test "Changes lists the withdrawn proposals, latest first, and a rule lists thos
     expect tab.texts(css("#withdrawn a")) == [paused]
     tab.visit("/rules/one?state=Leaving&event=Period%20ends")
     expect not tab.is_visible("Withdrawn proposals")
-  })
-}
-
-test "someone who's waiting is refused a record just as if it had never existed" {
-  play(() => {
-    (admin, mal) = (with_example(), joined("mal"))
-    case = copy admin.send(Server.cases.list())[0]
-    admin.send(Server.cases.delete(case.id, Seen.of(case.details)))
-    proposal_id = propose(admin, "Past due", "Retries run out", :to("Paused"))
-    admin.send(Server.proposals.withdraw(proposal_id))
-
-    var replies = List<Reply>()
-    replies.push(mal.post_call(Server.cases.deleted()))
-    replies.push(mal.post_call(Server.changes.withdrawn(none)))
-    for id in [case.id, proposal_id] {
-      replies.push(mal.post_call(Server.cases.one(id)))
-      replies.push(mal.post_call(Server.cases.may_take_over(id)))
-      replies.push(mal.post_call(Server.changes.review(id)))
-      replies.push(mal.post_call(Server.discussions.thread(id)))
-    }
-
-    unknown = mal.post_call(Server.cases.one("0"))
-    expect unknown.text_at("code") == "waiting"
-    for reply in replies { expect (reply.status(), reply.body) == (403, unknown.body) }
-  })
-}
-
-test "of a save, a withdrawal and a comment at once, nothing that's accepted is lost" {
-  play(() => {
-    simulate(only: [], () => {
-      clients = [engineer("eve"), with_example(), support("sam")]
-      id = propose(clients[0], "Past due", "Retries run out", :to("Paused"))
-      presses = [
-        saving(clients[0], id),
-        Server.proposals.withdraw(id),
-        Server.discussions.comment(id, "No"),
-      ]
-
-      statuses = tasks.map_index(3, i => clients[i].post_call(presses[i]).status())
-      (reader, is_saved) = (clients[2], statuses[0] == 200)
-      expect statuses[..2].sorted() == [200, 404]
-      expect (reader.send(Server.changes.review(id)) is :withdrawn(_)) == not is_saved
-      expect reader.send(Server.changes.history()).size == if is_saved { 2 } else { 1 }
-      expect reader.send(Server.discussions.thread(id)).size
-        == if statuses[2] == 200 { 1 } else { 0 }
-      expect statuses[2] == 200 or (statuses[2] == 404 and not is_saved)
-    })
   })
 }

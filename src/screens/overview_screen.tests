@@ -1,10 +1,11 @@
+// The first screen.
 import test_tabs { BrowserTab, css }
 import server/scenarios { becomes_true }
-import ./cases
-import ./helpers {
+import ../cases
+import ../helpers {
   case_of, one_rule_and_case, propose, saving, set_rule, signed_in, support, with_example,
 }
-import ./main { play }
+import ../main { play }
 
 with scenarios, test_tabs
 

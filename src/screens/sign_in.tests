@@ -1,0 +1,21 @@
+// Signing in, and changing a password.
+import test_tabs { open_tab }
+import server/scenarios
+import ../helpers { invited, sign_in_by_form }
+import ../main { play }
+
+with scenarios, test_tabs
+
+test "signing in takes the right password, which its owner can change" {
+  play(() => {
+    (_, tab) = (invited("ann"), open_tab("/"))
+    sign_in_by_form(tab, "ann", "a-wrong-one")
+    expect tab.is_visible("Those details don't match an account.")
+    sign_in_by_form(tab, "ann", "a-password")
+    tab.visit("/account")
+    tab.type("Current password", "a-password")
+    tab.type("New password", "another-password")
+    tab.click("Change password")
+    expect tab.is_visible("Your password has been changed.")
+  })
+}
