@@ -280,4 +280,11 @@ pub fn write_case(tab: BrowserTab, title: Str, start: Str, events: [Str], expect
   tab.type("We tell them it ends in", expected)
 }
 
+// A replay's counts: Broken, Repaired, Still unsettled, Different actions and New path.
 pub fn counts(tab: BrowserTab) -> List<Text> { tab.texts(css(".impact .stats dt + dd")) }
+
+// The overview's counts of the cases that agree, disagree and stop early, and of the rules.
+pub fn figures(tab: BrowserTab) -> List<Text> { tab.texts(css(".stats dd")) }
+
+// The path that's drawn, in words.
+pub fn route(tab: BrowserTab) -> Text { tab.attribute(css(".chart"), "aria-label") else "" }

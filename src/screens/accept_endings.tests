@@ -7,9 +7,10 @@ import ../cases { Details }
 import ../helpers {
   Aftermath, aftermath, case_of, counts, details_of, engineer, fails_then_cancels, gives_up,
   invited, notes_on, one_rule_and_case, promise, promising, propose, save_canceling, saved_case,
-  set_rule, support, two_failures, with_example, with_reminder,
+  saving, set_rule, support, two_failures, with_example, with_reminder,
 }
 import ../main { play }
+import ../people
 import ../proposals
 import ../roles { Role }
 
@@ -280,6 +281,30 @@ test "any colleague accepts their own cases, and other people's remain unsettled
     tab.click("Accept 1 ending")
     expect saved_case(sam, bos_id).verdict is :agrees and details_of(sam, sams_id) == gives_up()
     expect not tab.is_visible(button)
+  })
+}
+
+test "someone who takes over a broken case can then accept its new ending" {
+  play(() => {
+    (admin, (sam, sam_id), sue) = (with_example(), invited("sam"), support("sue"))
+    id = sam.send(Server.cases.add(gives_up()))
+    change_id = propose(admin, "Past due", "Customer cancels", :to("Leaving"))
+    admin.send(saving(admin, change_id))
+    admin.send(Server.people.set_disabled(sam_id, true))
+    tab = sue.open_tab("/changes/{change_id}")
+    expect tab.is_visible("Change 2") and not tab.is_visible(button)
+
+    for label in ["Gives up", "Take it over"] { tab.click(label) }
+    tab.back()
+    for label in [button, "Accept 1 ending"] { tab.click(label) }
+    tab.visit("/cases/{id}")
+    expect tab.is_visible("A case by sue") and tab.is_visible("Agrees")
+    expect unsettled(tab) == "2 unsettled"
+    expect tab.texts(css(".thread p")) == [
+      "Broke this case, by saving Past due, Customer cancels: Leaving.",
+      "Took this case over from sam, who has left.",
+      "Changed the expected ending from Canceled to Leaving.",
+    ]
   })
 }
 

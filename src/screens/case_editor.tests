@@ -5,14 +5,12 @@ import ../../share/terms { Description }
 import ../cases
 import ../glossary
 import ../helpers {
-  add_terms, case_of, details_of, engineer, expecting, promise, promising, rewrite, support,
+  add_terms, case_of, details_of, engineer, expecting, promise, promising, rewrite, route, support,
   two_failures, with_example, write_case,
 }
 import ../main { play }
 
 with scenarios, test_tabs
-
-fn route(tab: BrowserTab) -> Text { tab.attribute(css(".chart"), "aria-label") else "" }
 
 // ## Writing a case
 
@@ -182,6 +180,28 @@ test "unsaved edits to a case outlast a look at another screen, and a reload" {
     tab.click("Cancel")
     tab.click("Edit")
     expect tab.texts(css(".entry")) == ["1. Payment fails", "2. Customer cancels"]
+  })
+}
+
+test "a new case and an edited one have their own drafts, and Cancel discards just one" {
+  play(() => {
+    (_, sam) = (with_example(), support("sam"))
+    id = sam.send(Server.cases.add(case_of("Lapses", "Trial", ["Period ends"], "Canceled")))
+    tab = sam.open_tab("/cases/new")
+    tab.type("Title", "Half written")
+    tab.click("Add Payment fails")
+
+    for label in ["Cases", "Lapses", "Edit"] { tab.click(label) }
+    expect tab.value("Title") == "Lapses"
+    for label in ["Add Payment succeeds", "Cancel"] { tab.click(label) }
+    expect tab.address() == "/cases/{id}" and tab.texts(css(".steps a")) == ["Period ends"]
+
+    for label in ["Cases", "New case"] { tab.click(label) }
+    expect tab.value("Title") == "Half written" and tab.texts(css(".entry")) == ["1. Payment fails"]
+    tab.click("Cancel")
+    expect tab.address() == "/cases"
+    tab.click("New case")
+    expect tab.value("Title") == "" and tab.count(css(".entry")) == 0
   })
 }
 

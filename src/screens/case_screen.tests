@@ -1,8 +1,11 @@
 // One case's page. Its button for accepting an ending is tested in accept_endings.tests.
+import calls { Edit }
 import test_tabs { BrowserTab, css }
-import server/scenarios
+import server/scenarios { wait }
 import ../../share/replay { Frequency }
+import ../../share/terms { Description }
 import ../cases
+import ../glossary
 import ../helpers { case_of, engineer, promise, promising, support, with_example }
 import ../main { play }
 
@@ -98,6 +101,30 @@ test "a case that stops has totals so far, and promises that are neither kept no
     expect tab.texts(css(".totals li"))[0].starts_with("Take payment 0 so far (promised: ")
     expect tab.texts(css(".totals li"))[1..] == ["Send reminder 1 so far (promised: exactly once)"]
     expect not tab.screen().contains("kept") and tab.count(css(".finding button")) == 0
+  })
+}
+
+test "an open case follows the glossary's colors and order, with no reload" {
+  play(() => {
+    admin = with_example()
+    tab = support("sam").open_tab("/cases")
+    tab.click("Pays after being canceled")
+    expect tab.count(css(".color-red")) == 0
+
+    gray = admin.send(Server.glossary.list()).states[5].description
+    red = Description { ..gray, color: :red }
+    _ = admin.send(Server.glossary.describe("Canceled", Edit.of(gray, red)))
+    admin.send(Server.glossary.move("Canceled", "Trial"))
+    admin.send(Server.glossary.move("Take payment", none))
+    wait(5s)
+    expect tab.texts(css(".lanes .state")) == ["Canceled", "Active", "Past due"]
+    expect tab.texts(css(".totals li")) == ["Refund 1", "Send reminder 1", "Take payment 1"]
+
+    // It has a chip in the finding, in its lane and in two steps. Its lane is now the top one.
+    expect tab.texts(css(".state.color-red")) == List.filled(4, "Canceled")
+    expect not tab.texts(css(".state:not(.color-red)")).has("Canceled")
+    expect tab.count(css(".dot.color-red")) == 2
+      and tab.count(css(".dot.color-red[style*='top: 20px']")) == 2
   })
 }
 

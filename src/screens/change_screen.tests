@@ -6,8 +6,8 @@ import ../../share/rulebook { Outcome }
 import ../cases { Details }
 import ../changes
 import ../helpers {
-  case_of, counts, engineer, late_payer, promising, propose, rewrite, saved_case, saving, set_rule,
-  support, when, with_actions, with_example,
+  case_of, counts, engineer, late_payer, promising, propose, retries_address, rewrite, route,
+  saved_case, saving, set_rule, support, when, with_actions, with_example,
 }
 import ../main { play }
 import ../proposals
@@ -109,6 +109,43 @@ test "taking a refund away breaks the case that promises one, until it's put bac
     expect tab.texts(css(".difference .badge")) == ["Repaired", "Different actions"]
     expect tab.texts(css(".totals li")) == ["Refund 0 → 1", "Refund 0 → 1"]
       and tab.count(css(".unkept")) == 0
+  })
+}
+
+test "a change to only a note affects no case, and shows on the steps that follow that rule" {
+  play(() => {
+    tab = with_example().open_tab(retries_address)
+    tab.type("What else happens", "It goes to collections.")
+    tab.click("Propose this")
+    expect tab.texts(css("#edited-rules del")) == ["The open invoice is written off."]
+    expect counts(tab) == ["0", "0", "0", "0", "0"]
+      and tab.is_visible("6 cases replayed, 6 unaffected.")
+
+    for label in ["Save this change", "Changes"] { tab.click(label) }
+    expect tab.texts(css("tbody tr:first-child .tally")) == ["No case affected"]
+    for label in ["Cases", "Never updates their card"] { tab.click(label) }
+    expect tab.texts(css(".steps small"))[1] == "It goes to collections."
+    expect tab.texts(css(".thread p"))
+      == ["Repaired this case, by saving Record the example's rules."]
+  })
+}
+
+test "a case that ends the same by another route is listed as New path, and still agrees" {
+  play(() => {
+    admin = with_example()
+    tab = admin.open_tab("/rules/one?state=Active&event=Customer%20cancels")
+    for label in ["Paused", "Propose this"] { tab.click(label) }
+    expect tab.texts(css(".difference h3")) == ["Cancels, then thinks again"]
+    expect tab.texts(css(".difference .badge")) == ["New path"]
+    case_tab = admin.open_tab("/cases")
+    case_tab.click("Cancels, then thinks again")
+    expect case_tab.has_text(css(".alert"), "will change this case's path")
+
+    tab.click("Save this change")
+    wait(5s)
+    expect route(case_tab) == "Active → Paused → Active → Active" and case_tab.is_visible("Agrees")
+    expect case_tab.texts(css(".thread p")).last()
+      == "Changed this case's path, by saving “Customer cancels” in Active → Paused."
   })
 }
 

@@ -1,15 +1,13 @@
 // The first screen.
-import test_tabs { BrowserTab, css }
+import test_tabs { css }
 import server/scenarios { becomes_true }
 import ../cases
 import ../helpers {
-  case_of, one_rule_and_case, propose, saving, set_rule, signed_in, support, with_example,
+  case_of, figures, one_rule_and_case, propose, saving, set_rule, signed_in, support, with_example,
 }
 import ../main { play }
 
 with scenarios, test_tabs
-
-fn figures(tab: BrowserTab) -> List<Text> { tab.texts(css(".stats dd")) }
 
 test "a new server explains itself, and offers only its admin the example" {
   play(() => {

@@ -5,8 +5,8 @@ import ../../share/rulebook { Outcome }
 import ../../share/terms { Description }
 import ../glossary
 import ../helpers {
-  counts, engineer, late_payment_address, propose, retries_address, set_rule, support, when,
-  with_example,
+  counts, engineer, figures, late_payment_address, propose, retries_address, set_rule, support,
+  when, with_example,
 }
 import ../main { play }
 import ../proposals
@@ -48,6 +48,23 @@ test "any colleague can try other actions, and an engineer can propose just that
     eves_tab.click("Propose this")
     expect eves_tab.texts(css("#edited-rules .move"))
       == ["was Canceled Take payment Refund becomes Canceled Take payment"]
+  })
+}
+
+// README.md takes a newcomer through this.
+test "the admin lets a late payment bring a customer back, which repairs that case" {
+  play(() => {
+    tab = with_example().open_tab(late_payment_address)
+    for label in ["Active", "Refund", "Propose this"] { tab.click(label) }
+    expect tab.texts(css(".difference h3")) == ["Pays after being canceled"]
+    expect tab.texts(css(".difference .badge")) == ["Repaired"]
+    expect tab.texts(css(".totals li")) == ["Refund 1 → 0"]
+    expect tab.is_visible("6 cases replayed, 5 unaffected.")
+
+    tab.click("Save this change")
+    expect tab.count(css("dialog")) == 0 and tab.is_visible("Change 2")
+    tab.click(css("header nav a", showing: "Overview"))
+    expect figures(tab) == ["5", "0", "1", "19 of 42"]
   })
 }
 

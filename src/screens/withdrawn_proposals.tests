@@ -67,6 +67,23 @@ test "a proposal's record has all that it proposed, whatever happens to the rule
   })
 }
 
+test "a proposal whose only edit was taken back can't be saved, and its record is for no rule" {
+  play(() => {
+    rule: Text = "/rules/one?state=Trial&event=Period%20ends"
+    tab = with_example().open_tab(rule)
+    for label in ["Paused", "Propose this", "Take back “Period ends” in Trial"] { tab.click(label) }
+    expect tab.is_visible("This doesn't change any rule.")
+      and not tab.is_visible("Save this change")
+
+    for label in ["Withdraw", "Withdraw it"] { tab.click(label) }
+    expect tab.texts(css("#withdrawn tbody a")) == ["“Period ends” in Trial → Paused"]
+    tab.click(css("#withdrawn tbody a"))
+    expect tab.is_visible("All of its edits had been taken back.")
+    tab.visit(rule)
+    expect tab.texts(css("h1")) == ["“Period ends” in Trial"] and tab.count(css("#withdrawn")) == 0
+  })
+}
+
 test "once an admin has withdrawn a proposal, an earlier tab can't save it or comment" {
   play(() => {
     (admin, sam, eve) = (with_example(), support("sam"), engineer("eve"))
