@@ -6,31 +6,11 @@ import json
 import os
 import pathlib
 import subprocess
-import time
-import urllib.request
-import uuid
+
+from client import ADMIN, Client, running_server, stakes
 
 OLD = pathlib.Path(__file__).resolve().parent / "before_actions"
-URL = os.environ["URL"]
-NEW_FIELDS = {"actions": [], "promises": [], "totals": {}, "recounted": 0}
-browser = urllib.request.build_opener(
-    urllib.request.ProxyHandler({}), urllib.request.HTTPCookieProcessor()
-)
-
-
-def call(export, **arguments):
-    headers = {"content-type": "application/json", "origin": URL, "idempotency-key": str(uuid.uuid4())}
-    request = urllib.request.Request(f"{URL}/_calls/{export}", json.dumps(arguments).encode(), headers)
-    return json.loads(browser.open(request, timeout=60).read() or "null")
-
-
-def wait_for_server():
-    for _ in range(300):
-        try:
-            return browser.open(f"{URL}/healthz")
-        except OSError:
-            time.sleep(0.1)
-    raise SystemExit("The server didn't start.")
+NEW_FIELDS = {"actions": [], "promises": [], "totals": {}, "totals_before": {}, "totals_after": {}, "recounted": 0}
 
 
 def in_old_shape(answer):
@@ -43,33 +23,23 @@ def in_old_shape(answer):
 
 
 def check():
-    call("account/sign_in", email="admin@example.com", password="a-password")
+    admin = Client()
+    admin.call("account/sign_in", **ADMIN)
     for line in (OLD / "answers.jsonl").read_text().splitlines():
         old = json.loads(line)
-        assert in_old_shape(call(old["export"], **old["arguments"])) == old["answer"], old["export"]
+        assert in_old_shape(admin.call(old["export"], **old["arguments"])) == old["answer"], old["export"]
 
-    [proposal] = call("proposals/list")
-    impact = call("changes/review", id=proposal["id"])["replayed"]["impact"]
-    cases = [
-        {
-            "id": it["case"]["id"],
-            "expected": it["case"]["script"]["expected"],
-            "before": it["before"]["ending"],
-            "after": it["after"]["ending"],
-        }
-        for it in impact["differences"]
-    ]
-    call("proposals/save", id=proposal["id"], seen={"changes": impact["changes"], "cases": cases})
-    assert call("changes/history")[0]["title"] == "Be patient"
-    assert call("cases/count_unsettled") == 3
+    # The old shape is the point here too: a save still has to work with none of the new fields.
+    [proposal] = admin.call("proposals/list")
+    impact = admin.call("changes/review", id=proposal["id"])["replayed"]["impact"]
+    admin.call("proposals/save", id=proposal["id"], seen=in_old_shape(stakes(impact)))
+    assert admin.call("changes/history")[0]["title"] == "Be patient"
+    assert admin.call("cases/count_unsettled") == 3
 
 
 os.mkdir("data", 0o700)
 subprocess.run(["tar", "-xzf", OLD / "data.tar.gz", "-C", "data"], check=True)
-server = subprocess.Popen([os.environ["PROGRAM"]], env=os.environ | {"DATA": "data"}, stderr=subprocess.DEVNULL)
-try:
-    wait_for_server()
+
+# No admin is added, so the one who signs in is from the old data.
+with running_server(DATA="data"):
     check()
-finally:
-    server.terminate()
-    server.wait()
