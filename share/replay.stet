@@ -133,7 +133,7 @@ pub fn Script.verdict(self, ending: Ending, totals: Totals) -> Verdict {
 }
 
 // What a promise becomes if its author accepts these totals.
-pub fn Promise.accepting(self, totals: Totals) -> Promise {
+fn Promise.accepting(self, totals: Totals) -> Promise {
   if @is_kept(totals) { return self }
   times =
     Times.of(total_of(totals, @action)) else panic("an action is taken at most once for each event")

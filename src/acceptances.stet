@@ -4,7 +4,8 @@ import server/backend { Tx, User }
 import ../share/impact
 import ../share/replay { Script }
 import ../share/rulebook { Rulebook }
-import ./cases { ShownCase, Standing }
+import ../share/standing { Standing }
+import ./cases { ShownCase }
 import ./roles { Role }
 import ./state { Colleague, colleague, SavedCase, State }
 
@@ -123,7 +124,9 @@ fn standings(db: State, caller: Colleague, book: Rulebook, ticked: Ticked) -> Ti
       db.stored_case(known) is some(case) and is_current(standing, book, case)
     }
 
-    if db.find_case(caller, id) is some(case) { found[id] = Standing.of(book, case.details.script) }
+    if db.find_case(caller, id) is some(case) {
+      found[id] = Standing.of(case.details.script, impact.trail(book, case.details.script))
+    }
   }
 
   found
@@ -151,7 +154,7 @@ fn accepted(ticked: Ticked) -> Map<Text, Script> {
       }
     }
 
-    scripts[id] = standing.accepted()
+    scripts[id] = cases.accepted_script(standing)
   }
 
   scripts

@@ -7,7 +7,7 @@ import ../share/terms { Description }
 import ./cases { Details }
 import ./glossary
 import ./helpers {
-  Aftermath, accepting, aftermath, case_of, details_of, effects, engineer, expecting,
+  Aftermath, accepting, accepting_one, aftermath, case_of, details_of, effects, engineer, expecting,
   fails_then_cancels, five_cases, gives_up, invited, notes_on, one_rule_and_case, promise, propose,
   review_of, save_canceling, saved_case, saving, set_rule, support, two_failures, with_example,
   with_reminder,
@@ -25,10 +25,10 @@ test "only its author accepts a case's ending, and only the one that they saw" {
     (sam, eve, id) = one_rule_and_case()
     set_rule(eve, "Active", "Fails", :to("Canceled"))
     seen = Standing { script: details_of(sam, id).script, ending: :reached("Canceled") }
-    accepting = Server.cases.accept_ending(id, Seen.of(seen))
-    expect eve.send(accepting) fails e and e.message == "Only sam can change this case."
+    late = Server.cases.accept_ending(id, Seen.of(seen))
+    expect eve.send(late) fails e and e.message == "Only sam can change this case."
     set_rule(eve, "Active", "Fails", :to("Trial"))
-    expect sam.send(accepting) fails e and e.code == "changed_elsewhere"
+    expect sam.send(late) fails e and e.code == "changed_elsewhere"
     expect details_of(sam, id).script.expected == "Past due"
   })
 }
@@ -37,9 +37,7 @@ test "a case that stops has no ending to accept" {
   play(() => {
     (sam, _, _) = one_rule_and_case()
     id = sam.send(Server.cases.add(case_of("Converts", "Trial", ["Pays"], "Active")))
-    case = saved_case(sam, id)
-    seen = Standing { script: case.details.script, ending: case.trail.ending }
-    expect sam.send(Server.cases.accept_ending(id, Seen.of(seen))) fails e
+    expect sam.send(accepting_one(sam, id)) fails e
       and e.message.contains("stops at a missing rule")
   })
 }
@@ -48,13 +46,11 @@ test "an acceptance is refused if any total has changed since it was shown, prom
   play(() => {
     (_, sam, eve) = (with_example(), support("sam"), engineer("eve"))
     id = sam.send(Server.cases.add(two_failures()))
-    trail = saved_case(sam, id).trail
-    seen = Standing { script: two_failures().script, ending: trail.ending, totals: trail.totals }
-    accepting = Server.cases.accept_ending(id, Seen.of(seen))
-    expect eve.send(accepting) fails e and e.kind is :forbidden
+    late = accepting_one(sam, id)
+    expect eve.send(late) fails e and e.kind is :forbidden
     taken = each(List<Text>(), ["Send reminder", "Take payment"])
     set_rule(eve, "Past due", "Payment fails", :actions(taken))
-    expect sam.send(accepting) fails e and e.code == "changed_elsewhere"
+    expect sam.send(late) fails e and e.code == "changed_elsewhere"
     expect details_of(sam, id) == two_failures()
   })
 }
@@ -122,11 +118,7 @@ test "accepting changes just the ticked cases, with the result and the note of d
     if each(true, false) {
       sam.send(accepting(sam, case_ids[..2]))
     } else {
-      for id in case_ids[..2] {
-        ShownCase { details, trail, .. } = saved_case(sam, id)
-        seen = Standing { script: details.script, ending: trail.ending, totals: trail.totals }
-        sam.send(Server.cases.accept_ending(id, Seen.of(seen)))
-      }
+      for id in case_ids[..2] { sam.send(accepting_one(sam, id)) }
     }
 
     kill()

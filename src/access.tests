@@ -4,9 +4,10 @@ import server/scenarios { Reply, TestClient, anonymous, checkpoint }
 import server/two_worlds
 import ../share/replay { Promises }
 import ../share/rulebook { Outcome }
+import ../share/standing { Standing }
 import ../share/terms { Description }
 import ./acceptances
-import ./cases { Standing }
+import ./cases
 import ./changes
 import ./discussions
 import ./example

@@ -2,8 +2,9 @@
 import calls { Edit, Seen }
 import server/backend { Tx, User }
 import ../share/impact { Trail }
-import ../share/replay { Ending, Script, Totals, Verdict }
+import ../share/replay { Script, Verdict }
 import ../share/rulebook { Rulebook }
+import ../share/standing { Standing }
 import ./roles { Role }
 import ./state { colleague, Colleague, database, SavedCase, State }
 
@@ -151,19 +152,10 @@ export mutation update(
   details
 }
 
-// A case, and the ending and the totals that its author was shown for it.
-pub data Standing { script: Script, ending: Ending, totals: Totals = Map() }
-
-pub fn Standing.of(book: Rulebook, script: Script) -> Standing {
-  Trail { states: _, ending, totals } = impact.trail(book, script)
-  Standing { script, ending, totals }
-}
-
-// What the case becomes if its author accepts this ending and these totals.
-pub fn Standing.accepted(self) -> Script {
-  :reached(name) = @ending
+// What the case becomes once it's accepted. One that stops early is refused.
+pub fn accepted_script(seen: Standing) -> Script {
+  seen.accepted()
     else fail calls.invalid("This case stops at a missing rule, so it has no ending to accept.")
-  @script.accepting(name, @totals)
 }
 
 // Settles a disagreement in favor of the rules.
@@ -176,9 +168,9 @@ export mutation accept_ending(
 ) {
   caller = colleague(user)
   details = db.own_case(caller, id).details
-  standing = Standing.of(db.rulebook(caller), details.script)
-  seen.check_unchanged(standing)
-  db.rewrite_case(caller, edit tx, id, Details { ..details, script: standing.accepted() })
+  current = Standing.of(details.script, impact.trail(db.rulebook(caller), details.script))
+  seen.check_unchanged(current)
+  db.rewrite_case(caller, edit tx, id, Details { ..details, script: accepted_script(current) })
 }
 
 export mutation take_over(user: User, edit db: State, edit tx: Tx, id: Text) {

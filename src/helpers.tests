@@ -12,10 +12,11 @@ import ../share/impact { Effect }
 import ../share/joining { anyone_may_join }
 import ../share/replay { Frequency, Promise, Promises, Script }
 import ../share/rulebook { Outcome, Trigger }
+import ../share/standing { Standing }
 import ../share/terms { Description }
 import ./acceptances
 import ./account
-import ./cases { Details, ShownCase, Standing }
+import ./cases { Details, ShownCase }
 import ./changes { Review }
 import ./discussions { Happening }
 import ./example
@@ -100,12 +101,19 @@ pub fn rewrite(author: TestClient, id: Str, details: Details) {
   _ = author.send(Server.cases.update(id, Edit.of(details_of(author, id), details)))
 }
 
+fn standing_of(reader: TestClient, id: Str) -> Standing {
+  ShownCase { details, trail, .. } = saved_case(reader, id)
+  Standing.of(details.script, trail)
+}
+
+// The call that accepts a case's ending, from a page that's drawn now.
+pub fn accepting_one(reader: TestClient, id: Str) -> ExportCall<()> {
+  Server.cases.accept_ending(id, Seen.of(standing_of(reader, id)))
+}
+
 // The call that accepts these cases, from a list that's drawn now.
 pub fn accepting(reader: TestClient, ids: [Text]) -> ExportCall<()> {
-  Server.acceptances.accept(Seen.of(Map.of(ids, id => {
-    ShownCase { details, trail, .. } = saved_case(reader, id)
-    (copy id, Standing { script: details.script, ending: trail.ending, totals: trail.totals })
-  })))
+  Server.acceptances.accept(Seen.of(Map.of(ids, id => (copy id, standing_of(reader, id)))))
 }
 
 // The edits that a case's discussion notes.

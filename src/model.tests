@@ -7,13 +7,13 @@ import ../share/replay { Promise, Totals, Verdict }
 import ../share/rulebook { Outcome }
 import ../share/terms { Description }
 import ./acceptances
-import ./cases { Details, ShownCase, Standing }
+import ./cases { Details }
 import ./changes
 import ./discussions { Happening }
 import ./glossary
 import ./helpers {
-  accepting, add_terms, case_of, details_of, engineer, expecting, promising, review_of, saved_case,
-  saving, support, when,
+  accepting, accepting_one, add_terms, case_of, details_of, engineer, expecting, promising,
+  review_of, saving, support, when,
 }
 import ./main { play }
 import ./proposals { Summary }
@@ -299,9 +299,7 @@ fn Model.comment(edit self, client: TestClient, position: Int) {
 
 fn Model.accept(edit self, who: Person, client: TestClient) {
   case = copy @saved.last() else return
-  ShownCase { details, trail, .. } = saved_case(client, case.id)
-  seen = Standing { script: details.script, ending: trail.ending, totals: trail.totals }
-  status = client.post_call(Server.cases.accept_ending(case.id, Seen.of(seen))).status()
+  status = client.post_call(accepting_one(client, case.id)).status()
   (_, missing) = end(@known, case)
   expect status == if who != case.author { 403 } else if missing is not none { 400 } else { 200 }
   if status == 200 { @saved[@saved.size - 1] = accepted(@known, case) }

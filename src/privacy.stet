@@ -4,10 +4,11 @@ import calls { CallError, Edit, Seen }
 import server/backend { Tx, User }
 import ../share/impact { Stakes }
 import ../share/rulebook { Outcome, Trigger }
+import ../share/standing { Standing }
 import ../share/terms { Description, Kind, Name }
 import ./acceptances { Ticked }
 import ./account
-import ./cases { Details, Standing }
+import ./cases { Details }
 import ./changes
 import ./discussions { Comment }
 import ./example

@@ -1,8 +1,8 @@
 import calls { Seen }
 import test_tabs { css }
 import server/scenarios { anonymous, becomes_true, served_routes }
+import ../share/standing { Standing }
 import ./acceptances { Ticked }
-import ./cases { Standing }
 import ./helpers { case_of, joined, with_example }
 import ./main { play }
 

@@ -1,14 +1,53 @@
-// Accepting the rules' endings for the cases that a saved change broke, in one go.
+// Accepting the rules' endings: one on its case's page, or in one go on a saved change's.
 import calls
 import fields
 import extra/data_table
 import widgets/dialog
 import widgets/toasts
 import ../../share/replay { Script }
+import ../../share/standing { Standing }
 import ../../src/acceptances
-import ../../src/cases { ShownCase, Standing }
+import ../../src/cases { ShownCase }
 import ./marks { StateChip }
 import ./totals { PromiseWords }
+
+fn standing_of(case: ShownCase) -> Standing { Standing.of(case.details.script, case.trail) }
+
+// A case that disagrees, and what it would be once accepted.
+data Offer { case: ShownCase, accepted: Script }
+
+fn offer_for(case: ShownCase) -> Offer? {
+  if case.verdict is not :disagrees { return none }
+  Offer { case, accepted: try standing_of(case).accepted() }
+}
+
+// ## One ending
+
+pub view AcceptButton(case: ShownCase) {
+  live decision = calls.deciding_on(standing_of(case))
+
+  Offer { case: _, accepted } = offer_for(case) else return
+  new_promises = accepted.promises.filter(promise => not case.details.script.promises.has(promise))
+
+  if not new_promises.is_empty() {
+    <div class="accepting">
+      "If you accept what the rules do, you'll promise "
+      <PromiseWords promises={new_promises}/>
+      " instead."
+    </div>
+  }
+  <button on.click={await Server.cases.accept_ending(case.id, @decision.seen)}>
+    if accepted.expected == case.details.script.expected {
+      "Accept the rules' totals"
+    } else if new_promises.is_empty() {
+      "Expect {accepted.expected} instead"
+    } else {
+      "Expect {accepted.expected} and these totals"
+    }
+  </button>
+}
+
+// ## A saved change's new endings
 
 // `unsettled` has the cases that the change broke and that don't agree today, whoever wrote them.
 pub view AcceptEndings(unsettled: [ShownCase]) {
@@ -23,18 +62,6 @@ pub view AcceptEndings(unsettled: [ShownCase]) {
   if @is_open {
     <AcceptDialog unsettled={unsettled} on.close={@is_open = false}/>
   }
-}
-
-// A case that disagrees, and what it would be once accepted.
-data Offer { case: ShownCase, accepted: Script }
-
-fn offer_for(case: ShownCase) -> Offer? {
-  :reached(name) = case.trail.ending else return none
-  Offer { case, accepted: case.details.script.accepting(name, case.trail.totals) }
-}
-
-fn standing_of(case: ShownCase) -> Standing {
-  Standing { script: case.details.script, ending: case.trail.ending, totals: case.trail.totals }
 }
 
 view AcceptDialog(unsettled: [ShownCase], on.close) {

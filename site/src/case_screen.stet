@@ -6,10 +6,11 @@ import widgets/dialog
 import ../../share/impact { Effect }
 import ../../share/replay { Path, Script }
 import ../../share/rulebook { Rule, Rulebook }
-import ../../src/cases { Details, ShownCase, Standing }
+import ../../src/cases { Details, ShownCase }
 import ../../src/discussions { Entry }
 import ../../src/proposals { ListedProposal }
 import ../../src/rules
+import ./accept_endings { AcceptButton }
 import ./deleted_cases { CaseRecord }
 import ./discussion { Discussion }
 import ./finding { Finding }
@@ -17,7 +18,7 @@ import ./impact_view { effect_tone }
 import ./layout { Shell }
 import ./marks { ActionChips, rule_address, StateChip }
 import ./path_chart { PathChart }
-import ./totals { PromiseWords, TotalsList }
+import ./totals { TotalsList }
 
 view CaseScreen(id: Text) at "/cases/{id}" in Shell {
   live found = await Server.cases.one(id)
@@ -27,7 +28,7 @@ view CaseScreen(id: Text) at "/cases/{id}" in Shell {
   live may_take_over = await Server.cases.may_take_over(id)
 
   match @found {
-    :saved(case) => <SavedCase
+    :saved(case) => <ReplayedCase
       id={id}
       case={case}
       book={rulebook.of(@recorded)}
@@ -39,7 +40,7 @@ view CaseScreen(id: Text) at "/cases/{id}" in Shell {
   }
 }
 
-view SavedCase(
+view ReplayedCase(
   id: Text,
   case: ShownCase,
   book: Rulebook,
@@ -63,16 +64,7 @@ view SavedCase(
   if not @details.story.is_blank() { <p class="typed lead">{@details.story}</p> }
   <div class="card stack">
     <Finding script={@details.script} trail={case.trail}>
-      if case.is_mine {
-        <AcceptButton
-          id={id}
-          standing={Standing {
-            script: @details.script,
-            ending: case.trail.ending,
-            totals: copy case.trail.totals,
-          }}
-        />
-      }
+      if case.is_mine { <AcceptButton case={case}/> }
     </Finding>
     <PathChart script={@details.script} trail={case.trail}/>
     <TotalsList script={@details.script} trail={case.trail}/>
@@ -126,31 +118,6 @@ view AuthorButtons(id: Text, details: Details) {
   >
     "Delete"
   </button>
-}
-
-view AcceptButton(id: Text, standing: Standing) {
-  live decision = calls.deciding_on(standing)
-  live unkept = standing.script.unkept(standing.ending, standing.totals)
-
-  if standing.ending is :reached(name)
-      and (name != standing.script.expected or not @unkept.is_empty()) {
-    if not @unkept.is_empty() {
-      <div class="accepting">
-        "If you accept what the rules do, you'll promise "
-        <PromiseWords promises={@unkept.map(promise => promise.accepting(standing.totals))}/>
-        " instead."
-      </div>
-    }
-    <button on.click={await Server.cases.accept_ending(id, @decision.seen)}>
-      if name == standing.script.expected {
-        "Accept the rules' totals"
-      } else if @unkept.is_empty() {
-        "Expect {name} instead"
-      } else {
-        "Expect {name} and these totals"
-      }
-    </button>
-  }
 }
 
 view Steps(script: Script, path: Path) {
