@@ -5,14 +5,14 @@ import icons { Icon }
 import router
 import extra/sortable { Sortable }
 import ../../share/replay { Events, max_events, Promise, Promises, Script }
-import ../../share/terms { Glossary, Term }
+import ../../share/terms { Term }
 import ../../src/cases { Details }
 import ../../src/glossary
 import ../../src/rules
 import ./finding { Finding }
 import ./layout { Field, LongField, Shell }
-import ./marks { in_order }
 import ./path_chart { PathChart }
+import ./shared_glossary { actions_in_order }
 import ./totals { TotalsList }
 import ../../share/impact
 import ../../share/rulebook
@@ -105,7 +105,7 @@ view CaseFields(edit draft: Draft<Details>) {
         value={edit @draft.script.expected}
       />
       if not known.actions.is_empty() or not @draft.script.promises.is_empty() {
-        <PromisesField words={known} draft={edit @draft.script}/>
+        <PromisesField choices={known.actions} draft={edit @draft.script}/>
       }
     </div>
     <EventsField choices={known.events} draft={edit @draft.script}/>
@@ -191,13 +191,13 @@ view EventsField(choices: [Term], edit draft: Draft<Script>) {
   </fieldset>
 }
 
-view PromisesField(words: Glossary, edit draft: Draft<Script>) {
+view PromisesField(choices: [Term], edit draft: Draft<Script>) {
   live promised = @draft.promises.map(row => Text(row.action.text()))
 
   <fieldset class="promises-field" tabindex="-1" form-part={edit @draft.promises}>
     <legend>"We promise"</legend>
     <div class="row">
-      for term in words.actions {
+      for term in choices {
         <button
           type="button"
           class="small"
@@ -214,7 +214,7 @@ view PromisesField(words: Glossary, edit draft: Draft<Script>) {
         </button>
       }
     </div>
-    for action in in_order(words, @promised) {
+    for action in actions_in_order(@promised) {
       i = @promised.find(action) else continue
       <PromiseRow
         action={action}

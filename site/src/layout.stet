@@ -6,7 +6,7 @@ import widgets/dialog
 import widgets/toasts
 import ../../src/account
 import ../../src/cases
-import ./marks { FollowGlossary }
+import ./shared_glossary { FollowGlossary }
 import ./sign_in { SignInAgain }
 
 // Goes around every screen.

@@ -2,44 +2,15 @@
 import icons { Icon }
 import ../../share/replay { Ending, Verdict }
 import ../../share/rulebook { Outcome, Trigger }
-import ../../share/terms { Color, Glossary }
-import ../../src/glossary
-
-// The glossary, for the colors of states and the order of actions. A screen can have thousands of
-// marks. If each had a query of its own, replacing them would take time as the square of that.
-pub var words: Glossary? = none
-
-// Keeps `words` up to date. It's drawn once, around the screens.
-pub view FollowGlossary() {
-  live latest = Server.glossary.list()
-
-  task keep {
-    restart on @latest
-
-    @words = @latest
-  }
-}
-
-// A state in the history may have left the glossary since.
-pub fn color_of(words: Glossary?, name: Str) -> Color {
-  known = words else return :gray
-  known.states.first_where(term => term.name == name)?.description.color else :gray
-}
+import ./shared_glossary { actions_in_order, color_of }
 
 pub view StateChip(name: Str) {
-  <span class="state color-{color_of(@words, name).name}">{name}</span>
-}
-
-// Puts actions in the glossary's order. Any that have left it come last.
-pub fn in_order(words: read Glossary?, actions: [Text]) -> List<Text> {
-  known = words else return actions.sorted()
-  actions.sorted()
-    .sorted_by(name => known.actions.find_where(term => term.name == name) else known.actions.size)
+  <span class="state color-{color_of(name).name}">{name}</span>
 }
 
 // Each has a space before it, since they follow something on its line.
 pub view ActionChips(names: Set<Text>) {
-  for name in in_order(@words, names.keys()) { " " <span class="action">{name}</span> }
+  for name in actions_in_order(names.keys()) { " " <span class="action">{name}</span> }
 }
 
 pub view EndingChip(ending: Ending) {

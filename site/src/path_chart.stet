@@ -1,20 +1,21 @@
 // Draws a case's path. Each state has a lane, and each event moves the line one column along.
 import ../../share/impact { Trail }
 import ../../share/replay { Script }
-import ./marks { color_of, StateChip }
+import ./marks { StateChip }
+import ./shared_glossary { color_of, states_in_order }
 
 // Lanes are this many pixels high. Columns are 100 units wide, and stretch to fill the chart.
 const lane_height = 40
 
 // The states that the chart needs, in the glossary's order.
-fn lanes_for(order: [Text], script: Script, trails: [Trail]) -> List<Text> {
+fn lanes_for(script: Script, trails: [Trail]) -> List<Text> {
   visited = [script.start, script.expected] + trails.flat_map(trail => trail.states)
   var lanes = List<Text>()
   for name in visited {
     if not name.is_empty() and not lanes.has(name) { lanes.push(name) }
   }
 
-  lanes.sorted_by(name => order.find(name) else order.size)
+  states_in_order(lanes)
 }
 
 fn middle_of(lanes: [Text], name: Str) -> Int {
@@ -39,13 +40,7 @@ fn line_of(lanes: [Text], start: Str, trail: Trail) -> Text {
 // `earlier` is the path before a change, which is drawn dashed behind the other. The expected
 // ending is blank while a case is being written.
 pub view PathChart(script: Script, trail: Trail, earlier: Trail? = none) {
-  live order: List<Text> = if marks.words is some(known) {
-    known.states.map(term => term.name)
-  } else {
-    []
-  }
-
-  live lanes = lanes_for(@order, script, [trail, earlier else trail])
+  live lanes = lanes_for(script, [trail, earlier else trail])
   live columns = script.events.size
   live height = @lanes.size * lane_height
   live events_followed = max(trail.states.size, earlier?.states.size else 0)
@@ -88,7 +83,7 @@ view Dots(lanes: [Text], script: Script, trail: Trail) {
 
   for i, name in [script.start] + trail.states key i {
     <span
-      class="dot color-{color_of(marks.words, name).name}"
+      class="dot color-{color_of(name).name}"
       style.left="{F64(i) * @column_width}%"
       style.top="{middle_of(lanes, name)}px"
     ></span>

@@ -1,8 +1,7 @@
 // How many times a case takes each action, and what it promises about that.
 import ../../share/impact { Trail }
 import ../../share/replay { Frequency, Promise, Script, total_of }
-import ../../share/terms { Glossary }
-import ./marks { in_order }
+import ./shared_glossary { actions_in_order }
 
 fn total_in_words(trail: Trail, action: Str) -> Text {
   total = total_of(trail.totals, action)
@@ -16,15 +15,15 @@ table frequency_in_words(frequency: Frequency) -> Text {
   :exactly(times) => "exactly {times} times"
 }
 
-fn promises_in_order(words: Glossary?, promises: [Promise]) -> List<Promise> {
-  order = in_order(words, promises.map(promise => promise.action))
+fn promises_in_order(promises: [Promise]) -> List<Promise> {
+  order = actions_in_order(promises.map(promise => promise.action))
   promises.sorted_by(promise => order.find(promise.action) else order.size)
 }
 
 // This goes in a sentence, as in "Refund never, Send reminder exactly once".
 pub view PromiseWords(promises: [Promise]) {
   if promises.is_empty() { "none" }
-  for i, promise in promises_in_order(marks.words, promises) {
+  for i, promise in promises_in_order(promises) {
     if i > 0 { ", " }
     <span class="action">{promise.action}</span> " {frequency_in_words(promise.frequency)}"
   }
@@ -35,7 +34,7 @@ pub view UnkeptPromises(script: Script, trail: Trail) {
 
   if not @unkept.is_empty() {
     <ul class="unkept" aria-label="Unkept promises">
-      for promise in promises_in_order(marks.words, @unkept) {
+      for promise in promises_in_order(@unkept) {
         <li>
           <strong class="danger">"Unkept: "</strong> <PromiseWords promises={[promise]}/>
           ", but the total is {total_of(trail.totals, promise.action)}."
@@ -47,7 +46,7 @@ pub view UnkeptPromises(script: Script, trail: Trail) {
 
 pub view TotalsList(script: Script, trail: Trail) {
   live promised = Map.of(script.promises, promise => (promise.action, promise.frequency))
-  live actions = in_order(marks.words, Set.of(trail.totals.keys() + @promised.keys()).keys())
+  live actions = actions_in_order(Set.of(trail.totals.keys() + @promised.keys()).keys())
 
   <ul class="totals" aria-label="Totals">
     for action in @actions {
@@ -72,7 +71,7 @@ pub view ChangedTotals(before: Trail, after: Trail) {
 
   if not @changed.is_empty() {
     <ul class="totals" aria-label="Totals that change">
-      for action in in_order(marks.words, @changed.keys()) {
+      for action in actions_in_order(@changed.keys()) {
         <li>
           <span class="action">{action}</span> " {total_in_words(before, action)} → "
           <strong>{total_in_words(after, action)}</strong>
