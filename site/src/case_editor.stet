@@ -4,7 +4,9 @@ import editing { Draft }
 import icons { Icon }
 import router
 import extra/sortable { Sortable }
+import ../../share/impact
 import ../../share/replay { Events, max_events, Promise, Promises, Script }
+import ../../share/rulebook
 import ../../share/terms { Term }
 import ../../src/cases { Details }
 import ../../src/glossary
@@ -14,14 +16,16 @@ import ./layout { Field, LongField, Shell }
 import ./path_chart { PathChart }
 import ./shared_glossary { actions_in_order }
 import ./totals { TotalsList }
-import ../../share/impact
-import ../../share/rulebook
 
+// This and EditCase each have a <form>, because a form's own view has to declare its draft.
 view NewCase() at "/cases/new" in Shell {
   var draft = Draft<Details>.blank()
 
   <title>"New case"</title>
   <h1>"New case"</h1>
+
+  // A form with a draft needs a key, to say which record it's for. This one is always for the case
+  // that isn't saved yet, so any constant will do.
   <form
     class="case-form"
     edits={edit @draft}
@@ -34,18 +38,7 @@ view NewCase() at "/cases/new" in Shell {
   >
     <CaseFields draft={edit @draft}/>
     <drafts.Autosave name="new case"/>
-    <footer>
-      <button class="primary">"Save case"</button>
-      <button
-        type="button"
-        on.click={
-          form.reset()
-          router.push("/cases")
-        }
-      >
-        "Cancel"
-      </button>
-    </footer>
+    <SaveOrCancel back_to="/cases"/>
   </form>
 }
 
@@ -66,19 +59,24 @@ view EditCase(id: Text) at "/cases/{id}/edit" in Shell {
   >
     <CaseFields draft={edit @draft}/>
     <drafts.Autosave name="edited case"/>
-    <footer>
-      <button class="primary">"Save case"</button>
-      <button
-        type="button"
-        on.click={
-          form.reset()
-          router.push("/cases/{id}")
-        }
-      >
-        "Cancel"
-      </button>
-    </footer>
+    <SaveOrCancel back_to="/cases/{id}"/>
   </form>
+}
+
+// Cancel resets the form, or its draft would be back the next time.
+view SaveOrCancel(back_to: Href) {
+  <footer>
+    <button class="primary">"Save case"</button>
+    <button
+      type="button"
+      on.click={
+        form.reset()
+        router.push(back_to)
+      }
+    >
+      "Cancel"
+    </button>
+  </footer>
 }
 
 view CaseFields(edit draft: Draft<Details>) {
