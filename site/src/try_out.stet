@@ -3,11 +3,12 @@
 import calls
 import router
 import ../../share/rulebook { Outcome, Trigger }
-import ../../share/terms { Glossary, Note, Term }
+import ../../share/terms { Glossary }
 import ../../src/proposals { ListedProposal, Title }
 import ./impact_view { ImpactView }
 import ./layout { Field, LongField }
-import ./marks { ActionChips, describe, StateChip }
+import ./marks { describe }
+import ./outcome_choice { outcome_choice, OutcomeFields }
 
 // `mine` has the person's own open proposals, and `first_choice` is the id of the one that they
 // came from, if any.
@@ -19,31 +20,13 @@ pub view TryOut(
   mine: [ListedProposal],
   first_choice: Str,
 ) {
-  // A blank state stands for no rule, and a blank id for a new proposal.
-  var chosen_id: Text = first_choice
-  var picked: Text? = none
-  var typed_note: Note? = none
-
-  // A line for each press on an action, such as "+Refund" or "-Refund". It's text because Back and
-  // a reload only restore a form whose handlers change no list or record (stet doc WEB.typing).
-  var ticks: Text = ""
-
-  // Whatever the person hasn't touched follows the rule, so that it can't undo a later edit.
-  live standing = as_proposed(mine, @chosen_id, trigger, today)
-  live next = @picked else @standing?.next else ""
-  live note: Note = @typed_note else @standing?.note else ""
-  live actions = with_ticks(@standing?.actions else Set(), words.actions, @ticks)
+  var chosen_id: Text = first_choice  // It's blank for a new proposal.
   live target_id = mine.first_where(proposal => proposal.id == @chosen_id)?.id
-  live outcome = if @next.is_empty() {
-    none
-  } else {
-    some(Outcome { next: @next, note: @note, actions: @actions })
-  }
+  live standing = as_proposed(mine, @chosen_id, trigger, today)
+  live choice = outcome_choice(@standing, words.actions)
 
-  fn add_to(id: Str) {
-    await Server.proposals.extend(id, trigger, @outcome)
-    router.push("/changes/{id}")
-  }
+  // Typing a note leaves this as it is, so it doesn't start another replay.
+  live tried = without_note(@choice.outcome)
 
   <section id="try-out">
     <h2>
@@ -54,125 +37,55 @@ pub view TryOut(
         class="card"
         on.submit={
           if @target_id is some(id) {
-            await add_to(id)
+            await add_to(id, trigger, @choice.outcome)
           } else {
             // allow(unchecked-edit): The title is only a suggestion, for a proposal that's new.
-            id = await Server.proposals.open(trigger, @outcome, form)
+            id = await Server.proposals.open(trigger, @choice.outcome, form)
             router.push("/changes/{id}")
           }
         }
       >
-        <OutcomeChoices states={words.states} chosen={@next} on.pick={@picked = value}/>
-        if not @next.is_empty() and not words.actions.is_empty() {
-          <fieldset class="choices">
-            <legend>"Actions"</legend>
-            for term in words.actions {
-              <label title={term.description.meaning}>
-                <input
-                  type="checkbox"
-                  checked={@actions.has(term.name)}
-                  on.change={@ticks += tick(term.name, checked) + "\n"}
-                />
-                <span class="action">{term.name}</span>
-              </label>
-            }
-          </fieldset>
-        }
-
-        // This is below the actions, so that it doesn't move them as they're being ticked.
-        if @standing is some(was) and @outcome is some(now) { <CarriedOver was={was} now={now}/> }
+        <OutcomeFields choice={@choice} standing={@standing} words={words} has_note={may_propose}/>
         if may_propose {
-          if not @next.is_empty() {
-            <LongField
-              label="What else happens"
-              value={@note}
-              on.input={@typed_note = value}
-              maxlength="1000"
-            />
-          }
           if not mine.is_empty() { <ProposalField mine={mine} value={edit @chosen_id}/> }
           if @target_id is none {
-            <Field
-              label="Title of the proposal"
-              name="title"
-              value={title_for(trigger, today, @outcome)}
-              required
-            />
-            <LongField label="Why" name="reason"/>
+            <SummaryFields title={title_for(trigger, today, @choice.outcome)}/>
           }
-          <button class="primary" disabled={@outcome == today}>
+          <button class="primary" disabled={@choice.outcome == today}>
             if @target_id is none { "Propose this" } else { "Add to the proposal" }
           </button>
         }
       </form>
       <div class="stack">
-        if @outcome?.next == today?.next and @outcome?.actions == today?.actions {
+        if @tried == without_note(today) {
           <p class="empty">
             "Choose another outcome, and every case is replayed here. Nothing is saved yet."
           </p>
         } else {
-          <Replay proposal_id={@target_id} trigger={trigger} next={@next} actions={@actions}/>
+          <Replay proposal_id={@target_id} trigger={trigger} outcome={@tried}/>
         }
       </div>
     </div>
   </section>
 }
 
-view OutcomeChoices(states: [Term], chosen: Str, on.pick: Text) {
-  <fieldset class="choices">
-    <legend>"Afterward, the subscription is"</legend>
-    for name in states.map(term => Text(term.name)) + [""] {
-      <label>
-        <input type="radio" name="next" checked={name == chosen} on.change={on.pick(name)}/>
-        if name.is_empty() { <span class="gap">"No rule"</span> } else { <StateChip name={name}/> }
-      </label>
-    }
-  </fieldset>
-}
-
-// A note or an action that suited one next state may be wrong for another, and so may a note that
-// suited other actions.
-view CarriedOver(was: Outcome, now: Outcome) {
-  live is_moved = now.next != was.next
-  live has_note =
-    (@is_moved or now.actions != was.actions) and not was.note.is_blank() and now.note == was.note
-  live actions = if @is_moved { now.actions.intersection(was.actions) } else { Set<Text>() }
-
-  if @has_note or not @actions.is_empty() {
-    <div class="alert warning carried" role="status">
-      <div>
-        if @is_moved {
-          <p>"Carried over from when it led to {was.next}. Does this still apply?"</p>
-        } else {
-          <p>"Carried over from before its actions changed. Does this still apply?"</p>
-        }
-        if @has_note { <p class="typed">"“{was.note}”"</p> }
-        if not @actions.is_empty() { <p><ActionChips names={@actions}/></p> }
-      </div>
-    </div>
-  }
-}
-
-fn tick(action: Str, is_on: Bool) -> Text {
-  if is_on { "+{action}" } else { "-{action}" }
-}
-
-// A tick counts for nothing once its action has left the glossary, and so has no box.
-fn with_ticks(take actions: Set<Text>, offered: [Term], ticks: Str) -> Set<Text> {
-  for line in ticks.lines() {
-    for term in offered {
-      if line == tick(term.name, true) { actions.add(term.name) }
-      if line == tick(term.name, false) { actions.swap_remove(term.name) }
-    }
-  }
-
-  actions
-}
-
+// The rule's outcome in the proposal that has this id, or else today.
 fn as_proposed(mine: [ListedProposal], id: Str, trigger: Trigger, today: Outcome?) -> Outcome? {
   proposal = mine.first_where(it => it.id == id) else return today
   change = proposal.changes.first_where(it => it.trigger == trigger) else return today
   change.after
+}
+
+// ## Proposing it
+
+fn add_to(id: Str, trigger: Trigger, outcome: Outcome?) {
+  await Server.proposals.extend(id, trigger, outcome)
+  router.push("/changes/{id}")
+}
+
+view SummaryFields(title: Title) {
+  <Field label="Title of the proposal" name="title" value={title} required/>
+  <LongField label="Why" name="reason"/>
 }
 
 // Two names always fit in a title, but three may not.
@@ -198,10 +111,13 @@ view ProposalField(mine: [ListedProposal], ...select) {
   </label>
 }
 
-// The note is left out, since it makes no difference to any case.
-view Replay(proposal_id: Text?, trigger: Trigger, next: Str, actions: Set<Text>) {
-  live outcome = if next.is_empty() { none } else { some(Outcome { next, actions }) }
-  live latest = Server.proposals.try_out(proposal_id, trigger, @outcome)
+// ## Replaying it
+
+// A note makes no difference to any case.
+fn without_note(outcome: Outcome?) -> Outcome? { outcome.map(it => Outcome { ..it, note: "" }) }
+
+view Replay(proposal_id: Text?, trigger: Trigger, outcome: Outcome?) {
+  live latest = Server.proposals.try_out(proposal_id, trigger, outcome)
   live shown = calls.keep_previous(@latest)
 
   if @latest.failure is some(error) {

@@ -205,6 +205,23 @@ test "a rule's form comes back with its actions after a look at a case, or a rel
   })
 }
 
+test "a rule's form comes back with the last of several picks, even if that's no rule" {
+  play(() => {
+    tab = with_example().open_tab(retries_address)
+    (first, last) = each(("Paused", "Trial"), ("Paused", "No rule"), ("No rule", "Paused"))
+    for label in [first, last] { tab.click(label) }
+    tab.type("Why", "Finance asked.")
+    if each(true, false) {
+      tab.click("Glossary")
+      tab.back()
+    } else {
+      tab.reload()
+    }
+
+    expect tab.is_checked(last) and tab.value("Why") == "Finance asked."
+  })
+}
+
 // ## When things change while it is open
 
 test "a form that was already open doesn't put back a note that a colleague has replaced" {
