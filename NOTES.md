@@ -46,7 +46,7 @@ Who may do what:
 - Any colleague can try another outcome for a rule and see the replay, which saves nothing.
 - In the form that changes a rule, whatever the engineer hasn't touched follows the rule as it stands, in the proposal that they've chosen or else today. That goes for each action by itself. When someone picks another next state, the form points out any note and actions that are carried over. When they change the actions and not the next state, it points out a note that's carried over, and suggests a title such as “Payment succeeds” in Canceled: change its actions.
 - A proposal can change several rules, which are saved together. It's always compared with today's rules and cases. It may be saved even if it breaks a case.
-- A replay shows the totals that change, promised or not, and the promises that would be unkept. A listed case gets the first label that fits: *Broken* if it agreed and no longer does, *Repaired* if it now agrees, *Still unsettled* if it reaches another state or stops differently, *Different actions* if a total changes, and otherwise *New path*. Stopping at the same missing rule counts as the same ending.
+- A replay shows the totals that change, promised or not, and the promises that would be unkept.
 
 **Records**
 - The link to a deleted case or a withdrawn proposal opens its record, as the confirmation says beforehand. That has who removed it and when, its discussion, and what it last was: a case's title, story, start, events, expected ending and promises, or a proposal's title, reason, author, outcomes, notes and actions, without any edits that were taken back. It has no path, totals, verdict, replay or number in the history. Cases and Changes lead to the lists of records, with the latest first, and a rule's screen links to the withdrawn proposals for that rule.
